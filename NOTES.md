@@ -1,0 +1,43 @@
+# Notes
+
+## Open questions
+- **How much may an applicant learn about the line?** The brief has designs compared with those "waiting ahead", and also says that applicants never see another's pending design. Even a bare "something waiting is too close" would let an applicant try design after design until they had drawn it. So we kept the safer reading: an applicant's own search covers the register alone, and says so. Researchers search the line as well, and when they return an application they can attach changes that clear both.
+- **Does a returned application keep its priority?** We say no. It leaves the line, and holds nobody up while its applicant thinks it over.
+- **Who is "the office" that sets the number of differences?** We say a registrar, and not every researcher.
+
+## Rules that must always hold
+A design has five features: its background, its dividing pattern, its emblem, the emblem's color and the number of emblems. Two designs are *too close* when fewer features differ than the office requires.
+
+1. No design is approved while it's too close to arms in the register, even when two approvals happen together.
+2. No application is approved while it's too close to one that's waiting ahead of it.
+3. A new or revised design takes the last place in line. Nobody moves ahead of anyone else.
+4. An applicant never sees another's design until it's approved. That goes for returned and withdrawn designs too.
+5. Research notes stay within the office, and nobody changes or removes one.
+6. Only a researcher approves or returns an application, and never their own. What they decide on is what they saw.
+7. Only its applicant files, revises or withdraws an application. Once it's approved or withdrawn, it never changes.
+8. Arms are only granted by approving an application, and are just the arms that were applied for. They're never changed or removed.
+9. Only researchers change the register, and only a registrar changes how many features must differ.
+10. A suggested change alters one feature, and clears every design that the search covered.
+
+| | Applicant | Researcher | Registrar |
+|-|-|-|-|
+| Read and search the register | yes | yes | yes |
+| File and revise applications of their own | yes | no | no |
+| See and search everyone's applications, and keep notes | no | yes | yes |
+| Approve or return an application | no | yes | yes |
+| Enter, correct and remove existing arms | no | yes | yes |
+| Invite and disable applicants | no | yes | yes |
+| Set how many features must differ, and give roles | no | no | yes |
+
+## Other rules that a user would notice
+- A new office requires 2 features to differ. A registrar can choose from 1 to 5. That applies at once to everything that's waiting, and undoes no grant.
+- An emblem can't be the color of its background. A color on a color, or a metal on a metal, gets a warning and is allowed.
+- A dividing pattern is drawn in two shades of the background, so a shield shows nothing but its five features.
+- A design that's too close can still be filed, though it can't be approved as things stand.
+- Changing only an application's name or statement keeps its place. A returned one that's sent again goes to the back, even if it's unchanged.
+- Since a revised design goes to the back, the changes that are suggested to a researcher clear the whole line, and not just those ahead.
+- An application that can't be approved still holds up later ones that are too close to it, until it's returned, revised or withdrawn.
+- A person's own arms and applications count against their next one, like anyone else's.
+- Existing arms are facts, so they can be entered however close they are to others. The same arms can't be entered twice under one name.
+- An applicant is told how many applications are ahead of theirs, and nothing else about them.
+- An applicant who joins the office can still withdraw an application, but can't revise it.
