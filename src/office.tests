@@ -1,0 +1,29 @@
+// The people and the arms that scenes share.
+import server/scenarios { TestClient }
+import ../share/design { Design }
+import ./people { invited }
+import ./register { ExistingArms }
+
+pub const stars = Design {
+  background: :blue,
+  pattern: :plain,
+  emblem: :star,
+  emblem_color: :gold,
+  count: 3,
+}
+
+// This differs from `stars` in all five features.
+pub const tower = Design {
+  background: :red,
+  pattern: :chevron,
+  emblem: :tower,
+  emblem_color: :silver,
+  count: 1,
+}
+
+pub fn researcher(name: Str) -> TestClient { invited(name, :researcher).0 }
+
+// Enters existing arms, and returns their number.
+pub fn record(staff: TestClient, bearer: Str, design: Design) -> Int {
+  staff.send(Server.register.enter(ExistingArms { bearer, source: "Glover's Roll", design }))
+}
