@@ -5,6 +5,7 @@ import router
 import widgets/dialog
 import widgets/toasts
 import ../../src/account
+import ./shield { ShieldClip }
 import ./sign_in { SignInAgain }
 
 // Goes around every screen, including those for visitors.
@@ -14,6 +15,7 @@ pub view Layout(children: view()) {
 
   // An invisible screen keeps its typing and its scroll position.
   <div class.signed-out={Server.session_ended}>children()</div>
+  <ShieldClip/>
   <dialog.ConfirmDialog/>
   <toasts.ToastList/>
 

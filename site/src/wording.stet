@@ -1,0 +1,83 @@
+// Designs in words: everyday ones, and the blazon that heralds use.
+import ../../share/design { Color, Design, Emblem, EmblemCount, Pattern }
+
+// Such as "Three gold stars on blue, quartered".
+pub fn describe(design: Design) -> Text {
+  emblems = if design.count == 1 { Text(design.emblem.name) } else { plural(design.emblem) }
+  pattern = match design.pattern {
+    :plain => ""
+    :upright => ", divided upright"
+    :across => ", divided across"
+    :diagonal => ", divided diagonally"
+    :chevron => ", divided by a chevron"
+    :quartered => ", quartered"
+    :crossed => ", divided crosswise"
+  }
+
+  "{number_word(design.count)} {design.emblem_color.name} {emblems} on {design.background.name}{pattern}"
+}
+
+fn plural(emblem: Emblem) -> Text {
+  match emblem {
+    :cross => "crosses"
+    :lily => "lilies"
+    else => "{emblem.name}s"
+  }
+}
+
+// Such as "Quarterly Azure, three mullets Or".
+pub fn blazon(design: Design) -> Text {
+  (one, several) = charge(design.emblem)
+  charges = if design.count == 1 {
+    Text(one)
+  } else {
+    "{number_word(design.count).lower_ascii()} {several}"
+  }
+
+  "{division(design.pattern)}{tincture(design.background)}, {charges} {tincture(design.emblem_color)}"
+}
+
+table number_word(count: EmblemCount) -> Str {
+  1    => "One"
+  2    => "Two"
+  3    => "Three"
+  4    => "Four"
+  5    => "Five"
+  else => "Six"
+}
+
+table tincture(color: Color) -> Str {
+  :gold   => "Or"
+  :silver => "Argent"
+  :red    => "Gules"
+  :blue   => "Azure"
+  :green  => "Vert"
+  :purple => "Purpure"
+  :black  => "Sable"
+}
+
+table division(pattern: Pattern) -> Str {
+  :plain     => ""
+  :upright   => "Per pale "
+  :across    => "Per fess "
+  :diagonal  => "Per bend "
+  :chevron   => "Per chevron "
+  :quartered => "Quarterly "
+  :crossed   => "Per saltire "
+}
+
+// What heralds call one of an emblem, and several.
+table charge(emblem: Emblem) -> (Str, Str) {
+  :star     => ("a mullet", "mullets")
+  :crescent => ("a crescent", "crescents")
+  :cross    => ("a cross formy", "crosses formy")
+  :lily     => ("a fleur-de-lis", "fleurs-de-lis")
+  :rose     => ("a rose", "roses")
+  :shell    => ("an escallop", "escallops")
+  :crown    => ("a crown", "crowns")
+  :tower    => ("a tower", "towers")
+  :key      => ("a key", "keys")
+  :sword    => ("a sword", "swords")
+  :anchor   => ("an anchor", "anchors")
+  :eagle    => ("an eagle displayed", "eagles displayed")
+}

@@ -1,0 +1,39 @@
+const lilies = Design {
+  background: :blue,
+  pattern: :plain,
+  emblem: :lily,
+  emblem_color: :gold,
+  count: 3,
+}
+
+const eagle = Design {
+  background: :silver,
+  pattern: :upright,
+  emblem: :eagle,
+  emblem_color: :black,
+  count: 1,
+}
+
+expect describe(lilies) == "Three gold lilies on blue"
+expect describe(eagle) == "One black eagle on silver, divided upright"
+expect blazon(lilies) == "Azure, three fleurs-de-lis Or"
+expect blazon(eagle) == "Per pale Argent, an eagle displayed Sable"
+
+test "designs that differ in any one feature are worded differently" {
+  var designs = List<Design>()
+  for pattern in Pattern.all {
+    for emblem in Emblem.all {
+      for count in 1..=6 { designs.push(Design { ..lilies, pattern, emblem, count }) }
+    }
+  }
+
+  for color in Color.all.filter(it => it != :blue and it != :gold) {
+    designs.extend([
+      Design { ..lilies, background: color },
+      Design { ..lilies, emblem_color: color },
+    ])
+  }
+
+  expect Set.of(designs.map(describe)).size == designs.size
+  expect Set.of(designs.map(blazon)).size == designs.size
+}
