@@ -1,0 +1,82 @@
+// Counts the differences between designs, and finds the single changes that clear one.
+import ./design { Color, Design, Emblem, most_emblems, Pattern }
+
+pub table Feature | label: Str {
+  background      | "Background"
+  pattern         | "Pattern"
+  emblem          | "Emblem"
+  emblem_color    | "Emblem color"
+  count           | "Number"
+}
+
+// How many features the office requires to differ.
+pub type Standard = Int where 1 <= it <= 5, "Choose from 1 to 5 features."
+
+pub fn differs_in(a: Design, b: Design, feature: Feature) -> Bool {
+  match feature {
+    :background => a.background != b.background
+    :pattern => a.pattern != b.pattern
+    :emblem => a.emblem != b.emblem
+    :emblem_color => a.emblem_color != b.emblem_color
+    :count => a.count != b.count
+  }
+}
+
+pub fn differences(a: Design, b: Design) -> Int {
+  claim result == Feature.all.count(feature => differs_in(a, b, feature))
+  claim (result == 0) == (a == b)
+
+  one_if(a.background != b.background)
+    + one_if(a.pattern != b.pattern)
+    + one_if(a.emblem != b.emblem)
+    + one_if(a.emblem_color != b.emblem_color)
+    + one_if(a.count != b.count)
+}
+
+fn one_if(is_true: Bool) -> Int {
+  if is_true { 1 } else { 0 }
+}
+
+pub fn is_too_close(a: Design, b: Design, standard: Standard) -> Bool {
+  // However lax the office is, two people never get the very same arms. However strict it is, it
+  // never objects to arms that have nothing in common.
+  claim if a == b { result }
+  claim if (every feature: Feature { differs_in(a, b, feature) }) { not result }
+
+  differences(a, b) < standard
+}
+
+// It makes no difference which of two designs came first.
+pub proof fn closeness_is_mutual(a: Design, b: Design, standard: Standard) {
+  claim is_too_close(a, b, standard) == is_too_close(b, a, standard)
+}
+
+pub fn is_clear(design: Design, rivals: [Design], standard: Standard) -> Bool {
+  claim result == (every rival in rivals { differences(design, rival) >= standard })
+
+  rivals.all(rival => not is_too_close(design, rival, standard))
+}
+
+// Returns each design that's one change away from this one, and clear of all the rivals.
+pub fn clearing_changes(design: Design, rivals: [Design], standard: Standard) -> List<Design> {
+  claim every changed in result { differences(changed, design) == 1 }
+  claim every changed in result {
+    every rival in rivals { differences(changed, rival) >= standard }
+  }
+
+  single_changes(design).filter(changed => is_clear(changed, rivals, standard))
+}
+
+fn single_changes(design: Design) -> List<Design> {
+  claim every changed in result { differences(changed, design) == 1 }
+
+  // Neither color may become the other, or the emblem would vanish.
+  unused = Color.all.filter(color => color != design.background and color != design.emblem_color)
+  var changes = List<Design>()
+  for background in unused { changes.push(Design { ..design, background }) }
+  for pattern in Pattern.all { changes.push(Design { ..design, pattern }) }
+  for emblem in Emblem.all { changes.push(Design { ..design, emblem }) }
+  for emblem_color in unused { changes.push(Design { ..design, emblem_color }) }
+  for count in 1..=most_emblems { changes.push(Design { ..design, count }) }
+  changes.filter(changed => differences(changed, design) == 1)
+}
