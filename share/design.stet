@@ -47,3 +47,5 @@ pub data Design {
   emblem_color: Color,
   count: EmblemCount,
 } where emblem_color != background, "An emblem can't be the color of its background."
+
+pub fn Design.has_contrast(self) -> Bool { @background.is_metal != @emblem_color.is_metal }

@@ -19,6 +19,14 @@ h2 { font-size: 1.35rem }
 @media (width >= 60rem) {
   .with-aside { grid-template-columns: minmax(0, 1fr) 24rem }
 }
+
+/* The designer, with what it's for beside it. */
+.workbench { display: grid; gap: 2rem; align-items: start; grid-template-columns: minmax(0, 1fr) }
+.workbench > .stack { --gap: 1.5rem }
+@media (width >= 56rem) {
+  .workbench { grid-template-columns: 25rem minmax(0, 1fr) }
+}
+
 .short { max-width: 28rem }
 
 /* Shields */
@@ -30,6 +38,34 @@ h2 { font-size: 1.35rem }
 .named-shield { display: flex; align-items: center; gap: 0.85rem; padding-block: 0.25rem }
 .named-shield strong { font-family: var(--font-heading); font-size: 1.1rem; overflow-wrap: anywhere }
 .named-shield small { display: block; color: var(--muted-foreground); font-weight: normal }
+.named-shield a { color: inherit; text-decoration: none }
+.named-shield a:hover { text-decoration: underline }
+.blazon { font-family: var(--font-heading); font-style: italic }
+.portrait { --shield-width: 8.5rem; display: flex; align-items: center; gap: 1.25rem; margin: 0 }
+.portrait .shield, .certificate .shield { filter: drop-shadow(0 3px 5px #0003) }
+.portrait figcaption { display: grid; gap: 0.4rem; color: var(--foreground); font-size: 1rem; text-align: start }
+.portrait strong { font-family: var(--font-heading); font-size: 1.25rem; line-height: 1.2 }
+.portrait .blazon { color: var(--muted-foreground) }
+
+/* An entry of the register, which is fit to print. */
+.certificate {
+  --shield-width: 14rem;
+  display: grid;
+  justify-items: center;
+  gap: 0.6rem;
+  width: 100%;
+  max-width: 40rem;
+  margin-inline: auto;
+  padding: 3rem 2rem;
+  outline: 3px double #b98a1d;
+  outline-offset: -1rem;
+  text-align: center;
+  overflow-wrap: anywhere;
+}
+.certificate .shield { margin-block: 1rem }
+.certificate .blazon { font-size: 1.35rem }
+.provenance { margin-top: 1rem; padding-top: 1rem; border-top: 1px solid var(--border) }
+.eyebrow { color: var(--muted-foreground); font-size: 0.8rem; letter-spacing: 0.12em; text-transform: uppercase }
 
 /* Signing in */
 .sign-in { width: 100%; max-width: 24rem; margin-inline: auto }

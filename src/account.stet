@@ -1,6 +1,6 @@
 // Joining, signing in, and a user's own account.
 import calls
-import server/backend { Password, Session, User }
+import server/backend { Password, Session, Staff, User }
 import ../share/joining { anyone_may_join }
 import ./account_mail
 import ./records { UserName }
@@ -21,6 +21,9 @@ export query me(user: User, db: State) -> Me {
     is_registrar: role is :registrar,
   }
 }
+
+// A screen of the office's that has nothing to read awaits this, so that others are turned away.
+export query check_in_office(_staff: Staff) -> Bool { true }
 
 // The page calls this twice: the first call mails a code, and the second brings it. Without that, a
 // stranger could take someone's address, and be given their records by staff who go by it. The

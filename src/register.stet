@@ -28,6 +28,14 @@ export query list(_user: User, db: State) -> List<RecordedArms> {
   db.register.all().map(row => shown(row.key(), row.value()))
 }
 
+export query entry(_user: User, db: State, number: Int) -> RecordedArms {
+  shown(number, saved_entry(db, number))
+}
+
+fn saved_entry(db: State, number: Int) -> Entry {
+  db.register.get(number) else fail calls.not_found("The register has no entry No. {number}.")
+}
+
 // Returns the new entry's number.
 export mutation enter(_staff: Staff, edit db: State, edit tx: Tx, arms: ExistingArms) -> Int {
   check_is_new(db, arms)

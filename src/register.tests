@@ -51,3 +51,41 @@ test "the register is drawn in order of name, and is searched in plain words or 
     expect tab.attribute(css("tbody .ground"), "fill") == "#2a62bd"
   })
 }
+
+test "a researcher picks a design and enters it" with test_tabs {
+  play(() => {
+    tab = researcher("rita").open_tab("/")
+    tab.click("Enter existing arms")
+    for choice in [
+      "Background: Red",
+      "Pattern: Chevron",
+      "Emblem: Key",
+      "Emblem color: Silver",
+      "Number: 2",
+    ] {
+      tab.click(choice)
+    }
+
+    tab.type("Arms of", "Ashby")
+    tab.type("Source", " ")
+    tab.click("Add to the register")
+    expect tab.is_visible("Say where they were found, in up to 300 characters.")
+    tab.type("Source", "Glover's Roll")
+    tab.click("Add to the register")
+    expect tab.address() == "/register/1"
+    expect tab.is_visible("Per chevron Gules, two keys Argent") and tab.count(css(".emblem")) == 2
+    expect tab.is_visible("Existing arms, recorded on March 1, 2027. Source: Glover's Roll")
+  })
+}
+
+test "an emblem never vanishes into its background, and poor contrast is pointed out"
+    with test_tabs {
+  play(() => {
+    tab = researcher("rita").open_tab("/enter")
+    tab.click(each("Background: Gold", "Emblem color: Blue"))
+    expect tab.is_visible("Three blue stars on gold") and tab.count(css(".alert.warning")) == 0
+    expect tab.is_checked("Background: Gold") and tab.is_checked("Emblem color: Blue")
+    tab.click("Emblem color: Silver")
+    expect tab.has_text(css(".alert.warning"), "hard to make out")
+  })
+}

@@ -3,6 +3,7 @@ import fields
 import locale
 import extra/data_table { DataTable }
 import ../../share/design { Design }
+import ../../src/account
 import ../../src/register { RecordedArms }
 import ./layout { Shell }
 import ./shield { NamedShield }
@@ -38,6 +39,7 @@ fn Row.new(arms: RecordedArms) -> Row {
 
 view RegisterScreen() at "/" in Shell {
   live entries = await Server.register.list()
+  live me = await Server.account.me()
   live rows = @entries.map(arms => Row(arms))
   live columns = [
     data_table.column("bearer", "Arms of", cell_class: "wrap", also_shows: ["words"]),
@@ -55,11 +57,16 @@ view RegisterScreen() at "/" in Shell {
       <h1>"The register"</h1>
       <p>"{@entries.size.with_noun("coat of arms", "coats of arms")} on record"</p>
     </hgroup>
+    if @me.is_in_office {
+      <a class="button primary" href="/enter">"Enter existing arms"</a>
+    }
   </header>
   <DataTable table={@table} label="Recorded arms" empty="No arms have been recorded yet.">
     view cell(row, field) {
       match field {
-        "bearer" => <NamedShield design={row.design}>{row.bearer}</NamedShield>
+        "bearer" => <NamedShield design={row.design}>
+          <a class="row-link" href="/register/{row.number}">{row.bearer}</a>
+        </NamedShield>
         "recorded_at" => "{locale.moment_date(row.recorded_at)}"
         else => "{@table.cell_text(row, field)}"
       }

@@ -40,3 +40,14 @@ pub view NamedShield(design: Design, children: view()) {
     <div><strong>children()</strong> <small>{wording.describe(design)}</small></div>
   </div>
 }
+
+// A large shield, with its design in words.
+pub view Portrait(design: Design) {
+  <figure class="portrait">
+    <Shield design={design}/>
+    <figcaption>
+      <strong>{wording.describe(design)}</strong>
+      <span class="blazon">{wording.blazon(design)}</span>
+    </figcaption>
+  </figure>
+}

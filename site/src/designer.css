@@ -1,0 +1,27 @@
+.designer { display: grid; gap: 0.85rem }
+fieldset { display: block; min-width: 0; margin: 0; padding: 0; border: 0 }
+legend { margin-bottom: 0.3rem; padding: 0; font-size: 0.9rem; font-weight: 600 }
+legend span { margin-inline-start: 0.5rem; color: var(--muted-foreground); font-weight: normal }
+.choices { display: grid; grid-template-columns: repeat(7, 1fr); gap: 0.3rem }
+
+.choice {
+  --shield-width: 1.65rem;
+  position: relative;
+  display: grid;
+  grid-template-columns: 1fr;
+  place-items: center;
+  height: 2.7rem;
+  border: 1px solid var(--border);
+  border-radius: var(--radius);
+  font-family: var(--font-heading);
+  font-size: 1.25rem;
+}
+
+.choice:hover { background: var(--muted) }
+.choice:has(:checked) { border-color: var(--primary-text); box-shadow: 0 0 0 1px var(--primary-text); background: color-mix(in srgb, var(--primary) 9%, transparent) }
+.choice:has(:focus-visible) { outline: 2px solid var(--ring); outline-offset: 3px }
+
+/* The radio button covers its tile, unseen, so that the keyboard and screen readers work as usual. */
+.choice input { position: absolute; inset: 0; width: 100%; height: 100%; margin: 0; opacity: 0; cursor: pointer }
+.swatch { width: 1.7rem; height: 1.7rem; border-radius: 50%; box-shadow: inset 0 0 0 1px light-dark(#0004, #fff5) }
+.figure { width: 2rem; height: 2rem; fill: currentColor; fill-rule: evenodd; stroke: var(--card); stroke-width: 2 }

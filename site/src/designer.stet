@@ -1,0 +1,125 @@
+// A shield, and the five choices that make it.
+import ../../share/design { Color, Design, Emblem, most_emblems, Pattern }
+import ./artwork
+import ./shield { Background, Portrait }
+
+pub view Designer(design: Design, on.change: Design) {
+  <section class="card designer" aria-label="Design">
+    <Portrait design={design}/>
+    <Choices legend="Background" chosen={design.background.label}>
+      for color in Color.all {
+        <Choice
+          group="Background"
+          label={color.label}
+          is_chosen={color == design.background}
+          on.choose={on.change(with_background(design, color))}
+        >
+          <Swatch color={color}/>
+        </Choice>
+      }
+    </Choices>
+    <Choices legend="Pattern" chosen={design.pattern.label}>
+      for pattern in Pattern.all {
+        <Choice
+          group="Pattern"
+          label={pattern.label}
+          is_chosen={pattern == design.pattern}
+          on.choose={on.change(Design { ..design, pattern })}
+        >
+          <svg class="shield" viewBox="0 0 100 120" aria-hidden="true">
+            <Background color={design.background} pattern={pattern}/>
+          </svg>
+        </Choice>
+      }
+    </Choices>
+    <Choices legend="Emblem" chosen={design.emblem.label}>
+      for emblem in Emblem.all {
+        <Choice
+          group="Emblem"
+          label={emblem.label}
+          is_chosen={emblem == design.emblem}
+          on.choose={on.change(Design { ..design, emblem })}
+        >
+          <svg class="figure" viewBox="-54 -54 108 108" aria-hidden="true">
+            <path d={artwork.outline(emblem)}/>
+          </svg>
+        </Choice>
+      }
+    </Choices>
+    <Choices legend="Emblem color" chosen={design.emblem_color.label}>
+      for color in Color.all {
+        <Choice
+          group="Emblem color"
+          label={color.label}
+          is_chosen={color == design.emblem_color}
+          on.choose={on.change(with_emblem_color(design, color))}
+        >
+          <Swatch color={color}/>
+        </Choice>
+      }
+    </Choices>
+    <Choices legend="Number" chosen="{design.count}">
+      for count in 1..=most_emblems {
+        <Choice
+          group="Number"
+          label="{count}"
+          is_chosen={count == design.count}
+          on.choose={on.change(Design { ..design, count })}
+        >
+          "{count}"
+        </Choice>
+      }
+    </Choices>
+    if not design.has_contrast() {
+      <p class="alert warning">
+        "This will be hard to make out. Heralds put gold or silver on a color, or a color on gold or silver."
+      </p>
+    }
+  </section>
+}
+
+// An emblem can't be the color of its background, so choosing that swaps the two.
+fn with_background(design: Design, color: Color) -> Design {
+  if color == design.emblem_color {
+    swapped(design)
+  } else {
+    Design { ..design, background: color }
+  }
+}
+
+fn with_emblem_color(design: Design, color: Color) -> Design {
+  if color == design.background {
+    swapped(design)
+  } else {
+    Design { ..design, emblem_color: color }
+  }
+}
+
+fn swapped(design: Design) -> Design {
+  Design { ..design, background: design.emblem_color, emblem_color: design.background }
+}
+
+view Choices(legend: Str, chosen: Str, children: view()) {
+  <fieldset>
+    <legend>{legend} <span aria-hidden="true">{chosen}</span></legend>
+    <div class="choices">children()</div>
+  </fieldset>
+}
+
+view Choice(group: Literal, label: Str, is_chosen: Bool, on.choose, children: view()) {
+  <label class="choice" title={label}>
+    <input
+      type="radio"
+      name={group}
+      aria-label="{group}: {label}"
+      data-never-store=""
+      checked={is_chosen}
+      on.change={on.choose()}
+    />
+    children()
+  </label>
+}
+
+view Swatch(color: Color) {
+  <span class="swatch" style.background-color={artwork.paint(color)}></span>
+}
