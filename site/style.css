@@ -27,6 +27,7 @@ h2 { font-size: 1.35rem }
   .workbench { grid-template-columns: 25rem minmax(0, 1fr) }
 }
 
+.centered { justify-content: center }
 .short { max-width: 28rem }
 
 /* Shields */

@@ -3,6 +3,7 @@ import server/scenarios { anonymous }
 import server/two_worlds
 import ./account { joined, signed_in }
 import ./main { play }
+import ./office { record, stars, tower }
 import ./people { invited }
 
 // This fails if a user can see or change what's another's, or use what's only for the office. It
@@ -45,10 +46,14 @@ fn set_up_users(name: Str) -> Customer {
   expect signed_out.post("/_calls/sign_out", "").status() == 204
   ((clerk, _), (leaver, leaver_id)) =
     (invited("clerk-{name}", :researcher), invited("left-{name}", :researcher))
+  _ = record(clerk, "Ashby", if name == access_test.names[0] { stars } else { tower })
   Customer {
     people: [user],
     staff: [copy admin, copy clerk],  // They may see every user's data.
-    staff_only: ["/_calls/people/*", "/_calls/register/enter", "/_calls/account/check_in_office"],
+    staff_only: [
+      "/_calls/people/*", "/_calls/register/enter", "/_calls/register/existing_arms",
+      "/_calls/register/correct", "/_calls/register/remove", "/_calls/account/check_in_office",
+    ],
     refused: [(signed_out, "/_calls/account/me"), (clerk, only_for_admins)],
     leavers: [(leaver, admin.new_call(Server.people.set_disabled(leaver_id, true)))],
   }

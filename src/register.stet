@@ -1,5 +1,5 @@
 // The register of recorded arms, which everyone who is signed in may read.
-import calls
+import calls { Edit, Seen }
 import unicode
 import server/backend { Staff, Tx, User }
 import ../share/design { Design }
@@ -38,9 +38,9 @@ fn saved_entry(db: State, number: Int) -> Entry {
 
 // Returns the new entry's number.
 export mutation enter(_staff: Staff, edit db: State, edit tx: Tx, arms: ExistingArms) -> Int {
-  check_is_new(db, arms)
-  ExistingArms { bearer, source, design } = arms
   db.last_entry += 1
+  check_is_new(db, db.last_entry, arms)
+  ExistingArms { bearer, source, design } = arms
   db.register.insert(db.last_entry, Entry {
     bearer,
     design,
@@ -51,9 +51,44 @@ export mutation enter(_staff: Staff, edit db: State, edit tx: Tx, arms: Existing
   db.last_entry
 }
 
+// Gives an entry as the form for correcting it needs it.
+export query existing_arms(_staff: Staff, db: State, number: Int) -> ExistingArms {
+  as_existing(saved_entry(db, number))
+}
+
+export mutation correct(
+  _staff: Staff,
+  edit db: State,
+  number: Int,
+  change: Edit<ExistingArms>,
+) -> ExistingArms {
+  saved = saved_entry(db, number)
+  arms = change.over(as_existing(saved))
+  check_is_new(db, number, arms)
+  ExistingArms { bearer, source, design } = arms
+  db.register.put(number, Entry { ..saved, bearer, design, origin: :existing(source) })
+  arms
+}
+
+export mutation remove(_staff: Staff, edit db: State, seen: Seen<RecordedArms>) {
+  number = seen.value.number
+  saved = db.register.get(number) else return
+  _ = as_existing(saved)
+  seen.check_unchanged(shown(number, saved))
+  db.register.remove(number)
+}
+
+// Refuses arms that this office granted.
+fn as_existing(entry: Entry) -> ExistingArms {
+  :existing(source) = entry.origin
+    else fail calls.forbidden("Arms that this office granted can't be changed or removed.")
+  ExistingArms { bearer: entry.bearer, source, design: entry.design }
+}
+
 // Two researchers may be working through the same roll of arms.
-fn check_is_new(db: State, arms: ExistingArms) {
+fn check_is_new(db: State, number: Int, arms: ExistingArms) {
   for row in db.register.all() {
+    if row.key() == number { continue }
     entry = row.value()
     if entry.design == arms.design
         and unicode.name_key(entry.bearer) == unicode.name_key(arms.bearer) {

@@ -89,3 +89,39 @@ test "an emblem never vanishes into its background, and poor contrast is pointed
     expect tab.has_text(css(".alert.warning"), "hard to make out")
   })
 }
+
+test "a researcher corrects an entry and removes it, and its number isn't used again"
+    with test_tabs {
+  play(() => {
+    rita = researcher("rita")
+    tab = rita.open_tab("/register/{record(rita, "Ashbee", stars)}")
+    tab.click("Correct")
+    tab.type("Arms of", "Ashby")
+    tab.click("Number: 5")
+    tab.click("Save the correction")
+    expect tab.texts(css("h1")) == ["Ashby"] and tab.is_visible("Five gold stars on blue")
+    tab.click("Remove")
+    tab.click("Remove it")
+    expect rita.send(Server.register.list()).is_empty()
+    expect record(rita, "Brandt", tower) == 2
+  })
+}
+
+test "an entry that someone else has corrected isn't overwritten or removed unseen" {
+  play(() => {
+    (rita, rolf, ann) = (researcher("rita"), researcher("rolf"), joined("ann"))
+    number = record(rita, "Ashby", stars)
+    (seen, was) =
+      (rita.send(Server.register.entry(number)), rita.send(Server.register.existing_arms(number)))
+    correction =
+      Server.register.correct(number, Edit.of(was, ExistingArms { ..was, design: tower }))
+    expect ann.send(correction) fails e and e.kind is :forbidden
+    expect ann.send(Server.register.remove(Seen.of(seen))) fails e and e.kind is :forbidden
+
+    _ = rolf.send(correction)
+    late = Server.register.correct(number, Edit.of(was, ExistingArms { ..was, bearer: "Ashbee" }))
+    expect rita.send(late) fails e and e.code == "changed_elsewhere"
+    expect rita.send(Server.register.remove(Seen.of(seen))) fails e
+      and e.code == "changed_elsewhere"
+  })
+}

@@ -47,5 +47,9 @@ pub State is saved_state.Stored {
     office_keeps_register = register.all_changes(before.register, (_, _, _) => is_in_office)
     kept_register = tx.keeps_rule("only the office changes the register", office_keeps_register)
     proved require kept_register
+
+    grants_last = register.all_old_rows(before.register, entry => entry.origin is :existing(_))
+    kept_grants = tx.keeps_rule("granted arms are never changed or removed", grants_last)
+    proved require kept_grants
   }
 }

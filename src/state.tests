@@ -35,3 +35,11 @@ test "only the office changes the register" {
     .contains("changes the register")
   expect broken_by("ann", before, db => db.register.remove(1)).contains("changes the register")
 }
+
+test "granted arms are never changed or removed" {
+  var before = State {}
+  before.register.put(1, Entry { ..existing(stars), origin: :granted("a") })
+  expect broken_by("reg", before, db => db.register.remove(1)).contains("never changed")
+  expect broken_by("reg", before, db => db.register.put(1, existing(stars)))
+    .contains("never changed")
+}

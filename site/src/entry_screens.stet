@@ -1,10 +1,13 @@
-// One entry of the register, and the screen where researchers enter existing arms.
+// One entry of the register, and the screens where researchers enter and correct existing arms.
+import calls
+import editing { Draft }
 import locale
 import router
+import widgets/dialog
 import widgets/toasts
 import ../../src/account
 import ../../src/records { Bearer, Source }
-import ../../src/register { ExistingArms }
+import ../../src/register { ExistingArms, RecordedArms }
 import ./design_code
 import ./designer { Designer }
 import ./layout { Field, Shell }
@@ -13,6 +16,7 @@ import ./wording
 
 view EntryScreen(number: Int) at "/register/{number}" in Shell {
   live arms = await Server.register.entry(number)
+  live me = await Server.account.me()
 
   <title>"The arms of {@arms.bearer}"</title>
   <article class="card certificate">
@@ -30,6 +34,30 @@ view EntryScreen(number: Int) at "/register/{number}" in Shell {
       }
     </p>
   </article>
+  if @me.is_in_office and @arms.source is not none { <EntryButtons arms={@arms}/> }
+}
+
+view EntryButtons(arms: RecordedArms) {
+  live decision = calls.deciding_on(arms)
+
+  fn remove() {
+    detail = "New designs will no longer be compared with these arms."
+    if await dialog.confirm(
+      "Remove No. {arms.number} from the register?",
+      detail: detail,
+      accept: "Remove it",
+      is_destructive: true,
+    ) {
+      await Server.register.remove(@decision.seen)
+      router.replace("/register")
+    }
+  }
+
+  <nav class="row centered" aria-label="This entry">
+    <a class="button" href="/register/{arms.number}/correct">"Correct"</a>
+    <button on.click={await remove()}>"Remove"</button>
+    <a class="button" href="/enter">"Enter another"</a>
+  </nav>
 }
 
 view EnterScreen(edit arms: Text = "") at "/enter" in Shell {
@@ -65,6 +93,36 @@ view EnterScreen(edit arms: Text = "") at "/enter" in Shell {
           placeholder="A roll of arms, a seal or a monument"
         />
         <footer><button class="primary">"Add to the register"</button></footer>
+      </form>
+    </div>
+  </div>
+}
+
+view CorrectScreen(number: Int) at "/register/{number}/correct" in Shell {
+  live saved = await Server.register.existing_arms(number)
+  var draft = Draft.of(@saved)
+  live design = @draft.design.value() else @saved.design
+
+  <title>"Correct No. {number}"</title>
+  <h1>"Correct No. {number}"</h1>
+  <div class="workbench">
+    <Designer design={@design} on.change={@draft.design.set(value)}/>
+    <div class="stack">
+      <form
+        class="card"
+        edits={edit @draft}
+        key={number}
+        on.submit={
+          await Server.register.correct(number, form)
+          router.push("/register/{number}")
+        }
+      >
+        <Field label="Arms of" value={edit @draft.bearer} required autocomplete="off"/>
+        <Field label="Source" value={edit @draft.source} required/>
+        <footer>
+          <button class="primary">"Save the correction"</button>
+          <button type="button" on.click={router.push("/register/{number}")}>"Cancel"</button>
+        </footer>
       </form>
     </div>
   </div>
