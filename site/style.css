@@ -8,7 +8,7 @@
 }
 
 h1 { font-size: 2.1rem; line-height: 1.15 }
-h2 { font-size: 1.35rem }
+h2 { font-family: var(--font-heading); font-size: 1.35rem }
 .brand { font-family: var(--font-heading); font-size: 1.2rem }
 
 .me { display: flex; align-items: center; gap: 0.5rem; color: inherit; line-height: 1.15; text-decoration: none }
@@ -34,7 +34,7 @@ h2 { font-size: 1.35rem }
 .shield { display: block; flex: none; width: var(--shield-width, 3rem); height: auto }
 .shield-clip { position: absolute; width: 0; height: 0 }
 .shield .shaded { clip-path: url(#shield-clip) }
-.shield .edge { fill: none; stroke: light-dark(#2b2326, #9a918d); stroke-width: 1.5 }
+.shield .edge { fill: none; stroke: var(--muted-foreground); stroke-width: 1.5 }
 .emblem { fill-rule: evenodd; stroke: #1d1c21; stroke-width: 2; stroke-linejoin: round }
 .named-shield { display: flex; align-items: center; gap: 0.85rem; padding-block: 0.25rem }
 .named-shield strong { font-family: var(--font-heading); font-size: 1.1rem; overflow-wrap: anywhere }

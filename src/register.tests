@@ -12,7 +12,7 @@ test "recorded arms outlast a restart, and everyone who signs in can read them" 
     expect record(rita, "Ashby", stars) == 1 and record(rita, "Brandt", tower) == 2
     kill()
     start([])
-    expect ann.open_tab("/").texts(css("tbody strong")) == ["Ashby", "Brandt"]
+    expect ann.open_tab("/register").texts(css("tbody strong")) == ["Ashby", "Brandt"]
     expect anonymous().send(Server.register.list()) fails e and e.kind is :signed_out
   })
 }
@@ -38,7 +38,7 @@ test "the register is drawn in order of name, and is searched in plain words or 
     with test_tabs {
   play(() => {
     rita = researcher("rita")
-    tab = rita.open_tab("/")
+    tab = rita.open_tab("/register")
     expect tab.is_visible("No arms have been recorded yet.")
     _ = (record(rita, "Brandt", tower), record(rita, "Ashby", stars))
     wait(15s)
@@ -54,7 +54,7 @@ test "the register is drawn in order of name, and is searched in plain words or 
 
 test "a researcher picks a design and enters it" with test_tabs {
   play(() => {
-    tab = researcher("rita").open_tab("/")
+    tab = researcher("rita").open_tab("/register")
     tab.click("Enter existing arms")
     for choice in [
       "Background: Red",

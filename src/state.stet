@@ -2,6 +2,7 @@
 import server/members
 import server/saved_state
 import server/store
+import ../share/comparing { Standard }
 import ./records { Entry, UserName }
 import ./roles
 import ./roles { Role }
@@ -9,6 +10,9 @@ import ./roles { Role }
 pub type State {
   // By user id. Show these to others, and not email addresses.
   pub names: store.Table<Text, UserName> = store.Table(),
+
+  // How many features must differ.
+  pub standard: Standard = 2,
 
   // The recorded arms, by entry number. Everyone who is signed in may read them.
   pub register: store.Table<Int, Entry> = store.Table(),
@@ -38,7 +42,7 @@ pub State is saved_state.Stored {
   // This runs after every change, whichever mutation or job made it. If a rule is broken, nothing
   // is saved. Each `proved require` has `stet prove` show that no change can break that rule.
   fn rules(before: State, after: State, edit tx: saved_state.Tx) {
-    State { names, register, last_entry: _ } = after
+    State { names, standard: _, register, last_entry: _ } = after
     is_in_office = roles.is_in_office(tx.role)
 
     only_own_name = names.all_changes(before.names, (id, _, _) => id == tx.user_id)

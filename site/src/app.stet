@@ -8,6 +8,7 @@ import ./entry_screens
 import ./people_screen
 import ./register_screen
 import ./reset_screens
+import ./search_screen
 import ./sign_in { SignInForm }
 
 // The page's settings, which an ordinary app leaves as they are.

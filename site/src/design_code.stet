@@ -1,7 +1,7 @@
 // A design as it's written in an address, such as blue-plain-star-gold-3.
 import ../../share/design { Color, Design, Emblem, EmblemCount, Pattern }
 
-pub const first_design = Design {
+const first_design = Design {
   background: :blue,
   pattern: :plain,
   emblem: :star,
@@ -27,6 +27,9 @@ pub fn read(code: Str) -> Design? {
     count: try EmblemCount.of(try parts[4].to_int()),
   }
 }
+
+// Gives a design to start from if the address has none.
+pub fn read_or_first(code: Str) -> Design { read(code) else first_design }
 
 test "every design is read back as it was written" (design: Design) {
   expect read(write(design)) == design

@@ -9,6 +9,7 @@ legend span { margin-inline-start: 0.5rem; color: var(--muted-foreground); font-
   position: relative;
   display: grid;
   grid-template-columns: 1fr;
+  place-content: center;
   place-items: center;
   height: 2.7rem;
   border: 1px solid var(--border);
@@ -18,10 +19,10 @@ legend span { margin-inline-start: 0.5rem; color: var(--muted-foreground); font-
 }
 
 .choice:hover { background: var(--muted) }
-.choice:has(:checked) { border-color: var(--primary-text); box-shadow: 0 0 0 1px var(--primary-text); background: color-mix(in srgb, var(--primary) 9%, transparent) }
+.choice:has(:checked) { border-color: var(--primary-text); box-shadow: 0 0 0 1px var(--primary-text); background: var(--selected) }
 .choice:has(:focus-visible) { outline: 2px solid var(--ring); outline-offset: 3px }
 
 /* The radio button covers its tile, unseen, so that the keyboard and screen readers work as usual. */
 .choice input { position: absolute; inset: 0; width: 100%; height: 100%; margin: 0; opacity: 0; cursor: pointer }
-.swatch { width: 1.7rem; height: 1.7rem; border-radius: 50%; box-shadow: inset 0 0 0 1px light-dark(#0004, #fff5) }
+.swatch { width: 1.7rem; height: 1.7rem; border-radius: 50%; box-shadow: inset 0 0 0 1px #8889 }
 .figure { width: 2rem; height: 2rem; fill: currentColor; fill-rule: evenodd; stroke: var(--card); stroke-width: 2 }

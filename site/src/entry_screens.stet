@@ -8,8 +8,10 @@ import widgets/toasts
 import ../../src/account
 import ../../src/records { Bearer, Source }
 import ../../src/register { ExistingArms, RecordedArms }
+import ../../src/search
 import ./design_code
 import ./designer { Designer }
+import ./findings_views { TooClose }
 import ./layout { Field, Shell }
 import ./shield { Shield }
 import ./wording
@@ -62,7 +64,8 @@ view EntryButtons(arms: RecordedArms) {
 
 view EnterScreen(edit arms: Text = "") at "/enter" in Shell {
   live _allowed = await Server.account.check_in_office()
-  live design = design_code.read(@arms) else design_code.first_design
+  live findings = await Server.search.look_up(design_code.read_or_first(@arms))
+  live design = design_code.read_or_first(@arms)
 
   fn enter(bearer: Bearer, source: Source) {
     number = await Server.register.enter(ExistingArms { bearer, source, design: @design })
@@ -94,6 +97,15 @@ view EnterScreen(edit arms: Text = "") at "/enter" in Shell {
         />
         <footer><button class="primary">"Add to the register"</button></footer>
       </form>
+      if not @findings.too_close.is_empty() {
+        <hgroup>
+          <h2>"Close to these"</h2>
+          <p>
+            "Existing arms are recorded however close they are. Check that these aren't already here."
+          </p>
+        </hgroup>
+        <TooClose findings={@findings}/>
+      }
     </div>
   </div>
 }

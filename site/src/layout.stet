@@ -26,7 +26,6 @@ pub view Layout(children: view()) {
 // Goes around the screens that need an account.
 pub view Shell(children: view()) in Layout {
   live me = await Server.account.me()
-  live section = Text(router.segments().first() else "")
 
   task live { await Server.follow_changes() }
 
@@ -34,13 +33,10 @@ pub view Shell(children: view()) in Layout {
     <header>
       <a class="brand" href="/"><Icon name={icons.shield_half}/>"Are These Arms Taken"</a>
       <nav>
-        <a href="/" aria-current={if @section == "" { "page" }}>
-          <Icon name={icons.book_open}/>"Register"
-        </a>
+        <NavLink section="" icon={icons.search}>"Search"</NavLink>
+        <NavLink section="register" icon={icons.book_open}>"Register"</NavLink>
         if @me.is_in_office {
-          <a href="/people" aria-current={if @section == "people" { "page" }}>
-            <Icon name={icons.users}/>"People"
-          </a>
+          <NavLink section="people" icon={icons.users}>"People"</NavLink>
         }
       </nav>
       <div class="row">
@@ -53,6 +49,14 @@ pub view Shell(children: view()) in Layout {
     </header>
     <main class="flow">children()</main>
   </div>
+}
+
+view NavLink(section: Str, icon: icons.Drawing, children: view()) {
+  live is_current = (router.segments().first() else "") == section
+
+  <a href="/{section}" aria-current={if @is_current { "page" }}>
+    <Icon name={icon}/>children()
+  </a>
 }
 
 // Goes around a short screen that a visitor may see.

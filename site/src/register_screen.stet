@@ -37,7 +37,7 @@ fn Row.new(arms: RecordedArms) -> Row {
   }
 }
 
-view RegisterScreen() at "/" in Shell {
+view RegisterScreen() at "/register" in Shell {
   live entries = await Server.register.list()
   live me = await Server.account.me()
   live rows = @entries.map(arms => Row(arms))

@@ -1,4 +1,6 @@
 // Designs in words: everyday ones, and the blazon that heralds use.
+import ../../share/comparing
+import ../../share/comparing { Feature }
 import ../../share/design { Color, Design, Emblem, EmblemCount, Pattern }
 
 // Such as "Three gold stars on blue, quartered".
@@ -23,6 +25,24 @@ fn plural(emblem: Emblem) -> Text {
     :lily => "lilies"
     else => "{emblem.name}s"
   }
+}
+
+pub fn value_of(design: Design, feature: Feature) -> Text {
+  match feature {
+    :background => design.background.label
+    :pattern => design.pattern.label
+    :emblem => design.emblem.label
+    :emblem_color => design.emblem_color.label
+    :count => number_word(design.count)
+  }
+}
+
+// Such as "Change the emblem to rose".
+pub fn change(design: Design, changed: Design) -> Text {
+  parts = Feature.all
+    .filter(feature => comparing.differs_in(design, changed, feature))
+    .map(feature => "the {feature.label} to {value_of(changed, feature)}".lower_ascii())
+  "Change {parts.join(" and ")}"
 }
 
 // Such as "Quarterly Azure, three mullets Or".

@@ -1,0 +1,129 @@
+// Shows what a search found: the verdict, the designs that come close, and the changes that help.
+import icons { Icon }
+import ../../share/comparing
+import ../../share/comparing { Feature }
+import ../../share/design { Design }
+import ../../src/findings { Findings, Rival }
+import ./shield { Shield }
+import ./wording
+
+// All of a search's findings, for a screen whose design can be changed.
+pub view Report(findings: Findings, on.pick: Design) {
+  <TooClose findings={findings}/>
+  if not findings.too_close.is_empty() {
+    <div class="stack">
+      <h2>"Single changes that would clear it"</h2>
+      <Changes findings={findings} on.pick={on.pick(value)}/>
+    </div>
+  } else if not findings.nearest_clear.is_empty() {
+    <div class="stack">
+      <h2>"Similar, but different enough"</h2>
+      <Rivals design={findings.design} rivals={findings.nearest_clear} class="nearest"/>
+    </div>
+  }
+}
+
+pub view Verdict(findings: Findings, children: view()) {
+  live count = findings.too_close.size
+
+  <div class="verdict" class.is-clear={@count == 0}>
+    <Icon name={if @count == 0 { icons.shield_check } else { icons.shield_alert }}/>
+    <div role="status">
+      <strong>
+        if @count == 0 {
+          "Nothing comes too close"
+        } else {
+          "Too close to {@count.with_noun("other design", "other designs")}"
+        }
+      </strong>
+      <p>
+        "At least {findings.standard} of the 5 features must differ from each one in the register."
+      </p>
+    </div>
+    children()
+  </div>
+}
+
+pub view TooClose(findings: Findings) {
+  if not findings.too_close.is_empty() {
+    <Rivals design={findings.design} rivals={findings.too_close} class="too-close"/>
+  }
+}
+
+const rivals_at_first = 5
+
+pub view Rivals(design: Design, rivals: [Rival], ...div) {
+  var shows_all = false
+  live shown = if @shows_all { rivals.size } else { min(rivals.size, rivals_at_first) }
+
+  <div ...>
+    <ul class="rivals">
+      for rival in rivals[..@shown] key rival.standing { <RivalRow design={design} rival={rival}/> }
+    </ul>
+    if @shown < rivals.size {
+      <button class="link" on.click={@shows_all = true}>"Show all {rivals.size}"</button>
+    }
+  </div>
+}
+
+view RivalRow(design: Design, rival: Rival) {
+  live count = comparing.differences(design, rival.design)
+
+  <li>
+    <Shield design={rival.design}/>
+    <div class="about">
+      <p>
+        match rival.standing {
+          :recorded(number) => {
+            <a href="/register/{number}">{rival.bearer}</a>
+            <small>"Register No. {number}"</small>
+          }
+        }
+      </p>
+      <ul class="features">
+        for feature in Feature.all {
+          differs = comparing.differs_in(design, rival.design, feature)
+          <li class.differs={differs}>
+            <small>
+              {feature.label} <span class="sr-only">
+                if differs { " differs: " } else { " is the same: " }
+              </span>
+            </small>
+            {wording.value_of(rival.design, feature)}
+          </li>
+        }
+      </ul>
+    </div>
+    <p class="tally">
+      <strong>"{@count}"</strong> if @count == 1 { " difference" } else { " differences" }
+    </p>
+  </li>
+}
+
+// If `picked` is given, each change is a toggle.
+pub view Changes(findings: Findings, picked: List<Design>? = none, on.pick: Design) {
+  if findings.changes.is_empty() {
+    <p class="muted">"No single change is enough. At least two features will have to change."</p>
+  }
+  for feature in Feature.all {
+    changes = findings.changes.filter(it => comparing.differs_in(it, findings.design, feature))
+    if changes.is_empty() { continue }
+    <div class="changes" role="group" aria-label="Changes of {feature.label.lower_ascii()}">
+      <h3>{feature.label}</h3>
+      <div>
+        for changed in changes.sorted_by(it => not it.has_contrast()) key changed {
+          <button
+            type="button"
+            class="plain"
+            aria-label={wording.change(findings.design, changed)}
+            aria-pressed={picked.map(all => all.has(changed))}
+            on.click={on.pick(changed)}
+          >
+            <Shield design={changed}/>
+            {wording.value_of(changed, feature)}
+          </button>
+        }
+      </div>
+    </div>
+  }
+}

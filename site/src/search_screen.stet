@@ -1,0 +1,34 @@
+// The first screen, where anyone can try a design. It's kept in the address, so a link shares it.
+import ../../src/account
+import ../../src/search
+import ./design_code
+import ./designer { Designer }
+import ./findings_views { Report, Verdict }
+import ./layout { Shell }
+
+view SearchScreen(edit arms: Text = "") at "/" in Shell {
+  live me = await Server.account.me()
+  live findings = await Server.search.look_up(design_code.read_or_first(@arms))
+  live design = design_code.read_or_first(@arms)
+
+  <title>"Are these arms taken?"</title>
+  <hgroup>
+    <h1>"Are these arms taken?"</h1>
+    <p>
+      "Choose five features, and the desk counts how many differ from each coat of arms it knows."
+    </p>
+  </hgroup>
+  <div class="workbench">
+    <Designer design={@design} on.change={@arms = design_code.write(value)}/>
+    <div class="stack" aria-busy={@findings.design != @design}>
+      <Verdict findings={@findings}>
+        if @me.is_in_office {
+          <a class="button" href="/enter?arms={design_code.write(@design)}">
+            "Enter as existing arms"
+          </a>
+        }
+      </Verdict>
+      <Report findings={@findings} on.pick={@arms = design_code.write(value)}/>
+    </div>
+  </div>
+}

@@ -1,0 +1,57 @@
+import test_tabs { css }
+import server/scenarios
+import ./account { joined }
+import ./main { play }
+import ./office { record, researcher, stars, tower }
+
+with scenarios, test_tabs
+
+test "the desk lists what's too close, closest first, and marks the features that differ" {
+  play(() => {
+    rita = researcher("rita")
+    _ = record(rita, "Vere", Design { ..stars, count: 5 })
+    _ = record(rita, "Ashby", stars)
+    _ = record(rita, "Keyes", Design { ..stars, emblem: :key, pattern: :across })
+    _ = record(rita, "Brandt", tower)
+    tab = joined("ann").open_tab("/")
+    expect tab.is_visible("Too close to 2 other designs")
+    expect tab.texts(css(".too-close a")) == ["Ashby", "Vere"]
+    expect tab.texts(css(".tally strong")) == ["0", "1"]
+    expect tab.count(css(".differs")) == 1 and tab.has_text(css(".differs"), "Five")
+    expect tab.is_visible("No single change is enough. At least two features will have to change.")
+  })
+}
+
+test "a suggested change clears the design, and none runs into other arms" {
+  play(() => {
+    rita = researcher("rita")
+    _ = record(rita, "Vere", Design { ..stars, count: 5 })
+    _ = record(rita, "Keyes", Design { ..stars, emblem: :key, pattern: :across })
+    tab = joined("ann").open_tab("/")
+    expect tab.count(css(".changes button")) == 25
+    expect not tab.is_visible("Change the emblem to key")
+    tab.click("Change the emblem to rose")
+    expect tab.is_visible("Nothing comes too close") and tab.is_checked("Emblem: Rose")
+    expect tab.texts(css(".nearest a")) == ["Vere", "Keyes"]
+    tab.reload()
+    expect tab.is_visible("Three gold roses on blue")
+  })
+}
+
+test "the desk works with an empty register, and with an address that makes no sense" {
+  play(() => {
+    tab = joined("ann").open_tab("/?arms=blue-plain-star-blue-9")
+    expect tab.is_visible("Nothing comes too close") and tab.is_visible("Three gold stars on blue")
+  })
+}
+
+test "a long list of close designs opens on request" {
+  play(() => {
+    rita = researcher("rita")
+    for number in 1..=7 { _ = record(rita, "House {number}", stars) }
+    tab = rita.open_tab("/")
+    expect tab.count(css(".tally")) == 5
+    tab.click("Show all 7")
+    expect tab.count(css(".tally")) == 7
+  })
+}
