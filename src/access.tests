@@ -3,7 +3,7 @@ import server/scenarios { anonymous }
 import server/two_worlds
 import ./account { joined, signed_in }
 import ./main { play }
-import ./office { record, stars, tower }
+import ./office { apply, record, stars, tower }
 import ./people { invited }
 
 // This fails if a user can see or change what's another's, or use what's only for the office. It
@@ -47,7 +47,8 @@ fn set_up_users(name: Str) -> Customer {
   expect signed_out.post("/_calls/sign_out", "").status() == 204
   ((clerk, _), (leaver, leaver_id)) =
     (invited("clerk-{name}", :researcher), invited("left-{name}", :researcher))
-  _ = record(clerk, "Ashby", if name == access_test.names[0] { stars } else { tower })
+  _ = record(clerk, "House of {name}", stars)
+  _ = apply(user, tower, bearer: "The {name} family")
   Customer {
     people: [user],
     staff: [copy admin, copy clerk],  // They may see every user's data.

@@ -2,7 +2,10 @@
 import server/scenarios { TestClient }
 import ../share/design { Design }
 import ./people { invited }
+import ./progress { Status }
+import ./records { Proposal }
 import ./register { ExistingArms }
+import ./applications
 
 pub const stars = Design {
   background: :blue,
@@ -26,4 +29,17 @@ pub fn researcher(name: Str) -> TestClient { invited(name, :researcher).0 }
 // Enters existing arms, and returns their number.
 pub fn record(staff: TestClient, bearer: Str, design: Design) -> Int {
   staff.send(Server.register.enter(ExistingArms { bearer, source: "Glover's Roll", design }))
+}
+
+pub fn proposal_for(design: Design, bearer: Str = "The Lovells") -> Proposal {
+  Proposal { bearer, statement: "", design }
+}
+
+// Files an application, and returns its id.
+pub fn apply(applicant: TestClient, design: Design, bearer: Str = "The Lovells") -> Text {
+  applicant.send(Server.applications.file(proposal_for(design, bearer: bearer)))
+}
+
+pub fn status_of(applicant: TestClient, id: Str) -> Status {
+  applicant.send(Server.applications.one(id)).summary.status
 }

@@ -19,3 +19,19 @@ pub type Source = Text
 pub type Origin = granted(application_id: Text) | existing(source: Source)
 
 pub data Entry { bearer: Bearer, design: Design, origin: Origin, recorded_at: Moment }
+
+// ## Applications
+
+pub type Statement = Text where it.char_count() <= 2_000, "Keep the statement to 2,000 characters."
+
+// What an applicant asks for.
+pub data Proposal { bearer: Bearer, statement: Statement, design: Design }
+
+// A place is like a ticket from a roll: the lower number came first, and none is given twice.
+pub type Stage = waiting(place: Int) | withdrawn
+
+// `since` is when it reached its stage.
+pub data Application { proposal: Proposal, stage: Stage, since: Moment }
+
+// One line of an application's history, with the design as it was then.
+pub data Step { at: Moment, actor_id: Text, design: Design, stage: Stage }

@@ -1,11 +1,13 @@
 // What the server saves, and the rules that every change has to follow.
 import server/members
+import server/private_rows { Private }
 import server/saved_state
 import server/store
 import ../share/comparing { Standard }
-import ./records { Entry, UserName }
+import ./records { Application, Entry, Step, UserName }
 import ./roles
 import ./roles { Role }
+import ./rules
 
 pub type State {
   // By user id. Show these to others, and not email addresses.
@@ -19,6 +21,26 @@ pub type State {
 
   // An entry's number is never used again, even if the entry is removed.
   pub last_entry: Int = 0,
+
+  // By id. Each belongs to its applicant, and access.stet says who else may open it.
+  pub applications: store.Table<Text, Private<Application>, store.InMemory, ApplicationIndexes> =
+    store.Table(),
+
+  // The last place in line that has been given.
+  pub last_place: Int = 0,
+
+  // By application id and step id, and private in the same way.
+  pub history: store.Table<(Text, Text), Private<Step>> = store.Table(),
+}
+
+// Only waiting applications have a place, so that index is the line.
+pub data ApplicationIndexes { applicant: store.Index<Text>, place: store.Index<Int> }
+
+pub ApplicationIndexes is store.Indexes<Text, Private<Application>> {
+  fn add_keys(edit self, _id: Text, stored: Private<Application>) {
+    @applicant.add(stored.owner)
+    if stored.read_for_index(@place).stage is :waiting(place) { @place.add_unique(place) }
+  }
 }
 
 pub State is store.Tables
@@ -42,7 +64,8 @@ pub State is saved_state.Stored {
   // This runs after every change, whichever mutation or job made it. If a rule is broken, nothing
   // is saved. Each `proved require` has `stet prove` show that no change can break that rule.
   fn rules(before: State, after: State, edit tx: saved_state.Tx) {
-    State { names, standard: _, register, last_entry: _ } = after
+    State { names, standard: _, register, last_entry: _, applications: _, last_place: _, history } =
+      after
     is_in_office = roles.is_in_office(tx.role)
 
     only_own_name = names.all_changes(before.names, (id, _, _) => id == tx.user_id)
@@ -55,5 +78,21 @@ pub State is saved_state.Stored {
     grants_last = register.all_old_rows(before.register, entry => entry.origin is :existing(_))
     kept_grants = tx.keeps_rule("granted arms are never changed or removed", grants_last)
     proved require kept_grants
+
+    kept_ownership = tx.keeps_rule(
+      "only its applicant files, revises or withdraws an application",
+      rules.only_applicants_apply(before, after, tx.user_id),
+    )
+    proved require kept_ownership
+
+    kept_line = tx.keeps_rule(
+      "a new or revised design takes the last place in line",
+      rules.nobody_jumps_the_line(before, after),
+    )
+    proved require kept_line
+
+    history_lasts = history.all_old_rows(before.history, _ => false)
+    kept_history = tx.keeps_rule("an application's history is never changed", history_lasts)
+    proved require kept_history
   }
 }

@@ -1,7 +1,8 @@
 // These tests break each rule in `State.rules` on purpose. The mutations never do, so nothing else
 // would notice if a rule were weakened or removed.
 import ../share/design { Design }
-import ./office { stars, tower }
+import ./office { proposal_for, stars, tower }
+import ./records { Stage }
 
 table role_of(user_id: Str) -> Role {
   "rita" => :researcher
@@ -42,4 +43,43 @@ test "granted arms are never changed or removed" {
   expect broken_by("reg", before, db => db.register.remove(1)).contains("never changed")
   expect broken_by("reg", before, db => db.register.put(1, existing(stars)))
     .contains("never changed")
+}
+
+// Saves an application under its applicant's name, with none of a mutation's checks.
+fn force(edit db: State, applicant: Str, design: Design, stage: Stage) {
+  application = Application { proposal: proposal_for(design), stage, since: Moment.epoch() }
+  db.applications.put(applicant, Private(applicant, application))
+  if stage is :waiting(place) { db.last_place = max(db.last_place, place) }
+}
+
+// Ann is waiting with `stars`, and Bo is behind her. The first place has been given up.
+fn two_waiting(bos_design: Design) -> State {
+  var db = State {}
+  force(edit db, "ann", stars, :waiting(2))
+  force(edit db, "bo", bos_design, :waiting(3))
+  db
+}
+
+test "only its applicant files, revises or withdraws an application" {
+  (before, rule, other) = (two_waiting(tower), "only its applicant", each("bo", "rita"))
+  expect broken_by("ann", before, db => force(edit db, "ann", stars, :withdrawn)) == ""
+  expect broken_by(other, before, db => force(edit db, "ann", stars, :withdrawn)).contains(rule)
+  expect broken_by(other, before, db => force(edit db, "cy", stars, :waiting(4))).contains(rule)
+  expect broken_by("ann", before, db => db.applications.remove("ann")).contains(rule)
+}
+
+test "a new or revised design takes the last place in line" {
+  (before, rule) = (two_waiting(tower), "last place in line")
+  expect broken_by("ann", before, db => force(edit db, "ann", tower, :waiting(4))) == ""
+  expect broken_by("ann", before, db => force(edit db, "ann", tower, :waiting(2))).contains(rule)
+  expect broken_by("bo", before, db => force(edit db, "bo", tower, :waiting(1))).contains(rule)
+  expect broken_by("cy", before, db => force(edit db, "cy", tower, :waiting(1))).contains(rule)
+  expect broken_by("cy", before, db => { db.last_place = 0 }).contains(rule)
+}
+
+test "an application's history is never changed" {
+  var before = State {}
+  step = Step { at: Moment.epoch(), actor_id: "ann", design: stars, stage: :waiting(1) }
+  before.history.put(("ann", "1"), Private("ann", step))
+  expect broken_by("ann", before, db => db.history.remove(("ann", "1"))).contains("history")
 }

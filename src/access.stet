@@ -1,0 +1,45 @@
+// Who may see and do what. Applications and their history are private rows, which only the
+// functions here can open. Queries and mutations get them from these.
+import calls
+import server/backend { User }
+import server/private_rows { Private }
+import ./records { Application, Step }
+import ./roles
+import ./state { State }
+
+// An application that has been opened for someone who may see it.
+pub data Case { id: Text, applicant_id: Text, application: Application }
+
+const no_such_application = "There's no such application."
+
+// ## Applicants
+
+// Returns none if the row is someone else's.
+pub fn own<T>(user: User, stored: Private<T>) -> read T? {
+  from stored
+  claim (result is not none) == (stored.owner == user.id)
+
+  stored.read(private_rows.read_as(user.id))
+}
+
+// The office can see the line, so it would be unfair for its people to design around it.
+pub fn check_may_apply(user: User) {
+  if roles.is_in_office(user.role) {
+    fail calls.forbidden("People who work in the office can't file or revise an application.")
+  }
+}
+
+// Someone else's application is refused just as if it didn't exist.
+pub fn own_case(db: State, user: User, id: Str) -> Case {
+  stored = db.applications.get(id) else fail calls.not_found(no_such_application)
+  application = own(user, stored) else fail calls.not_found(no_such_application)
+  Case { id, applicant_id: stored.owner, application }
+}
+
+pub fn own_cases(db: State, user: User) -> List<Case> {
+  db.applications.all_with_key(it => it.applicant, user.id).keys().map(id => own_case(db, user, id))
+}
+
+pub fn own_history(db: State, user: User, id: Str) -> List<Step> {
+  db.history.all().under(id).values().filter_map(stored => copy own(user, stored))
+}

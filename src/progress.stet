@@ -1,0 +1,49 @@
+// How far an application has got, as both its applicant and the office are shown it.
+import ../share/design { Design }
+import ./access { Case }
+import ./account
+import ./line
+import ./records { Proposal, Stage, Step }
+import ./state { State }
+
+// `position` is 1 at the front of the line.
+pub type Status = waiting(position: Int) | withdrawn
+
+pub data Summary { key id: Text, proposal: Proposal, status: Status, since: Moment }
+
+pub type Happening = filed | revised | withdrawn
+
+pub data Event { at: Moment, actor: Text, design: Design, happening: Happening }
+
+pub fn summary(db: State, case: Case) -> Summary {
+  status: Status = match case.application.stage {
+    :waiting(place) => :waiting(line.count_ahead(db, place) + 1)
+    :withdrawn => :withdrawn
+  }
+
+  Summary {
+    id: case.id,
+    proposal: case.application.proposal,
+    status,
+    since: case.application.since,
+  }
+}
+
+pub fn events(db: State, history: [Step]) -> List<Event> {
+  var found = List<Event>()
+  for i, step in history {
+    happening: Happening = match step.stage {
+      :waiting(_) => if i == 0 { :filed } else { :revised }
+      :withdrawn => :withdrawn
+    }
+
+    found.push(Event {
+      at: step.at,
+      actor: account.name_of(db, step.actor_id),
+      design: step.design,
+      happening,
+    })
+  }
+
+  found
+}
