@@ -1,15 +1,20 @@
 // What applicants do. Nothing here reads anyone else's design, so no reply or refusal can give one
 // away.
+import calls { Edit, Seen }
 import server/backend { Tx, User }
 import ./access
 import ./access { Case }
 import ./line
 import ./progress
 import ./progress { Event, Summary }
-import ./records { Application, Proposal }
+import ./records { Application, Proposal, Stage }
 import ./state { State }
 
 pub data OwnApplication { summary: Summary, events: List<Event> }
+
+// What an applicant saw when they chose to withdraw. It leaves out their position, which changes
+// harmlessly.
+pub data Withdrawal { key id: Text, proposal: Proposal }
 
 // Gives the newest first.
 export query mine(user: User, db: State) -> List<Summary> {
@@ -27,4 +32,43 @@ export query one(user: User, db: State, id: Text) -> OwnApplication {
 export mutation file(user: User, edit db: State, edit tx: Tx, proposal: Proposal) -> Text {
   access.check_may_apply(user)
   line.join(edit db, edit tx, proposal)
+}
+
+// Priority belongs to the design, so a new one goes to the back, while new wording keeps its place.
+export mutation revise(
+  user: User,
+  edit db: State,
+  edit tx: Tx,
+  id: Text,
+  change: Edit<Proposal>,
+) -> Proposal {
+  access.check_may_apply(user)
+  var case = access.own_case(db, user, id)
+  check_is_open(case.application.stage)
+  proposal = change.over(case.application.proposal)
+  keeps_place =
+    case.application.stage is :waiting(_) and proposal.design == case.application.proposal.design
+  case.application.proposal = proposal
+  if keeps_place {
+    line.save(edit db, case)
+  } else {
+    stage = line.take_last_place(edit db)
+    line.move(edit db, edit tx, case, stage)
+  }
+
+  proposal
+}
+
+export mutation withdraw(user: User, edit db: State, edit tx: Tx, seen: Seen<Withdrawal>) {
+  case = access.own_case(db, user, seen.value.id)
+  check_is_open(case.application.stage)
+  seen.check_unchanged(Withdrawal { id: case.id, proposal: case.application.proposal })
+  line.move(edit db, edit tx, case, :withdrawn)
+}
+
+fn check_is_open(stage: Stage) {
+  match stage {
+    :waiting(_) => {}
+    :withdrawn => fail calls.invalid("This application has been withdrawn.")
+  }
 }

@@ -1,6 +1,7 @@
 import server/scenarios { anonymous, kill, start }
 import ./account { joined }
 import ./main { play }
+import ./office
 import ./office { apply, proposal_for, researcher, stars, status_of, tower }
 
 with scenarios
@@ -31,5 +32,45 @@ test "an application is filed once, even if it's sent again after the server is 
     start([])
     id = apply(same_call, stars)
     expect ann.send(Server.applications.mine()).size == 1 and status_of(ann, id) == :waiting(1)
+  })
+}
+
+test "new wording keeps its place, and a new design goes to the back, even if it's changed back" {
+  play(() => {
+    (ann, bo) = (joined("ann"), joined("bo"))
+    (anns, bos) = (apply(ann, stars), apply(bo, stars))
+    office.revise(ann, anns, proposal_for(stars, bearer: "Ann Lovell"))
+    expect status_of(ann, anns) == :waiting(1)
+    office.revise(ann, anns, proposal_for(tower))
+    office.revise(ann, anns, proposal_for(stars))
+    expect status_of(bo, bos) == :waiting(1) and status_of(ann, anns) == :waiting(2)
+    expect ann.send(Server.applications.one(anns)).events.map(it => it.design)
+      == [stars, tower, stars]
+  })
+}
+
+test "a withdrawn application leaves the line for good" {
+  play(() => {
+    (ann, bo) = (joined("ann"), joined("bo"))
+    (anns, bos) = (apply(ann, stars), apply(bo, tower))
+    office.withdraw(ann, anns)
+    expect status_of(ann, anns) == :withdrawn and status_of(bo, bos) == :waiting(1)
+    expect office.revise(ann, anns, proposal_for(tower)) fails e
+      and e.message == "This application has been withdrawn."
+  })
+}
+
+test "nobody revises or withdraws another's application, or their own from a screen that's behind" {
+  play(() => {
+    (ann, bo) = (joined("ann"), joined("bo"))
+    (id, was) = (apply(ann, stars), proposal_for(stars))
+    revision = Server.applications.revise(id, Edit.of(was, proposal_for(stars, bearer: "Bo")))
+    withdrawal = Server.applications.withdraw(Seen.of(Withdrawal { id, proposal: was }))
+    expect bo.send(revision) fails e and e.kind is :not_found
+    expect bo.send(withdrawal) fails e and e.kind is :not_found
+
+    office.revise(ann, id, proposal_for(tower))
+    expect ann.send(revision) fails e and e.code == "changed_elsewhere"
+    expect ann.send(withdrawal) fails e and e.code == "changed_elsewhere"
   })
 }

@@ -24,6 +24,18 @@ pub fn join(edit db: State, edit tx: Tx, proposal: Proposal) -> Text {
   id
 }
 
+// Saves an application at a new stage.
+pub fn move(edit db: State, edit tx: Tx, take case: Case, stage: Stage) {
+  case.application.stage = stage
+  case.application.since = tx.now
+  save(edit db, case)
+  add_to_history(edit db, edit tx, case)
+}
+
+pub fn save(edit db: State, case: Case) {
+  db.applications.put(case.id, Private(case.applicant_id, case.application))
+}
+
 fn add_to_history(edit db: State, edit tx: Tx, case: Case) {
   Application { proposal, stage, .. } = case.application
   step = Step { at: tx.now, actor_id: tx.user_id, design: proposal.design, stage }

@@ -1,4 +1,5 @@
 // The people and the arms that scenes share.
+import calls { Edit, Seen }
 import server/scenarios { TestClient }
 import ../share/design { Design }
 import ./people { invited }
@@ -42,4 +43,14 @@ pub fn apply(applicant: TestClient, design: Design, bearer: Str = "The Lovells")
 
 pub fn status_of(applicant: TestClient, id: Str) -> Status {
   applicant.send(Server.applications.one(id)).summary.status
+}
+
+pub fn revise(applicant: TestClient, id: Str, proposal: Proposal) {
+  was = applicant.send(Server.applications.one(id)).summary.proposal
+  _ = applicant.send(Server.applications.revise(id, Edit.of(was, proposal)))
+}
+
+pub fn withdraw(applicant: TestClient, id: Str) {
+  proposal = applicant.send(Server.applications.one(id)).summary.proposal
+  applicant.send(Server.applications.withdraw(Seen.of(applications.Withdrawal { id, proposal })))
 }

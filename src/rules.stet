@@ -27,3 +27,7 @@ pub fn nobody_jumps_the_line(before: State, after: State) -> Bool {
       was.stage == now.stage and was.proposal.design == now.proposal.design
     })
 }
+
+pub fn closed_stay_closed(before: State, after: State) -> Bool {
+  after.applications.all_old_rows(before.applications, row => opened(row).stage is :waiting(_))
+}

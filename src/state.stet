@@ -91,6 +91,12 @@ pub State is saved_state.Stored {
     )
     proved require kept_line
 
+    kept_closed = tx.keeps_rule(
+      "an approved or withdrawn application never changes",
+      rules.closed_stay_closed(before, after),
+    )
+    proved require kept_closed
+
     history_lasts = history.all_old_rows(before.history, _ => false)
     kept_history = tx.keeps_rule("an application's history is never changed", history_lasts)
     proved require kept_history

@@ -83,3 +83,10 @@ test "an application's history is never changed" {
   before.history.put(("ann", "1"), Private("ann", step))
   expect broken_by("ann", before, db => db.history.remove(("ann", "1"))).contains("history")
 }
+
+test "an approved or withdrawn application never changes" {
+  var before = State {}
+  force(edit before, "ann", stars, :withdrawn)
+  expect broken_by("ann", before, db => force(edit db, "ann", stars, :waiting(1)))
+    .contains("never changes")
+}
