@@ -68,6 +68,17 @@ h2 { font-family: var(--font-heading); font-size: 1.35rem }
 .provenance { margin-top: 1rem; padding-top: 1rem; border-top: 1px solid var(--border) }
 .eyebrow { color: var(--muted-foreground); font-size: 0.8rem; letter-spacing: 0.12em; text-transform: uppercase }
 
+/* Applications */
+h1 { overflow-wrap: anywhere }
+h1 .badge { font-family: var(--font-sans); font-size: 0.85rem; letter-spacing: 0; vertical-align: middle }
+.prose { white-space: pre-line; overflow-wrap: anywhere }
+.gallery { display: grid; grid-template-columns: repeat(auto-fill, minmax(15rem, 1fr)); gap: 1rem }
+.gallery > a { --shield-width: 7rem; display: grid; align-content: start; justify-items: center; gap: 0.5rem; color: inherit; text-align: center; text-decoration: none; overflow-wrap: anywhere }
+.gallery > a:hover { border-color: var(--primary-text) }
+.history { --shield-width: 2rem; display: grid; gap: 1rem; margin: 0; padding: 0; list-style: none }
+.history > li { display: flex; align-items: start; gap: 0.75rem; margin: 0 }
+.history small { display: block; color: var(--muted-foreground) }
+
 /* Signing in */
 .sign-in { width: 100%; max-width: 24rem; margin-inline: auto }
 .signed-out { visibility: hidden }

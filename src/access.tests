@@ -3,6 +3,7 @@ import server/scenarios { anonymous }
 import server/two_worlds
 import ./account { joined, signed_in }
 import ./main { play }
+import ./office
 import ./office { apply, record, stars, tower }
 import ./people { invited }
 
@@ -49,6 +50,7 @@ fn set_up_users(name: Str) -> Customer {
     (invited("clerk-{name}", :researcher), invited("left-{name}", :researcher))
   _ = record(clerk, "House of {name}", stars)
   _ = apply(user, tower, bearer: "The {name} family")
+  office.withdraw(user, apply(user, stars))
   Customer {
     people: [user],
     staff: [copy admin, copy clerk],  // They may see every user's data.

@@ -4,8 +4,10 @@ import calls { CallError }
 import site
 import ./layout { Layout }
 import ./account_screen
+import ./application_screens
 import ./entry_screens
 import ./people_screen
+import ./proposal_screens
 import ./register_screen
 import ./reset_screens
 import ./search_screen

@@ -33,10 +33,13 @@ pub view Shell(children: view()) in Layout {
     <header>
       <a class="brand" href="/"><Icon name={icons.shield_half}/>"Are These Arms Taken"</a>
       <nav>
-        <NavLink section="" icon={icons.search}>"Search"</NavLink>
-        <NavLink section="register" icon={icons.book_open}>"Register"</NavLink>
+        <NavLink href="/" icon={icons.search}>"Search"</NavLink>
+        if not @me.is_in_office {
+          <NavLink href="/applications" icon={icons.scroll_text}>"Applications"</NavLink>
+        }
+        <NavLink href="/register" icon={icons.book_open}>"Register"</NavLink>
         if @me.is_in_office {
-          <NavLink section="people" icon={icons.users}>"People"</NavLink>
+          <NavLink href="/people" icon={icons.users}>"People"</NavLink>
         }
       </nav>
       <div class="row">
@@ -51,10 +54,10 @@ pub view Shell(children: view()) in Layout {
   </div>
 }
 
-view NavLink(section: Str, icon: icons.Drawing, children: view()) {
-  live is_current = (router.segments().first() else "") == section
+view NavLink(href: Href, icon: icons.Drawing, children: view()) {
+  live is_current = "/{router.segments().first() else ""}" == "{href}"
 
-  <a href="/{section}" aria-current={if @is_current { "page" }}>
+  <a href={href} aria-current={if @is_current { "page" }}>
     <Icon name={icon}/>children()
   </a>
 }

@@ -26,6 +26,10 @@ view SearchScreen(edit arms: Text = "") at "/" in Shell {
           <a class="button" href="/enter?arms={design_code.write(@design)}">
             "Enter as existing arms"
           </a>
+        } else if @findings.too_close.is_empty() {
+          <a class="button primary" href="/apply?arms={design_code.write(@design)}">
+            "Apply for these arms"
+          </a>
         }
       </Verdict>
       <Report findings={@findings} on.pick={@arms = design_code.write(value)}/>

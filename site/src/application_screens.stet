@@ -1,0 +1,115 @@
+// An applicant's own applications.
+import calls
+import locale
+import widgets/dialog
+import ../../src/account
+import ../../src/applications { Withdrawal }
+import ../../src/progress { Summary }
+import ../../src/search
+import ./findings_views { TooClose, Verdict }
+import ./layout { Shell }
+import ./progress_views { History, StatusBadge }
+import ./shield { Portrait, Shield }
+import ./wording
+
+view ApplicationsScreen() at "/applications" in Shell {
+  live mine = await Server.applications.mine()
+
+  <title>"Your applications"</title>
+  <header>
+    <h1>"Your applications"</h1>
+    <a class="button primary" href="/apply">"New application"</a>
+  </header>
+  if @mine.is_empty() {
+    <p class="empty">
+      "You haven't applied for any arms yet. Try some designs at the search desk, and apply for one that's clear."
+    </p>
+  }
+  <div class="gallery">
+    for summary in @mine {
+      <a class="card" href="/applications/{summary.id}" aria-label={summary.proposal.bearer}>
+        <Shield design={summary.proposal.design}/>
+        <h2>{summary.proposal.bearer}</h2>
+        <small class="muted">{wording.describe(summary.proposal.design)}</small>
+        <StatusBadge status={summary.status}/>
+      </a>
+    }
+  </div>
+}
+
+view ApplicationScreen(id: Text) at "/applications/{id}" in Shell {
+  live own = await Server.applications.one(id)
+  live me = await Server.account.me()
+  live summary = @own.summary
+
+  <title>"Application for {@summary.proposal.bearer}"</title>
+  <header>
+    <hgroup>
+      <p class="eyebrow">"Your application"</p>
+      <h1>{@summary.proposal.bearer} " " <StatusBadge status={@summary.status}/></h1>
+    </hgroup>
+    if @summary.status is not :withdrawn {
+      <WithdrawButton seen={Withdrawal { id, proposal: @summary.proposal }}/>
+      if not @me.is_in_office {
+        <a class="button primary" href="/applications/{id}/revise">"Revise"</a>
+      }
+    }
+  </header>
+  <div class="workbench">
+    <div class="stack">
+      <div class="card stack">
+        <Portrait design={@summary.proposal.design}/>
+        if not @summary.proposal.statement.is_blank() {
+          <p class="prose">{@summary.proposal.statement}</p>
+        }
+      </div>
+      <History events={@own.events}/>
+    </div>
+    <div class="stack">
+      match @summary.status {
+        :waiting(position) => <Waiting summary={@summary} ahead={position - 1}/>
+        :withdrawn => <p class="alert">
+          "You withdrew this application on {locale.moment_date(@summary.since, :long)}."
+        </p>
+      }
+    </div>
+  </div>
+}
+
+view Waiting(summary: Summary, ahead: Int) {
+  live findings = Server.search.look_up(summary.proposal.design)
+
+  <hgroup>
+    <h2>"Waiting for a researcher"</h2>
+    <p>
+      "This design has held its place since {locale.moment_date(summary.since, :long)}. "
+      match ahead {
+        0 => "No application is ahead of it."
+        1 => "One application is ahead of it."
+        else => "{ahead} applications are ahead of it."
+      }
+    </p>
+  </hgroup>
+  if @findings is some(findings) {
+    <Verdict findings={findings}></Verdict>
+    <TooClose findings={findings}/>
+  }
+}
+
+view WithdrawButton(seen: Withdrawal) {
+  live decision = calls.deciding_on(seen)
+
+  fn withdraw() {
+    detail = "This can't be undone, and the design loses any place that it has in line."
+    if await dialog.confirm(
+      "Withdraw this application?",
+      detail: detail,
+      accept: "Withdraw it",
+      is_destructive: true,
+    ) {
+      await Server.applications.withdraw(@decision.seen)
+    }
+  }
+
+  <button class="ghost" on.click={await withdraw()}>"Withdraw"</button>
+}

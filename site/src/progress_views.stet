@@ -1,0 +1,53 @@
+// Shows how far an application has got, to its applicant and to the office alike.
+import locale
+import ../../src/progress { Event, Status }
+import ./shield { Shield }
+import ./wording
+
+pub view StatusBadge(status: Status) {
+  match status {
+    :waiting(position) => <span class="badge hue-1">"{ordinal(position)} in line"</span>
+    :withdrawn => <span class="badge">"Withdrawn"</span>
+  }
+}
+
+pub fn ordinal(number: Int) -> Text {
+  ending = match (number % 100, number % 10) {
+    (11..=13, _) => "th"
+    (_, 1) => "st"
+    (_, 2) => "nd"
+    (_, 3) => "rd"
+    else => "th"
+  }
+
+  "{number}{ending}"
+}
+
+expect [1, 2, 3, 4, 11, 12, 21, 113].map(ordinal).join(" ")
+  == "1st 2nd 3rd 4th 11th 12th 21st 113th"
+
+// The newest comes first.
+pub view History(events: [Event]) {
+  <div class="stack">
+    <h2>"History"</h2>
+    <ol class="history">
+      for i, event in reverse events key i { <HistoryRow entry={event}/> }
+    </ol>
+  </div>
+}
+
+view HistoryRow(entry: Event) {
+  live title = match entry.happening {
+    :filed => "Filed"
+    :revised => "Revised"
+    :withdrawn => "Withdrawn"
+  }
+
+  <li>
+    <Shield design={entry.design}/>
+    <div>
+      <strong>"{@title} by {entry.actor}"</strong>
+      <small>"{locale.date_time(entry.at)} · {wording.describe(entry.design)}"</small>
+    </div>
+  </li>
+}

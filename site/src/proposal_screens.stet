@@ -1,0 +1,105 @@
+// The screens where an applicant files a proposal, and revises it.
+import editing { Draft }
+import router
+import ../../src/applications
+import ../../src/records { Bearer, Proposal, Statement }
+import ../../src/search
+import ./design_code
+import ./designer { Designer }
+import ./findings_views { Report, Verdict }
+import ./layout { Field, Shell }
+
+view ApplyScreen(edit arms: Text = "") at "/apply" in Shell {
+  live findings = await Server.search.look_up(design_code.read_or_first(@arms))
+  live design = design_code.read_or_first(@arms)
+
+  fn file(bearer: Bearer, statement: Statement) {
+    id = await Server.applications.file(Proposal { bearer, statement, design: @design })
+    router.push("/applications/{id}")
+  }
+
+  <title>"Apply for arms"</title>
+  <hgroup>
+    <h1>"Apply for arms"</h1>
+    <p>"Only you and the office will see your design until it's approved."</p>
+  </hgroup>
+  <div class="workbench">
+    <Designer design={@design} on.change={@arms = design_code.write(value)}/>
+    <div class="stack">
+      <Verdict findings={@findings}></Verdict>
+      <form class="card" on.submit={await file(form)}>
+        <Field
+          label="Arms for"
+          name="bearer"
+          required
+          autocomplete="off"
+          placeholder="A person, a family or a body"
+        />
+        <StatementField name="statement"/>
+        <footer>
+          <button class="primary">
+            if @findings.too_close.is_empty() { "File application" } else { "File it anyway" }
+          </button>
+        </footer>
+      </form>
+      <Report findings={@findings} on.pick={@arms = design_code.write(value)}/>
+    </div>
+  </div>
+}
+
+// `arms` is a design to start from, such as one that a researcher suggested.
+view ReviseScreen(id: Text, arms: Text = "") at "/applications/{id}/revise" in Shell {
+  live own = await Server.applications.one(id)
+  live saved = @own.summary.proposal
+  var draft = Draft.of(@saved).preset((edit new) => if design_code.read(arms) is some(suggested) {
+    new.design.set(suggested)
+  })
+
+  live design = @draft.design.value() else @saved.design
+  live findings = Server.search.look_up(@design)
+  live keeps_place = @own.summary.status is :waiting(_) and @design == @saved.design
+
+  <title>"Revise your application"</title>
+  <h1>"Revise your application"</h1>
+  <div class="workbench">
+    <Designer design={@design} on.change={@draft.design.set(value)}/>
+    <div class="stack">
+      <form
+        class="card"
+        edits={edit @draft}
+        key={id}
+        on.submit={
+          await Server.applications.revise(id, form)
+          router.push("/applications/{id}")
+        }
+      >
+        <Field label="Arms for" value={edit @draft.bearer} required autocomplete="off"/>
+        <StatementField value={edit @draft.statement}/>
+        if @keeps_place {
+          <p class="alert">"While the design stays as it is, you keep your place in line."</p>
+        } else {
+          <p class="alert warning">"This design will take a new place, at the back of the line."</p>
+        }
+        <footer>
+          <button class="primary">
+            if @keeps_place { "Save" } else { "Send the revision" }
+          </button>
+          <button type="button" on.click={router.push("/applications/{id}")}>"Cancel"</button>
+        </footer>
+      </form>
+      if @findings is some(findings) {
+        <Verdict findings={findings}></Verdict>
+        <Report findings={findings} on.pick={@draft.design.set(value)}/>
+      }
+    </div>
+  </div>
+}
+
+view StatementField(...textarea) {
+  <div>
+    <label>
+      "Statement (optional)"
+      <textarea rows="2" placeholder="What the design means to you" ...></textarea>
+    </label>
+  </div>
+}

@@ -1,0 +1,62 @@
+// What an applicant does through the page.
+import test_tabs { css, wait }
+import server/scenarios
+import ../share/design { Design }
+import ./account { joined }
+import ./applications
+import ./main { play }
+import ./office { apply, record, researcher, stars, tower }
+
+with scenarios, test_tabs
+
+test "an applicant finds a clear design, files it, and sees their place in line" {
+  play(() => {
+    _ = record(researcher("rita"), "Vere", Design { ..stars, count: 5 })
+    _ = apply(joined("bo"), tower)
+    tab = joined("ann").open_tab("/applications")
+    expect tab.has_text(css(".empty"), "You haven't applied")
+    tab.click("Search")
+    tab.click("Change the emblem to rose")
+    tab.click("Apply for these arms")
+    tab.type("Arms for", "Ann Lovell")
+    tab.type("Statement (optional)", "For my grandmother's garden.")
+    tab.click("File application")
+    expect tab.is_visible("2nd in line") and tab.is_visible("For my grandmother's garden.")
+    expect tab.has_text(css("main"), "since March 1, 2027. One application is ahead of it.")
+    tab.click("Applications")
+    expect tab.texts(css(".gallery small")) == ["Three gold roses on blue"]
+  })
+}
+
+test "an application is filed once, whatever the network does" {
+  play(() => {
+    ann = joined("ann")
+    tab = ann.open_tab("/apply")
+    tab.type("Arms for", "Ann Lovell")
+    tab.set_network(each(:lost_request(1), :lost_reply(1), :repeat(5s)))
+    tab.click("File application")
+    wait(45s)
+    expect ann.send(Server.applications.mine()).size == 1 and tab.is_visible("1st in line")
+  })
+}
+
+test "an applicant is warned before a revision costs their place, and can withdraw" {
+  play(() => {
+    ann = joined("ann")
+    tab = ann.open_tab("/applications/{apply(ann, stars)}")
+    _ = apply(joined("bo"), tower)
+    tab.click("Revise")
+    tab.type("Arms for", "Ann Lovell")
+    expect tab.is_visible("While the design stays as it is, you keep your place in line.")
+    tab.click("Number: 1")
+    expect tab.is_visible("This design will take a new place, at the back of the line.")
+    tab.click("Send the revision")
+    expect tab.is_visible("2nd in line") and tab.is_visible("One gold star on blue")
+
+    tab.click("Withdraw")
+    tab.click("Withdraw it")
+    expect tab.texts(css(".history strong"))
+      == ["Withdrawn by ann", "Revised by ann", "Filed by ann"]
+    expect not tab.is_visible("Revise")
+  })
+}
