@@ -57,6 +57,12 @@ pub fn is_clear(design: Design, rivals: [Design], standard: Standard) -> Bool {
   rivals.all(rival => not is_too_close(design, rival, standard))
 }
 
+pub fn count_too_close(design: Design, rivals: [Design], standard: Standard) -> Int {
+  claim (result == 0) == is_clear(design, rivals, standard)
+
+  rivals.count(rival => is_too_close(design, rival, standard))
+}
+
 // Returns each design that's one change away from this one, and clear of all the rivals.
 pub fn clearing_changes(design: Design, rivals: [Design], standard: Standard) -> List<Design> {
   claim every changed in result { differences(changed, design) == 1 }

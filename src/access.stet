@@ -1,7 +1,7 @@
 // Who may see and do what. Applications and their history are private rows, which only the
 // functions here can open. Queries and mutations get them from these.
 import calls
-import server/backend { User }
+import server/backend { Staff, User }
 import server/private_rows { Private }
 import ./records { Application, Step }
 import ./roles
@@ -42,4 +42,41 @@ pub fn own_cases(db: State, user: User) -> List<Case> {
 
 pub fn own_history(db: State, user: User, id: Str) -> List<Step> {
   db.history.all().under(id).values().filter_map(stored => copy own(user, stored))
+}
+
+// ## The office
+
+// This opens anyone's row, so each function that leads here takes a Staff or tests the user's role.
+fn open_any<T: Copy + Owned>(stored: Private<T>) -> T {
+  stored.read(private_rows.read_as(stored.owner)) else panic("that's its owner's reader")
+}
+
+fn open_case(id: Str, stored: Private<Application>) -> Case {
+  Case { id, applicant_id: stored.owner, application: open_any(stored) }
+}
+
+fn open_line(db: State) -> List<Case> {
+  db.applications.all_by(it => it.place).map(row => open_case(row.key(), row.value()))
+}
+
+// The waiting applications, from the front of the line to the back.
+pub fn line(db: State, _staff: Staff) -> List<Case> { open_line(db) }
+
+pub fn line_seen_by(db: State, user: User) -> List<Case>? {
+  claim (result is not none) == (user.role >= roles.Role.researcher.rank())
+
+  if roles.is_in_office(user.role) { open_line(db) } else { none }
+}
+
+// Gives the oldest first.
+pub fn all_cases(db: State, _staff: Staff) -> List<Case> {
+  db.applications.all().map(row => open_case(row.key(), row.value()))
+}
+
+pub fn case(db: State, _staff: Staff, id: Str) -> Case {
+  open_case(id, db.applications.get(id) else fail calls.not_found(no_such_application))
+}
+
+pub fn history(db: State, _staff: Staff, id: Str) -> List<Step> {
+  db.history.all().under(id).map(row => open_any(row.value()))
 }

@@ -4,36 +4,63 @@ import ../share/comparing { Standard }
 import ../share/design { Design }
 
 // Why a design is spoken for.
-pub type Standing = recorded(number: Int)
+pub type Standing = recorded(number: Int) | waiting(id: Text, position: Int)
 
 pub data Rival { standing: Standing, bearer: Text, design: Design }
 
 pub data Findings {
   design: Design,
   standard: Standard,
+  covers_line: Bool,
   too_close: List<Rival>,      // closest first
+  held_up: List<Rival>,        // later applications, which this design has priority over
   nearest_clear: List<Rival>,  // a few that only just pass, for comparison
   changes: List<Design>,       // empty unless something is too close
 }
 
 const most_nearest = 3
 
-pub fn Findings.new(design: Design, rivals: [Rival], standard: Standard) -> Findings {
+// Those `behind` are no obstacle to the design, but they would be to a revision of it, which goes
+// to the back of the line. So the changes clear them too.
+pub fn Findings.new(
+  design: Design,
+  rivals: [Rival],
+  standard: Standard,
+  covers_line: Bool,
+  behind: [Rival] = [],
+) -> Findings {
   claim every rival in rivals {
     result.too_close.has(rival) == (comparing.differences(design, rival.design) < standard)
   }
 
-  too_close = rivals
-    .filter(rival => comparing.is_too_close(design, rival.design, standard))
-    .sorted_by(rival => comparing.differences(design, rival.design))
+  claim every changed in result.changes {
+    comparing.differences(changed, design) == 1
+      and (every rival in rivals { comparing.differences(changed, rival.design) >= standard })
+      and (every rival in behind { comparing.differences(changed, rival.design) >= standard })
+  }
+
+  too_close = closest_first(design, rivals, standard)
   var nearest_clear =
     rivals.filter(rival => comparing.differences(design, rival.design) == standard)
   nearest_clear.truncate(most_nearest)
-  changes: List<Design> = if too_close.is_empty() {
-    []
-  } else {
-    comparing.clearing_changes(design, rivals.map(rival => rival.design), standard)
+  everyone = rivals.map(rival => rival.design) + behind.map(rival => rival.design)
+  Findings {
+    design,
+    standard,
+    covers_line,
+    too_close,
+    held_up: closest_first(design, behind, standard),
+    nearest_clear,
+    changes: if too_close.is_empty() {
+      []
+    } else {
+      comparing.clearing_changes(design, everyone, standard)
+    },
   }
+}
 
-  Findings { design, standard, too_close, nearest_clear, changes }
+fn closest_first(design: Design, rivals: [Rival], standard: Standard) -> List<Rival> {
+  rivals
+    .filter(rival => comparing.is_too_close(design, rival.design, standard))
+    .sorted_by(rival => comparing.differences(design, rival.design))
 }

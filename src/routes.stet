@@ -4,6 +4,7 @@ import server/http
 import ./account
 import ./account_mail
 import ./applications
+import ./cases
 import ./people
 import ./register
 import ./reset
@@ -21,6 +22,7 @@ pub fn config() -> http.Config {
 pub fn add(edit router: backend.Router) {
   account.add_routes(edit router)
   applications.add_routes(edit router)
+  cases.add_routes(edit router)
   people.add_routes(edit router)
   register.add_routes(edit router)
   reset.add_routes(edit router)

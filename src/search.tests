@@ -31,7 +31,7 @@ test "a suggested change clears the design, and none runs into other arms" {
     expect tab.count(css(".changes button")) == 25
     expect not tab.is_visible("Change the emblem to key")
     tab.click("Change the emblem to rose")
-    expect tab.is_visible("Nothing comes too close") and tab.is_checked("Emblem: Rose")
+    expect tab.is_visible("Clear of the register") and tab.is_checked("Emblem: Rose")
     expect tab.texts(css(".nearest a")) == ["Vere", "Keyes"]
     tab.reload()
     expect tab.is_visible("Three gold roses on blue")
@@ -41,7 +41,7 @@ test "a suggested change clears the design, and none runs into other arms" {
 test "the desk works with an empty register, and with an address that makes no sense" {
   play(() => {
     tab = joined("ann").open_tab("/?arms=blue-plain-star-blue-9")
-    expect tab.is_visible("Nothing comes too close") and tab.is_visible("Three gold stars on blue")
+    expect tab.is_visible("Clear of the register") and tab.is_visible("Three gold stars on blue")
   })
 }
 

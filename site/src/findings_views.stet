@@ -4,6 +4,7 @@ import ../../share/comparing
 import ../../share/comparing { Feature }
 import ../../share/design { Design }
 import ../../src/findings { Findings, Rival }
+import ./progress_views { StatusBadge }
 import ./shield { Shield }
 import ./wording
 
@@ -30,14 +31,19 @@ pub view Verdict(findings: Findings, children: view()) {
     <Icon name={if @count == 0 { icons.shield_check } else { icons.shield_alert }}/>
     <div role="status">
       <strong>
-        if @count == 0 {
-          "Nothing comes too close"
-        } else {
-          "Too close to {@count.with_noun("other design", "other designs")}"
+        match (@count, findings.covers_line) {
+          (0, true) => "Nothing comes too close"
+          (0, false) => "Clear of the register"
+          else => "Too close to {@count.with_noun("other design", "other designs")}"
         }
       </strong>
       <p>
-        "At least {findings.standard} of the 5 features must differ from each one in the register."
+        "At least {findings.standard} of the 5 features must differ from "
+        if findings.covers_line {
+          "each design that's recorded or waiting ahead."
+        } else {
+          "any other design. Earlier applications are confidential, so a researcher checks those once you've applied."
+        }
       </p>
     </div>
     children()
@@ -77,6 +83,10 @@ view RivalRow(design: Design, rival: Rival) {
           :recorded(number) => {
             <a href="/register/{number}">{rival.bearer}</a>
             <small>"Register No. {number}"</small>
+          }
+          :waiting(id, position) => {
+            <a href="/cases/{id}">{rival.bearer}</a>
+            <StatusBadge status={:waiting(position)}/>
           }
         }
       </p>

@@ -1,0 +1,61 @@
+// What the office reads about applications.
+import server/backend { Staff }
+import ../share/comparing
+import ./access
+import ./account
+import ./findings { Findings }
+import ./progress
+import ./progress { Event, Summary }
+import ./search
+import ./state { State }
+
+// How many designs a waiting application is too close to.
+pub data Obstacles { recorded: Int, ahead: Int }
+
+pub data ListedCase { summary: Summary, applicant: Text, obstacles: Obstacles? }
+
+// Only a waiting application has findings.
+pub data CaseFile { summary: Summary, applicant: Text, events: List<Event>, findings: Findings? }
+
+// Gives the line in order, and then the other applications, newest first.
+export query list(staff: Staff, db: State) -> List<ListedCase> {
+  recorded = db.register.all().map(row => row.value().design)
+  line = access.line(db, staff)
+  waiting = line.map(case => case.application.proposal.design)
+  var listed = List<ListedCase>()
+  for index, case in line {
+    obstacles = Obstacles {
+      recorded: comparing.count_too_close(waiting[index], recorded, db.standard),
+      ahead: comparing.count_too_close(waiting[index], waiting[..index], db.standard),
+    }
+
+    listed.push(listed_case(db, case, obstacles))
+  }
+
+  for case in reverse access.all_cases(db, staff) {
+    if case.application.stage is not :waiting(_) { listed.push(listed_case(db, case, none)) }
+  }
+
+  listed
+}
+
+fn listed_case(db: State, case: access.Case, obstacles: Obstacles?) -> ListedCase {
+  ListedCase {
+    summary: progress.summary(db, case),
+    applicant: account.name_of(db, case.applicant_id),
+    obstacles,
+  }
+}
+
+export query file(staff: Staff, db: State, id: Text) -> CaseFile {
+  case = access.case(db, staff, id)
+  line = access.line(db, staff)
+  CaseFile {
+    summary: progress.summary(db, case),
+    applicant: account.name_of(db, case.applicant_id),
+    events: progress.events(db, access.history(db, staff, id)),
+    findings: line
+      .find_where(it => it.id == id)
+      .map(index => search.findings_in_line(db, line, index)),
+  }
+}

@@ -1,0 +1,46 @@
+import server/scenarios
+import ../share/design { Design }
+import ./account { joined }
+import ./main { play }
+import ./office
+import ./office { apply, record, researcher, stars, tower }
+
+with scenarios
+
+const five_stars = Design { ..stars, count: 5 }
+
+test "an application is compared with the register and those ahead, and holds up those behind" {
+  play(() => {
+    (rita, ann, bo) = (researcher("rita"), joined("ann"), joined("bo"))
+    _ = record(rita, "Murray", Design { ..stars, emblem_color: :silver })
+    office.withdraw(ann, apply(ann, stars, bearer: "Gone"))
+    _ = apply(ann, five_stars, bearer: "First")
+    id = apply(bo, stars, bearer: "Second")
+    _ = apply(ann, Design { ..stars, emblem: :key }, bearer: "Third")
+
+    listed = rita.send(Server.cases.list())
+    expect listed.map(it => it.summary.proposal.bearer) == ["First", "Second", "Third", "Gone"]
+    expect listed.filter_map(it => it.obstacles).map(it => (it.recorded, it.ahead))
+      == [(0, 0), (1, 1), (0, 1)]
+
+    findings = rita.send(Server.cases.file(id)).findings else panic("it's waiting")
+    expect findings.too_close.map(it => it.bearer) == ["Murray", "First"]
+    expect findings.held_up.map(it => it.bearer) == ["Third"]
+
+    // A revision would go behind Third, so another emblem wouldn't do. That leaves 5 backgrounds
+    // and 6 patterns.
+    expect findings.changes.size == 11 and findings.changes.all(it => it.emblem == :star)
+  })
+}
+
+test "the office's search covers the line, and an applicant's doesn't" {
+  play(() => {
+    (rita, ann, bo) = (researcher("rita"), joined("ann"), joined("bo"))
+    id = apply(ann, tower)
+    expect rita.send(Server.search.look_up(tower)).too_close.map(it => it.standing)
+      == [:waiting(id, 1)]
+    expect bo.send(Server.search.look_up(tower)).too_close.is_empty()
+    expect bo.send(Server.cases.list()) fails e and e.kind is :forbidden
+    expect ann.send(Server.cases.file(id)) fails e and e.kind is :forbidden
+  })
+}
