@@ -1,7 +1,7 @@
 // Who may see and do what. Applications and their history are private rows, which only the
 // functions here can open. Queries and mutations get them from these.
 import calls
-import server/backend { Staff, User }
+import server/backend { Staff, Tx, User }
 import server/private_rows { Private }
 import ./records { Application, Step }
 import ./roles
@@ -56,7 +56,14 @@ fn open_case(id: Str, stored: Private<Application>) -> Case {
 }
 
 fn open_line(db: State) -> List<Case> {
-  db.applications.all_by(it => it.place).map(row => open_case(row.key(), row.value()))
+  // The index leaves out nobody who is waiting.
+  claim every id: Text {
+    if db.applications.row(id) is some(stored) and open_any(stored).stage is :waiting(_) {
+      result.has(open_case(id, stored))
+    }
+  }
+
+  db.applications.all_by(it => it.place).to_list().map(((id, stored)) => open_case(id, stored))
 }
 
 // The waiting applications, from the front of the line to the back.
@@ -75,6 +82,15 @@ pub fn all_cases(db: State, _staff: Staff) -> List<Case> {
 
 pub fn case(db: State, _staff: Staff, id: Str) -> Case {
   open_case(id, db.applications.get(id) else fail calls.not_found(no_such_application))
+}
+
+pub fn case_to_decide(db: State, staff: Staff, tx: Tx, id: Str) -> Case {
+  found = case(db, staff, id)
+  if found.applicant_id == tx.user_id {
+    fail calls.forbidden("This is your own application, so another researcher has to decide it.")
+  }
+
+  found
 }
 
 pub fn history(db: State, _staff: Staff, id: Str) -> List<Step> {

@@ -55,7 +55,7 @@ fn set_up_users(name: Str) -> Customer {
     people: [user],
     staff: [copy admin, copy clerk],  // They may see every user's data.
     staff_only: [
-      "/_calls/people/*", "/_calls/cases/*", "/_calls/register/enter",
+      "/_calls/people/*", "/_calls/cases/*", "/_calls/decisions/*", "/_calls/register/enter",
       "/_calls/register/existing_arms", "/_calls/register/correct", "/_calls/register/remove",
       "/_calls/account/check_in_office",
     ],

@@ -69,6 +69,8 @@ export mutation withdraw(user: User, edit db: State, edit tx: Tx, seen: Seen<Wit
 fn check_is_open(stage: Stage) {
   match stage {
     :waiting(_) => {}
+    :approved(_) =>
+      fail calls.invalid("This application has been approved, so it can't be changed.")
     :withdrawn => fail calls.invalid("This application has been withdrawn.")
   }
 }

@@ -2,11 +2,13 @@
 import calls { Edit, Seen }
 import server/scenarios { TestClient }
 import ../share/design { Design }
+import ./decisions { Filing }
 import ./people { invited }
 import ./progress { Status }
 import ./records { Proposal }
 import ./register { ExistingArms }
 import ./applications
+import ./cases
 
 pub const stars = Design {
   background: :blue,
@@ -53,4 +55,14 @@ pub fn revise(applicant: TestClient, id: Str, proposal: Proposal) {
 pub fn withdraw(applicant: TestClient, id: Str) {
   proposal = applicant.send(Server.applications.one(id)).summary.proposal
   applicant.send(Server.applications.withdraw(Seen.of(applications.Withdrawal { id, proposal })))
+}
+
+// The application as a researcher sees it now.
+pub fn filing(staff: TestClient, id: Str) -> Seen<Filing> {
+  summary = staff.send(Server.cases.file(id)).summary
+  Seen.of(Filing { id, proposal: summary.proposal, since: summary.since })
+}
+
+pub fn approve(staff: TestClient, id: Str) -> Int {
+  staff.send(Server.decisions.approve(filing(staff, id)))
 }

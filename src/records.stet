@@ -28,7 +28,7 @@ pub type Statement = Text where it.char_count() <= 2_000, "Keep the statement to
 pub data Proposal { bearer: Bearer, statement: Statement, design: Design }
 
 // A place is like a ticket from a roll: the lower number came first, and none is given twice.
-pub type Stage = waiting(place: Int) | withdrawn
+pub type Stage = waiting(place: Int) | approved(entry: Int) | withdrawn
 
 // `since` is when it reached its stage.
 pub data Application { proposal: Proposal, stage: Stage, since: Moment }

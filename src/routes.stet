@@ -5,6 +5,7 @@ import ./account
 import ./account_mail
 import ./applications
 import ./cases
+import ./decisions
 import ./people
 import ./register
 import ./reset
@@ -23,6 +24,7 @@ pub fn add(edit router: backend.Router) {
   account.add_routes(edit router)
   applications.add_routes(edit router)
   cases.add_routes(edit router)
+  decisions.add_routes(edit router)
   people.add_routes(edit router)
   register.add_routes(edit router)
   reset.add_routes(edit router)

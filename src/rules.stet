@@ -1,6 +1,8 @@
 // The rules about applications, which `State.rules` applies to every change. They're written apart
 // from the mutations, and share none of their checks.
 import server/private_rows { Private }
+import ../share/comparing { differences }
+import ../share/design { Design }
 import ./records { Application }
 import ./state { State }
 
@@ -9,12 +11,101 @@ fn opened(stored: Private<Application>) -> Application {
   stored.read(private_rows.read_as(stored.owner)) else panic("that's its owner's reader")
 }
 
+// Each granted entry is compared with the register as it ends up, so this also covers two that
+// arrive in one change.
+pub fn grants_are_distinct(before: State, after: State) -> Bool {
+  after.register.all_changes(before.register, (number, _, new_entry) => {
+    entry = new_entry else return true
+    entry.origin is :existing(_) or stands_apart(after, number, entry.design)
+  })
+}
+
+fn stands_apart(db: State, number: Int, design: Design) -> Bool {
+  claim result == (every other: Int {
+    if other != number and db.register.row(other) is some(entry) {
+      differences(design, entry.design) >= db.standard
+    }
+  })
+
+  for row in db.register.all() {
+    if row.key() != number and differences(design, row.value().design) < db.standard {
+      return false
+    }
+  }
+
+  true
+}
+
+pub fn earlier_has_priority(before: State, after: State) -> Bool {
+  after.applications.all_changes(before.applications, (_, old_row, new_row) => {
+    if opened(new_row else return true).stage is not :approved(_) { return true }
+    was = opened(old_row else return false)
+    was.stage is :waiting(place) and is_first_with(before, was.proposal.design, place)
+  })
+}
+
+fn is_first_with(db: State, design: Design, place: Int) -> Bool {
+  claim result == (every id: Text {
+    if db.applications.row(id) is some(row)
+        and opened(row).stage is :waiting(earlier)
+        and earlier < place {
+      differences(design, opened(row).proposal.design) >= db.standard
+    }
+  })
+
+  for row in db.applications.all() {
+    other = opened(row.value())
+    is_ahead = other.stage is :waiting(other_place) and other_place < place
+    if is_ahead and differences(design, other.proposal.design) < db.standard { return false }
+  }
+
+  true
+}
+
+// An approval and its entry in the register come together, and agree.
+pub fn grants_match_approvals(before: State, after: State) -> Bool {
+  has_entries = after.applications.all_changes(before.applications, (id, _, new_row) => {
+    now = opened(new_row else return true)
+    :approved(number) = now.stage else return true
+    entry = after.register.get(number) else return false
+    not before.register.has(number)
+      and entry.origin == :granted(id)
+      and entry.design == now.proposal.design
+      and entry.bearer == now.proposal.bearer
+  })
+
+  has_entries and after.register.all_changes(before.register, (number, _, new_entry) => {
+    :granted(id) = (new_entry else return true).origin else return true
+    opened(after.applications.get(id) else return false).stage == :approved(number)
+  })
+}
+
 pub fn only_applicants_apply(before: State, after: State, user_id: Str) -> Bool {
   after.applications.all_changes(before.applications, (_, old_row, new_row) => {
     row = new_row else return false
-    row.owner == user_id and (old_row?.owner else user_id) == user_id
+    (old_row?.owner else row.owner) == row.owner
+      and (is_decided(opened(row)) or row.owner == user_id)
   })
 }
+
+pub fn only_researchers_decide(
+  before: State,
+  after: State,
+  user_id: Str,
+  is_in_office: Bool,
+) -> Bool {
+  after.applications.all_changes(before.applications, (_, old_row, new_row) => {
+    row = new_row else return true
+    if not is_decided(opened(row)) { return true }
+    was = opened(old_row else return false)
+    is_in_office
+      and row.owner != user_id
+      and was.stage is :waiting(_)
+      and was.proposal == opened(row).proposal
+  })
+}
+
+fn is_decided(application: Application) -> Bool { application.stage is :approved(_) }
 
 // A design keeps the place that it had, or else takes one that has never been given.
 pub fn nobody_jumps_the_line(before: State, after: State) -> Bool {

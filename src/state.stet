@@ -79,6 +79,30 @@ pub State is saved_state.Stored {
     kept_grants = tx.keeps_rule("granted arms are never changed or removed", grants_last)
     proved require kept_grants
 
+    kept_distance = tx.keeps_rule(
+      "no design is approved while it's too close to recorded arms",
+      rules.grants_are_distinct(before, after),
+    )
+    proved require kept_distance
+
+    kept_priority = tx.keeps_rule(
+      "no design is approved while it's too close to one that's waiting ahead",
+      rules.earlier_has_priority(before, after),
+    )
+    proved require kept_priority
+
+    kept_matching = tx.keeps_rule(
+      "the arms that are granted are those that were approved",
+      rules.grants_match_approvals(before, after),
+    )
+    proved require kept_matching
+
+    kept_deciders = tx.keeps_rule(
+      "only a researcher decides an application, as it stands, and never their own",
+      rules.only_researchers_decide(before, after, tx.user_id, is_in_office),
+    )
+    proved require kept_deciders
+
     kept_ownership = tx.keeps_rule(
       "only its applicant files, revises or withdraws an application",
       rules.only_applicants_apply(before, after, tx.user_id),

@@ -90,3 +90,61 @@ test "an approved or withdrawn application never changes" {
   expect broken_by("ann", before, db => force(edit db, "ann", stars, :waiting(1)))
     .contains("never changes")
 }
+
+// Approves an application and records `design` for it, with none of a mutation's checks.
+fn force_grant(edit db: State, applicant: Str, design: Design, number: Int) {
+  force(edit db, applicant, design, :approved(number))
+  db.register.put(number, Entry {
+    ..existing(design),
+    bearer: "The Lovells",
+    origin: :granted(applicant),
+  })
+}
+
+test "no design is approved while it's too close to recorded arms" {
+  var before = two_waiting(tower)
+  before.register.put(1, existing(Design { ..stars, count: 1, emblem: :key }))
+  expect broken_by("rita", before, db => force_grant(edit db, "ann", stars, 2)) == ""
+  before.standard = 3
+  expect broken_by("rita", before, db => force_grant(edit db, "ann", stars, 2))
+    .contains("recorded arms")
+}
+
+test "two close designs aren't approved in one change" {
+  refusal = broken_by("rita", two_waiting(stars), db => {
+    force_grant(edit db, "ann", stars, 1)
+    force_grant(edit db, "bo", stars, 2)
+  })
+
+  expect refusal.contains("recorded arms")
+}
+
+test "no design is approved while it's too close to one that's waiting ahead" {
+  before = two_waiting(stars)
+  expect broken_by("rita", before, db => force_grant(edit db, "ann", stars, 1)) == ""
+  expect broken_by("rita", before, db => force_grant(edit db, "bo", stars, 1))
+    .contains("waiting ahead")
+}
+
+test "the arms that are granted are those that were approved" {
+  (before, rule) = (two_waiting(tower), "those that were approved")
+  expect broken_by("rita", before, db => force(edit db, "ann", stars, :approved(1))).contains(rule)
+  grant = Entry { ..existing(tower), bearer: "The Lovells", origin: :granted("ann") }
+  expect broken_by("rita", before, db => db.register.put(1, grant)).contains(rule)
+  refusal = broken_by("rita", before, db => {
+    force(edit db, "ann", stars, :approved(1))
+    db.register.put(1, grant)
+  })
+
+  expect refusal.contains(rule)
+}
+
+test "only a researcher decides an application, as it stands, and never their own" {
+  var before = State {}
+  force(edit before, "rita", stars, :waiting(1))
+  expect broken_by("reg", before, db => force_grant(edit db, "rita", stars, 1)) == ""
+  expect broken_by("rita", before, db => force_grant(edit db, "rita", stars, 1))
+    .contains("never their own")
+  expect broken_by("reg", before, db => force_grant(edit db, "rita", tower, 1))
+    .contains("as it stands")
+}

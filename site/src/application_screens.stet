@@ -8,7 +8,7 @@ import ../../src/progress { Summary }
 import ../../src/search
 import ./findings_views { TooClose, Verdict }
 import ./layout { Shell }
-import ./progress_views { History, StatusBadge }
+import ./progress_views { Granted, History, StatusBadge }
 import ./shield { Portrait, Shield }
 import ./wording
 
@@ -48,7 +48,7 @@ view ApplicationScreen(id: Text) at "/applications/{id}" in Shell {
       <p class="eyebrow">"Your application"</p>
       <h1>{@summary.proposal.bearer} " " <StatusBadge status={@summary.status}/></h1>
     </hgroup>
-    if @summary.status is not :withdrawn {
+    if @summary.status is :waiting(_) {
       <WithdrawButton seen={Withdrawal { id, proposal: @summary.proposal }}/>
       if not @me.is_in_office {
         <a class="button primary" href="/applications/{id}/revise">"Revise"</a>
@@ -68,6 +68,7 @@ view ApplicationScreen(id: Text) at "/applications/{id}" in Shell {
     <div class="stack">
       match @summary.status {
         :waiting(position) => <Waiting summary={@summary} ahead={position - 1}/>
+        :approved(entry) => <Granted entry={entry} since={@summary.since}/>
         :withdrawn => <p class="alert">
           "You withdrew this application on {locale.moment_date(@summary.since, :long)}."
         </p>

@@ -7,6 +7,7 @@ import ./wording
 pub view StatusBadge(status: Status) {
   match status {
     :waiting(position) => <span class="badge hue-1">"{ordinal(position)} in line"</span>
+    :approved(_) => <span class="badge success">"Approved"</span>
     :withdrawn => <span class="badge">"Withdrawn"</span>
   }
 }
@@ -26,6 +27,16 @@ pub fn ordinal(number: Int) -> Text {
 expect [1, 2, 3, 4, 11, 12, 21, 113].map(ordinal).join(" ")
   == "1st 2nd 3rd 4th 11th 12th 21st 113th"
 
+pub view Granted(entry: Int, since: Moment) {
+  <div class="card stack granted">
+    <h2>"These arms are granted"</h2>
+    <p>
+      "They were approved on {locale.moment_date(since, :long)}, and are No. {entry} in the register."
+    </p>
+    <a class="button" href="/register/{entry}">"See the entry"</a>
+  </div>
+}
+
 // The newest comes first.
 pub view History(events: [Event]) {
   <div class="stack">
@@ -40,6 +51,7 @@ view HistoryRow(entry: Event) {
   live title = match entry.happening {
     :filed => "Filed"
     :revised => "Revised"
+    :approved => "Approved"
     :withdrawn => "Withdrawn"
   }
 

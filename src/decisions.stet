@@ -1,0 +1,91 @@
+// A researcher's decisions. Changes take effect one at a time, so what's checked here is still true
+// when it's saved, however many researchers press Approve at once.
+import calls { Seen }
+import server/backend { Staff, Tx }
+import ../share/comparing
+import ../share/design { Design }
+import ./access
+import ./access { Case }
+import ./line
+import ./records { Entry, Proposal }
+import ./state { State }
+
+// An application as a researcher saw it when they decided.
+pub data Filing { key id: Text, proposal: Proposal, since: Moment }
+
+// Returns the number of the new entry in the register.
+export mutation approve(staff: Staff, edit db: State, edit tx: Tx, seen: Seen<Filing>) -> Int {
+  (case, place) = undecided_case(db, staff, tx, seen)
+  Proposal { bearer, design, .. } = case.application.proposal
+  check_clear_of_register(db, design)
+  check_has_priority(access.line(db, staff), design, place, db.standard)
+
+  db.last_entry += 1
+  number = db.last_entry
+  db.register.insert(number, Entry {
+    bearer,
+    design,
+    origin: :granted(case.id),
+    recorded_at: tx.now,
+  })
+
+  line.move(edit db, edit tx, case, :approved(number))
+  number
+}
+
+// Returns the application and its place, if it's still waiting just as the researcher saw it.
+fn undecided_case(db: State, staff: Staff, tx: Tx, seen: Seen<Filing>) -> (Case, Int) {
+  case = access.case_to_decide(db, staff, tx, seen.value.id)
+  place = match case.application.stage {
+    :waiting(place) => place
+    :approved(_) => fail calls.invalid("This application has already been approved.")
+    :withdrawn => fail calls.invalid("The applicant has withdrawn this application.")
+  }
+
+  filing = Filing {
+    id: case.id,
+    proposal: case.application.proposal,
+    since: case.application.since,
+  }
+
+  seen.check_unchanged(
+    filing,
+    message: "The applicant has changed this since you saw it. Look it over again.",
+  )
+  (case, place)
+}
+
+fn check_clear_of_register(db: State, design: Design) {
+  // The rules would all hold if nothing were ever approved, so this says exactly when it refuses.
+  claim succeeds == (every number: Int {
+    if db.register.row(number) is some(entry) {
+      comparing.differences(design, entry.design) >= db.standard
+    }
+  })
+
+  for row in db.register.all() {
+    if comparing.is_too_close(design, row.value().design, db.standard) {
+      fail calls.invalid(
+        "This can't be approved. It's too close to the arms of {row.value().bearer}, No. {row.key()} in the register."
+      )
+    }
+  }
+}
+
+fn check_has_priority(waiting: [Case], design: Design, place: Int, standard: comparing.Standard) {
+  claim succeeds == (every other in waiting {
+    if other.application.stage is :waiting(earlier) and earlier < place {
+      comparing.differences(design, other.application.proposal.design) >= standard
+    }
+  })
+
+  for other in waiting {
+    proposal = other.application.proposal
+    is_ahead = other.application.stage is :waiting(other_place) and other_place < place
+    if is_ahead and comparing.is_too_close(design, proposal.design, standard) {
+      fail calls.invalid(
+        "This can't be approved yet. It's too close to the application for {proposal.bearer}, which came first."
+      )
+    }
+  }
+}

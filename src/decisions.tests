@@ -1,0 +1,119 @@
+import tasks
+import server/scenarios
+import ./account { joined, signed_in }
+import ./main { play }
+import ./office
+import ./office {
+  apply, approve, filing, proposal_for, record, researcher, stars, status_of, tower,
+}
+import ./people { invited }
+import ./register
+import ./applications
+
+with scenarios
+
+const five_stars = Design { ..stars, count: 5 }
+
+test "approved arms join the register, where everyone sees them and nobody can change them" {
+  play(() => {
+    (rita, ann, bo) = (researcher("rita"), joined("ann"), joined("bo"))
+    _ = record(rita, "Murray", Design { ..five_stars, emblem_color: :silver })
+    id = apply(ann, stars)
+    expect approve(rita, id) == 2 and status_of(ann, id) == :approved(2)
+    arms = bo.send(Server.register.entry(2))
+    expect arms.design == stars and arms.bearer == "The Lovells" and arms.source is none
+
+    expect approve(rita, id) fails e and e.message.contains("already been approved")
+    expect office.revise(ann, id, proposal_for(tower)) fails e and e.message.contains("approved")
+    expect office.withdraw(ann, id) fails e and e.message.contains("approved")
+    expect rita.send(Server.register.remove(Seen.of(arms))) fails e and e.kind is :forbidden
+  })
+}
+
+test "arms that were entered after an application was filed still stop it" {
+  play(() => {
+    rita = researcher("rita")
+    id = apply(joined("ann"), stars)
+    _ = record(rita, "Vere", five_stars)
+    expect approve(rita, id) fails e and e.message.contains("too close to the arms of Vere, No. 1")
+  })
+}
+
+test "the earlier of two clashing applications has priority, until it's revised or withdrawn" {
+  play(() => {
+    (rita, ann, bo) = (researcher("rita"), joined("ann"), joined("bo"))
+    (first, second) = (apply(ann, five_stars, bearer: "Ann"), apply(bo, stars))
+    expect approve(rita, second) fails e and e.message.contains("for Ann, which came first")
+    if each(true, false) {
+      office.revise(ann, first, proposal_for(Design { ..stars, count: 6 }))
+    } else {
+      office.withdraw(ann, first)
+    }
+
+    expect approve(rita, first) fails _
+    expect approve(rita, second) == 1
+  })
+}
+
+test "an application that clashes with nothing needn't wait its turn" {
+  play(() => {
+    _ = apply(joined("ann"), stars)
+    expect approve(researcher("rita"), apply(joined("bo"), tower)) == 1
+  })
+}
+
+test "when researchers approve clashing applications at once, only the first is granted" {
+  play(() => {
+    (ann, staff) = (joined("ann"), ["rita", "rolf", "ruth", "ravi"].map(name => researcher(name)))
+    ids = [1, 2, 3].map(count => apply(ann, Design { ..stars, count }))
+    approvals = [2, 1, 0, 0].map(i => Server.decisions.approve(filing(staff[0], ids[i])))
+    simulate(only: [], () => {
+      replies = tasks.map_index(4, i => staff[i].post_call(approvals[i]))
+      expect replies.count(reply => reply.status() == 200) == 1
+      expect ann.send(Server.register.list()).map(it => it.design.count) == [1]
+    })
+  })
+}
+
+test "an approval and a revision at once never grant a design that the researcher didn't see" {
+  play(() => {
+    (rita, ann) = (researcher("rita"), joined("ann"))
+    id = apply(ann, stars)
+    approval = Server.decisions.approve(filing(rita, id))
+    revision =
+      Server.applications.revise(id, calls.Edit.of(proposal_for(stars), proposal_for(tower)))
+    simulate(only: [], () => {
+      replies = tasks.map_index(2, i => if i == 0 {
+        rita.post_call(approval)
+      } else {
+        ann.post_call(revision)
+      })
+
+      expect replies.count(reply => reply.status() == 200) == 1
+      expect ann.send(Server.register.list()).all(it => it.design == stars)
+    })
+  })
+}
+
+test "an approval is saved whole and once, even if the server crashes or its disk fails" {
+  play(() => {
+    (rita, ann) = (researcher("rita"), joined("ann"))
+    id = apply(ann, stars)
+    (same_call, approval) =
+      (rita.with_header("idempotency-key", "k1"), Server.decisions.approve(filing(rita, id)))
+    _ = simulate(() => same_call.post_call(approval))
+    expect same_call.send(approval) == 1
+    expect status_of(ann, id) == :approved(1) and ann.send(Server.register.list()).size == 1
+  })
+}
+
+test "an applicant can't approve their own arms, even after joining the office" {
+  play(() => {
+    (rita, (ann, ann_id)) = (researcher("rita"), invited("ann"))
+    approval = Server.decisions.approve(filing(rita, apply(ann, stars)))
+    expect ann.send(approval) fails e and e.kind is :forbidden
+    signed_in("admin").send(Server.people.set_role(ann_id, :researcher))
+    expect ann.send(approval) fails e and e.message.contains("your own application")
+    expect rita.send(approval) == 1
+  })
+}
