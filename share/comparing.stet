@@ -12,6 +12,9 @@ pub table Feature | label: Str {
 // How many features the office requires to differ.
 pub type Standard = Int where 1 <= it <= 5, "Choose from 1 to 5 features."
 
+// How many changes a researcher may attach to their advice.
+pub const most_offered = 3
+
 pub fn differs_in(a: Design, b: Design, feature: Feature) -> Bool {
   match feature {
     :background => a.background != b.background

@@ -76,6 +76,9 @@ h1 .badge { font-family: var(--font-sans); font-size: 0.85rem; letter-spacing: 0
 .gallery > a { --shield-width: 7rem; display: grid; align-content: start; justify-items: center; gap: 0.5rem; color: inherit; text-align: center; text-decoration: none; overflow-wrap: anywhere }
 .gallery > a:hover { border-color: var(--primary-text) }
 .granted { align-items: start; justify-items: start; border-color: transparent; background: var(--success-soft) }
+.advice { border-color: transparent; background: var(--warning-soft) }
+.offers { grid-template-columns: repeat(auto-fill, minmax(11rem, 1fr)) }
+.offers > a { --shield-width: 5.5rem }
 .history { --shield-width: 2rem; display: grid; gap: 1rem; margin: 0; padding: 0; list-style: none }
 .history > li { display: flex; align-items: start; gap: 0.75rem; margin: 0 }
 .history small { display: block; color: var(--muted-foreground) }

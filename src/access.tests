@@ -14,7 +14,7 @@ test "each route keeps users apart" with scenarios {
   access_test.run(play, set_up_users, [
     :shared("/_calls/account/join"),
     :shared("/_calls/reset/*"),
-    :shared("/_calls/search/look_up"),
+    :shared("/_calls/search/*"),
     :shared("/_calls/register/list"),
     :shared("/_calls/register/entry"),
   ])

@@ -35,6 +35,7 @@ export mutation file(user: User, edit db: State, edit tx: Tx, proposal: Proposal
 }
 
 // Priority belongs to the design, so a new one goes to the back, while new wording keeps its place.
+// A returned application has no place to keep.
 export mutation revise(
   user: User,
   edit db: State,
@@ -68,7 +69,7 @@ export mutation withdraw(user: User, edit db: State, edit tx: Tx, seen: Seen<Wit
 
 fn check_is_open(stage: Stage) {
   match stage {
-    :waiting(_) => {}
+    :waiting(_) | :returned(_) => {}
     :approved(_) =>
       fail calls.invalid("This application has been approved, so it can't be changed.")
     :withdrawn => fail calls.invalid("This application has been withdrawn.")

@@ -5,6 +5,7 @@ import ../share/design { Design }
 import ./account { joined }
 import ./applications
 import ./main { play }
+import ./office
 import ./office { apply, record, researcher, stars, tower }
 
 with scenarios, test_tabs
@@ -58,5 +59,29 @@ test "an applicant is warned before a revision costs their place, and can withdr
     expect tab.texts(css(".history strong"))
       == ["Withdrawn by ann", "Revised by ann", "Filed by ann"]
     expect not tab.is_visible("Revise")
+  })
+}
+
+test "an applicant reads the advice, takes a suggested change, and is granted their arms" {
+  play(() => {
+    (rita, ann) = (researcher("rita"), joined("ann"))
+    _ = record(rita, "Vere", Design { ..stars, count: 5 })
+    id = apply(ann, stars)
+    tab = ann.open_tab("/applications/{id}")
+    office.send_back(rita, id, "Vere bears five of these.", changes: [
+      Design { ..stars, background: :green },
+    ])
+    wait(15s)
+    expect tab.texts(css(".advice .prose")) == ["Vere bears five of these."]
+    expect tab.texts(css(".too-close a")) == ["Vere"]
+    tab.click("Change the background to green")
+    tab.click("Send the revision")
+    expect tab.is_visible("1st in line") and tab.is_visible("Three gold stars on green")
+
+    _ = office.approve(rita, id)
+    wait(15s)
+    tab.click("See the entry")
+    expect tab.is_visible("Vert, three mullets Or")
+      and tab.is_visible("Granted by this office on March 1, 2027.")
   })
 }

@@ -49,13 +49,10 @@ fn listed_case(db: State, case: access.Case, obstacles: Obstacles?) -> ListedCas
 
 export query file(staff: Staff, db: State, id: Text) -> CaseFile {
   case = access.case(db, staff, id)
-  line = access.line(db, staff)
   CaseFile {
     summary: progress.summary(db, case),
     applicant: account.name_of(db, case.applicant_id),
     events: progress.events(db, access.history(db, staff, id)),
-    findings: line
-      .find_where(it => it.id == id)
-      .map(index => search.findings_in_line(db, line, index)),
+    findings: search.findings_for(db, staff, id),
   }
 }

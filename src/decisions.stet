@@ -7,7 +7,8 @@ import ../share/design { Design }
 import ./access
 import ./access { Case }
 import ./line
-import ./records { Entry, Proposal }
+import ./records { Advice, Entry, Proposal }
+import ./search
 import ./state { State }
 
 // An application as a researcher saw it when they decided.
@@ -33,11 +34,30 @@ export mutation approve(staff: Staff, edit db: State, edit tx: Tx, seen: Seen<Fi
   number
 }
 
+export mutation return_with_advice(
+  staff: Staff,
+  edit db: State,
+  edit tx: Tx,
+  seen: Seen<Filing>,
+  advice: Advice,
+) {
+  (case, _) = undecided_case(db, staff, tx, seen)
+  clearing = search.findings_for(db, staff, case.id)?.changes else []
+  if not advice.changes.all(changed => clearing.has(changed)) {
+    fail calls.invalid(
+      "One of the changes that you chose wouldn't clear this design now. Choose again."
+    )
+  }
+
+  line.move(edit db, edit tx, case, :returned(advice))
+}
+
 // Returns the application and its place, if it's still waiting just as the researcher saw it.
 fn undecided_case(db: State, staff: Staff, tx: Tx, seen: Seen<Filing>) -> (Case, Int) {
   case = access.case_to_decide(db, staff, tx, seen.value.id)
   place = match case.application.stage {
     :waiting(place) => place
+    :returned(_) => fail calls.invalid("This application has already been returned.")
     :approved(_) => fail calls.invalid("This application has already been approved.")
     :withdrawn => fail calls.invalid("The applicant has withdrawn this application.")
   }

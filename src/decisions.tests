@@ -1,3 +1,4 @@
+import calls { Edit }
 import tasks
 import server/scenarios
 import ./account { joined, signed_in }
@@ -80,8 +81,7 @@ test "an approval and a revision at once never grant a design that the researche
     (rita, ann) = (researcher("rita"), joined("ann"))
     id = apply(ann, stars)
     approval = Server.decisions.approve(filing(rita, id))
-    revision =
-      Server.applications.revise(id, calls.Edit.of(proposal_for(stars), proposal_for(tower)))
+    revision = Server.applications.revise(id, Edit.of(proposal_for(stars), proposal_for(tower)))
     simulate(only: [], () => {
       replies = tasks.map_index(2, i => if i == 0 {
         rita.post_call(approval)
@@ -115,5 +115,52 @@ test "an applicant can't approve their own arms, even after joining the office" 
     signed_in("admin").send(Server.people.set_role(ann_id, :researcher))
     expect ann.send(approval) fails e and e.message.contains("your own application")
     expect rita.send(approval) == 1
+  })
+}
+
+test "a returned application holds nobody up, and goes to the back when it's sent again" {
+  play(() => {
+    (rita, ann, bo) = (researcher("rita"), joined("ann"), joined("bo"))
+    (first, second) = (apply(ann, stars), apply(bo, stars, bearer: "Bo"))
+    office.send_back(rita, first, "Give your full name.")
+    expect status_of(ann, first) == :returned(Advice { text: "Give your full name.", changes: [] })
+    expect approve(rita, first) fails e and e.message.contains("already been returned")
+
+    office.revise(ann, first, proposal_for(stars))
+    expect status_of(ann, first) == :waiting(2)
+    expect approve(rita, first) fails e and e.message.contains("for Bo, which came first")
+    expect approve(rita, second) == 1
+  })
+}
+
+test "a researcher can only offer a change that clears the register and the whole line" {
+  play(() => {
+    (rita, ann) = (researcher("rita"), joined("ann"))
+    _ = record(rita, "Vere", five_stars)
+    id = apply(ann, stars)
+    _ = apply(joined("bo"), Design { ..stars, emblem: :key, pattern: :across })
+    for unfit in [Design { ..stars, count: 4 }, Design { ..stars, emblem: :key }, tower] {
+      expect office.send_back(rita, id, "Try this.", changes: [unfit]) fails e
+        and e.message.contains("wouldn't clear")
+    }
+
+    roses = Design { ..stars, emblem: :rose }
+    office.send_back(rita, id, "Try this.", changes: [roses])
+    office.revise(ann, id, proposal_for(roses))
+    expect approve(rita, id) == 2
+  })
+}
+
+test "a late return doesn't undo an application that has been sent again" {
+  play(() => {
+    (rita, ann) = (researcher("rita"), joined("ann"))
+    id = apply(ann, stars)
+    late =
+      Server.decisions.return_with_advice(filing(rita, id), Advice { text: "No.", changes: [] })
+    expect ann.send(late) fails e and e.kind is :forbidden
+    scenarios.wait(1m)
+    office.send_back(researcher("rolf"), id, "Not yet.")
+    office.revise(ann, id, proposal_for(stars))
+    expect rita.send(late) fails e and e.message.contains("changed this since you saw it")
   })
 }

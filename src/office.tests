@@ -5,6 +5,7 @@ import ../share/design { Design }
 import ./decisions { Filing }
 import ./people { invited }
 import ./progress { Status }
+import ./records
 import ./records { Proposal }
 import ./register { ExistingArms }
 import ./applications
@@ -65,4 +66,11 @@ pub fn filing(staff: TestClient, id: Str) -> Seen<Filing> {
 
 pub fn approve(staff: TestClient, id: Str) -> Int {
   staff.send(Server.decisions.approve(filing(staff, id)))
+}
+
+pub fn send_back(staff: TestClient, id: Str, text: Str, changes: List<Design> = []) {
+  staff.send(Server.decisions.return_with_advice(filing(staff, id), records.Advice {
+    text,
+    changes,
+  }))
 }

@@ -3,21 +3,26 @@ import ../share/design { Design }
 import ./access { Case }
 import ./account
 import ./line
-import ./records { Proposal, Stage, Step }
+import ./records { Advice, Proposal, Step }
 import ./state { State }
 
 // `position` is 1 at the front of the line.
-pub type Status = waiting(position: Int) | approved(entry: Int) | withdrawn
+pub type Status =
+  | waiting(position: Int)
+  | returned(advice: Advice)
+  | approved(entry: Int)
+  | withdrawn
 
 pub data Summary { key id: Text, proposal: Proposal, status: Status, since: Moment }
 
-pub type Happening = filed | revised | approved | withdrawn
+pub type Happening = filed | revised | returned(advice: Text) | approved | withdrawn
 
 pub data Event { at: Moment, actor: Text, design: Design, happening: Happening }
 
 pub fn summary(db: State, case: Case) -> Summary {
   status: Status = match case.application.stage {
     :waiting(place) => :waiting(line.count_ahead(db, place) + 1)
+    :returned(advice) => :returned(advice)
     :approved(entry) => :approved(entry)
     :withdrawn => :withdrawn
   }
@@ -35,6 +40,7 @@ pub fn events(db: State, history: [Step]) -> List<Event> {
   for i, step in history {
     happening: Happening = match step.stage {
       :waiting(_) => if i == 0 { :filed } else { :revised }
+      :returned(advice) => :returned(advice.text)
       :approved(_) => :approved
       :withdrawn => :withdrawn
     }

@@ -1,4 +1,5 @@
 // The rows that the server saves. A form shows the message that follows each `where`.
+import ../share/comparing { most_offered }
 import ../share/design { Design }
 
 pub type UserName = Text
@@ -27,8 +28,18 @@ pub type Statement = Text where it.char_count() <= 2_000, "Keep the statement to
 // What an applicant asks for.
 pub data Proposal { bearer: Bearer, statement: Statement, design: Design }
 
+pub type AdviceText = Text
+  where not it.is_blank() and it.char_count() <= 2_000,
+    "Give the applicant some advice, in up to 2,000 characters."
+
+// Whatever is missing from a full list of changes would point to a confidential design, so a
+// researcher only passes on a few.
+pub type OfferedChanges = List<Design> where it.size <= most_offered, "Offer up to three changes."
+
+pub data Advice { text: AdviceText, changes: OfferedChanges }
+
 // A place is like a ticket from a roll: the lower number came first, and none is given twice.
-pub type Stage = waiting(place: Int) | approved(entry: Int) | withdrawn
+pub type Stage = waiting(place: Int) | returned(advice: Advice) | approved(entry: Int) | withdrawn
 
 // `since` is when it reached its stage.
 pub data Application { proposal: Proposal, stage: Stage, since: Moment }

@@ -105,7 +105,7 @@ pub fn only_researchers_decide(
   })
 }
 
-fn is_decided(application: Application) -> Bool { application.stage is :approved(_) }
+fn is_decided(application: Application) -> Bool { application.stage is :approved(_) | :returned(_) }
 
 // A design keeps the place that it had, or else takes one that has never been given.
 pub fn nobody_jumps_the_line(before: State, after: State) -> Bool {
@@ -120,5 +120,8 @@ pub fn nobody_jumps_the_line(before: State, after: State) -> Bool {
 }
 
 pub fn closed_stay_closed(before: State, after: State) -> Bool {
-  after.applications.all_old_rows(before.applications, row => opened(row).stage is :waiting(_))
+  after.applications.all_old_rows(
+    before.applications,
+    row => opened(row).stage is :waiting(_) | :returned(_),
+  )
 }

@@ -1,5 +1,5 @@
 // The search desk, which compares a design with others and saves nothing.
-import server/backend { User }
+import server/backend { Staff, User }
 import ../share/design { Design }
 import ./access
 import ./access { Case }
@@ -13,8 +13,14 @@ export query look_up(user: User, db: State, design: Design) -> Findings {
   Findings(design, rivals, db.standard, covers_line: line is not none)
 }
 
-// `line` has every waiting application in order, and this is about the one at `index`.
-pub fn findings_in_line(db: State, line: [Case], index: Int) -> Findings {
+export query in_register(_user: User, db: State, design: Design) -> Findings {
+  Findings(design, recorded_rivals(db), db.standard, covers_line: false)
+}
+
+// Returns none if the application isn't waiting.
+pub fn findings_for(db: State, staff: Staff, id: Str) -> Findings? {
+  line = access.line(db, staff)
+  index = try line.find_where(case => case.id == id)
   waiting = waiting_rivals(line)
   ahead = recorded_rivals(db) + waiting[..index]
   Findings(
@@ -26,7 +32,7 @@ pub fn findings_in_line(db: State, line: [Case], index: Int) -> Findings {
   )
 }
 
-pub fn recorded_rivals(db: State) -> List<Rival> {
+fn recorded_rivals(db: State) -> List<Rival> {
   db.register.all().map(row => {
     Rival { standing: :recorded(row.key()), bearer: row.value().bearer, design: row.value().design }
   })

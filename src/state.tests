@@ -2,6 +2,7 @@
 // would notice if a rule were weakened or removed.
 import ../share/design { Design }
 import ./office { proposal_for, stars, tower }
+import ./records
 import ./records { Stage }
 
 table role_of(user_id: Str) -> Role {
@@ -142,6 +143,9 @@ test "the arms that are granted are those that were approved" {
 test "only a researcher decides an application, as it stands, and never their own" {
   var before = State {}
   force(edit before, "rita", stars, :waiting(1))
+  returned = Stage.returned(records.Advice { text: "No.", changes: [] })
+  expect broken_by("bo", before, db => force(edit db, "rita", stars, returned))
+    .contains("only a researcher")
   expect broken_by("reg", before, db => force_grant(edit db, "rita", stars, 1)) == ""
   expect broken_by("rita", before, db => force_grant(edit db, "rita", stars, 1))
     .contains("never their own")

@@ -5,7 +5,9 @@ import widgets/dialog
 import ../../src/account
 import ../../src/applications { Withdrawal }
 import ../../src/progress { Summary }
+import ../../src/records { Advice }
 import ../../src/search
+import ./design_code
 import ./findings_views { TooClose, Verdict }
 import ./layout { Shell }
 import ./progress_views { Granted, History, StatusBadge }
@@ -48,7 +50,7 @@ view ApplicationScreen(id: Text) at "/applications/{id}" in Shell {
       <p class="eyebrow">"Your application"</p>
       <h1>{@summary.proposal.bearer} " " <StatusBadge status={@summary.status}/></h1>
     </hgroup>
-    if @summary.status is :waiting(_) {
+    if @summary.status is :waiting(_) | :returned(_) {
       <WithdrawButton seen={Withdrawal { id, proposal: @summary.proposal }}/>
       if not @me.is_in_office {
         <a class="button primary" href="/applications/{id}/revise">"Revise"</a>
@@ -68,6 +70,7 @@ view ApplicationScreen(id: Text) at "/applications/{id}" in Shell {
     <div class="stack">
       match @summary.status {
         :waiting(position) => <Waiting summary={@summary} ahead={position - 1}/>
+        :returned(advice) => <Returned summary={@summary} advice={advice}/>
         :approved(entry) => <Granted entry={entry} since={@summary.since}/>
         :withdrawn => <p class="alert">
           "You withdrew this application on {locale.moment_date(@summary.since, :long)}."
@@ -78,8 +81,6 @@ view ApplicationScreen(id: Text) at "/applications/{id}" in Shell {
 }
 
 view Waiting(summary: Summary, ahead: Int) {
-  live findings = Server.search.look_up(summary.proposal.design)
-
   <hgroup>
     <h2>"Waiting for a researcher"</h2>
     <p>
@@ -91,7 +92,42 @@ view Waiting(summary: Summary, ahead: Int) {
       }
     </p>
   </hgroup>
-  if @findings is some(findings) {
+  <RegisterCheck summary={summary}/>
+}
+
+view Returned(summary: Summary, advice: Advice) {
+  <div class="card stack advice">
+    <h2>"The office's advice"</h2>
+    <p class="prose">{advice.text}</p>
+    <small>"This application is out of the line until you revise it and send it again."</small>
+  </div>
+  if not advice.changes.is_empty() {
+    <hgroup>
+      <h2>"Suggested changes"</h2>
+      <p>
+        "Each was clear of the register and of every waiting application on {locale.moment_date(summary.since, :long)}. None is reserved for you."
+      </p>
+    </hgroup>
+    <div class="gallery offers">
+      for changed in advice.changes key changed {
+        <a
+          class="card"
+          href="/applications/{summary.id}/revise?arms={design_code.write(changed)}"
+          aria-label={wording.change(summary.proposal.design, changed)}
+        >
+          <Shield design={changed}/>
+          {wording.change(summary.proposal.design, changed)}
+        </a>
+      }
+    </div>
+  }
+  <RegisterCheck summary={summary} is_quiet_if_clear={true}/>
+}
+
+view RegisterCheck(summary: Summary, is_quiet_if_clear: Bool = false) {
+  live findings = Server.search.in_register(summary.proposal.design)
+
+  if @findings is some(findings) and not (is_quiet_if_clear and findings.too_close.is_empty()) {
     <Verdict findings={findings}></Verdict>
     <TooClose findings={findings}/>
   }

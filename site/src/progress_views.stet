@@ -7,6 +7,7 @@ import ./wording
 pub view StatusBadge(status: Status) {
   match status {
     :waiting(position) => <span class="badge hue-1">"{ordinal(position)} in line"</span>
+    :returned(_) => <span class="badge warning">"Returned"</span>
     :approved(_) => <span class="badge success">"Approved"</span>
     :withdrawn => <span class="badge">"Withdrawn"</span>
   }
@@ -51,6 +52,7 @@ view HistoryRow(entry: Event) {
   live title = match entry.happening {
     :filed => "Filed"
     :revised => "Revised"
+    :returned(_) => "Returned"
     :approved => "Approved"
     :withdrawn => "Withdrawn"
   }
@@ -60,6 +62,7 @@ view HistoryRow(entry: Event) {
     <div>
       <strong>"{@title} by {entry.actor}"</strong>
       <small>"{locale.date_time(entry.at)} · {wording.describe(entry.design)}"</small>
+      if entry.happening is :returned(advice) { <p class="prose">{advice}</p> }
     </div>
   </li>
 }
