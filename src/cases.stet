@@ -15,7 +15,13 @@ pub data Obstacles { recorded: Int, ahead: Int }
 pub data ListedCase { summary: Summary, applicant: Text, obstacles: Obstacles? }
 
 // Only a waiting application has findings.
-pub data CaseFile { summary: Summary, applicant: Text, events: List<Event>, findings: Findings? }
+pub data CaseFile {
+  summary: Summary,
+  applicant: Text,
+  is_own: Bool,
+  events: List<Event>,
+  findings: Findings?,
+}
 
 // Gives the line in order, and then the other applications, newest first.
 export query list(staff: Staff, db: State) -> List<ListedCase> {
@@ -52,6 +58,7 @@ export query file(staff: Staff, db: State, id: Text) -> CaseFile {
   CaseFile {
     summary: progress.summary(db, case),
     applicant: account.name_of(db, case.applicant_id),
+    is_own: case.applicant_id == staff.id,
     events: progress.events(db, access.history(db, staff, id)),
     findings: search.findings_for(db, staff, id),
   }

@@ -5,6 +5,8 @@ import site
 import ./layout { Layout }
 import ./account_screen
 import ./application_screens
+import ./case_screen
+import ./cases_screen
 import ./entry_screens
 import ./people_screen
 import ./proposal_screens

@@ -16,7 +16,12 @@ pub view Report(findings: Findings, on.pick: Design) {
       <h2>"Single changes that would clear it"</h2>
       <Changes findings={findings} on.pick={on.pick(value)}/>
     </div>
-  } else if not findings.nearest_clear.is_empty() {
+  }
+  <Nearest findings={findings}/>
+}
+
+pub view Nearest(findings: Findings) {
+  if findings.too_close.is_empty() and not findings.nearest_clear.is_empty() {
     <div class="stack">
       <h2>"Similar, but different enough"</h2>
       <Rivals design={findings.design} rivals={findings.nearest_clear} class="nearest"/>

@@ -34,7 +34,9 @@ pub view Shell(children: view()) in Layout {
       <a class="brand" href="/"><Icon name={icons.shield_half}/>"Are These Arms Taken"</a>
       <nav>
         <NavLink href="/" icon={icons.search}>"Search"</NavLink>
-        if not @me.is_in_office {
+        if @me.is_in_office {
+          <NavLink href="/cases" icon={icons.scroll_text}>"Applications"</NavLink>
+        } else {
           <NavLink href="/applications" icon={icons.scroll_text}>"Applications"</NavLink>
         }
         <NavLink href="/register" icon={icons.book_open}>"Register"</NavLink>

@@ -1,0 +1,129 @@
+// The search on a waiting application, and the two ways for a researcher to decide it.
+import calls
+import widgets/dialog
+import ../../share/comparing { most_offered }
+import ../../share/design { Design }
+import ../../src/decisions { Filing }
+import ../../src/findings { Findings }
+import ../../src/records { Advice, AdviceText }
+import ./findings_views { Changes, Nearest, Rivals, TooClose, Verdict }
+import ./wording
+
+pub view Decision(filing: Filing, findings: Findings, may_decide: Bool) {
+  live decision = calls.deciding_on(filing)
+  live is_clear = findings.too_close.is_empty()
+  var is_returning = false
+  var picked = List<Design>()
+
+  // A change that was picked may stop clearing the design, as others apply.
+  live offered = @picked.filter(changed => findings.changes.has(changed))
+
+  fn toggle(changed: Design) {
+    @picked = if @offered.has(changed) {
+      @offered.filter(it => it != changed)
+    } else {
+      @offered + [changed]
+    }
+
+    if @picked.size > most_offered { _ = @picked.remove(0) }
+  }
+
+  fn approve() {
+    detail = "{wording.describe(filing.proposal.design)}. A grant can't be undone."
+    if await dialog.confirm(
+      "Grant these arms to {filing.proposal.bearer}?",
+      detail: detail,
+      accept: "Grant them",
+    ) {
+      _ = await Server.decisions.approve(@decision.seen)
+    }
+  }
+
+  <Verdict findings={findings}>
+    if may_decide and not @is_returning {
+      <span class="row">
+        if @is_clear {
+          <button class="primary" on.click={await approve()}>"Approve"</button>
+        }
+        <button class.primary={not @is_clear} on.click={@is_returning = true}>
+          "Return with advice"
+        </button>
+      </span>
+    }
+  </Verdict>
+  <TooClose findings={findings}/>
+  if not @is_clear {
+    <div class="stack">
+      <hgroup>
+        <h2>"Single changes that would clear it"</h2>
+        if not findings.changes.is_empty() {
+          <p>"These clear the whole line too. Pick up to three to send with your advice."</p>
+        }
+      </hgroup>
+      <Changes findings={findings} picked={@offered} on.pick={toggle(value)}/>
+    </div>
+  }
+  if @is_returning {
+    <AdviceForm
+      findings={findings}
+      offered={@offered}
+      on.send={await Server.decisions.return_with_advice(@decision.seen, value)}
+      on.cancel={@is_returning = false}
+    />
+  }
+  if not findings.held_up.is_empty() {
+    <hgroup>
+      <h2>"Held up behind this one"</h2>
+      <p>"These came later, and are too close to it. This one has priority."</p>
+    </hgroup>
+    <Rivals design={findings.design} rivals={findings.held_up} class="held-up"/>
+  }
+  <Nearest findings={findings}/>
+}
+
+view AdviceForm(findings: Findings, offered: List<Design>, on.send: Advice, on.cancel) {
+  fn send(text: AdviceText) { await on.send(Advice { text, changes: offered }) }
+
+  <form class="card" on.submit={await send(form)}>
+    <h2>"Return with advice"</h2>
+    <div>
+      <label>
+        "Advice"
+        <textarea name="text" rows="3" required autofocus value={usual_advice(findings)}></textarea>
+      </label>
+    </div>
+    <p class="muted">
+      "The applicant will read this, so don't name or describe anyone else's pending design. Theirs will lose its place in line."
+    </p>
+    if not offered.is_empty() {
+      <ul class="offered">
+        for changed in offered key changed { <li>{wording.change(findings.design, changed)}</li> }
+      </ul>
+    }
+    <footer>
+      <button class="primary">"Return it"</button>
+      <button type="button" on.click={on.cancel()}>"Cancel"</button>
+    </footer>
+  </form>
+}
+
+// A first draft, which names recorded arms but never a pending application.
+fn usual_advice(findings: Findings) -> Text {
+  recorded = findings.too_close.filter(rival => rival.standing is :recorded(_))
+  var sentences = List<Text>()
+  if recorded.first() is some(closest) {
+    others = if recorded.size > 1 {
+      ", and to {(recorded.size - 1).with_noun("other", "others")} in the register"
+    } else {
+      ""
+    }
+
+    sentences.push("Your design is too close to the arms of {closest.bearer}{others}.")
+  }
+
+  if recorded.size < findings.too_close.size {
+    sentences.push("An earlier application, which is confidential, has priority over yours.")
+  }
+
+  sentences.join(" ")
+}

@@ -1,0 +1,103 @@
+// What a researcher does through the page.
+import test_tabs { css, wait }
+import server/scenarios
+import ../share/design { Design }
+import ./account { joined }
+import ./main { play }
+import ./office
+import ./office { apply, proposal_for, record, researcher, stars, status_of, tower }
+import ./records { Advice }
+
+with scenarios, test_tabs
+
+const five_stars = Design { ..stars, count: 5 }
+
+test "the line is listed in order, with what stands in each application's way" {
+  play(() => {
+    (rita, ann) = (researcher("rita"), joined("ann"))
+    expect rita.open_tab("/cases").is_visible("Nobody is waiting.")
+    _ = record(rita, "Brandt", tower)
+    revised = apply(ann, stars, bearer: "Abel")
+    _ = (apply(ann, five_stars, bearer: "Zane"), apply(ann, tower, bearer: "Moss"))
+    office.send_back(rita, apply(ann, stars, bearer: "Back"), "Not yet.")
+    office.withdraw(ann, apply(ann, stars, bearer: "Gone"))
+    office.revise(ann, revised, proposal_for(Design { ..stars, count: 1 }, bearer: "Abel"))
+
+    tab = rita.open_tab("/cases")
+    expect tab.is_visible("1 application is clear to approve.")
+    expect tab.texts(css("tbody strong")) == ["Zane", "Moss", "Abel"]
+    expect tab.texts(css("tbody .badge")) == ["1st in line", "2nd in line", "3rd in line"]
+    expect tab.texts(css("tbody .status"))
+      == ["Clear", "Too close to 1 in the register", "Too close to 1 ahead in line"]
+    tab.click("Returned (1)")
+    expect tab.texts(css("tbody strong")) == ["Back"]
+    tab.click("Closed (1)")
+    expect tab.texts(css("tbody strong")) == ["Gone"]
+  })
+}
+
+test "a researcher approves the earlier of two, and the later then clashes with the register" {
+  play(() => {
+    (first, second) =
+      (apply(joined("ann"), stars, bearer: "Ann"), apply(joined("bo"), five_stars, bearer: "Bo"))
+    tab = researcher("rita").open_tab("/cases/{second}")
+    expect tab.texts(css(".too-close .badge")) == ["1st in line"] and not tab.is_visible("Approve")
+    tab.click("Ann")
+    expect tab.address() == "/cases/{first}" and tab.texts(css(".held-up a")) == ["Bo"]
+    tab.click("Approve")
+    tab.click("Grant them")
+    expect tab.is_visible("These arms are granted")
+    tab.visit("/cases/{second}")
+    expect tab.is_visible("Register No. 1") and not tab.is_visible("Approve")
+  })
+}
+
+test "the advice that's drafted keeps a pending design secret, and the last three picks go with it" {
+  play(() => {
+    (rita, bo) = (researcher("rita"), joined("bo"))
+    _ = record(rita, "Murray", Design { ..stars, emblem_color: :silver })
+    _ = apply(joined("ann"), five_stars, bearer: "Ann")
+    id = apply(bo, stars)
+    tab = rita.open_tab("/cases/{id}")
+    for emblem in ["rose", "key", "lily", "crown", "lily", "lily"] {
+      tab.click("Change the emblem to {emblem}")
+    }
+
+    tab.click("Return with advice")
+    tab.click("Return it")
+    text = "Your design is too close to the arms of Murray. An earlier application, which is confidential, has priority over yours."
+    changes = [
+      Design { ..stars, emblem: :key },
+      Design { ..stars, emblem: :crown },
+      Design { ..stars, emblem: :lily },
+    ]
+    expect status_of(bo, id) == :returned(Advice { text, changes })
+    expect tab.texts(css(".history strong")) == ["Returned by rita", "Filed by bo"]
+  })
+}
+
+test "a design that's revised while the researcher is confirming isn't granted unseen" {
+  play(() => {
+    ann = joined("ann")
+    id = apply(ann, stars)
+    tab = researcher("rita").open_tab("/cases/{id}")
+    tab.click("Approve")
+    office.revise(ann, id, proposal_for(tower))
+    wait(each(0s, 15s))
+    tab.click("Grant them")
+    expect tab.has_text(css("body"), "changed") and status_of(ann, id) == :waiting(1)
+  })
+}
+
+test "a researcher whose approval is overtaken is told why" {
+  play(() => {
+    id = apply(joined("ann"), stars)
+    (rolf, tab) = (researcher("rolf"), researcher("rita").open_tab("/cases/{id}"))
+    tab.click("Approve")
+    tab.set_network(:late_request(2s))
+    tab.click("Grant them")
+    _ = record(rolf, "Vere", five_stars)
+    wait(3s)
+    expect tab.has_text(css("body"), "This can't be approved. It's too close to the arms of Vere")
+  })
+}
