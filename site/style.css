@@ -79,6 +79,8 @@ h1 .badge { font-family: var(--font-sans); font-size: 0.85rem; letter-spacing: 0
 .advice { border-color: transparent; background: var(--warning-soft) }
 .offers { grid-template-columns: repeat(auto-fill, minmax(11rem, 1fr)) }
 .offers > a { --shield-width: 5.5rem }
+.note { padding: 0.6rem 0.85rem; border-radius: var(--radius); background: var(--secondary) }
+.note p { margin: 0 }
 .history { --shield-width: 2rem; display: grid; gap: 1rem; margin: 0; padding: 0; list-style: none }
 .history > li { display: flex; align-items: start; gap: 0.75rem; margin: 0 }
 .history small { display: block; color: var(--muted-foreground) }

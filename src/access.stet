@@ -1,9 +1,9 @@
-// Who may see and do what. Applications and their history are private rows, which only the
-// functions here can open. Queries and mutations get them from these.
+// Who may see and do what. Applications, their history and the notes on them are private rows,
+// which only the functions here can open. Queries and mutations get them from these.
 import calls
 import server/backend { Staff, Tx, User }
 import server/private_rows { Private }
-import ./records { Application, Step }
+import ./records { Application, Note, Step }
 import ./roles
 import ./state { State }
 
@@ -95,4 +95,8 @@ pub fn case_to_decide(db: State, staff: Staff, tx: Tx, id: Str) -> Case {
 
 pub fn history(db: State, _staff: Staff, id: Str) -> List<Step> {
   db.history.all().under(id).map(row => open_any(row.value()))
+}
+
+pub fn notes(db: State, _staff: Staff, id: Str) -> List<Note> {
+  db.notes.all().under(id).map(row => open_any(row.value()))
 }

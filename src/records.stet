@@ -46,3 +46,10 @@ pub data Application { proposal: Proposal, stage: Stage, since: Moment }
 
 // One line of an application's history, with the design as it was then.
 pub data Step { at: Moment, actor_id: Text, design: Design, stage: Stage }
+
+// ## Research notes
+
+pub type NoteText = Text
+  where not it.is_blank() and it.char_count() <= 4_000, "Write a note of up to 4,000 characters."
+
+pub data Note { author_id: Text, at: Moment, text: NoteText }

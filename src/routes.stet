@@ -6,6 +6,7 @@ import ./account_mail
 import ./applications
 import ./cases
 import ./decisions
+import ./notes
 import ./people
 import ./register
 import ./reset
@@ -25,6 +26,7 @@ pub fn add(edit router: backend.Router) {
   applications.add_routes(edit router)
   cases.add_routes(edit router)
   decisions.add_routes(edit router)
+  notes.add_routes(edit router)
   people.add_routes(edit router)
   register.add_routes(edit router)
   reset.add_routes(edit router)

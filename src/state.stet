@@ -4,7 +4,7 @@ import server/private_rows { Private }
 import server/saved_state
 import server/store
 import ../share/comparing { Standard }
-import ./records { Application, Entry, Step, UserName }
+import ./records { Application, Entry, Note, Step, UserName }
 import ./roles
 import ./roles { Role }
 import ./rules
@@ -31,7 +31,13 @@ pub type State {
 
   // By application id and step id, and private in the same way.
   pub history: store.Table<(Text, Text), Private<Step>> = store.Table(),
+
+  // By application id and note id. They belong to the office.
+  pub notes: store.Table<(Text, Text), Private<Note>> = store.Table(),
 }
+
+// The owner of every note. No account has this id.
+pub const office = "office"
 
 // Only waiting applications have a place, so that index is the line.
 pub data ApplicationIndexes { applicant: store.Index<Text>, place: store.Index<Int> }
@@ -64,8 +70,17 @@ pub State is saved_state.Stored {
   // This runs after every change, whichever mutation or job made it. If a rule is broken, nothing
   // is saved. Each `proved require` has `stet prove` show that no change can break that rule.
   fn rules(before: State, after: State, edit tx: saved_state.Tx) {
-    State { names, standard: _, register, last_entry: _, applications: _, last_place: _, history } =
-      after
+    State {
+      names,
+      standard: _,
+      register,
+      last_entry: _,
+      applications: _,
+      last_place: _,
+      history,
+      notes,
+    } = after
+
     is_in_office = roles.is_in_office(tx.role)
 
     only_own_name = names.all_changes(before.names, (id, _, _) => id == tx.user_id)
@@ -124,5 +139,13 @@ pub State is saved_state.Stored {
     history_lasts = history.all_old_rows(before.history, _ => false)
     kept_history = tx.keeps_rule("an application's history is never changed", history_lasts)
     proved require kept_history
+
+    notes_are_the_offices = notes.all_changes(before.notes, (_, old_note, new_note) => {
+      is_in_office and old_note is none and new_note?.owner == office
+    })
+
+    kept_notes =
+      tx.keeps_rule("only the office adds a note, and nobody changes one", notes_are_the_offices)
+    proved require kept_notes
   }
 }

@@ -152,3 +152,15 @@ test "only a researcher decides an application, as it stands, and never their ow
   expect broken_by("reg", before, db => force_grant(edit db, "rita", tower, 1))
     .contains("as it stands")
 }
+
+test "only the office adds a note, and nobody changes one" {
+  (note, rule) = (Note { author_id: "rita", at: Moment.epoch(), text: "Checked." }, "adds a note")
+  var before = State {}
+  before.notes.put(("ann", "1"), Private(office, note))
+  expect broken_by("rita", before, db => db.notes.put(("ann", "2"), Private(office, note))) == ""
+  expect broken_by("ann", before, db => db.notes.put(("ann", "2"), Private(office, note)))
+    .contains(rule)
+  expect broken_by("rita", before, db => db.notes.put(("ann", "2"), Private("ann", note)))
+    .contains(rule)
+  expect broken_by("rita", before, db => db.notes.remove(("ann", "1"))).contains(rule)
+}

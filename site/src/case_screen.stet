@@ -1,13 +1,16 @@
 // One application as the office sees it, with its search and the decision to make.
 import ../../src/cases
 import ../../src/decisions { Filing }
+import ../../src/notes
 import ./decision_views { Decision }
 import ./layout { Shell }
+import ./notes_view { Notes }
 import ./progress_views { Granted, History, StatusBadge }
 import ./shield { Portrait }
 
 view CaseScreen(id: Text) at "/cases/{id}" in Shell {
   live file = await Server.cases.file(id)
+  live written = await Server.notes.list(id)
   live summary = @file.summary
 
   <title>"Application for {@summary.proposal.bearer}"</title>
@@ -23,6 +26,7 @@ view CaseScreen(id: Text) at "/cases/{id}" in Shell {
           <p class="prose">{@summary.proposal.statement}</p>
         }
       </div>
+      <Notes id={id} written={@written}/>
       <History events={@file.events}/>
     </div>
     <div class="stack">
