@@ -36,8 +36,8 @@ test "only staff can tell what a member's email address is" with scenarios {
 }
 
 // List what a lower role may use after `except`, so that a route that's added later is refused too.
-const only_for_admins = """
-  /_calls/people/* except /_calls/people/list /_calls/people/invite /_calls/people/withdraw
+const only_for_registrars = """
+  /_calls/standard/set /_calls/people/* except /_calls/people/list /_calls/people/invite /_calls/people/withdraw
   /_calls/people/set_disabled
   """
 
@@ -55,11 +55,11 @@ fn set_up_users(name: Str) -> Customer {
     people: [user],
     staff: [copy admin, copy clerk],  // They may see every user's data.
     staff_only: [
-      "/_calls/people/*", "/_calls/cases/*", "/_calls/notes/*", "/_calls/decisions/*",
-      "/_calls/register/enter", "/_calls/register/existing_arms", "/_calls/register/correct",
-      "/_calls/register/remove", "/_calls/account/check_in_office",
+      "/_calls/people/*", "/_calls/cases/*", "/_calls/standard/*", "/_calls/notes/*",
+      "/_calls/decisions/*", "/_calls/register/enter", "/_calls/register/existing_arms",
+      "/_calls/register/correct", "/_calls/register/remove", "/_calls/account/check_in_office",
     ],
-    refused: [(signed_out, "/_calls/account/me"), (clerk, only_for_admins)],
+    refused: [(signed_out, "/_calls/account/me"), (clerk, only_for_registrars)],
     leavers: [(leaver, admin.new_call(Server.people.set_disabled(leaver_id, true)))],
   }
 }

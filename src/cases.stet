@@ -25,7 +25,7 @@ pub data CaseFile {
 
 // Gives the line in order, and then the other applications, newest first.
 export query list(staff: Staff, db: State) -> List<ListedCase> {
-  recorded = db.register.all().map(row => row.value().design)
+  recorded = search.recorded_designs(db)
   line = access.line(db, staff)
   waiting = line.map(case => case.application.proposal.design)
   var listed = List<ListedCase>()

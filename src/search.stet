@@ -32,6 +32,10 @@ pub fn findings_for(db: State, staff: Staff, id: Str) -> Findings? {
   )
 }
 
+pub fn recorded_designs(db: State) -> List<Design> {
+  db.register.all().map(row => row.value().design)
+}
+
 fn recorded_rivals(db: State) -> List<Rival> {
   db.register.all().map(row => {
     Rival { standing: :recorded(row.key()), bearer: row.value().bearer, design: row.value().design }

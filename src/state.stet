@@ -72,7 +72,7 @@ pub State is saved_state.Stored {
   fn rules(before: State, after: State, edit tx: saved_state.Tx) {
     State {
       names,
-      standard: _,
+      standard,
       register,
       last_entry: _,
       applications: _,
@@ -85,6 +85,10 @@ pub State is saved_state.Stored {
 
     only_own_name = names.all_changes(before.names, (id, _, _) => id == tx.user_id)
     tx.guard_rule("only the office can set someone else's name", only_own_name or is_in_office)
+
+    may_set_standard = standard == before.standard or tx.role >= Role.registrar.rank()
+    kept_standard = tx.keeps_rule("only a registrar sets the standard", may_set_standard)
+    proved require kept_standard
 
     office_keeps_register = register.all_changes(before.register, (_, _, _) => is_in_office)
     kept_register = tx.keeps_rule("only the office changes the register", office_keeps_register)

@@ -29,6 +29,12 @@ test "only the office can set someone else's name" {
   expect broken_by("bo", State {}, db => db.names.put("ann", "Ann")).contains("someone else's name")
 }
 
+test "only a registrar sets the standard" {
+  expect broken_by("reg", State {}, db => { db.standard = 1 }) == ""
+  expect broken_by(each("rita", "ann"), State {}, db => { db.standard = 1 })
+    .contains("the standard")
+}
+
 test "only the office changes the register" {
   var before = State {}
   before.register.put(1, existing(stars))

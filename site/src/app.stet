@@ -14,6 +14,7 @@ import ./register_screen
 import ./reset_screens
 import ./search_screen
 import ./sign_in { SignInForm }
+import ./standard_screen
 
 // The page's settings, which an ordinary app leaves as they are.
 const config = site.Config {}

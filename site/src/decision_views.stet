@@ -84,6 +84,7 @@ pub view Decision(filing: Filing, findings: Findings, may_decide: Bool) {
 view AdviceForm(findings: Findings, offered: List<Design>, on.send: Advice, on.cancel) {
   fn send(text: AdviceText) { await on.send(Advice { text, changes: offered }) }
 
+  // allow(unchecked-edit): the advice starts from suggested wording, and replaces nothing.
   <form class="card" on.submit={await send(form)}>
     <h2>"Return with advice"</h2>
     <div>

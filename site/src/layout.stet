@@ -41,6 +41,7 @@ pub view Shell(children: view()) in Layout {
         }
         <NavLink href="/register" icon={icons.book_open}>"Register"</NavLink>
         if @me.is_in_office {
+          <NavLink href="/standard" icon={icons.scale}>"Standard"</NavLink>
           <NavLink href="/people" icon={icons.users}>"People"</NavLink>
         }
       </nav>
