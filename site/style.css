@@ -9,10 +9,15 @@
 
 h1 { font-size: 2.1rem; line-height: 1.15 }
 h2 { font-family: var(--font-heading); font-size: 1.35rem }
-.brand { font-family: var(--font-heading); font-size: 1.2rem }
+.brand { font-family: var(--font-heading); font-size: 1.2rem; white-space: nowrap }
 
 .me { display: flex; align-items: center; gap: 0.5rem; color: inherit; line-height: 1.15; text-decoration: none }
 .me small { display: block; color: var(--muted-foreground) }
+
+/* The office has five links, which leave no room for names on a tablet. */
+@media (40rem <= width < 68rem) {
+  .brand span, .me > .wide-only { display: none }
+}
 
 /* A main column, and a narrower one beside it when there's room. */
 .with-aside { display: grid; gap: 2rem; align-items: start; grid-template-columns: minmax(0, 1fr) }
@@ -25,8 +30,11 @@ h2 { font-family: var(--font-heading); font-size: 1.35rem }
 .workbench > .stack { --gap: 1.5rem }
 @media (width >= 56rem) {
   .workbench { grid-template-columns: 25rem minmax(0, 1fr) }
+  .dossier { grid-template-rows: auto 1fr }
+  .dossier > .beside { grid-row: span 2 }
 }
 
+form > :is(p, ul) { max-width: none; margin-block: 0 }
 .centered { justify-content: center }
 .short { max-width: 28rem }
 
@@ -47,6 +55,9 @@ h2 { font-family: var(--font-heading); font-size: 1.35rem }
 .portrait figcaption { display: grid; gap: 0.4rem; color: var(--foreground); font-size: 1rem; text-align: start }
 .portrait strong { font-family: var(--font-heading); font-size: 1.25rem; line-height: 1.2 }
 .portrait .blazon { color: var(--muted-foreground) }
+@media (width < 36rem) {
+  .portrait { --shield-width: 5.5rem }
+}
 
 /* An entry of the register, which is fit to print. */
 .certificate {
@@ -63,9 +74,10 @@ h2 { font-family: var(--font-heading); font-size: 1.35rem }
   text-align: center;
   overflow-wrap: anywhere;
 }
+.certificate > * { margin: 0 }
 .certificate .shield { margin-block: 1rem }
 .certificate .blazon { font-size: 1.35rem }
-.provenance { margin-top: 1rem; padding-top: 1rem; border-top: 1px solid var(--border) }
+.certificate .provenance { margin-top: 1rem; padding-top: 1rem; border-top: 1px solid var(--border) }
 .eyebrow { color: var(--muted-foreground); font-size: 0.8rem; letter-spacing: 0.12em; text-transform: uppercase }
 
 /* Applications */
@@ -74,6 +86,7 @@ h1 .badge { font-family: var(--font-sans); font-size: 0.85rem; letter-spacing: 0
 .prose { white-space: pre-line; overflow-wrap: anywhere }
 .gallery { display: grid; grid-template-columns: repeat(auto-fill, minmax(15rem, 1fr)); gap: 1rem }
 .gallery > a { --shield-width: 7rem; display: grid; align-content: start; justify-items: center; gap: 0.5rem; color: inherit; text-align: center; text-decoration: none; overflow-wrap: anywhere }
+.gallery h2 { margin: 0.5rem 0 0; font-size: 1.2rem }
 .gallery > a:hover { border-color: var(--primary-text) }
 .granted { align-items: start; justify-items: start; border-color: transparent; background: var(--success-soft) }
 .advice { border-color: transparent; background: var(--warning-soft) }
@@ -81,6 +94,8 @@ h1 .badge { font-family: var(--font-sans); font-size: 0.85rem; letter-spacing: 0
 .offers > a { --shield-width: 5.5rem }
 .note { padding: 0.6rem 0.85rem; border-radius: var(--radius); background: var(--secondary) }
 .note p { margin: 0 }
+.offered { --shield-width: 2rem; display: grid; gap: 0.5rem; padding: 0; list-style: none }
+.offered li { display: flex; align-items: center; gap: 0.75rem; margin: 0 }
 .history { --shield-width: 2rem; display: grid; gap: 1rem; margin: 0; padding: 0; list-style: none }
 .history > li { display: flex; align-items: start; gap: 0.75rem; margin: 0 }
 .history small { display: block; color: var(--muted-foreground) }

@@ -75,6 +75,7 @@ test "an applicant reads the advice, takes a suggested change, and is granted th
     expect tab.texts(css(".advice .prose")) == ["Vere bears five of these."]
     expect tab.texts(css(".too-close a")) == ["Vere"]
     tab.click("Change the background to green")
+    expect tab.is_visible("Clear of the register") and tab.is_checked("Background: Green")
     tab.click("Send the revision")
     expect tab.is_visible("1st in line") and tab.is_visible("Three gold stars on green")
 

@@ -1,5 +1,4 @@
-// The page. Each screen is a view with an address. To add one, write it in a file of its own and
-// import that file here.
+// The page. Each screen is a view with an address. They're in the files that are imported here.
 import calls { CallError }
 import site
 import ./layout { Layout }
@@ -13,8 +12,8 @@ import ./proposal_screens
 import ./register_screen
 import ./reset_screens
 import ./search_screen
-import ./sign_in { SignInForm }
 import ./standard_screen
+import ./welcome { Welcome }
 
 // The page's settings, which an ordinary app leaves as they are.
 const config = site.Config {}
@@ -23,12 +22,12 @@ const config = site.Config {}
 // refused.
 view ErrorPage(error: CallError) at else in Layout {
   // If a session has just ended, the layout is already offering a sign-in.
-  <main class="flow narrow">
-    if error.kind is :signed_out and not Server.session_ended {
-      <SignInForm/>
-    } else {
+  if error.kind is :signed_out and not Server.session_ended {
+    <Welcome/>
+  } else {
+    <main class="flow narrow">
       <h1>{error.message}</h1>
       <a href="/">"Back to the search desk"</a>
-    }
-  </main>
+    </main>
+  }
 }

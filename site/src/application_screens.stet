@@ -10,8 +10,8 @@ import ../../src/search
 import ./design_code
 import ./findings_views { TooClose, Verdict }
 import ./layout { Shell }
-import ./progress_views { Granted, History, StatusBadge }
-import ./shield { Portrait, Shield }
+import ./progress_views { Dossier, Granted, History, StatusBadge }
+import ./shield { Shield }
 import ./wording
 
 view ApplicationsScreen() at "/applications" in Shell {
@@ -57,27 +57,20 @@ view ApplicationScreen(id: Text) at "/applications/{id}" in Shell {
       }
     }
   </header>
-  <div class="workbench">
-    <div class="stack">
-      <div class="card stack">
-        <Portrait design={@summary.proposal.design}/>
-        if not @summary.proposal.statement.is_blank() {
-          <p class="prose">{@summary.proposal.statement}</p>
-        }
-      </div>
+  <Dossier proposal={@summary.proposal}>
+    match @summary.status {
+      :waiting(position) => <Waiting summary={@summary} ahead={position - 1}/>
+      :returned(advice) => <Returned summary={@summary} advice={advice}/>
+      :approved(entry) => <Granted entry={entry} since={@summary.since}/>
+      :withdrawn => <p class="alert">
+        "You withdrew this application on {locale.moment_date(@summary.since, :long)}."
+      </p>
+    }
+
+    view papers() {
       <History events={@own.events}/>
-    </div>
-    <div class="stack">
-      match @summary.status {
-        :waiting(position) => <Waiting summary={@summary} ahead={position - 1}/>
-        :returned(advice) => <Returned summary={@summary} advice={advice}/>
-        :approved(entry) => <Granted entry={entry} since={@summary.since}/>
-        :withdrawn => <p class="alert">
-          "You withdrew this application on {locale.moment_date(@summary.since, :long)}."
-        </p>
-      }
-    </div>
-  </div>
+    }
+  </Dossier>
 }
 
 view Waiting(summary: Summary, ahead: Int) {

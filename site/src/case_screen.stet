@@ -5,8 +5,7 @@ import ../../src/notes
 import ./decision_views { Decision }
 import ./layout { Shell }
 import ./notes_view { Notes }
-import ./progress_views { Granted, History, StatusBadge }
-import ./shield { Portrait }
+import ./progress_views { Dossier, Granted, History, StatusBadge }
 
 view CaseScreen(id: Text) at "/cases/{id}" in Shell {
   live file = await Server.cases.file(id)
@@ -14,45 +13,40 @@ view CaseScreen(id: Text) at "/cases/{id}" in Shell {
   live summary = @file.summary
 
   <title>"Application for {@summary.proposal.bearer}"</title>
-  <hgroup>
-    <p class="eyebrow">"Application from {@file.applicant}"</p>
-    <h1>{@summary.proposal.bearer} " " <StatusBadge status={@summary.status}/></h1>
-  </hgroup>
-  <div class="workbench">
-    <div class="stack">
-      <div class="card stack">
-        <Portrait design={@summary.proposal.design}/>
-        if not @summary.proposal.statement.is_blank() {
-          <p class="prose">{@summary.proposal.statement}</p>
-        }
-      </div>
+  <header>
+    <hgroup>
+      <p class="eyebrow">"Application from {@file.applicant}"</p>
+      <h1>{@summary.proposal.bearer} " " <StatusBadge status={@summary.status}/></h1>
+    </hgroup>
+  </header>
+  <Dossier proposal={@summary.proposal}>
+    if @file.is_own {
+      <p class="alert">
+        "This is "
+        <a href="/applications/{id}">"your own application"</a>
+        ", so only another researcher can decide it."
+      </p>
+    }
+    if @file.findings is some(findings) {
+      <Decision
+        filing={Filing { id, proposal: @summary.proposal, since: @summary.since }}
+        findings={findings}
+        may_decide={not @file.is_own}
+      />
+    }
+    match @summary.status {
+      :waiting(_) => {}
+      :returned(_) => <p class="alert warning">
+        "This is back with its applicant. If they send it again, it will join the back of the line."
+      </p>
+      :approved(entry) => <Granted entry={entry} since={@summary.since}/>
+      :withdrawn => <p class="alert">"The applicant withdrew this application."</p>
+    }
+    if @summary.status is not :waiting(_) { <a href="/cases">"Back to the line"</a> }
+
+    view papers() {
       <Notes id={id} written={@written}/>
       <History events={@file.events}/>
-    </div>
-    <div class="stack">
-      if @file.is_own {
-        <p class="alert">
-          "This is "
-          <a href="/applications/{id}">"your own application"</a>
-          ", so only another researcher can decide it."
-        </p>
-      }
-      if @file.findings is some(findings) {
-        <Decision
-          filing={Filing { id, proposal: @summary.proposal, since: @summary.since }}
-          findings={findings}
-          may_decide={not @file.is_own}
-        />
-      }
-      match @summary.status {
-        :waiting(_) => {}
-        :returned(_) => <p class="alert warning">
-          "This is back with its applicant. If they send it again, it will join the back of the line."
-        </p>
-        :approved(entry) => <Granted entry={entry} since={@summary.since}/>
-        :withdrawn => <p class="alert">"The applicant withdrew this application."</p>
-      }
-      if @summary.status is not :waiting(_) { <a href="/cases">"Back to the line"</a> }
-    </div>
-  </div>
+    }
+  </Dossier>
 }

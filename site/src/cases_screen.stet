@@ -27,10 +27,12 @@ view CasesScreen(edit tray: Tray = :waiting) at "/cases" in Shell {
   live ready = @all.count(is_ready)
 
   <title>"Applications"</title>
-  <hgroup>
-    <h1>"Applications"</h1>
-    <p>"{@ready.with_noun("application is", "applications are")} clear to approve."</p>
-  </hgroup>
+  <header>
+    <hgroup>
+      <h1>"Applications"</h1>
+      <p>"{@ready.with_noun("application is", "applications are")} clear to approve."</p>
+    </hgroup>
+  </header>
   <tabs.Tabs
     id="trays"
     aria-label="Stages"
@@ -80,7 +82,7 @@ view CaseTable(tray: Tray, listed: List<ListedCase>) {
     data_table.column("status", "Status", has_data: false),
     data_table.column("applicant", "Applicant"),
     data_table.column("since", "Since"),
-    data_table.column("search", "Search", hidden: tray is not :waiting, has_data: false),
+    data_table.column("findings", "Findings", hidden: tray is not :waiting, has_data: false),
   ]
   live table = data_table.table(@rows, row => row.id, @columns)
 
@@ -94,7 +96,7 @@ view CaseTable(tray: Tray, listed: List<ListedCase>) {
         </NamedShield>
         "status" => <StatusBadge status={case.summary.status}/>
         "since" => "{locale.moment_date(row.since)}"
-        "search" => if case.obstacles is some(found) { <Obstacles found={found}/> }
+        "findings" => if case.obstacles is some(found) { <Obstacles found={found}/> }
         else => "{@table.cell_text(row, field)}"
       }
     }

@@ -7,6 +7,7 @@ import ../../src/decisions { Filing }
 import ../../src/findings { Findings }
 import ../../src/records { Advice, AdviceText }
 import ./findings_views { Changes, Nearest, Rivals, TooClose, Verdict }
+import ./shield { Shield }
 import ./wording
 
 pub view Decision(filing: Filing, findings: Findings, may_decide: Bool) {
@@ -94,11 +95,13 @@ view AdviceForm(findings: Findings, offered: List<Design>, on.send: Advice, on.c
       </label>
     </div>
     <p class="muted">
-      "The applicant will read this, so don't name or describe anyone else's pending design. Theirs will lose its place in line."
+      "The applicant will read this, so don't name or describe anyone else's pending design. The application will leave the line."
     </p>
     if not offered.is_empty() {
       <ul class="offered">
-        for changed in offered key changed { <li>{wording.change(findings.design, changed)}</li> }
+        for changed in offered key changed {
+          <li><Shield design={changed}/>{wording.change(findings.design, changed)}</li>
+        }
       </ul>
     }
     <footer>

@@ -74,10 +74,12 @@ view EnterScreen(edit arms: Text = "") at "/enter" in Shell {
   }
 
   <title>"Enter existing arms"</title>
-  <hgroup>
-    <h1>"Enter existing arms"</h1>
-    <p>"Record arms that somebody already bears, so that new designs are kept clear of them."</p>
-  </hgroup>
+  <header>
+    <hgroup>
+      <h1>"Enter existing arms"</h1>
+      <p>"Record arms that somebody already bears, so that new designs are kept clear of them."</p>
+    </hgroup>
+  </header>
   <div class="workbench">
     <Designer design={@design} on.change={@arms = design_code.write(value)}/>
     <div class="stack">

@@ -8,7 +8,7 @@ import ./progress_views { StatusBadge }
 import ./shield { Shield }
 import ./wording
 
-// All of a search's findings, for a screen whose design can be changed.
+// What's too close and how to get clear of it, for a screen whose design can be changed.
 pub view Report(findings: Findings, on.pick: Design) {
   <TooClose findings={findings}/>
   if not findings.too_close.is_empty() {
@@ -17,7 +17,6 @@ pub view Report(findings: Findings, on.pick: Design) {
       <Changes findings={findings} on.pick={on.pick(value)}/>
     </div>
   }
-  <Nearest findings={findings}/>
 }
 
 pub view Nearest(findings: Findings) {

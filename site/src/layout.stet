@@ -31,7 +31,9 @@ pub view Shell(children: view()) in Layout {
 
   <div class="shell">
     <header>
-      <a class="brand" href="/"><Icon name={icons.shield_half}/>"Are These Arms Taken"</a>
+      <a class="brand" href="/" aria-label="Are These Arms Taken">
+        <Icon name={icons.shield_half}/><span>"Are These Arms Taken"</span>
+      </a>
       <nav>
         <NavLink href="/" icon={icons.search}>"Search"</NavLink>
         if @me.is_in_office {

@@ -32,7 +32,7 @@ pub view Notes(id: Text, written: [ShownNote]) {
           data-never-store=""
         ></textarea>
       </div>
-      <footer><button>"Add note"</button></footer>
+      <div><button>"Add note"</button></div>
     </form>
   </div>
 }

@@ -1,8 +1,22 @@
 // Shows how far an application has got, to its applicant and to the office alike.
 import locale
 import ../../src/progress { Event, Status }
-import ./shield { Shield }
+import ../../src/records { Proposal }
+import ./shield { Portrait, Shield }
 import ./wording
+
+// An application's proposal, with `children` beside it and its `papers` below it. On a phone the
+// papers come last.
+pub view Dossier(proposal: Proposal, papers: view(), children: view()) {
+  <div class="workbench dossier">
+    <div class="card stack">
+      <Portrait design={proposal.design}/>
+      if not proposal.statement.is_blank() { <p class="prose">{proposal.statement}</p> }
+    </div>
+    <div class="stack beside">children()</div>
+    <div class="stack">papers()</div>
+  </div>
+}
 
 pub view StatusBadge(status: Status) {
   match status {

@@ -2,11 +2,12 @@
 import editing { Draft }
 import router
 import ../../src/applications
+import ../../src/findings { Findings }
 import ../../src/records { Bearer, Proposal, Statement }
 import ../../src/search
 import ./design_code
 import ./designer { Designer }
-import ./findings_views { Report, Verdict }
+import ./findings_views { Nearest, Report, Verdict }
 import ./layout { Field, Shell }
 
 view ApplyScreen(edit arms: Text = "") at "/apply" in Shell {
@@ -19,14 +20,17 @@ view ApplyScreen(edit arms: Text = "") at "/apply" in Shell {
   }
 
   <title>"Apply for arms"</title>
-  <hgroup>
-    <h1>"Apply for arms"</h1>
-    <p>"Only you and the office will see your design until it's approved."</p>
-  </hgroup>
+  <header>
+    <hgroup>
+      <h1>"Apply for arms"</h1>
+      <p>"Only you and the office will see your design until it's approved."</p>
+    </hgroup>
+  </header>
   <div class="workbench">
     <Designer design={@design} on.change={@arms = design_code.write(value)}/>
     <div class="stack">
       <Verdict findings={@findings}></Verdict>
+      <Report findings={@findings} on.pick={@arms = design_code.write(value)}/>
       <form class="card" on.submit={await file(form)}>
         <Field
           label="Arms for"
@@ -42,7 +46,7 @@ view ApplyScreen(edit arms: Text = "") at "/apply" in Shell {
           </button>
         </footer>
       </form>
-      <Report findings={@findings} on.pick={@arms = design_code.write(value)}/>
+      <Nearest findings={@findings}/>
     </div>
   </div>
 }
@@ -56,14 +60,29 @@ view ReviseScreen(id: Text, arms: Text = "") at "/applications/{id}/revise" in S
   })
 
   live design = @draft.design.value() else @saved.design
-  live findings = Server.search.look_up(@design)
+  live latest = Server.search.look_up(@design)
+  var findings: Findings? = none
   live keeps_place = @own.summary.status is :waiting(_) and @design == @saved.design
+
+  // The last findings stay until the next have come, so that the screen doesn't jump.
+  task keep_findings {
+    restart on @latest
+
+    if @latest is not none { @findings = @latest }
+  }
 
   <title>"Revise your application"</title>
   <h1>"Revise your application"</h1>
   <div class="workbench">
     <Designer design={@design} on.change={@draft.design.set(value)}/>
     <div class="stack">
+      if @own.summary.status is :returned(advice) {
+        <p class="alert prose">"The office's advice: {advice.text}"</p>
+      }
+      if @findings is some(findings) {
+        <Verdict findings={findings}></Verdict>
+        <Report findings={findings} on.pick={@draft.design.set(value)}/>
+      }
       <form
         class="card"
         edits={edit @draft}
@@ -88,8 +107,7 @@ view ReviseScreen(id: Text, arms: Text = "") at "/applications/{id}/revise" in S
         </footer>
       </form>
       if @findings is some(findings) {
-        <Verdict findings={findings}></Verdict>
-        <Report findings={findings} on.pick={@draft.design.set(value)}/>
+        <Nearest findings={findings}/>
       }
     </div>
   </div>

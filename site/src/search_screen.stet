@@ -3,7 +3,7 @@ import ../../src/account
 import ../../src/search
 import ./design_code
 import ./designer { Designer }
-import ./findings_views { Report, Verdict }
+import ./findings_views { Nearest, Report, Verdict }
 import ./layout { Shell }
 
 view SearchScreen(edit arms: Text = "") at "/" in Shell {
@@ -12,12 +12,14 @@ view SearchScreen(edit arms: Text = "") at "/" in Shell {
   live design = design_code.read_or_first(@arms)
 
   <title>"Are these arms taken?"</title>
-  <hgroup>
-    <h1>"Are these arms taken?"</h1>
-    <p>
-      "Choose five features, and the desk counts how many differ from each coat of arms it knows."
-    </p>
-  </hgroup>
+  <header>
+    <hgroup>
+      <h1>"Are these arms taken?"</h1>
+      <p>
+        "Choose five features, and the desk counts how many differ from each coat of arms it knows."
+      </p>
+    </hgroup>
+  </header>
   <div class="workbench">
     <Designer design={@design} on.change={@arms = design_code.write(value)}/>
     <div class="stack" aria-busy={@findings.design != @design}>
@@ -33,6 +35,7 @@ view SearchScreen(edit arms: Text = "") at "/" in Shell {
         }
       </Verdict>
       <Report findings={@findings} on.pick={@arms = design_code.write(value)}/>
+      <Nearest findings={@findings}/>
     </div>
   </div>
 }

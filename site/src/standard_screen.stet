@@ -23,12 +23,14 @@ view StandardScreen() at "/standard" in Shell {
   var draft = Draft.of(@outlook.standard)
 
   <title>"The office's standard"</title>
-  <hgroup>
-    <h1>"How different is different enough?"</h1>
-    <p>
-      "The standard applies at once to everything that's waiting. Arms that are already granted stay granted."
-    </p>
-  </hgroup>
+  <header>
+    <hgroup>
+      <h1>"How different is different enough?"</h1>
+      <p>
+        "The standard applies at once to everything that's waiting. Arms that are already granted stay granted."
+      </p>
+    </hgroup>
+  </header>
   <form
     edits={edit @draft}
     key={1}
