@@ -6,6 +6,7 @@ import ../share/comparing
 import ../share/design { Design }
 import ./access
 import ./access { Case }
+import ./decision_mail
 import ./line
 import ./records { Advice, Entry, Proposal }
 import ./search
@@ -31,6 +32,7 @@ export mutation approve(staff: Staff, edit db: State, edit tx: Tx, seen: Seen<Fi
   })
 
   line.move(edit db, edit tx, case, :approved(number))
+  decision_mail.queue(edit tx, case.applicant_id, case.id)
   number
 }
 
@@ -50,6 +52,7 @@ export mutation return_with_advice(
   }
 
   line.move(edit db, edit tx, case, :returned(advice))
+  decision_mail.queue(edit tx, case.applicant_id, case.id)
 }
 
 // Returns the application and its place, if it's still waiting just as the researcher saw it.

@@ -5,6 +5,7 @@ import ./account
 import ./account_mail
 import ./applications
 import ./cases
+import ./decision_mail
 import ./decisions
 import ./notes
 import ./people
@@ -36,6 +37,7 @@ pub fn add(edit router: backend.Router) {
   backend.add_sign_out(edit router, database)
   router.background(() => account_mail.send_codes(database))
   router.background(() => account_mail.send_links(database))
+  router.background(() => decision_mail.send_queued())
 }
 
 // Says who sent each request.
