@@ -1,5 +1,5 @@
 // The rules about applications, which `State.rules` applies to every change. They're written apart
-// from the mutations, and share none of their checks.
+// from the mutations' own checks, so that one slip can't loosen both.
 import server/private_rows { Private }
 import ../share/comparing { differences }
 import ../share/design { Design }
@@ -36,11 +36,13 @@ fn stands_apart(db: State, number: Int, design: Design) -> Bool {
   true
 }
 
+// This goes by the new entries, which `grants_match_approvals` ties to the approvals.
 pub fn earlier_has_priority(before: State, after: State) -> Bool {
-  after.applications.all_changes(before.applications, (_, old_row, new_row) => {
-    if opened(new_row else return true).stage is not :approved(_) { return true }
-    was = opened(old_row else return false)
-    was.stage is :waiting(place) and is_first_with(before, was.proposal.design, place)
+  after.register.all_changes(before.register, (_, _, new_entry) => {
+    entry = new_entry else return true
+    :granted(id) = entry.origin else return true
+    was = opened(before.applications.get(id) else return false)
+    was.stage is :waiting(place) and is_first_with(before, entry.design, place)
   })
 }
 
