@@ -86,3 +86,34 @@ test "an applicant reads the advice, takes a suggested change, and is granted th
       and tab.is_visible("Granted by this office on March 1, 2027.")
   })
 }
+
+test "an applicant who is revising is told if their application is approved meanwhile" {
+  play(() => {
+    ann = joined("ann")
+    id = apply(ann, stars)
+    tab = ann.open_tab("/applications/{id}/revise")
+    tab.click("Emblem: Key")
+    _ = office.approve(researcher("rita"), id)
+    wait(15s)
+    expect tab.has_text(css("form"), "can't be revised") and tab.is_disabled("Send the revision")
+  })
+}
+
+test "an applicant is turned away from the office's screens, and from another's application" {
+  play(() => {
+    id = apply(joined("bo"), tower, bearer: "Bo Secret")
+    ann = joined("ann")
+    for address in [
+      "/cases",
+      "/cases/{id}",
+      "/applications/{id}",
+      "/enter",
+      "/standard",
+      "/people",
+    ] {
+      tab = ann.open_tab(address)
+      expect tab.is_visible("Back to the search desk")
+        and not tab.received_text().contains("Bo Secret")
+    }
+  })
+}

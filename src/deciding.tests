@@ -2,10 +2,11 @@
 import test_tabs { css, wait }
 import server/scenarios
 import ../share/design { Design }
-import ./account { joined }
+import ./account { joined, signed_in }
 import ./main { play }
 import ./office
 import ./office { apply, proposal_for, record, researcher, stars, status_of, tower }
+import ./people { invited }
 import ./records { Advice }
 
 with scenarios, test_tabs
@@ -99,5 +100,32 @@ test "a researcher whose approval is overtaken is told why" {
     _ = record(rolf, "Vere", five_stars)
     wait(3s)
     expect tab.has_text(css("body"), "This can't be approved. It's too close to the arms of Vere")
+  })
+}
+
+test "an applicant who joins the office can withdraw their application, but not decide or revise it" {
+  play(() => {
+    (ann, ann_id) = invited("ann")
+    id = apply(ann, stars)
+    signed_in("admin").send(Server.people.set_role(ann_id, :researcher))
+    expect office.revise(ann, id, proposal_for(tower)) fails e and e.kind is :forbidden
+    tab = ann.open_tab("/cases/{id}")
+    expect not tab.is_visible("Approve") and not tab.is_visible("Return with advice")
+    tab.click("your own application")
+    expect not tab.is_visible("Revise")
+    tab.click("Withdraw")
+    tab.click("Withdraw it")
+    expect status_of(ann, id) == :withdrawn
+  })
+}
+
+test "nothing that a researcher or an applicant presses breaks the page" {
+  set_time_limit(3m)
+  play(() => {
+    (rita, ann) = (researcher("rita"), joined("ann"))
+    _ = record(rita, "Vere", five_stars)
+    (id, _) = (apply(ann, stars), apply(ann, tower))
+    rita.open_tab("/cases/{id}").run_random_steps(60)
+    ann.open_tab("/applications/{id}").run_random_steps(60)
   })
 }

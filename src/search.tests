@@ -55,3 +55,13 @@ test "a long list of close designs opens on request" {
     expect tab.count(css(".tally")) == 7
   })
 }
+
+test "a shield is drawn with the design's own pattern, emblem and colors" {
+  play(() => {
+    tab = joined("ann").open_tab("/?arms=red-upright-sword-silver-1")
+    expect tab.attribute(css(".portrait .ground"), "fill") == "#c8283a"
+    expect tab.attribute(css(".portrait .shaded"), "d") == "M50 0H100V120H50Z"
+    expect tab.attribute(css(".portrait .emblem"), "fill") == "#f6f4ee"
+    expect (tab.attribute(css(".portrait .emblem"), "d") else "").starts_with("M0-52L9-38")
+  })
+}

@@ -40,6 +40,8 @@ pub table shaded_part(pattern: Pattern) -> Literal {
 pub data Arrangement { centers: List<(Int, Int)>, scale: F64 }
 
 pub fn arrange(count: EmblemCount) -> Arrangement {
+  claim result.centers.size == count
+
   match count {
     1 => Arrangement { centers: [(50, 53)], scale: 0.68 }
     2 => Arrangement { centers: [(28, 50), (72, 50)], scale: 0.41 }
@@ -68,3 +70,10 @@ pub table outline(emblem: Emblem) -> Literal {
   :anchor   => "M-5-28A12 12 0 1 1 5-28V-23H25V-14H5V34Q24 32 31 19L23 16L44 3L46 28L39 24Q28 43 0 50Q-28 43-39 24L-46 28L-44 3L-23 16L-31 19Q-24 32-5 34V-14H-25V-23H-5ZM0-44A5 5 0 1 0 0-34A5 5 0 1 0 0-44Z"
   :eagle    => "M-19-36Q-18-44-9-44Q0-53 7-44L12-43L7-37Q5-25 11-19Q25-17 28-31Q32-43 47-44L41-33L51-29L43-22L51-13L41-11L46 1L35-2L36 11L27 3L23 13L17 2L11 5L25 22L35 20L31 27L36 34L27 32L23 39L21 29L8 18L6 25L15 43L6 40L0 51L-6 40L-15 43L-6 25L-8 18L-21 29L-23 39L-27 32L-36 34L-31 27L-35 20L-25 22L-11 5L-17 2L-23 13L-27 3L-36 11L-35-2L-46 1L-41-11L-51-13L-43-22L-51-29L-41-33L-47-44Q-32-43-28-31Q-25-17-11-19Q-4-26-7-35Z"
 }
+
+// Two choices that looked alike would make different arms look the same.
+expect Set.of(Emblem.all.map(emblem => "{outline(emblem)}")).size == Emblem.all.size
+expect Set.of(Pattern.all.map(pattern => "{shaded_part(pattern)}")).size == Pattern.all.size
+
+expect Set.of(Color.all.flat_map(color => ["{paint(color)}", "{shade(color)}"])).size
+  == 2 * Color.all.size

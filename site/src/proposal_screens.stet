@@ -62,6 +62,7 @@ view ReviseScreen(id: Text, arms: Text = "") at "/applications/{id}/revise" in S
   live design = @draft.design.value() else @saved.design
   live latest = Server.search.look_up(@design)
   var findings: Findings? = none
+  live is_closed = @own.summary.status is :approved(_) | :withdrawn
   live keeps_place = @own.summary.status is :waiting(_) and @design == @saved.design
 
   // The last findings stay until the next have come, so that the screen doesn't jump.
@@ -94,13 +95,17 @@ view ReviseScreen(id: Text, arms: Text = "") at "/applications/{id}/revise" in S
       >
         <Field label="Arms for" value={edit @draft.bearer} required autocomplete="off"/>
         <StatementField value={edit @draft.statement}/>
-        if @keeps_place {
+        if @is_closed {
+          <p class="alert warning">
+            "This application has been approved or withdrawn, so it can't be revised."
+          </p>
+        } else if @keeps_place {
           <p class="alert">"While the design stays as it is, you keep your place in line."</p>
         } else {
           <p class="alert warning">"This design will take a new place, at the back of the line."</p>
         }
         <footer>
-          <button class="primary">
+          <button class="primary" disabled={@is_closed}>
             if @keeps_place { "Save" } else { "Send the revision" }
           </button>
           <button type="button" on.click={router.push("/applications/{id}")}>"Cancel"</button>
