@@ -2,6 +2,7 @@ import test_tabs { css, wait }
 import server/scenarios { anonymous, kill, start }
 import ./account { joined }
 import ./main { play }
+import ./office
 import ./office { record, researcher, stars, tower }
 
 with scenarios
@@ -123,5 +124,21 @@ test "an entry that someone else has corrected isn't overwritten or removed unse
     expect rita.send(late) fails e and e.code == "changed_elsewhere"
     expect rita.send(Server.register.remove(Seen.of(seen))) fails e
       and e.code == "changed_elsewhere"
+  })
+}
+
+test "the register tells granted arms from existing ones, and only offers to change the latter"
+    with test_tabs {
+  play(() => {
+    (rita, ann) = (researcher("rita"), joined("ann"))
+    _ = record(rita, "Brandt", tower)
+    _ = office.approve(rita, office.apply(ann, stars, bearer: "Ashby"))
+    tab = rita.open_tab("/register")
+    cells = tab.texts(css("tbody td"))
+    expect cells[1..5] == ["2", "Blue", "Star", "Granted here"]
+    expect cells[7..11] == ["1", "Red", "Tower", "Existing arms"]
+    tab.click("Ashby")
+    expect tab.address() == "/register/2" and not tab.is_visible("Correct")
+    expect not ann.open_tab("/register/1").is_visible("Correct")
   })
 }

@@ -30,6 +30,8 @@ test "a suggested change clears the design, and none runs into other arms" {
     tab = joined("ann").open_tab("/")
     expect tab.count(css(".changes button")) == 25
     expect not tab.is_visible("Change the emblem to key")
+    expect tab.texts(css(`[aria-label="Changes of background"] button`))
+      == ["Red", "Green", "Purple", "Black", "Silver"]
     tab.click("Change the emblem to rose")
     expect tab.is_visible("Clear of the register") and tab.is_checked("Emblem: Rose")
     expect tab.texts(css(".nearest a")) == ["Vere", "Keyes"]
