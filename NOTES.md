@@ -1,7 +1,7 @@
 # Notes
 
 ## Open questions
-- **How much may an applicant learn about the line?** The brief has designs compared with those "waiting ahead", and also says that applicants never see another's pending design. Even a bare "something waiting is too close" would let an applicant try design after design until they had drawn it. So we kept the safer reading: an applicant's own search covers the register alone, and says so. Researchers search the line as well, and when they return an application they can attach changes that clear both.
+- **How much may an applicant learn about the line?** The brief has designs compared with those "waiting ahead", and also says that applicants never see another's pending design. Even a bare "something waiting is too close" would let an applicant try design after design until they had drawn it. So we kept the safer reading: an applicant's own search covers the register alone, and says so. Researchers search the line as well, and when they return an application they can attach changes that clear both. So an applicant only hears of an earlier clash from a researcher, and then learns that it exists, but not what it is.
 - **Does a returned application keep its priority?** We say no. It leaves the line, and holds nobody up while its applicant thinks it over.
 - **Who is "the office" that sets the number of differences?** We say a registrar, and not every researcher.
 

@@ -36,7 +36,7 @@ pub view Verdict(findings: Findings, children: view()) {
     <div role="status">
       <strong>
         match (@count, findings.covers_line) {
-          (0, true) => "Nothing comes too close"
+          (0, true) => "Nothing stands in its way"
           (0, false) => "Clear of the register"
           else => "Too close to {@count.with_noun("other design", "other designs")}"
         }
