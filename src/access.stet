@@ -23,8 +23,8 @@ pub fn own<T>(user: User, stored: Private<T>) -> read T? {
 }
 
 // The office can see the line, so it would be unfair for its people to design around it.
-pub fn check_may_apply(user: User) {
-  if roles.is_in_office(user.role) {
+pub fn check_may_apply(tx: Tx) {
+  if roles.is_in_office(tx.role) {
     fail calls.forbidden("People who work in the office can't file or revise an application.")
   }
 }

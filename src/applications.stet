@@ -29,8 +29,8 @@ export query one(user: User, db: State, id: Text) -> OwnApplication {
 }
 
 // Returns the new application's id.
-export mutation file(user: User, edit db: State, edit tx: Tx, proposal: Proposal) -> Text {
-  access.check_may_apply(user)
+export mutation file(_user: User, edit db: State, edit tx: Tx, proposal: Proposal) -> Text {
+  access.check_may_apply(tx)
   line.join(edit db, edit tx, proposal)
 }
 
@@ -43,7 +43,7 @@ export mutation revise(
   id: Text,
   change: Edit<Proposal>,
 ) -> Proposal {
-  access.check_may_apply(user)
+  access.check_may_apply(tx)
   var case = access.own_case(db, user, id)
   check_is_open(case.application.stage)
   proposal = change.over(case.application.proposal)

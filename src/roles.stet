@@ -21,6 +21,11 @@ pub fn with_rank(rank: Int) -> Role {
 
 pub fn is_in_office(rank: Int) -> Bool { rank >= Role.researcher.rank() }
 
+// The rules and the mutations both ask `is_in_office`, so only this would notice a mistake in it.
+pub proof fn only_applicants_are_outside_the_office(role: Role) {
+  claim is_in_office(role.rank()) == (role is not :applicant)
+}
+
 pub fn check_is_registrar(rank: Int) {
   if rank < Role.registrar.rank() { fail calls.forbidden("Only a registrar can do that.") }
 }

@@ -90,6 +90,15 @@ pub fn only_applicants_apply(before: State, after: State, user_id: Str) -> Bool 
   })
 }
 
+// Filing and revising are the only changes that leave an application waiting, or reword it.
+pub fn nothing_is_filed_or_revised(before: State, after: State) -> Bool {
+  after.applications.all_changes(before.applications, (_, old_row, new_row) => {
+    now = opened(new_row else return true)
+    was = opened(old_row else return false)
+    now.stage is not :waiting(_) and now.proposal == was.proposal
+  })
+}
+
 pub fn only_researchers_decide(
   before: State,
   after: State,

@@ -74,7 +74,7 @@ pub State is saved_state.Stored {
       names,
       standard,
       register,
-      last_entry: _,
+      last_entry,
       applications: _,
       last_place: _,
       history,
@@ -97,6 +97,14 @@ pub State is saved_state.Stored {
     grants_last = register.all_old_rows(before.register, entry => entry.origin is :existing(_))
     kept_grants = tx.keeps_rule("granted arms are never changed or removed", grants_last)
     proved require kept_grants
+
+    numbers_are_new = last_entry >= before.last_entry
+      and register.all_changes(before.register, (number, old_entry, _) => {
+        old_entry is not none or before.last_entry < number <= last_entry
+      })
+
+    kept_numbers = tx.keeps_rule("an entry's number is never used again", numbers_are_new)
+    proved require kept_numbers
 
     kept_distance = tx.keeps_rule(
       "no design is approved while it's too close to recorded arms",
@@ -127,6 +135,12 @@ pub State is saved_state.Stored {
       rules.only_applicants_apply(before, after, tx.user_id),
     )
     proved require kept_ownership
+
+    kept_impartial = tx.keeps_rule(
+      "the office's people don't file or revise an application",
+      not is_in_office or rules.nothing_is_filed_or_revised(before, after),
+    )
+    proved require kept_impartial
 
     kept_line = tx.keeps_rule(
       "a new or revised design takes the last place in line",

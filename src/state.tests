@@ -35,13 +35,30 @@ test "only a registrar sets the standard" {
     .contains("the standard")
 }
 
+// Saves an entry, with none of a mutation's checks.
+fn force_entry(edit db: State, number: Int, entry: Entry) {
+  db.register.put(number, entry)
+  db.last_entry = max(db.last_entry, number)
+}
+
 test "only the office changes the register" {
   var before = State {}
-  before.register.put(1, existing(stars))
-  expect broken_by("rita", before, db => db.register.put(each(1, 2), existing(tower))) == ""
-  expect broken_by("ann", before, db => db.register.put(each(1, 2), existing(tower)))
+  force_entry(edit before, 1, existing(stars))
+  expect broken_by("rita", before, db => force_entry(edit db, each(1, 2), existing(tower))) == ""
+  expect broken_by("ann", before, db => force_entry(edit db, each(1, 2), existing(tower)))
     .contains("changes the register")
   expect broken_by("ann", before, db => db.register.remove(1)).contains("changes the register")
+}
+
+test "an entry's number is never used again" {
+  (before, rule) = (State { last_entry: 2 }, "never used again")
+  expect broken_by("rita", before, db => force_entry(edit db, 3, existing(stars))) == ""
+  expect broken_by("rita", before, db => force_entry(edit db, each(1, 2), existing(stars)))
+    .contains(rule)
+
+  // Either of these would let a later entry take a number that had been used.
+  expect broken_by("rita", before, db => db.register.put(3, existing(stars))).contains(rule)
+  expect broken_by("rita", before, db => { db.last_entry = 1 }).contains(rule)
 }
 
 test "granted arms are never changed or removed" {
@@ -75,6 +92,18 @@ test "only its applicant files, revises or withdraws an application" {
   expect broken_by("ann", before, db => db.applications.remove("ann")).contains(rule)
 }
 
+test "the office's people don't file or revise an application, but may withdraw one" {
+  (staff, rule) = (each("rita", "reg"), "don't file or revise")
+  var before = State {}
+  expect broken_by(staff, before, db => force(edit db, staff, stars, :waiting(1))).contains(rule)
+  expect broken_by(staff, before, db => force(edit db, staff, stars, :withdrawn)).contains(rule)
+  force(edit before, staff, stars, :waiting(1))
+  expect broken_by(staff, before, db => force(edit db, staff, each(stars, tower), :waiting(2)))
+    .contains(rule)
+  expect broken_by(staff, before, db => force(edit db, staff, tower, :withdrawn)).contains(rule)
+  expect broken_by(staff, before, db => force(edit db, staff, stars, :withdrawn)) == ""
+}
+
 test "a new or revised design takes the last place in line" {
   (before, rule) = (two_waiting(tower), "last place in line")
   expect broken_by("ann", before, db => force(edit db, "ann", tower, :waiting(4))) == ""
@@ -101,7 +130,7 @@ test "an approved or withdrawn application never changes" {
 // Approves an application and records `design` for it, with none of a mutation's checks.
 fn force_grant(edit db: State, applicant: Str, design: Design, number: Int) {
   force(edit db, applicant, design, :approved(number))
-  db.register.put(number, Entry {
+  force_entry(edit db, number, Entry {
     ..existing(design),
     bearer: "The Lovells",
     origin: :granted(applicant),
@@ -137,10 +166,10 @@ test "the arms that are granted are those that were approved" {
   (before, rule) = (two_waiting(tower), "those that were approved")
   expect broken_by("rita", before, db => force(edit db, "ann", stars, :approved(1))).contains(rule)
   grant = Entry { ..existing(tower), bearer: "The Lovells", origin: :granted("ann") }
-  expect broken_by("rita", before, db => db.register.put(1, grant)).contains(rule)
+  expect broken_by("rita", before, db => force_entry(edit db, 1, grant)).contains(rule)
   refusal = broken_by("rita", before, db => {
     force(edit db, "ann", stars, :approved(1))
-    db.register.put(1, grant)
+    force_entry(edit db, 1, grant)
   })
 
   expect refusal.contains(rule)
