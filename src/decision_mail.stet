@@ -23,6 +23,9 @@ Notices is jobs.Queue {
 
 // Call this in the change that saves the decision, so that a crash can't lose the mail.
 pub fn queue(edit tx: Tx, applicant_id: Str, application_id: Str) {
+  // The rules on the history go by the change's time.
+  claim tx.now == old tx.now
+
   Notices {}.add(edit tx, applicant_id, Notice { applicant_id, application_id })
 }
 

@@ -3,11 +3,11 @@
 import server/private_rows { Private }
 import ../share/comparing { differences }
 import ../share/design { Design }
-import ./records { Application }
+import ./records { Application, Step }
 import ./state { State }
 
 // Only `State.rules` may reach this, as main.stet claims.
-fn opened(stored: Private<Application>) -> Application {
+fn opened<T: Copy + Owned>(stored: Private<T>) -> T {
   stored.read(private_rows.read_as(stored.owner)) else panic("that's its owner's reader")
 }
 
@@ -135,4 +135,61 @@ pub fn closed_stay_closed(before: State, after: State) -> Bool {
     before.applications,
     row => opened(row).stage is :waiting(_) | :returned(_),
   )
+}
+
+// An application moves when it's filed, and whenever its stage or its place changes.
+fn has_moved(old_row: Private<Application>?, new_row: Private<Application>) -> Bool {
+  opened(old_row else return true).stage != opened(new_row).stage
+}
+
+// A move adds just one line to the history. It also sets `since`, by which a researcher's screen
+// is known to be out of date.
+pub fn moves_are_recorded(before: State, after: State, now: Moment) -> Bool {
+  after.applications.all_changes(before.applications, (id, old_row, new_row) => {
+    row = new_row else return true
+    if not has_moved(old_row, row) {
+      return old_row.map(it => opened(it).since) == opened(row).since
+    }
+
+    opened(row).since == now and after.history.count_under(id) == before.history.count_under(id) + 1
+  })
+}
+
+// A new line of history tells of a move that this change made, and belongs to the applicant.
+pub fn history_is_true(before: State, after: State, user_id: Str, now: Moment) -> Bool {
+  after.history.all_changes(before.history, ((id, _), _, new_line) => {
+    line = new_line else return true
+    row = after.applications.get(id) else return false
+    Application { proposal, stage, .. } = opened(row)
+    has_moved(before.applications.get(id), row)
+      and line.owner == row.owner
+      and opened(line) == Step { at: now, actor_id: user_id, design: proposal.design, stage }
+  })
+}
+
+// ## Invariants
+
+pub fn nobody_is_past_last_place(db: State) -> Bool {
+  claim result == db.has_valid_places()
+
+  past = db.applications.all_by(it => it.place).after(db.last_place).keys()
+  prove every id: Text {
+    past.has(id)
+      == (db.application(id) is some(it) and it.stage is :waiting(place) and place > db.last_place)
+  }
+
+  prove if past.size > 0 { past.has(past[0]) }
+  past.is_empty()
+}
+
+pub fn no_entry_is_past_last(db: State) -> Bool {
+  claim result == db.has_valid_numbers()
+
+  past = db.register.all().after(db.last_entry).keys()
+  prove every number: Int {
+    past.has(number) == (db.register.row(number) is not none and number > db.last_entry)
+  }
+
+  prove if past.size > 0 { past.has(past[0]) }
+  past.is_empty()
 }

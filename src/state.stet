@@ -1,5 +1,6 @@
 // What the server saves, and the rules that every change has to follow.
 import server/members
+import server/private_rows
 import server/private_rows { Private }
 import server/saved_state
 import server/store
@@ -158,6 +159,19 @@ pub State is saved_state.Stored {
     kept_history = tx.keeps_rule("an application's history is never changed", history_lasts)
     proved require kept_history
 
+    // These two rest on `is_valid`, without which a revision could be given the place that it had.
+    moves_are_recorded = rules.moves_are_recorded(before, after, tx.now)
+    tx.guard_rule(
+      "each move of an application is dated, and adds a line to its history",
+      moves_are_recorded,
+    )
+    history_is_true = rules.history_is_true(before, after, tx.user_id, tx.now)
+    tx.guard_rule("a line of history tells of a real move, and is its applicant's", history_is_true)
+    if not tx.skips_proof {
+      proved require if before.is_valid() { moves_are_recorded }
+      proved require if before.is_valid() { history_is_true }
+    }
+
     notes_are_the_offices = notes.all_changes(before.notes, (_, old_note, new_note) => {
       is_in_office and old_note is none and new_note?.owner == office
     })
@@ -165,5 +179,51 @@ pub State is saved_state.Stored {
     kept_notes =
       tx.keeps_rule("only the office adds a note, and nobody changes one", notes_are_the_offices)
     proved require kept_notes
+
+    // So the guards in `invariants` never refuse a change.
+    if not tx.skips_proof {
+      proved require if before.is_valid() { after.is_valid() }
+    }
+  }
+
+  // These run after every change too, and a new release tests them on the rows that it starts with.
+  fn invariants(before: State, after: State, edit checks: saved_state.Checks) {
+    checks.guard_rule(
+      "nobody is waiting beyond the last place",
+      rules.nobody_is_past_last_place(after),
+    )
+    checks.guard_rule("no entry is beyond the last number", rules.no_entry_is_past_last(after))
+    proved require if before.is_valid() and checks.have_passed() { after.is_valid() }
   }
 }
+
+// ## For claims
+
+// Lets a claim look at anyone's application. No code can call this.
+pub spec fn State.application(self, id: Str) -> Application? {
+  stored = try @applications.row(id)
+  stored.read(private_rows.read_as(stored.owner))
+}
+
+// An application's place in line, if it's waiting.
+pub spec fn State.place_of(self, id: Str) -> Int? {
+  :waiting(place) = (try @application(id)).stage else return none
+  place
+}
+
+// The next place in line is behind everyone, and the next entry's number is free.
+pub spec fn State.is_valid(self) -> Bool { @has_valid_places() and @has_valid_numbers() }
+
+pub spec fn State.has_valid_places(self) -> Bool {
+  every id: Text {
+    if @place_of(id) is some(place) { place <= @last_place }
+  }
+}
+
+pub spec fn State.has_valid_numbers(self) -> Bool {
+  every number: Int {
+    if @register.row(number) is not none { number <= @last_entry }
+  }
+}
+
+pub proof fn new_state_is_valid() { claim State {}.is_valid() }

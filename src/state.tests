@@ -69,11 +69,32 @@ test "granted arms are never changed or removed" {
     .contains("never changed")
 }
 
-// Saves an application under its applicant's name, with none of a mutation's checks.
-fn force(edit db: State, applicant: Str, design: Design, stage: Stage) {
-  application = Application { proposal: proposal_for(design), stage, since: Moment.epoch() }
+// Saves an application under its applicant's name, with none of a mutation's checks. `actor` is
+// whom its history names, if that's not the applicant.
+fn force(edit db: State, applicant: Str, design: Design, stage: Stage, actor: Str? = none) {
+  force_unrecorded(edit db, applicant, design, stage)
+  add_line(edit db, applicant, Step {
+    at: Moment.epoch(),
+    actor_id: actor else applicant,
+    design,
+    stage,
+  })
+}
+
+fn force_unrecorded(
+  edit db: State,
+  applicant: Str,
+  design: Design,
+  stage: Stage,
+  since: Moment = Moment.epoch(),
+) {
+  application = Application { proposal: proposal_for(design), stage, since }
   db.applications.put(applicant, Private(applicant, application))
   if stage is :waiting(place) { db.last_place = max(db.last_place, place) }
+}
+
+fn add_line(edit db: State, id: Str, step: Step, owner: Str? = none) {
+  db.history.insert((id, "{db.history.size()}"), Private(owner else id, step))
 }
 
 // Ann is waiting with `stars`, and Bo is behind her. The first place has been given up.
@@ -120,6 +141,62 @@ test "an application's history is never changed" {
   expect broken_by("ann", before, db => db.history.remove(("ann", "1"))).contains("history")
 }
 
+const withdrawal = Step { at: Moment.epoch(), actor_id: "ann", design: stars, stage: :withdrawn }
+
+test "each move of an application is dated, and adds one line to its history" {
+  (before, rule, later) = (two_waiting(tower), "adds a line", Moment.epoch() + 1s)
+  for lines in 0..=2 {
+    refusal = broken_by("ann", before, db => {
+      force_unrecorded(edit db, "ann", stars, :withdrawn)
+      for _ in 0..lines { add_line(edit db, "ann", withdrawal) }
+    })
+
+    expect if lines == 1 { refusal == "" } else { refusal.contains(rule) }
+  }
+
+  expect broken_by("cy", before, db => force_unrecorded(edit db, "cy", stars, :waiting(4)))
+    .contains(rule)
+  expect broken_by(
+    "ann",
+    before,
+    db => force_unrecorded(edit db, "ann", stars, :waiting(2), since: later),
+  ).contains(rule)
+  misdated = broken_by("ann", before, db => {
+    force_unrecorded(edit db, "ann", stars, :withdrawn, since: later)
+    add_line(edit db, "ann", withdrawal)
+  })
+
+  expect misdated.contains(rule)
+}
+
+test "a line of history tells of a real move, and is its applicant's" {
+  (before, rule) = (two_waiting(tower), "a real move")
+  (step, owner) = each(
+    (withdrawal, "bo"),
+    (Step { ..withdrawal, at: Moment.epoch() + 1s }, "ann"),
+    (Step { ..withdrawal, actor_id: "rita" }, "ann"),
+    (Step { ..withdrawal, design: tower }, "ann"),
+    (Step { ..withdrawal, stage: :approved(1) }, "ann"),
+  )
+  refusal = broken_by("ann", before, db => {
+    force_unrecorded(edit db, "ann", stars, :withdrawn)
+    add_line(edit db, "ann", step, owner: owner)
+  })
+
+  expect refusal.contains(rule)
+  expect broken_by("ann", before, db => force(edit db, "ann", stars, :waiting(2))).contains(rule)
+  expect broken_by("ann", before, db => add_line(edit db, "nobody", withdrawal)).contains(rule)
+}
+
+test "rows that are beyond the last place or the last number are noticed" {
+  var db = two_waiting(tower)
+  force_entry(edit db, 7, existing(stars))
+  expect rules.nobody_is_past_last_place(db) and rules.no_entry_is_past_last(db)
+  db.last_place -= 1
+  db.last_entry -= 1
+  expect not rules.nobody_is_past_last_place(db) and not rules.no_entry_is_past_last(db)
+}
+
 test "an approved or withdrawn application never changes" {
   var before = State {}
   force(edit before, "ann", stars, :withdrawn)
@@ -128,8 +205,8 @@ test "an approved or withdrawn application never changes" {
 }
 
 // Approves an application and records `design` for it, with none of a mutation's checks.
-fn force_grant(edit db: State, applicant: Str, design: Design, number: Int) {
-  force(edit db, applicant, design, :approved(number))
+fn force_grant(edit db: State, applicant: Str, design: Design, number: Int, actor: Str = "rita") {
+  force(edit db, applicant, design, :approved(number), actor: actor)
   force_entry(edit db, number, Entry {
     ..existing(design),
     bearer: "The Lovells",
@@ -181,7 +258,7 @@ test "only a researcher decides an application, as it stands, and never their ow
   returned = Stage.returned(records.Advice { text: "No.", changes: [] })
   expect broken_by("bo", before, db => force(edit db, "rita", stars, returned))
     .contains("only a researcher")
-  expect broken_by("reg", before, db => force_grant(edit db, "rita", stars, 1)) == ""
+  expect broken_by("reg", before, db => force_grant(edit db, "rita", stars, 1, actor: "reg")) == ""
   expect broken_by("rita", before, db => force_grant(edit db, "rita", stars, 1))
     .contains("never their own")
   expect broken_by("reg", before, db => force_grant(edit db, "rita", tower, 1))
