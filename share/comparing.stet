@@ -73,19 +73,51 @@ pub fn clearing_changes(design: Design, rivals: [Design], standard: Standard) ->
     every rival in rivals { differences(changed, rival) >= standard }
   }
 
+  // None is missed, so an empty list means that no single change is enough.
+  claim every changed: Design {
+    if differences(changed, design) == 1
+        and (every rival in rivals { differences(changed, rival) >= standard }) {
+      result.has(changed)
+    }
+  }
+
   single_changes(design).filter(changed => is_clear(changed, rivals, standard))
 }
 
 fn single_changes(design: Design) -> List<Design> {
-  claim every changed in result { differences(changed, design) == 1 }
+  claim every changed: Design { result.has(changed) == (differences(changed, design) == 1) }
 
   // Neither color may become the other, or the emblem would vanish.
   unused = Color.all.filter(color => color != design.background and color != design.emblem_color)
-  var changes = List<Design>()
-  for background in unused { changes.push(Design { ..design, background }) }
-  for pattern in Pattern.all { changes.push(Design { ..design, pattern }) }
-  for emblem in Emblem.all { changes.push(Design { ..design, emblem }) }
-  for emblem_color in unused { changes.push(Design { ..design, emblem_color }) }
-  for count in 1..=most_emblems { changes.push(Design { ..design, count }) }
+  changes = unused.map(background => Design { ..design, background })
+    + Pattern.all.map(pattern => Design { ..design, pattern })
+    + Emblem.all.map(emblem => Design { ..design, emblem })
+    + unused.map(emblem_color => Design { ..design, emblem_color })
+    + List.filled_by(most_emblems, index => Design { ..design, count: index + 1 })
+  prove every color: Color { Color.all.has(color) }
+  prove every color: Color {
+    if color != design.background and color != design.emblem_color {
+      changes.has(Design { ..design, background: color })
+        and changes.has(Design { ..design, emblem_color: color })
+    }
+  }
+
+  prove every pattern: Pattern { changes.has(Design { ..design, pattern }) }
+  prove every emblem: Emblem { changes.has(Design { ..design, emblem }) }
+  prove every count in 1..=most_emblems { changes.has(Design { ..design, count }) }
+  prove every changed: Design {
+    if differences(changed, design) == 1 { changes.has(changed) }
+  } by {
+    prove changed == Design { ..design, pattern: changed.pattern }
+      or changed == Design { ..design, emblem: changed.emblem }
+      or changed == Design { ..design, count: changed.count }
+      or (changed.background != design.emblem_color
+        and changed.background != design.background
+        and changed == Design { ..design, background: changed.background })
+      or (changed.emblem_color != design.background
+        and changed.emblem_color != design.emblem_color
+        and changed == Design { ..design, emblem_color: changed.emblem_color })
+  }
+
   changes.filter(changed => differences(changed, design) == 1)
 }

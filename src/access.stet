@@ -10,6 +10,10 @@ import ./state { State }
 // An application that has been opened for someone who may see it.
 pub data Case { id: Text, applicant_id: Text, application: Application }
 
+pub fn Case.is_ahead_of(self, place: Int) -> Bool {
+  @application.stage is :waiting(own) and own < place
+}
+
 const no_such_application = "There's no such application."
 
 // ## Applicants
@@ -56,10 +60,24 @@ fn open_case(id: Str, stored: Private<Application>) -> Case {
 }
 
 fn open_line(db: State) -> List<Case> {
-  // The index leaves out nobody who is waiting.
+  // The index leaves out nobody who is waiting, has nobody else, and is in order.
   claim every id: Text {
-    if db.applications.row(id) is some(stored) and open_any(stored).stage is :waiting(_) {
-      result.has(open_case(id, stored))
+    if db.applications.row(id) is some(stored)
+        and db.application(id) is some(application)
+        and application.stage is :waiting(_) {
+      result.has(Case { id, applicant_id: stored.owner, application })
+    }
+  }
+
+  claim every case in result {
+    db.application(case.id) == case.application and case.application.stage is :waiting(_)
+  }
+
+  claim every j in 0..result.size {
+    every i in 0..j {
+      if db.place_of(result[i].id) is some(first) and db.place_of(result[j].id) is some(second) {
+        first <= second
+      }
     }
   }
 

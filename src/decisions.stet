@@ -104,8 +104,7 @@ fn check_has_priority(waiting: [Case], design: Design, place: Int, standard: com
 
   for other in waiting {
     proposal = other.application.proposal
-    is_ahead = other.application.stage is :waiting(other_place) and other_place < place
-    if is_ahead and comparing.is_too_close(design, proposal.design, standard) {
+    if other.is_ahead_of(place) and comparing.is_too_close(design, proposal.design, standard) {
       fail calls.invalid(
         "This can't be approved yet. It's too close to the application for {proposal.bearer}, which came first."
       )

@@ -29,14 +29,34 @@ pub fn Findings.new(
   covers_line: Bool,
   behind: [Rival] = [],
 ) -> Findings {
-  claim every rival in rivals {
-    result.too_close.has(rival) == (comparing.differences(design, rival.design) < standard)
+  claim result.design == design
+    and result.standard == standard
+    and result.covers_line == covers_line
+  claim every rival: Rival {
+    result.too_close.has(rival)
+      == (rivals.has(rival) and comparing.differences(design, rival.design) < standard)
   }
 
-  claim every changed in result.changes {
-    comparing.differences(changed, design) == 1
-      and (every rival in rivals { comparing.differences(changed, rival.design) >= standard })
-      and (every rival in behind { comparing.differences(changed, rival.design) >= standard })
+  claim every rival: Rival {
+    result.held_up.has(rival)
+      == (behind.has(rival) and comparing.differences(design, rival.design) < standard)
+  }
+
+  claim every i in 1..result.too_close.size {
+    comparing.differences(design, result.too_close[i - 1].design)
+      <= comparing.differences(design, result.too_close[i].design)
+  }
+
+  claim every rival in result.nearest_clear {
+    rivals.has(rival) and comparing.differences(design, rival.design) == standard
+  }
+
+  claim every changed: Design {
+    result.changes.has(changed)
+      == (not result.too_close.is_empty()
+        and comparing.differences(changed, design) == 1
+        and (every rival in rivals { comparing.differences(changed, rival.design) >= standard })
+        and (every rival in behind { comparing.differences(changed, rival.design) >= standard }))
   }
 
   too_close = closest_first(design, rivals, standard)

@@ -1,6 +1,7 @@
 // What the server saves, and the rules that every change has to follow.
+part terms
+
 import server/members
-import server/private_rows
 import server/private_rows { Private }
 import server/saved_state
 import server/store
@@ -196,34 +197,3 @@ pub State is saved_state.Stored {
     proved require if before.is_valid() and checks.have_passed() { after.is_valid() }
   }
 }
-
-// ## For claims
-
-// Lets a claim look at anyone's application. No code can call this.
-pub spec fn State.application(self, id: Str) -> Application? {
-  stored = try @applications.row(id)
-  stored.read(private_rows.read_as(stored.owner))
-}
-
-// An application's place in line, if it's waiting.
-pub spec fn State.place_of(self, id: Str) -> Int? {
-  :waiting(place) = (try @application(id)).stage else return none
-  place
-}
-
-// The next place in line is behind everyone, and the next entry's number is free.
-pub spec fn State.is_valid(self) -> Bool { @has_valid_places() and @has_valid_numbers() }
-
-pub spec fn State.has_valid_places(self) -> Bool {
-  every id: Text {
-    if @place_of(id) is some(place) { place <= @last_place }
-  }
-}
-
-pub spec fn State.has_valid_numbers(self) -> Bool {
-  every number: Int {
-    if @register.row(number) is not none { number <= @last_entry }
-  }
-}
-
-pub proof fn new_state_is_valid() { claim State {}.is_valid() }

@@ -1,0 +1,124 @@
+// What a right answer from the search desk is, in terms of the saved rows. Only claims use this.
+part of search
+
+import ../share/comparing { differences }
+import ./records { Application }
+
+// What a search covers. Each scope has the whole register.
+spec type Scope = register | whole_line | application(id: Str, place: Int)
+
+// Whether an application is waiting in the way of the design that's searched for.
+spec fn is_ahead(db: State, scope: Scope, id: Str) -> Bool {
+  theirs = db.place_of(id) else return false
+  match scope {
+    :register => false
+    :whole_line => true
+    :application(_, place) => theirs < place
+  }
+}
+
+// Whether an application would only be in the way of a revision, which goes to the back.
+spec fn is_behind(db: State, scope: Scope, id: Str) -> Bool {
+  scope is :application(own, place)
+    and id != own
+    and db.place_of(id) is some(theirs)
+    and theirs >= place
+}
+
+spec fn is_search_of(db: State, design: Design, scope: Scope, found: Findings) -> Bool {
+  found.design == design
+    and found.standard == db.standard
+    and found.covers_line == (scope is not :register)
+    and misses_no_arms(db, found)
+    and misses_no_application(db, scope, found)
+    and lists_only_clashes(db, scope, found)
+    and suggests_each_clearing_change(db, scope, found)
+}
+
+spec fn misses_no_arms(db: State, found: Findings) -> Bool {
+  every number: Int {
+    if db.register.row(number) is some(entry)
+        and differences(found.design, entry.design) < db.standard {
+      found.too_close.has(Rival {
+        standing: :recorded(number),
+        bearer: entry.bearer,
+        design: entry.design,
+      })
+    }
+  }
+}
+
+spec fn misses_no_application(db: State, scope: Scope, found: Findings) -> Bool {
+  every id: Text {
+    if db.application(id) is some(other)
+        and differences(found.design, other.proposal.design) < db.standard {
+      (if is_ahead(db, scope, id) { has_rival_for(db, found.too_close, id) })
+        and (if is_behind(db, scope, id) { has_rival_for(db, found.held_up, id) })
+    }
+  }
+}
+
+spec fn lists_only_clashes(db: State, scope: Scope, found: Findings) -> Bool {
+  (every rival in found.too_close {
+    differences(found.design, rival.design) < db.standard
+      and is_real(db, rival)
+      and (if rival.standing is :waiting(id, _) { is_ahead(db, scope, id) })
+  })
+    and (every rival in found.held_up {
+      differences(found.design, rival.design) < db.standard
+        and is_real(db, rival)
+        and rival.standing is :waiting(id, _)
+        and is_behind(db, scope, id)
+    })
+}
+
+// If anything is too close, the changes are all those that alter one feature and clear everything.
+spec fn suggests_each_clearing_change(db: State, scope: Scope, found: Findings) -> Bool {
+  every changed: Design {
+    found.changes.has(changed)
+      == (not found.too_close.is_empty()
+        and differences(changed, found.design) == 1
+        and db.is_clear_of_register(changed)
+        and match scope {
+          :register => true
+          :whole_line => db.is_clear_of_line(changed, none)
+          :application(id, _) => db.is_clear_of_line(changed, id)
+        })
+  }
+}
+
+// Whether there's an entry or an application with this rival's name and design.
+spec fn is_real(db: State, rival: Rival) -> Bool {
+  match rival.standing {
+    :recorded(number) => db.register.row(number) is some(entry)
+      and entry.bearer == rival.bearer
+      and entry.design == rival.design
+    :waiting(id, _) => db.application(id) is some(application) and describes(rival, id, application)
+  }
+}
+
+spec fn describes(rival: Rival, id: Str, application: Application) -> Bool {
+  rival.standing is :waiting(named, _)
+    and named == id
+    and rival.bearer == application.proposal.bearer
+    and rival.design == application.proposal.design
+}
+
+spec fn has_rival_for(db: State, rivals: [Rival], id: Str) -> Bool {
+  db.application(id) is some(application)
+    and any rival in rivals { describes(rival, id, application) }
+}
+
+proof fn close_ones_are_kept(db: State, design: Design, given: [Rival], listed: [Rival]) {
+  require every rival in given {
+    if differences(design, rival.design) < db.standard { listed.has(rival) }
+  }
+
+  claim every id: Text {
+    if has_rival_for(db, given, id)
+        and db.application(id) is some(other)
+        and differences(design, other.proposal.design) < db.standard {
+      has_rival_for(db, listed, id)
+    }
+  }
+}
