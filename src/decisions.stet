@@ -8,7 +8,7 @@ import ./access
 import ./access { Case }
 import ./decision_mail
 import ./line
-import ./records { Advice, Entry, Proposal }
+import ./records { Advice, Application, Entry, Proposal }
 import ./search
 import ./state { State }
 
@@ -17,6 +17,31 @@ pub data Filing { key id: Text, proposal: Proposal, since: Moment }
 
 // Returns the number of the new entry in the register.
 export mutation approve(staff: Staff, edit db: State, edit tx: Tx, seen: Seen<Filing>) -> Int {
+  // The rules would all hold if nothing were ever approved, so this says exactly when it goes
+  // through.
+  claim succeeds
+    == (may_decide(old db, old tx.user_id, seen.value)
+      and (old db).is_clear_of_register(seen.value.proposal.design)
+      and (old db).has_priority(seen.value.id))
+
+  // What's granted is what the researcher saw.
+  claim if succeeds {
+    db.application(seen.value.id) == Application {
+      proposal: seen.value.proposal,
+      stage: :approved(result),
+      since: old tx.now,
+    }
+      and db.register.row(result) == Entry {
+        bearer: seen.value.proposal.bearer,
+        design: seen.value.proposal.design,
+        origin: :granted(seen.value.id),
+        recorded_at: old tx.now,
+      }
+  }
+
+  // It decides nothing else.
+  claim db.applications.differs_only_at(old db.applications, seen.value.id)
+
   (case, place) = undecided_case(db, staff, tx, seen)
   Proposal { bearer, design, .. } = case.application.proposal
   check_clear_of_register(db, design)
@@ -43,6 +68,18 @@ export mutation return_with_advice(
   seen: Seen<Filing>,
   advice: Advice,
 ) {
+  // It goes through unless one of the changes is unfit, so plain advice is never refused.
+  claim succeeds
+    == (may_decide(old db, old tx.user_id, seen.value)
+      and every changed in advice.changes { is_worth_offering(old db, seen.value, changed) })
+
+  claim if succeeds {
+    db.application(seen.value.id)
+      == Application { proposal: seen.value.proposal, stage: :returned(advice), since: old tx.now }
+  }
+
+  claim db.applications.differs_only_at(old db.applications, seen.value.id)
+
   (case, _) = undecided_case(db, staff, tx, seen)
   clearing = search.findings_for(db, staff, case.id)?.changes else []
   if not advice.changes.all(changed => clearing.has(changed)) {
@@ -79,7 +116,6 @@ fn undecided_case(db: State, staff: Staff, tx: Tx, seen: Seen<Filing>) -> (Case,
 }
 
 fn check_clear_of_register(db: State, design: Design) {
-  // The rules would all hold if nothing were ever approved, so this says exactly when it refuses.
   claim succeeds == (every number: Int {
     if db.register.row(number) is some(entry) {
       comparing.differences(design, entry.design) >= db.standard
@@ -110,4 +146,24 @@ fn check_has_priority(waiting: [Case], design: Design, place: Int, standard: com
       )
     }
   }
+}
+
+// ## For the claims
+
+// The application is someone else's, and is waiting just as the researcher saw it.
+spec fn may_decide(db: State, researcher_id: Str, seen: Filing) -> Bool {
+  db.applications.row(seen.id)?.owner != researcher_id
+    and db.application(seen.id) is some(application)
+    and application.stage is :waiting(_)
+    and application.proposal == seen.proposal
+    and application.since == seen.since
+}
+
+// The application can't be approved as it stands, but could be after this single change, even from
+// the back of the line.
+spec fn is_worth_offering(db: State, filing: Filing, changed: Design) -> Bool {
+  not (db.is_clear_of_register(filing.proposal.design) and db.has_priority(filing.id))
+    and comparing.differences(changed, filing.proposal.design) == 1
+    and db.is_clear_of_register(changed)
+    and db.is_clear_of_line(changed, filing.id)
 }

@@ -40,6 +40,11 @@ pub fn findings_for(db: State, staff: Staff, id: Str) -> Findings? {
     is_search_of(db, application.proposal.design, :application(id, place), found)
   }
 
+  // It finds nothing in the way just when `decisions.approve` wouldn't.
+  claim if result is some(found) {
+    found.too_close.is_empty() == (db.is_clear_of_register(found.design) and db.has_priority(id))
+  }
+
   line = access.line(db, staff)
   application = (try line.first_where(case => case.id == id)).application
   :waiting(place) = application.stage else panic("it's in the line")

@@ -34,6 +34,17 @@ pub spec fn State.is_clear_of_line(self, design: Design, apart_from: Str?) -> Bo
   }
 }
 
+// Whether an application is waiting, and differs enough from every one that's waiting ahead of it.
+pub spec fn State.has_priority(self, id: Str) -> Bool {
+  @application(id) is some(own) and own.stage is :waiting(place) and every other_id: Text {
+    if @application(other_id) is some(other)
+        and other.stage is :waiting(theirs)
+        and theirs < place {
+      differences(own.proposal.design, other.proposal.design) >= @standard
+    }
+  }
+}
+
 // The next place in line is behind everyone, and the next entry's number is free.
 pub spec fn State.is_valid(self) -> Bool { @has_valid_places() and @has_valid_numbers() }
 
