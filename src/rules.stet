@@ -118,6 +118,35 @@ pub fn only_researchers_decide(
 
 fn is_decided(application: Application) -> Bool { application.stage is :approved(_) | :returned(_) }
 
+// A revision goes to the back, so a change has to clear the whole line. The application that's
+// being returned has left that.
+pub fn offered_changes_are_clear(before: State, after: State) -> Bool {
+  after.applications.all_changes(before.applications, (_, _, new_row) => {
+    now = opened(new_row else return true)
+    :returned(advice) = now.stage else return true
+    advice.changes.all(
+      changed => differences(changed, now.proposal.design) == 1 and is_clear_of_all(after, changed)
+    )
+  })
+}
+
+fn is_clear_of_all(db: State, design: Design) -> Bool {
+  claim result == (db.is_clear_of_register(design) and db.is_clear_of_line(design, none))
+
+  for row in db.register.all() {
+    if differences(design, row.value().design) < db.standard { return false }
+  }
+
+  for row in db.applications.all() {
+    other = opened(row.value())
+    if other.stage is :waiting(_) and differences(design, other.proposal.design) < db.standard {
+      return false
+    }
+  }
+
+  true
+}
+
 // A design keeps the place that it had, or else takes one that has never been given.
 pub fn nobody_jumps_the_line(before: State, after: State) -> Bool {
   after.last_place >= before.last_place

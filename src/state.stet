@@ -132,6 +132,12 @@ pub State is saved_state.Stored {
     )
     proved require kept_deciders
 
+    kept_advice = tx.keeps_rule(
+      "a change that's offered with advice alters one feature, and clears the register and the line",
+      rules.offered_changes_are_clear(before, after),
+    )
+    proved require kept_advice
+
     kept_ownership = tx.keeps_rule(
       "only its applicant files, revises or withdraws an application",
       rules.only_applicants_apply(before, after, tx.user_id),

@@ -265,6 +265,27 @@ test "only a researcher decides an application, as it stands, and never their ow
     .contains("as it stands")
 }
 
+test "a change that's offered with advice alters one feature, and clears the register and the line" {
+  var before = two_waiting(Design { ..stars, emblem: :key, count: 1 })
+  force_entry(edit before, 1, existing(Design { ..stars, pattern: :across, background: :red }))
+  force(edit before, "cy", Design { ..stars, emblem: :rose }, :withdrawn)
+  (changed, is_fit) = each(
+    (Design { ..stars, emblem: :lily }, true),
+    (stars, false),
+    (tower, false),
+    (Design { ..stars, pattern: :across }, false),  // too close to the register
+    (Design { ..stars, emblem: :key }, false),      // too close to Bo, who is behind
+  )
+  advice = records.Advice {
+    text: "Try this.",
+    changes: [Design { ..stars, emblem: :rose }, changed],
+  }
+
+  refusal =
+    broken_by("rita", before, db => force(edit db, "ann", stars, :returned(advice), actor: "rita"))
+  expect if is_fit { refusal == "" } else { refusal.contains("offered with advice") }
+}
+
 test "only the office adds a note, and nobody changes one" {
   (note, rule) = (Note { author_id: "rita", at: Moment.epoch(), text: "Checked." }, "adds a note")
   var before = State {}
