@@ -8,6 +8,7 @@ import ./line
 import ./progress
 import ./progress { Event, Summary }
 import ./records { Application, Proposal, Stage }
+import ./roles { Role }
 import ./state { State }
 
 pub data OwnApplication { summary: Summary, events: List<Event> }
@@ -30,6 +31,14 @@ export query one(user: User, db: State, id: Text) -> OwnApplication {
 
 // Returns the new application's id.
 export mutation file(_user: User, edit db: State, edit tx: Tx, proposal: Proposal) -> Text {
+  // Nothing that's recorded or waiting can stop an applicant from filing.
+  claim succeeds == (old tx.role < Role.researcher.rank())
+  claim if succeeds {
+    db.application(result)
+        == Application { proposal, stage: :waiting(old db.last_place + 1), since: old tx.now }
+      and db.applications.differs_only_at(old db.applications, result)
+  }
+
   access.check_may_apply(tx)
   line.join(edit db, edit tx, proposal)
 }
@@ -43,6 +52,27 @@ export mutation revise(
   id: Text,
   change: Edit<Proposal>,
 ) -> Proposal {
+  claim succeeds
+    == (old tx.role < Role.researcher.rank()
+      and open_application(old db, user, id) is some(was)
+      and change.over(was.proposal) returns _)
+
+  claim if succeeds and (old db).application(id) is some(was) {
+    change.over(was.proposal) == result
+      and db.application(id)
+        == if was.stage is :waiting(_) and result.design == was.proposal.design {
+          Application { ..was, proposal: result }
+        } else {
+          Application {
+            proposal: result,
+            stage: :waiting(old db.last_place + 1),
+            since: old tx.now,
+          }
+        }
+  }
+
+  claim db.applications.differs_only_at(old db.applications, id)
+
   access.check_may_apply(tx)
   var case = access.own_case(db, user, id)
   check_is_open(case.application.stage)
@@ -61,6 +91,10 @@ export mutation revise(
 }
 
 export mutation withdraw(user: User, edit db: State, edit tx: Tx, seen: Seen<Withdrawal>) {
+  claim succeeds == (open_application(old db, user, seen.value.id)?.proposal == seen.value.proposal)
+  claim if succeeds { db.application(seen.value.id)?.stage == :withdrawn }
+  claim db.applications.differs_only_at(old db.applications, seen.value.id)
+
   case = access.own_case(db, user, seen.value.id)
   check_is_open(case.application.stage)
   seen.check_unchanged(Withdrawal { id: case.id, proposal: case.application.proposal })
@@ -73,5 +107,15 @@ fn check_is_open(stage: Stage) {
     :approved(_) =>
       fail calls.invalid("This application has been approved, so it can't be changed.")
     :withdrawn => fail calls.invalid("This application has been withdrawn.")
+  }
+}
+
+// For the claims: the application, if it's the user's own and is waiting or has been returned.
+spec fn open_application(db: State, user: User, id: Str) -> Application? {
+  application = try db.application(id)
+  if db.applications.row(id)?.owner == user.id and application.stage is :waiting(_) | :returned(_) {
+    application
+  } else {
+    none
   }
 }
