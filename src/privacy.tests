@@ -3,6 +3,7 @@
 import calls
 import server/scenarios { TestClient, anonymous }
 import server/two_worlds
+import ../share/design { Design }
 import ./account { joined }
 import ./applications
 import ./decisions
@@ -10,7 +11,7 @@ import ./main { play }
 import ./notes
 import ./office
 import ./office { apply, proposal_for, researcher, stars, tower }
-import ./records { Advice }
+import ./records { Advice, Proposal }
 
 with scenarios
 
@@ -30,6 +31,99 @@ test "an applicant can't tell what another has applied for, even if it clashes w
     try_to_decide(bo, id)
     office.revise(bo, id, proposal_for(tower))
     office.withdraw(bo, apply(bo, stars))
+    try_to_reach(bo, ann.send(Server.applications.mine())[0].id, proposal_for(stars, bearer: "Ann"))
+  })
+}
+
+// The ways in which a design can leave the line without being approved.
+type Fate = returned | withdrawn | replaced | replaced_and_approved
+
+const swords = Design {
+  background: :green,
+  pattern: :across,
+  emblem: :sword,
+  emblem_color: :black,
+  count: 2,
+}
+
+test "an applicant can't tell what design of another's was returned, withdrawn or replaced" {
+  set_time_limit(5m)
+  fate = each(Fate.returned, :withdrawn, :replaced, :replaced_and_approved)
+  two_worlds.run(play, worlds => {
+    (rita, ann, bo) = (researcher("rita"), joined("ann"), joined("bo"))
+    _ = worlds.secretly_either(
+      owner: ann,
+      outsiders: [bo, anonymous()],
+      () => ann.post_call(Server.applications.file(Proposal {
+        bearer: "Ann",
+        statement: "Sailors.",
+        design: stars,
+      })),
+      () => ann.post_call(Server.applications.file(Proposal {
+        bearer: "Amy",
+        statement: "Masons.",
+        design: tower,
+      })),
+    )
+
+    anns = copy ann.send(Server.applications.mine())[0].id
+    match fate {
+      :returned => office.send_back(rita, anns, "Not yet.")
+      :withdrawn => office.withdraw(ann, anns)
+      :replaced | :replaced_and_approved => office.revise(ann, anns, proposal_for(swords))
+    }
+
+    if fate is :replaced_and_approved { _ = office.approve(rita, anns) }
+    try_to_reach(bo, anns, Proposal { bearer: "Ann", statement: "Sailors.", design: stars })
+
+    // The design is in nobody's way now, so what the office decides can't give it away either.
+    _ = office.approve(rita, feel_around(bo))
+  })
+}
+
+test "an applicant can't tell what advice or changes another was sent" {
+  set_time_limit(5m)
+  two_worlds.run(play, worlds => {
+    (rita, ann, bo) = (researcher("rita"), joined("ann"), joined("bo"))
+    _ = office.record(rita, "Vere", Design { ..stars, count: 5 })
+    anns = apply(ann, stars)
+    seen = office.filing(rita, anns)
+    (roses, keys) = (Design { ..stars, emblem: :rose }, Design { ..stars, emblem: :key })
+    _ = worlds.secretly_either(
+      owner: ann,
+      outsiders: [bo, anonymous()],
+      () => rita.post_call(Server.decisions.return_with_advice(seen, Advice {
+        text: "Try roses.",
+        changes: [roses],
+      })),
+      () => rita.post_call(Server.decisions.return_with_advice(seen, Advice {
+        text: "Keys?",
+        changes: [keys, Design { ..stars, pattern: :across }],
+      })),
+    )
+
+    try_to_reach(bo, anns, proposal_for(stars))
+    for design in [roses, keys] { _ = bo.send(Server.search.look_up(design)) }
+    office.send_back(rita, feel_around(bo), "Try roses.", changes: [roses])
+    _ = office.approve(rita, apply(bo, roses))
+  })
+}
+
+test "an applicant can't tell the statement that came with another's granted arms" {
+  set_time_limit(5m)
+  two_worlds.run(play, worlds => {
+    (rita, ann, bo) = (researcher("rita"), joined("ann"), joined("bo"))
+    sailors = Proposal { ..proposal_for(swords), statement: "Sailors." }
+    _ = worlds.secretly_either(
+      owner: ann,
+      outsiders: [bo, anonymous()],
+      () => ann.post_call(Server.applications.file(sailors)),
+      () => ann.post_call(Server.applications.file(proposal_for(swords))),
+    )
+
+    anns = copy ann.send(Server.applications.mine())[0].id
+    _ = office.approve(rita, anns)
+    try_to_reach(bo, anns, sailors)
   })
 }
 
@@ -48,10 +142,43 @@ test "an applicant can't tell that the office has made a note on their applicati
   })
 }
 
+// Tries both designs in each way that an applicant can, and returns an application for `stars`
+// that's left waiting.
+fn feel_around(applicant: TestClient) -> Text {
+  for design in [stars, tower] {
+    _ = (
+      applicant.send(Server.search.look_up(design)),
+      applicant.send(Server.search.in_register(design)),
+    )
+  }
+
+  id = apply(applicant, stars)
+  try_to_decide(applicant, id)
+  office.revise(applicant, id, proposal_for(tower))
+  office.withdraw(applicant, id)
+  apply(applicant, stars)
+}
+
+// A refusal mustn't say whether a guess at someone else's application was right.
+fn try_to_reach(outsider: TestClient, id: Str, guess: Proposal) {
+  expect outsider.send(Server.applications.one(id)) fails e and e.kind is :not_found
+  revision = Server.applications.revise(id, calls.Edit.of(guess, proposal_for(tower)))
+  expect outsider.send(revision) fails e and e.kind is :not_found
+  withdrawal =
+    Server.applications.withdraw(calls.Seen.of(applications.Withdrawal { id, proposal: guess }))
+  expect outsider.send(withdrawal) fails e and e.kind is :not_found
+  seen = calls.Seen.of(decisions.Filing { id, proposal: guess, since: Moment.epoch() })
+  expect_forbidden(outsider, seen)
+}
+
 // A refusal mustn't say what a decision would have run into.
 fn try_to_decide(applicant: TestClient, id: Str) {
   summary = applicant.send(Server.applications.one(id)).summary
   seen = calls.Seen.of(decisions.Filing { id, proposal: summary.proposal, since: summary.since })
+  expect_forbidden(applicant, seen)
+}
+
+fn expect_forbidden(applicant: TestClient, seen: calls.Seen<decisions.Filing>) {
   expect applicant.send(Server.decisions.approve(seen)) fails e and e.kind is :forbidden
   returning = Server.decisions.return_with_advice(seen, Advice { text: "No.", changes: [] })
   expect applicant.send(returning) fails e and e.kind is :forbidden
