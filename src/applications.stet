@@ -19,6 +19,11 @@ pub data Withdrawal { key id: Text, proposal: Proposal }
 
 // Gives the newest first.
 export query mine(user: User, db: State) -> List<Summary> {
+  claim succeeds and every summary in result {
+    db.applications.row(summary.id)?.owner == user.id
+      and db.application(summary.id)?.proposal == summary.proposal
+  }
+
   access.own_cases(db, user).map(case => progress.summary(db, case)).reversed()
 }
 

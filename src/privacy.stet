@@ -1,32 +1,147 @@
-// Proves that an applicant can't use the search desk to feel out someone else's design. Nothing
-// calls this. privacy.tests tries every other route.
-import server/backend { User }
+// Proves that an applicant can't feel out someone else's design, advice or notes. Each function
+// makes a call with a secret and without it, and compares the replies. Nothing calls them.
+// privacy.tests tries every route, including those that aren't here.
+import calls { Edit, Seen }
+import server/backend { Tx, User }
 import server/private_rows { Private }
 import ../share/design { Design }
+import ./applications
+import ./applications { OwnApplication, Withdrawal }
 import ./findings { Findings }
-import ./records { Application }
+import ./records { Application, Note, Proposal, Step }
+import ./register
 import ./roles { Role }
 import ./search
 import ./state { State }
 
-// Whatever is added to the applications, or put in place of one, an applicant's search finds just
-// what it did before.
-pub fn search_ignores_applications(
-  edit db: State,
-  user: User,
-  tried: Design,
-  id: Text,
-  secret: Private<Application>,
-) -> Bool fails nothing {
+// A row that's added, or put in place of another. An application may be at any stage, so this
+// covers those that were returned, with their advice, and those that were withdrawn. A design that
+// was replaced is in the history.
+pub type Secret =
+  | application(id: Text, row: Private<Application>)
+  | history(id: Text, step_id: Text, row: Private<Step>)
+  | note(id: Text, note_id: Text, row: Private<Note>)
+
+fn plant(edit db: State, secret: Secret) {
+  match secret {
+    :application(id, row) => db.applications.put(id, row)
+    :history(id, step_id, row) => db.history.put((id, step_id), row)
+    :note(id, note_id, row) => db.notes.put((id, note_id), row)
+  }
+}
+
+fn is_users_own(db: State, user: User, secret: Secret) -> Bool {
+  match secret {
+    :application(id, row) => row.owner == user.id or db.applications.get(id)?.owner == user.id
+    :history(id, _, _) => db.applications.get(id)?.owner == user.id
+    :note(_, _, _) => false
+  }
+}
+
+// A refusal could give a secret away too.
+type Outcome<T, E> = replied(T) | refused(E)
+
+fn outcome<T, E>(call: fn() -> T fails E) -> Outcome<T, E> {
+  :replied(call() catch failure { return :refused(failure) })
+}
+
+// An applicant's search finds just what it did before, even if the secret is their own.
+pub fn search_keeps_secrets(edit db: State, user: User, tried: Design, secret: Secret) -> Bool
+    fails nothing {
   claim result
 
   if user.role >= Role.researcher.rank() { return true }
   before = searches(db, user, tried)
-  db.applications.put(id, secret)
+  plant(edit db, secret)
   before is not none and before == searches(db, user, tried)
 }
 
-// Returns none for a refusal, which could give a secret away too.
+// Returns none for a refusal.
 fn searches(db: State, user: User, tried: Design) -> (Findings, Findings)? {
   (search.look_up(user, db, tried), search.in_register(user, db, tried)) catch _ { return none }
+}
+
+pub fn register_keeps_secrets(
+  edit db: State,
+  user: User,
+  number: Int,
+  secret: Secret,
+) -> ProofOnly<Bool> fails nothing {
+  claim result
+
+  before = (outcome(() => register.list(user, db)), outcome(() => register.entry(user, db, number)))
+  plant(edit db, secret)
+  after = (outcome(() => register.list(user, db)), outcome(() => register.entry(user, db, number)))
+  proof_only(identical(before, after))
+}
+
+// This leaves out the application's position, which is meant to tell how many are ahead. It also
+// leaves out other people's history, since a proof can't compare walks of a table that has changed.
+// `access.own` only opens the user's own lines of that.
+pub fn application_keeps_secrets(
+  edit db: State,
+  user: User,
+  asked_id: Text,
+  secret: Secret,
+) -> ProofOnly<Bool> fails nothing {
+  claim result
+
+  if is_users_own(db, user, secret) or secret is :history(_, _, _) { return proof_only(true) }
+  before = outcome(() => without_position(applications.one(user, db, asked_id)))
+  plant(edit db, secret)
+  after = outcome(() => without_position(applications.one(user, db, asked_id)))
+  proof_only(identical(before, after))
+}
+
+fn without_position(take own: OwnApplication) -> OwnApplication {
+  if own.summary.status is :waiting(_) { own.summary.status = :waiting(0) }
+  own
+}
+
+pub fn revising_keeps_secrets(
+  edit db: State,
+  tx: Tx,
+  user: User,
+  asked_id: Text,
+  change: Edit<Proposal>,
+  secret: Secret,
+) -> ProofOnly<Bool> fails nothing {
+  claim result
+
+  if is_users_own(db, user, secret) { return proof_only(true) }
+  before = dry_run(
+    db,
+    tx,
+    (state, run) => applications.revise(user, edit state, edit run, asked_id, change),
+  )
+  plant(edit db, secret)
+  after = dry_run(
+    db,
+    tx,
+    (state, run) => applications.revise(user, edit state, edit run, asked_id, change),
+  )
+  proof_only(identical(before, after))
+}
+
+pub fn withdrawing_keeps_secrets(
+  edit db: State,
+  tx: Tx,
+  user: User,
+  seen: Seen<Withdrawal>,
+  secret: Secret,
+) -> ProofOnly<Bool> fails nothing {
+  claim result
+
+  if is_users_own(db, user, secret) { return proof_only(true) }
+  before = dry_run(db, tx, (state, run) => applications.withdraw(user, edit state, edit run, seen))
+  plant(edit db, secret)
+  after = dry_run(db, tx, (state, run) => applications.withdraw(user, edit state, edit run, seen))
+  proof_only(identical(before, after))
+}
+
+fn dry_run<T, E>(db: State, tx: Tx, mutate: fn(edit State, edit Tx) -> T fails E) -> Outcome<T, E> {
+  var state = copy db, run = copy tx
+
+  // allow(lost-edit): only the reply is wanted.
+  :replied(mutate(edit state, edit run) catch failure { return :refused(failure) })
 }
