@@ -1,0 +1,256 @@
+// Runs made-up days at the office on the real server and on a plain model, which is written from
+// NOTES.md and shares no code with the server, and compares all that each person is shown.
+import calls { Edit, Seen }
+import server/scenarios { TestClient, kill, start }
+import ../share/design { Design }
+import ./account { joined, signed_in }
+import ./applications
+import ./cases
+import ./findings { Standing }
+import ./main { play }
+import ./office
+import ./office { proposal_for, stars }
+import ./progress { Status }
+import ./records { Advice }
+import ./register
+import ./search
+import ./standard
+
+// With only eight designs, any two are close at some standard.
+data Arms { has_keys: Bool, has_five: Bool, is_divided: Bool }
+
+fn Arms.design(self) -> Design {
+  Design {
+    ..stars,
+    emblem: if @has_keys { :key } else { :star },
+    count: if @has_five { 5 } else { 3 },
+    pattern: if @is_divided { :across } else { :plain },
+  }
+}
+
+fn Arms.distance(self, other: Arms) -> Int {
+  [@has_keys != other.has_keys, @has_five != other.has_five, @is_divided != other.is_divided].count(
+    differs => differs
+  )
+}
+
+type Applicant = ann | bo
+type Strictness = Int where 1 <= it <= 3
+
+// Picks an application or an entry, counting round if there are fewer.
+type Pick = Int where 0 <= it <= 5
+
+type Action =
+  | file(Applicant, Arms)
+  | revise(Pick, Arms)
+  | reword(Pick)
+  | withdraw(Pick)
+  | approve(Pick)
+  | send_back(Pick)
+  | enter(Arms)
+  | remove(Pick)
+  | set_standard(Strictness)
+  | crash
+
+type Actions = List<Action> where it.size <= 12
+
+// `outcome` is none while it's in line. `history` has the design after each move.
+data Filed {
+  id: Text,
+  applicant: Applicant,
+  bearer: Text,
+  arms: Arms,
+  outcome: Status?,
+  history: List<Design>,
+}
+
+data Recorded { number: Int, arms: Arms, is_granted: Bool }
+
+// `line` has indexes into `filed`, from the front.
+data Model {
+  standard: Strictness = 2,
+  filed: List<Filed> = [],
+  line: List<Int> = [],
+  register: List<Recorded> = [],
+  numbers_given: Int = 0,
+}
+
+data People { registrar: TestClient, applicants: List<TestClient> }
+
+fn Model.close_entries(self, arms: Arms) -> List<Standing> {
+  @register.filter(it => it.arms.distance(arms) < @standard).map(it => Standing.recorded(it.number))
+}
+
+// Looks at the part of the line that's in `from..to`.
+fn Model.close_in_line(self, arms: Arms, from: Int, to: Int) -> List<Standing> {
+  var found = List<Standing>()
+  for at in from..to {
+    other = @filed[@line[at]]
+    if other.arms.distance(arms) < @standard { found.push(:waiting(other.id, at + 1)) }
+  }
+
+  found
+}
+
+fn Model.is_approvable(self, index: Int) -> Bool {
+  at = @line.find(index) else return false
+  arms = @filed[index].arms
+  @close_entries(arms).is_empty() and @close_in_line(arms, 0, at).is_empty()
+}
+
+fn Model.move(edit self, index: Int, outcome: Status?) {
+  @line.retain(it => it != index)
+  if outcome is none { @line.push(index) }
+  @filed[index].outcome = outcome
+  @filed[index].history.push(@filed[index].arms.design())
+}
+
+fn Model.record(edit self, arms: Arms, is_granted: Bool) -> Int {
+  @numbers_given += 1
+  @register.push(Recorded { number: @numbers_given, arms, is_granted })
+  @numbers_given
+}
+
+// Takes the step on both, and expects the server to refuse it just when the model does.
+fn Model.take_step(edit self, people: People, action: Action, step: Int) {
+  staff = people.registrar
+  match action {
+    :file(applicant, arms) => {
+      bearer = "House {step}"
+      id = office.apply(people.applicants[Int(applicant)], arms.design(), bearer: bearer)
+      @filed.push(Filed { id, applicant, bearer, arms, outcome: none, history: [] })
+      @move(@filed.size - 1, none)
+    }
+    :revise(pick, arms) => @revise(people, pick % @filed.size, arms, "House {step}")
+    :reword(pick) =>
+      @revise(people, pick % @filed.size, @filed[pick % @filed.size].arms, "House {step}")
+    :withdraw(pick) => {
+      index = pick % @filed.size
+      (filed, is_open) = (@filed[index], @is_open(index))
+      expect goes_through(() => office.withdraw(people.applicants[Int(filed.applicant)], filed.id))
+        == is_open
+      if is_open { @move(index, :withdrawn) }
+    }
+    :approve(pick) => {
+      index = pick % @filed.size
+      is_approvable = @is_approvable(index)
+      expect goes_through(() => { _ = office.approve(staff, @filed[index].id) }) == is_approvable
+      if is_approvable {
+        number = @record(@filed[index].arms, true)
+        @move(index, :approved(number))
+      }
+    }
+    :send_back(pick) => {
+      (index, text) = (pick % @filed.size, "Advice {step}")
+      is_waiting = @line.has(index)
+      expect goes_through(() => office.send_back(staff, @filed[index].id, text)) == is_waiting
+      if is_waiting { @move(index, :returned(Advice { text, changes: [] })) }
+    }
+    :enter(arms) => {
+      number = @record(arms, false)
+      expect office.record(staff, "Roll {step}", arms.design()) == number
+    }
+    :remove(pick) => if not @register.is_empty() {
+      Recorded { number, is_granted, .. } = @register[pick % @register.size]
+      seen = Seen.of(staff.send(Server.register.entry(number)))
+      expect goes_through(() => staff.send(Server.register.remove(seen))) == not is_granted
+      @register.retain(it => it.is_granted or it.number != number)
+    }
+    :set_standard(level) => {
+      _ = staff.send(Server.standard.set(Edit.of(@standard, level)))
+      @standard = level
+    }
+    :crash => {
+      kill()
+      start([])
+    }
+  }
+}
+
+fn Model.is_open(self, index: Int) -> Bool { @filed[index].outcome is none | some(:returned(_)) }
+
+fn Model.revise(edit self, people: People, index: Int, arms: Arms, bearer: Text) {
+  (applicant, is_open) = (people.applicants[Int(@filed[index].applicant)], @is_open(index))
+  proposal = proposal_for(arms.design(), bearer: bearer)
+  expect goes_through(() => office.revise(applicant, @filed[index].id, proposal)) == is_open
+  if not is_open { return }
+  keeps_place = @line.has(index) and arms == @filed[index].arms
+  @filed[index].arms = arms
+  @filed[index].bearer = bearer
+  if not keeps_place { @move(index, none) }
+}
+
+// A refusal has to be one that a mutation gives, and not the 500 of a broken rule or a panic.
+fn goes_through(call: fn() fails calls.CallError) -> Bool {
+  call() catch e {
+    expect e.kind is :invalid | :forbidden
+    return false
+  }
+
+  true
+}
+
+fn Model.check_applicants(self, people: People) {
+  for applicant in Applicant.all {
+    client = people.applicants[Int(applicant)]
+    own_ids = @filed.filter(it => it.applicant == applicant).map(it => it.id)
+    expect client.send(Server.applications.mine()).map(it => it.id) == own_ids.reversed()
+  }
+
+  for index, filed in @filed {
+    own = people.applicants[Int(filed.applicant)].send(Server.applications.one(filed.id))
+    expect own.summary.proposal == proposal_for(filed.arms.design(), bearer: filed.bearer)
+    expect own.summary.status
+      == if @line.find(index) is some(at) { Status.waiting(at + 1) } else { filed.outcome }
+    expect own.events.map(it => it.design) == filed.history
+  }
+
+  expect people.applicants[0].send(Server.register.list()).map(it => (it.number, it.design))
+    == @register.map(it => (it.number, it.arms.design()))
+}
+
+fn Model.check_office(self, staff: TestClient) {
+  listed = staff.send(Server.cases.list())
+  expect listed.size == @filed.size and listed.count(it => it.obstacles is not none) == @line.size
+  for at, index in @line {
+    Filed { id, arms, .. } = @filed[index]
+    (recorded, ahead) = (@close_entries(arms), @close_in_line(arms, 0, at))
+    expect listed[at].summary.id == id
+    expect listed[at].obstacles == cases.Obstacles { recorded: recorded.size, ahead: ahead.size }
+
+    found = staff.send(Server.cases.file(id)).findings else panic("it's waiting")
+    expect is_reordering(found.too_close.map(it => it.standing), recorded + ahead)
+    expect is_reordering(
+      found.held_up.map(it => it.standing),
+      @close_in_line(arms, at + 1, @line.size),
+    )
+  }
+
+  clear_at = staff.send(Server.standard.outlook()).clear_at
+  for level in 1..=3 {
+    supposed = Model { ..copy self, standard: level }
+    expect clear_at[level - 1] == @line.count(index => supposed.is_approvable(index))
+  }
+}
+
+fn is_reordering(found: [Standing], expected: [Standing]) -> Bool {
+  found.size == expected.size and expected.all(it => found.has(it))
+}
+
+test "the server agrees with a plain model of the office" (
+  first: Arms,
+  second: Arms,
+  actions: Actions,
+) with scenarios {
+  set_time_limit(3m)
+  play(() => {
+    people = People { registrar: signed_in("admin"), applicants: [joined("ann"), joined("bo")] }
+    var model = Model {}
+    opening: List<Action> = [:file(:ann, first), :file(:bo, second)]
+    for step, action in opening + actions {
+      model.take_step(people, action, step)
+      model.check_applicants(people)
+      model.check_office(people.registrar)
+    }
+  })
+}
