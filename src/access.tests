@@ -1,6 +1,7 @@
 import server/access_test { Customer }
 import server/scenarios { anonymous }
 import server/two_worlds
+import ../share/design { Design, Emblem, Pattern }
 import ./account { joined, signed_in }
 import ./main { play }
 import ./office
@@ -51,6 +52,13 @@ fn set_up_users(name: Str) -> Customer {
   _ = record(clerk, "House of {name}", stars)
   _ = apply(user, tower, bearer: "The {name} family")
   office.withdraw(user, apply(user, stars))
+
+  // The test can't make up a valid design by itself, so it's shown each emblem and each pattern.
+  for index, emblem in Emblem.all {
+    design = Design { ..tower, emblem, pattern: Pattern.all[index % Pattern.all.size] }
+    _ = (apply(user, design), record(clerk, "Kin of {name}", design))
+  }
+
   Customer {
     people: [user],
     staff: [copy admin, copy clerk],  // They may see every user's data.

@@ -95,6 +95,44 @@ test "an approval and a revision at once never grant a design that the researche
   })
 }
 
+test "an approval and a return at once make one decision, and one line of history" {
+  play(() => {
+    (rita, rolf, ann) = (researcher("rita"), researcher("rolf"), joined("ann"))
+    id = apply(ann, stars)
+    (seen, advice) = (filing(rita, id), Advice { text: "No.", changes: [] })
+    simulate(only: [], () => {
+      replies = tasks.map_index(2, i => if i == 0 {
+        rita.post_call(Server.decisions.approve(seen))
+      } else {
+        rolf.post_call(Server.decisions.return_with_advice(seen, advice))
+      })
+
+      is_approved = replies[0].status() == 200
+      expect (replies[1].status() < 300) != is_approved
+      own = ann.send(Server.applications.one(id))
+      expect own.summary.status == if is_approved { :approved(1) } else { :returned(advice) }
+      expect own.events.map(it => it.actor) == ["ann", if is_approved { "rita" } else { "rolf" }]
+      expect ann.send(Server.register.list()).is_empty() != is_approved
+    })
+  })
+}
+
+// Rewording keeps both the place and the date, so only the wording shows that the screen is behind.
+test "arms aren't granted under a name or a statement that the researcher didn't see" {
+  play(() => {
+    (rita, ann) = (researcher("rita"), joined("ann"))
+    id = apply(ann, stars)
+    late = Server.decisions.approve(filing(rita, id))
+    office.revise(ann, id, each(proposal_for(stars, bearer: "The Crown"), Proposal {
+      ..proposal_for(stars),
+      statement: "New.",
+    }))
+
+    expect rita.send(late) fails e and e.message.contains("changed this since you saw it")
+    expect status_of(ann, id) == :waiting(1) and approve(rita, id) == 1
+  })
+}
+
 test "an approval is saved whole and once, even if the server crashes or its disk fails" {
   play(() => {
     (rita, ann) = (researcher("rita"), joined("ann"))
