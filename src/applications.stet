@@ -97,7 +97,11 @@ export mutation revise(
 
 export mutation withdraw(user: User, edit db: State, edit tx: Tx, seen: Seen<Withdrawal>) {
   claim succeeds == (open_application(old db, user, seen.value.id)?.proposal == seen.value.proposal)
-  claim if succeeds { db.application(seen.value.id)?.stage == :withdrawn }
+  claim if succeeds {
+    db.application(seen.value.id)
+      == Application { proposal: seen.value.proposal, stage: :withdrawn, since: old tx.now }
+  }
+
   claim db.applications.differs_only_at(old db.applications, seen.value.id)
 
   case = access.own_case(db, user, seen.value.id)

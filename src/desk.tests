@@ -13,7 +13,6 @@ import ./office { proposal_for, stars }
 import ./progress { Status }
 import ./records { Advice }
 import ./register
-import ./search
 import ./standard
 
 // With only eight designs, any two are close at some standard.
