@@ -94,7 +94,6 @@ fn single_changes(design: Design) -> List<Design> {
     + Emblem.all.map(emblem => Design { ..design, emblem })
     + unused.map(emblem_color => Design { ..design, emblem_color })
     + List.filled_by(most_emblems, index => Design { ..design, count: index + 1 })
-  prove every color: Color { Color.all.has(color) }
   prove every color: Color {
     if color != design.background and color != design.emblem_color {
       changes.has(Design { ..design, background: color })
@@ -102,9 +101,6 @@ fn single_changes(design: Design) -> List<Design> {
     }
   }
 
-  prove every pattern: Pattern { changes.has(Design { ..design, pattern }) }
-  prove every emblem: Emblem { changes.has(Design { ..design, emblem }) }
-  prove every count in 1..=most_emblems { changes.has(Design { ..design, count }) }
   prove every changed: Design {
     if differences(changed, design) == 1 { changes.has(changed) }
   } by {

@@ -219,6 +219,5 @@ pub fn no_entry_is_past_last(db: State) -> Bool {
     past.has(number) == (db.register.row(number) is not none and number > db.last_entry)
   }
 
-  prove if past.size > 0 { past.has(past[0]) }
   past.is_empty()
 }
