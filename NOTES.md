@@ -11,13 +11,16 @@ A design has five features: its background, its dividing pattern, its emblem, th
 1. No design is approved while it's too close to arms in the register, even when two approvals happen together.
 2. No application is approved while it's too close to one that's waiting ahead of it.
 3. A new or revised design takes the last place in line. Nobody moves ahead of anyone else.
-4. An applicant never sees another's design until it's approved. That goes for returned and withdrawn designs too.
+4. An applicant never sees another's design until it's approved. That goes for returned, withdrawn and replaced designs too, and for the advice and changes that were sent to another.
 5. Research notes stay within the office, and nobody changes or removes one.
 6. Only a researcher approves or returns an application, and never their own. What they decide on is what they saw.
-7. Only its applicant files, revises or withdraws an application. Once it's approved or withdrawn, it never changes.
+7. Only its applicant files, revises or withdraws an application, and nobody in the office files or revises one. Once it's approved or withdrawn, it never changes.
 8. Arms are only granted by approving an application, and are just the arms that were applied for. They're never changed or removed.
 9. Only researchers change the register, and only a registrar changes how many features must differ.
-10. A suggested change alters one feature, and clears every design that the search covered.
+10. A search lists just the designs that are too close. A suggested change alters one feature, and clears every design that the search covered. One that's attached to advice clears the register and the whole line.
+11. A waiting application that's clear of the register and of those ahead can be approved.
+12. An entry's number is never used again, even if the entry is removed.
+13. Each time that an application is filed, takes a new place, or is returned, approved or withdrawn, one true line is added to its history. That line is as private as the application, and never changes.
 
 | | Applicant | Researcher | Registrar |
 |-|-|-|-|
@@ -34,7 +37,7 @@ A design has five features: its background, its dividing pattern, its emblem, th
 - An emblem can't be the color of its background. A color on a color, or a metal on a metal, gets a warning and is allowed.
 - A dividing pattern is drawn in two shades of the background, so a shield shows nothing but its five features.
 - A design that's too close can still be filed, though it can't be approved as things stand.
-- Changing only an application's name or statement keeps its place. A returned one that's sent again goes to the back, even if it's unchanged.
+- Changing only an application's name or statement keeps its place, and adds nothing to its history. A returned one that's sent again goes to the back, even if it's unchanged.
 - Since a revised design goes to the back, the changes that are suggested to a researcher clear the whole line, and not just those ahead.
 - An application that can't be approved still holds up later ones that are too close to it, until it's returned, revised or withdrawn.
 - A person's own arms and applications count against their next one, like anyone else's.
