@@ -1,5 +1,6 @@
 import server/scenarios { anonymous, kill, start }
 import ./account { joined }
+import ./cases
 import ./main { play }
 import ./office
 import ./office { apply, proposal_for, researcher, stars, status_of, tower }
@@ -72,5 +73,46 @@ test "nobody revises or withdraws another's application, or their own from a scr
     office.revise(ann, id, proposal_for(tower))
     expect ann.send(revision) fails e and e.code == "changed_elsewhere"
     expect ann.send(withdrawal) fails e and e.code == "changed_elsewhere"
+  })
+}
+
+// Every application and every line of history is kept for good, and the office's screens read them.
+test "an applicant can file 100 applications and no more, even if they withdraw them" {
+  set_time_limit(2m)
+  play(() => {
+    (rita, ann, withdraws) = (researcher("rita"), joined("ann"), each(false, true))
+    ids = List.filled_by(100, _ => apply(ann, stars))
+    if withdraws {
+      for id in ids[1..] { office.withdraw(ann, id) }
+    }
+
+    expect apply(ann, tower) fails e and e.message.contains("100 applications")
+    expect rita.send(Server.cases.list()).size == 100
+
+    // That stops nothing else, and nobody else.
+    office.revise(ann, ids[0], proposal_for(tower))
+    expect office.approve(rita, ids[0]) == 1
+    _ = apply(joined("bo"), stars)
+  })
+}
+
+test "an application with 100 lines of history takes no new place, but can still be settled" {
+  set_time_limit(2m)
+  play(() => {
+    (rita, ann) = (researcher("rita"), joined("ann"))
+    id = apply(ann, stars)
+    for line in 2..=100 {
+      office.revise(ann, id, proposal_for(if line % 2 == 0 { tower } else { stars }))
+    }
+
+    expect office.revise(ann, id, proposal_for(stars)) fails e and e.message.contains("too often")
+    office.revise(ann, id, proposal_for(tower, bearer: "Ann Lovell"))
+    if each(true, false) {
+      expect office.approve(rita, id) == 1
+    } else {
+      office.send_back(rita, id, "No.")
+      expect office.revise(ann, id, proposal_for(tower)) fails e and e.message.contains("too often")
+      office.withdraw(ann, id)
+    }
   })
 }
