@@ -23,6 +23,11 @@ pub data Entry { bearer: Bearer, design: Design, origin: Origin, recorded_at: Mo
 
 // ## Applications
 
+// Anyone may join, and applications and their history are kept for good. Without these limits, one
+// account could add more than the office's screens can read.
+pub const most_applications = 100
+pub const full_history = 100  // An application with this many lines takes no new place.
+
 pub type Statement = Text where it.char_count() <= 2_000, "Keep the statement to 2,000 characters."
 
 // What an applicant asks for.

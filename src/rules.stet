@@ -3,7 +3,7 @@
 import server/private_rows { Private }
 import ../share/comparing { differences }
 import ../share/design { Design }
-import ./records { Application, Step }
+import ./records { Application, full_history, most_applications, Step }
 import ./state { State }
 
 // Only `State.rules` may reach this, as main.stet claims.
@@ -169,6 +169,20 @@ pub fn closed_stay_closed(before: State, after: State) -> Bool {
 // An application moves when it's filed, and whenever its stage or its place changes.
 fn has_moved(old_row: Private<Application>?, new_row: Private<Application>) -> Bool {
   opened(old_row else return true).stage != opened(new_row).stage
+}
+
+// These are the two ways in which an applicant adds rows. Any other move leaves the line, so it can
+// only come once for each place that's taken.
+pub fn applicants_stay_within_limits(before: State, after: State) -> Bool {
+  after.applications.all_changes(before.applications, (id, old_row, new_row) => {
+    row = new_row else return true
+    if old_row is none {
+      return after.applications.count_by(it => it.applicant, row.owner) <= most_applications
+    }
+
+    rejoins = has_moved(old_row, row) and opened(row).stage is :waiting(_)
+    not rejoins or before.history.count_under(id) < full_history
+  })
 }
 
 // A move adds just one line to the history. It also sets `since`, by which a researcher's screen

@@ -156,6 +156,12 @@ pub State is saved_state.Stored {
     )
     proved require kept_line
 
+    kept_limits = tx.keeps_rule(
+      "an applicant can't file or revise without end",
+      rules.applicants_stay_within_limits(before, after),
+    )
+    proved require kept_limits
+
     kept_closed = tx.keeps_rule(
       "an approved or withdrawn application never changes",
       rules.closed_stay_closed(before, after),

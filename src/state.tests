@@ -134,6 +134,29 @@ test "a new or revised design takes the last place in line" {
   expect broken_by("cy", before, db => { db.last_place = 0 }).contains(rule)
 }
 
+test "an applicant can't file or revise without end" {
+  (count, rule) = (each(99, 100, 150), "without end")
+  var crowded = State {}, revised = two_waiting(tower)
+  for number in 0..count {
+    application = Application {
+      proposal: proposal_for(stars),
+      stage: :withdrawn,
+      since: Moment.epoch(),
+    }
+
+    crowded.applications.put("earlier {number}", Private("ann", application))
+  }
+
+  for _ in 1..count { add_line(edit revised, "ann", withdrawal) }
+  for before in [copy crowded, copy revised] {
+    refusal = broken_by("ann", before, db => force(edit db, "ann", tower, :waiting(4)))
+    expect if count < 100 { refusal == "" } else { refusal.contains(rule) }
+    expect broken_by("cy", before, db => force(edit db, "cy", tower, :waiting(4))) == ""
+  }
+
+  expect broken_by("ann", revised, db => force(edit db, "ann", stars, :withdrawn)) == ""
+}
+
 test "an application's history is never changed" {
   var before = State {}
   step = Step { at: Moment.epoch(), actor_id: "ann", design: stars, stage: :waiting(1) }
