@@ -21,6 +21,7 @@ A design has five features: its background, its dividing pattern, its emblem, th
 11. A waiting application that's clear of the register and of those ahead can be approved.
 12. An entry's number is never used again, even if the entry is removed.
 13. Each time that an application is filed, takes a new place, or is returned, approved or withdrawn, one true line is added to its history. That line is as private as the application, and never changes.
+14. An account files at most 100 applications, counting closed ones. An application with 100 lines of history takes no new place, but can still be reworded, decided or withdrawn.
 
 | | Applicant | Researcher | Registrar |
 |-|-|-|-|

@@ -7,7 +7,7 @@ import ./access { Case }
 import ./line
 import ./progress
 import ./progress { Event, Summary }
-import ./records { Application, Proposal, Stage }
+import ./records { Application, full_history, most_applications, Proposal, Stage }
 import ./roles { Role }
 import ./state { State }
 
@@ -36,8 +36,11 @@ export query one(user: User, db: State, id: Text) -> OwnApplication {
 
 // Returns the new application's id.
 export mutation file(_user: User, edit db: State, edit tx: Tx, proposal: Proposal) -> Text {
-  // Nothing that's recorded or waiting can stop an applicant from filing.
-  claim succeeds == (old tx.role < Role.researcher.rank())
+  // Nothing that's recorded, or that others have applied for, can stop an applicant from filing.
+  claim succeeds
+    == (old tx.role < Role.researcher.rank()
+      and (old db).applications.count_by(it => it.applicant, old tx.user_id) < most_applications)
+
   claim if succeeds {
     db.application(result)
         == Application { proposal, stage: :waiting(old db.last_place + 1), since: old tx.now }
@@ -45,6 +48,12 @@ export mutation file(_user: User, edit db: State, edit tx: Tx, proposal: Proposa
   }
 
   access.check_may_apply(tx)
+  if db.applications.count_by(it => it.applicant, tx.user_id) >= most_applications {
+    fail calls.invalid(
+      "You've filed {most_applications} applications, which is the most that one account can."
+    )
+  }
+
   line.join(edit db, edit tx, proposal)
 }
 
@@ -60,7 +69,9 @@ export mutation revise(
   claim succeeds
     == (old tx.role < Role.researcher.rank()
       and open_application(old db, user, id) is some(was)
-      and change.over(was.proposal) returns _)
+      and change.over(was.proposal) returns revised
+      and (was.stage is :waiting(_) and revised.design == was.proposal.design
+        or (old db).history.count_under(id) < full_history))
 
   claim if succeeds and (old db).application(id) is some(was) {
     change.over(was.proposal) == result
@@ -87,6 +98,8 @@ export mutation revise(
   case.application.proposal = proposal
   if keeps_place {
     line.save(edit db, case)
+  } else if db.history.count_under(id) >= full_history {
+    fail calls.invalid("This application has been revised too often. File a new one instead.")
   } else {
     stage = line.take_last_place(edit db)
     line.move(edit db, edit tx, case, stage)
