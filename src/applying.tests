@@ -99,6 +99,41 @@ test "an applicant who is revising is told if their application is approved mean
   })
 }
 
+test "new wording that crosses with a return doesn't send the application again" {
+  play(() => {
+    (rita, ann) = (researcher("rita"), joined("ann"))
+    id = apply(ann, stars)
+    tab = ann.open_tab("/applications/{id}/revise")
+    tab.type("Arms for", "Ann Lovell")
+    tab.set_network(:late_request(2s))
+    tab.click("Save")
+    office.send_back(rita, id, "Try roses.")
+    wait(15s)
+    expect office.status_of(ann, id) is :returned(_)
+    expect tab.is_visible("The office's advice: Try roses.")
+
+    // Now that they've been shown the advice, they can send what they typed.
+    tab.set_network(:ok)
+    tab.click("Send the revision")
+    expect tab.is_visible("1st in line") and tab.title() == "Application for Ann Lovell"
+  })
+}
+
+test "giving up on a returned application doesn't withdraw it once it has been sent again" {
+  play(() => {
+    (rita, ann) = (researcher("rita"), joined("ann"))
+    id = apply(ann, stars)
+    office.send_back(rita, id, "Not yet.")
+    tab = ann.open_tab("/applications/{id}")
+    tab.click("Withdraw")
+    wait(1m)
+    office.revise(ann, id, office.proposal_for(stars))
+    wait(each(0s, 15s))
+    tab.click("Withdraw it")
+    expect office.status_of(ann, id) == :waiting(1) and tab.has_text(css("body"), "changed")
+  })
+}
+
 test "an applicant is turned away from the office's screens, and from another's application" {
   play(() => {
     id = apply(joined("bo"), tower, bearer: "Bo Secret")
