@@ -53,6 +53,11 @@ fn set_up_users(name: Str) -> Customer {
   _ = apply(user, tower, bearer: "The {name} family")
   office.withdraw(user, apply(user, stars))
 
+  // Each user is granted arms, which have to be clear of the other's.
+  granted = Design { ..stars, background: :green, pattern: :across }
+  other = Design { ..granted, emblem: :sword, count: 6 }
+  _ = office.approve(clerk, apply(user, if name == access_test.names[0] { granted } else { other }))
+
   // The test can't make up a valid design by itself, so it's shown each emblem and each pattern.
   for index, emblem in Emblem.all {
     design = Design { ..tower, emblem, pattern: Pattern.all[index % Pattern.all.size] }

@@ -13,9 +13,10 @@ import ./state { State }
 
 pub data OwnApplication { summary: Summary, events: List<Event> }
 
-// What an applicant saw when they chose to withdraw. It leaves out their position, which changes
-// harmlessly.
-pub data Withdrawal { key id: Text, proposal: Proposal }
+// What an applicant saw when they chose to revise or withdraw. Each move sets `since`, so that
+// stands for the stage. These leave out their position, which changes harmlessly.
+pub data Revision { key id: Text, since: Moment }
+pub data Withdrawal { key id: Text, proposal: Proposal, since: Moment }
 
 // Gives the newest first.
 export query mine(user: User, db: State) -> List<Summary> {
@@ -63,19 +64,19 @@ export mutation revise(
   user: User,
   edit db: State,
   edit tx: Tx,
-  id: Text,
+  seen: Seen<Revision>,
   change: Edit<Proposal>,
 ) -> Proposal {
   claim succeeds
     == (old tx.role < Role.researcher.rank()
-      and open_application(old db, user, id) is some(was)
+      and open_application(old db, user, seen.value.id, seen.value.since) is some(was)
       and change.over(was.proposal) returns revised
       and (was.stage is :waiting(_) and revised.design == was.proposal.design
-        or (old db).history.count_under(id) < full_history))
+        or (old db).history.count_under(seen.value.id) < full_history))
 
-  claim if succeeds and (old db).application(id) is some(was) {
+  claim if succeeds and (old db).application(seen.value.id) is some(was) {
     change.over(was.proposal) == result
-      and db.application(id)
+      and db.application(seen.value.id)
         == if was.stage is :waiting(_) and result.design == was.proposal.design {
           Application { ..was, proposal: result }
         } else {
@@ -87,10 +88,10 @@ export mutation revise(
         }
   }
 
-  claim db.applications.differs_only_at(old db.applications, id)
+  claim db.applications.differs_only_at(old db.applications, seen.value.id)
 
   access.check_may_apply(tx)
-  var case = access.own_case(db, user, id)
+  var case = access.own_case(db, user, seen.value.id)
   check_is_open(case.application.stage)
   proposal = change.over(case.application.proposal)
   keeps_place =
@@ -98,7 +99,7 @@ export mutation revise(
   case.application.proposal = proposal
   if keeps_place {
     line.save(edit db, case)
-  } else if db.history.count_under(id) >= full_history {
+  } else if db.history.count_under(case.id) >= full_history {
     fail calls.invalid("This application has been revised too often. File a new one instead.")
   } else {
     stage = line.take_last_place(edit db)
@@ -109,7 +110,9 @@ export mutation revise(
 }
 
 export mutation withdraw(user: User, edit db: State, edit tx: Tx, seen: Seen<Withdrawal>) {
-  claim succeeds == (open_application(old db, user, seen.value.id)?.proposal == seen.value.proposal)
+  claim succeeds
+    == (open_application(old db, user, seen.value.id, seen.value.since)?.proposal
+      == seen.value.proposal)
   claim if succeeds {
     db.application(seen.value.id)
       == Application { proposal: seen.value.proposal, stage: :withdrawn, since: old tx.now }
@@ -119,7 +122,7 @@ export mutation withdraw(user: User, edit db: State, edit tx: Tx, seen: Seen<Wit
 
   case = access.own_case(db, user, seen.value.id)
   check_is_open(case.application.stage)
-  seen.check_unchanged(Withdrawal { id: case.id, proposal: case.application.proposal })
+  seen.check_unchanged(Withdrawal { ..seen.value, proposal: case.application.proposal })
   line.move(edit db, edit tx, case, :withdrawn)
 }
 
@@ -132,9 +135,11 @@ fn check_is_open(stage: Stage) {
   }
 }
 
-// For the claims: the application, if it's the user's own and is waiting or has been returned.
-spec fn open_application(db: State, user: User, id: Str) -> Application? {
+// For the claims: the application, if it's the user's own, is waiting or has been returned, and
+// hasn't moved since they saw it.
+spec fn open_application(db: State, user: User, id: Str, since: Moment) -> Application? {
   application = try db.application(id)
+  if application.since != since { return none }
   if db.applications.row(id)?.owner == user.id and application.stage is :waiting(_) | :returned(_) {
     application
   } else {

@@ -65,8 +65,11 @@ test "nobody revises or withdraws another's application, or their own from a scr
   play(() => {
     (ann, bo) = (joined("ann"), joined("bo"))
     (id, was) = (apply(ann, stars), proposal_for(stars))
-    revision = Server.applications.revise(id, Edit.of(was, proposal_for(stars, bearer: "Bo")))
-    withdrawal = Server.applications.withdraw(Seen.of(Withdrawal { id, proposal: was }))
+    revision = Server.applications.revise(
+      office.to_revise(ann, id),
+      Edit.of(was, proposal_for(stars, bearer: "Bo")),
+    )
+    withdrawal = Server.applications.withdraw(office.to_withdraw(ann, id))
     expect bo.send(revision) fails e and e.kind is :not_found
     expect bo.send(withdrawal) fails e and e.kind is :not_found
 

@@ -81,7 +81,10 @@ test "an approval and a revision at once never grant a design that the researche
     (rita, ann) = (researcher("rita"), joined("ann"))
     id = apply(ann, stars)
     approval = Server.decisions.approve(filing(rita, id))
-    revision = Server.applications.revise(id, Edit.of(proposal_for(stars), proposal_for(tower)))
+    revision = Server.applications.revise(
+      office.to_revise(ann, id),
+      Edit.of(proposal_for(stars), proposal_for(tower)),
+    )
     simulate(only: [], () => {
       replies = tasks.map_index(2, i => if i == 0 {
         rita.post_call(approval)

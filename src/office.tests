@@ -8,7 +8,7 @@ import ./progress { Status }
 import ./records
 import ./records { Proposal }
 import ./register { ExistingArms }
-import ./applications
+import ./applications { Revision, Withdrawal }
 import ./cases
 
 pub const stars = Design {
@@ -48,14 +48,23 @@ pub fn status_of(applicant: TestClient, id: Str) -> Status {
   applicant.send(Server.applications.one(id)).summary.status
 }
 
+// These give the application as its applicant sees it now.
+pub fn to_revise(applicant: TestClient, id: Str) -> Seen<Revision> {
+  Seen.of(Revision { id, since: applicant.send(Server.applications.one(id)).summary.since })
+}
+
+pub fn to_withdraw(applicant: TestClient, id: Str) -> Seen<Withdrawal> {
+  summary = applicant.send(Server.applications.one(id)).summary
+  Seen.of(Withdrawal { id, proposal: summary.proposal, since: summary.since })
+}
+
 pub fn revise(applicant: TestClient, id: Str, proposal: Proposal) {
   was = applicant.send(Server.applications.one(id)).summary.proposal
-  _ = applicant.send(Server.applications.revise(id, Edit.of(was, proposal)))
+  _ = applicant.send(Server.applications.revise(to_revise(applicant, id), Edit.of(was, proposal)))
 }
 
 pub fn withdraw(applicant: TestClient, id: Str) {
-  proposal = applicant.send(Server.applications.one(id)).summary.proposal
-  applicant.send(Server.applications.withdraw(Seen.of(applications.Withdrawal { id, proposal })))
+  applicant.send(Server.applications.withdraw(to_withdraw(applicant, id)))
 }
 
 // The application as a researcher sees it now.

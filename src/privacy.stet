@@ -6,7 +6,7 @@ import server/backend { Tx, User }
 import server/private_rows { Private }
 import ../share/design { Design }
 import ./applications
-import ./applications { OwnApplication, Withdrawal }
+import ./applications { OwnApplication, Revision, Withdrawal }
 import ./findings { Findings }
 import ./records { Application, Note, Proposal, Step }
 import ./register
@@ -102,24 +102,18 @@ pub fn revising_keeps_secrets(
   edit db: State,
   tx: Tx,
   user: User,
-  asked_id: Text,
+  seen: Seen<Revision>,
   change: Edit<Proposal>,
   secret: Secret,
 ) -> ProofOnly<Bool> fails nothing {
   claim result
 
   if is_users_own(db, user, secret) { return proof_only(true) }
-  before = dry_run(
-    db,
-    tx,
-    (state, run) => applications.revise(user, edit state, edit run, asked_id, change),
-  )
+  before =
+    dry_run(db, tx, (state, run) => applications.revise(user, edit state, edit run, seen, change))
   plant(edit db, secret)
-  after = dry_run(
-    db,
-    tx,
-    (state, run) => applications.revise(user, edit state, edit run, asked_id, change),
-  )
+  after =
+    dry_run(db, tx, (state, run) => applications.revise(user, edit state, edit run, seen, change))
   proof_only(identical(before, after))
 }
 

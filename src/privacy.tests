@@ -31,7 +31,12 @@ test "an applicant can't tell what another has applied for, even if it clashes w
     try_to_decide(bo, id)
     office.revise(bo, id, proposal_for(tower))
     office.withdraw(bo, apply(bo, stars))
-    try_to_reach(bo, ann.send(Server.applications.mine())[0].id, proposal_for(stars, bearer: "Ann"))
+    try_to_reach(
+      bo,
+      ann,
+      ann.send(Server.applications.mine())[0].id,
+      proposal_for(stars, bearer: "Ann"),
+    )
   })
 }
 
@@ -74,7 +79,7 @@ test "an applicant can't tell what design of another's was returned, withdrawn o
     }
 
     if fate is :replaced_and_approved { _ = office.approve(rita, anns) }
-    try_to_reach(bo, anns, Proposal { bearer: "Ann", statement: "Sailors.", design: stars })
+    try_to_reach(bo, ann, anns, Proposal { bearer: "Ann", statement: "Sailors.", design: stars })
 
     // The design is in nobody's way now, so what the office decides can't give it away either.
     _ = office.approve(rita, feel_around(bo))
@@ -102,7 +107,7 @@ test "an applicant can't tell what advice or changes another was sent" {
       })),
     )
 
-    try_to_reach(bo, anns, proposal_for(stars))
+    try_to_reach(bo, ann, anns, proposal_for(stars))
     for design in [roses, keys] { _ = bo.send(Server.search.look_up(design)) }
     office.send_back(rita, feel_around(bo), "Try roses.", changes: [roses])
     _ = office.approve(rita, apply(bo, roses))
@@ -123,7 +128,7 @@ test "an applicant can't tell the statement that came with another's granted arm
 
     anns = copy ann.send(Server.applications.mine())[0].id
     _ = office.approve(rita, anns)
-    try_to_reach(bo, anns, sailors)
+    try_to_reach(bo, ann, anns, sailors)
   })
 }
 
@@ -160,14 +165,22 @@ fn feel_around(applicant: TestClient) -> Text {
 }
 
 // A refusal mustn't say whether a guess at someone else's application was right.
-fn try_to_reach(outsider: TestClient, id: Str, guess: Proposal) {
+fn try_to_reach(outsider: TestClient, owner: TestClient, id: Str, guess: Proposal) {
+  since = owner.send(Server.applications.one(id)).summary.since
   expect outsider.send(Server.applications.one(id)) fails e and e.kind is :not_found
-  revision = Server.applications.revise(id, calls.Edit.of(guess, proposal_for(tower)))
+  revision = Server.applications.revise(
+    calls.Seen.of(applications.Revision { id, since }),
+    calls.Edit.of(guess, proposal_for(tower)),
+  )
   expect outsider.send(revision) fails e and e.kind is :not_found
-  withdrawal =
-    Server.applications.withdraw(calls.Seen.of(applications.Withdrawal { id, proposal: guess }))
+  withdrawal = Server.applications.withdraw(calls.Seen.of(applications.Withdrawal {
+    id,
+    proposal: guess,
+    since,
+  }))
+
   expect outsider.send(withdrawal) fails e and e.kind is :not_found
-  seen = calls.Seen.of(decisions.Filing { id, proposal: guess, since: Moment.epoch() })
+  seen = calls.Seen.of(decisions.Filing { id, proposal: guess, since })
   expect_forbidden(outsider, seen)
 }
 

@@ -51,7 +51,7 @@ view ApplicationScreen(id: Text) at "/applications/{id}" in Shell {
       <h1>{@summary.proposal.bearer} " " <StatusBadge status={@summary.status}/></h1>
     </hgroup>
     if @summary.status is :waiting(_) | :returned(_) {
-      <WithdrawButton seen={Withdrawal { id, proposal: @summary.proposal }}/>
+      <WithdrawButton seen={Withdrawal { id, proposal: @summary.proposal, since: @summary.since }}/>
       if not @me.is_in_office {
         <a class="button primary" href="/applications/{id}/revise">"Revise"</a>
       }

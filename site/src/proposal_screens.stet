@@ -1,7 +1,8 @@
 // The screens where an applicant files a proposal, and revises it.
+import calls
 import editing { Draft }
 import router
-import ../../src/applications
+import ../../src/applications { Revision }
 import ../../src/findings { Findings }
 import ../../src/records { Bearer, Proposal, Statement }
 import ../../src/search
@@ -55,6 +56,7 @@ view ApplyScreen(edit arms: Text = "") at "/apply" in Shell {
 view ReviseScreen(id: Text, arms: Text = "") at "/applications/{id}/revise" in Shell {
   live own = await Server.applications.one(id)
   live saved = @own.summary.proposal
+  live decision = calls.deciding_on(Revision { id, since: @own.summary.since })
   var draft = Draft.of(@saved).preset((edit new) => if design_code.read(arms) is some(suggested) {
     new.design.set(suggested)
   })
@@ -89,7 +91,7 @@ view ReviseScreen(id: Text, arms: Text = "") at "/applications/{id}/revise" in S
         edits={edit @draft}
         key={id}
         on.submit={
-          await Server.applications.revise(id, form)
+          await Server.applications.revise(@decision.seen, form)
           router.push("/applications/{id}")
         }
       >
