@@ -14,7 +14,7 @@ A design has five features: its background, its dividing pattern, its emblem, th
 4. An applicant never sees another's design until it's approved. That goes for returned, withdrawn and replaced designs too, and for the advice and changes that were sent to another.
 5. Research notes stay within the office, and nobody changes or removes one.
 6. Only a researcher approves or returns an application, and never their own. What they decide on is what they saw.
-7. Only its applicant files, revises or withdraws an application, and nobody in the office files or revises one. Once it's approved or withdrawn, it never changes.
+7. Only its applicant files, revises or withdraws an application, and only at the stage that they saw. Nobody in the office files or revises one. Once it's approved or withdrawn, it never changes.
 8. Arms are only granted by approving an application, and are just the arms that were applied for. They're never changed or removed.
 9. Only researchers change the register, and only a registrar changes how many features must differ.
 10. A search lists just the designs that are too close. A suggested change alters one feature, and clears every design that the search covered. One that's attached to advice clears the register and the whole line.

@@ -94,6 +94,10 @@ export mutation revise(
   var case = access.own_case(db, user, seen.value.id)
   check_is_open(case.application.stage)
   proposal = change.over(case.application.proposal)
+  seen.check_unchanged(
+    Revision { id: case.id, since: case.application.since },
+    message: "This application has moved since you saw it. Look it over again.",
+  )
   keeps_place =
     case.application.stage is :waiting(_) and proposal.design == case.application.proposal.design
   case.application.proposal = proposal
@@ -122,7 +126,8 @@ export mutation withdraw(user: User, edit db: State, edit tx: Tx, seen: Seen<Wit
 
   case = access.own_case(db, user, seen.value.id)
   check_is_open(case.application.stage)
-  seen.check_unchanged(Withdrawal { ..seen.value, proposal: case.application.proposal })
+  Application { proposal, since, .. } = case.application
+  seen.check_unchanged(Withdrawal { id: case.id, proposal, since })
   line.move(edit db, edit tx, case, :withdrawn)
 }
 
