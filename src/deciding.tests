@@ -90,6 +90,27 @@ test "a design that's revised while the researcher is confirming isn't granted u
   })
 }
 
+test "an application isn't returned for a clash that has gone while the advice was written" {
+  play(() => {
+    (rita, rolf, ann, bo) = (researcher("rita"), researcher("rolf"), joined("ann"), joined("bo"))
+    (first, second) = (apply(ann, stars), apply(bo, five_stars))
+    tab = rita.open_tab("/cases/{second}")
+    tab.click("Return with advice")
+    tab.type("Advice", "Choose something else.")
+    office.send_back(rolf, first, "Give your full name.")
+    wait(each(0s, 15s))
+    tab.click("Return it")
+    expect status_of(bo, second) == :waiting(1) and tab.has_text(css("body"), "changed")
+
+    // Having seen that it's clear, they may still have a reason to return it.
+    wait(15s)
+    expect tab.is_visible("Nothing stands in its way")
+    tab.click("Return it")
+    expect status_of(bo, second)
+      == :returned(Advice { text: "Choose something else.", changes: [] })
+  })
+}
+
 test "a researcher whose approval is overtaken is told why" {
   play(() => {
     id = apply(joined("ann"), stars)
