@@ -50,8 +50,9 @@ fn set_up_users(name: Str) -> Customer {
   ((clerk, _), (leaver, leaver_id)) =
     (invited("clerk-{name}", :researcher), invited("left-{name}", :researcher))
   _ = record(clerk, "House of {name}", stars)
-  _ = apply(user, tower, bearer: "The {name} family")
+  office.revise(user, apply(user, stars), office.proposal_for(tower, bearer: "The {name} family"))
   office.withdraw(user, apply(user, stars))
+  office.send_back(clerk, apply(user, stars), "Think again, {name}.")
 
   // Each user is granted arms, which have to be clear of the other's.
   granted = Design { ..stars, background: :green, pattern: :across }

@@ -15,6 +15,9 @@ import ./state { State }
 // An application as a researcher saw it when they decided.
 pub data Filing { key id: Text, proposal: Proposal, since: Moment }
 
+// A return costs an application its priority, so it also rests on what the search said.
+pub data Review { filing: Filing, is_clear: Bool }
+
 // Returns the number of the new entry in the register.
 export mutation approve(staff: Staff, edit db: State, edit tx: Tx, seen: Seen<Filing>) -> Int {
   // The rules would all hold if nothing were ever approved, so this says exactly when it goes
@@ -65,22 +68,26 @@ export mutation return_with_advice(
   staff: Staff,
   edit db: State,
   edit tx: Tx,
-  seen: Seen<Filing>,
+  seen: Seen<Review>,
   advice: Advice,
 ) {
-  // It goes through unless one of the changes is unfit, so plain advice is never refused.
+  // It goes through unless the researcher's screen is behind, or one of the changes is unfit.
   claim succeeds
-    == (may_decide(old db, old tx.user_id, seen.value)
-      and every changed in advice.changes { is_worth_offering(old db, seen.value, changed) })
+    == (may_decide(old db, old tx.user_id, seen.value.filing)
+      and seen.value.is_clear == is_approvable(old db, seen.value.filing)
+      and every changed in advice.changes { is_worth_offering(old db, seen.value.filing, changed) })
 
   claim if succeeds {
-    db.application(seen.value.id)
-      == Application { proposal: seen.value.proposal, stage: :returned(advice), since: old tx.now }
+    db.application(seen.value.filing.id) == Application {
+      proposal: seen.value.filing.proposal,
+      stage: :returned(advice),
+      since: old tx.now,
+    }
   }
 
-  claim db.applications.differs_only_at(old db.applications, seen.value.id)
+  claim db.applications.differs_only_at(old db.applications, seen.value.filing.id)
 
-  (case, _) = undecided_case(db, staff, tx, seen)
+  (case, _) = undecided_case(db, staff, tx, Seen.of(seen.value.filing))
   clearing = search.findings_for(db, staff, case.id)?.changes else []
   if not advice.changes.all(changed => clearing.has(changed)) {
     fail calls.invalid(
@@ -159,10 +166,14 @@ spec fn may_decide(db: State, researcher_id: Str, seen: Filing) -> Bool {
     and application.since == seen.since
 }
 
+spec fn is_approvable(db: State, filing: Filing) -> Bool {
+  db.is_clear_of_register(filing.proposal.design) and db.has_priority(filing.id)
+}
+
 // The application can't be approved as it stands, but could be after this single change, even from
 // the back of the line.
 spec fn is_worth_offering(db: State, filing: Filing, changed: Design) -> Bool {
-  not (db.is_clear_of_register(filing.proposal.design) and db.has_priority(filing.id))
+  not is_approvable(db, filing)
     and comparing.differences(changed, filing.proposal.design) == 1
     and db.is_clear_of_register(changed)
     and db.is_clear_of_line(changed, filing.id)

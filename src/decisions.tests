@@ -102,10 +102,10 @@ test "an approval and a return at once make one decision, and one line of histor
   play(() => {
     (rita, rolf, ann) = (researcher("rita"), researcher("rolf"), joined("ann"))
     id = apply(ann, stars)
-    (seen, advice) = (filing(rita, id), Advice { text: "No.", changes: [] })
+    (seen, advice) = (office.review(rita, id), Advice { text: "No.", changes: [] })
     simulate(only: [], () => {
       replies = tasks.map_index(2, i => if i == 0 {
-        rita.post_call(Server.decisions.approve(seen))
+        rita.post_call(Server.decisions.approve(Seen.of(seen.value.filing)))
       } else {
         rolf.post_call(Server.decisions.return_with_advice(seen, advice))
       })
@@ -196,8 +196,11 @@ test "a late return doesn't undo an application that has been sent again" {
   play(() => {
     (rita, ann) = (researcher("rita"), joined("ann"))
     id = apply(ann, stars)
-    late =
-      Server.decisions.return_with_advice(filing(rita, id), Advice { text: "No.", changes: [] })
+    late = Server.decisions.return_with_advice(office.review(rita, id), Advice {
+      text: "No.",
+      changes: [],
+    })
+
     expect ann.send(late) fails e and e.kind is :forbidden
     scenarios.wait(1m)
     office.send_back(researcher("rolf"), id, "Not yet.")

@@ -2,7 +2,7 @@
 import calls { Edit, Seen }
 import server/scenarios { TestClient }
 import ../share/design { Design }
-import ./decisions { Filing }
+import ./decisions { Filing, Review }
 import ./people { invited }
 import ./progress { Status }
 import ./records
@@ -73,12 +73,18 @@ pub fn filing(staff: TestClient, id: Str) -> Seen<Filing> {
   Seen.of(Filing { id, proposal: summary.proposal, since: summary.since })
 }
 
+pub fn review(staff: TestClient, id: Str) -> Seen<Review> {
+  found = staff.send(Server.cases.file(id)).findings
+  is_clear = found is some(findings) and findings.too_close.is_empty()
+  Seen.of(Review { filing: filing(staff, id).value, is_clear })
+}
+
 pub fn approve(staff: TestClient, id: Str) -> Int {
   staff.send(Server.decisions.approve(filing(staff, id)))
 }
 
 pub fn send_back(staff: TestClient, id: Str, text: Str, changes: List<Design> = []) {
-  staff.send(Server.decisions.return_with_advice(filing(staff, id), records.Advice {
+  staff.send(Server.decisions.return_with_advice(review(staff, id), records.Advice {
     text,
     changes,
   }))

@@ -92,7 +92,7 @@ test "an applicant can't tell what advice or changes another was sent" {
     (rita, ann, bo) = (researcher("rita"), joined("ann"), joined("bo"))
     _ = office.record(rita, "Vere", Design { ..stars, count: 5 })
     anns = apply(ann, stars)
-    seen = office.filing(rita, anns)
+    seen = office.review(rita, anns)
     (roses, keys) = (Design { ..stars, emblem: :rose }, Design { ..stars, emblem: :key })
     _ = worlds.secretly_either(
       owner: ann,
@@ -193,6 +193,9 @@ fn try_to_decide(applicant: TestClient, id: Str) {
 
 fn expect_forbidden(applicant: TestClient, seen: calls.Seen<decisions.Filing>) {
   expect applicant.send(Server.decisions.approve(seen)) fails e and e.kind is :forbidden
-  returning = Server.decisions.return_with_advice(seen, Advice { text: "No.", changes: [] })
-  expect applicant.send(returning) fails e and e.kind is :forbidden
+  for is_clear in [true, false] {
+    review = calls.Seen.of(decisions.Review { filing: seen.value, is_clear })
+    returning = Server.decisions.return_with_advice(review, Advice { text: "No.", changes: [] })
+    expect applicant.send(returning) fails e and e.kind is :forbidden
+  }
 }

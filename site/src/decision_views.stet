@@ -3,7 +3,7 @@ import calls
 import widgets/dialog
 import ../../share/comparing { most_offered }
 import ../../share/design { Design }
-import ../../src/decisions { Filing }
+import ../../src/decisions { Filing, Review }
 import ../../src/findings { Findings }
 import ../../src/records { Advice, AdviceText }
 import ./findings_views { Changes, Nearest, Rivals, TooClose, Verdict }
@@ -13,6 +13,7 @@ import ./wording
 pub view Decision(filing: Filing, findings: Findings, may_decide: Bool) {
   live decision = calls.deciding_on(filing)
   live is_clear = findings.too_close.is_empty()
+  live review = calls.deciding_on(Review { filing, is_clear: @is_clear })
   var is_returning = false
   var picked = List<Design>()
 
@@ -68,7 +69,7 @@ pub view Decision(filing: Filing, findings: Findings, may_decide: Bool) {
     <AdviceForm
       findings={findings}
       offered={@offered}
-      on.send={await Server.decisions.return_with_advice(@decision.seen, value)}
+      on.send={await Server.decisions.return_with_advice(@review.seen, value)}
       on.cancel={@is_returning = false}
     />
   }
