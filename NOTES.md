@@ -13,7 +13,7 @@ A design has five features: its background, its dividing pattern, its emblem, th
 3. A new or revised design takes the last place in line. Nobody moves ahead of anyone else.
 4. An applicant never sees another's design until it's approved. That goes for returned, withdrawn and replaced designs too, and for the advice and changes that were sent to another.
 5. Research notes stay within the office, and nobody changes or removes one.
-6. Only a researcher approves or returns an application, and never their own. What they decide on is what they saw.
+6. Only a researcher approves or returns an application, and never their own. What they decide on is what they saw, including whether it was clear.
 7. Only its applicant files, revises or withdraws an application, and only at the stage that they saw. Nobody in the office files or revises one. Once it's approved or withdrawn, it never changes.
 8. Arms are only granted by approving an application, and are just the arms that were applied for. They're never changed or removed.
 9. Only researchers change the register, and only a registrar changes how many features must differ.

@@ -88,8 +88,12 @@ export mutation return_with_advice(
   claim db.applications.differs_only_at(old db.applications, seen.value.filing.id)
 
   (case, _) = undecided_case(db, staff, tx, Seen.of(seen.value.filing))
-  clearing = search.findings_for(db, staff, case.id)?.changes else []
-  if not advice.changes.all(changed => clearing.has(changed)) {
+  found = search.findings_for(db, staff, case.id) else panic("it's waiting")
+  seen.check_unchanged(
+    Review { ..seen.value, is_clear: found.too_close.is_empty() },
+    message: "The search's verdict has changed since you saw it. Look it over again.",
+  )
+  if not advice.changes.all(changed => found.changes.has(changed)) {
     fail calls.invalid(
       "One of the changes that you chose wouldn't clear this design now. Choose again."
     )
