@@ -1,4 +1,5 @@
 // What a researcher does through the page.
+import calls { Edit }
 import test_tabs { css, wait }
 import server/scenarios
 import ../share/design { Design }
@@ -8,6 +9,7 @@ import ./office
 import ./office { apply, proposal_for, record, researcher, stars, status_of, tower }
 import ./people { invited }
 import ./records { Advice }
+import ./standard
 
 with scenarios, test_tabs
 
@@ -74,6 +76,19 @@ test "the advice that's drafted keeps a pending design secret, and the last thre
     ]
     expect status_of(bo, id) == :returned(Advice { text, changes })
     expect tab.texts(css(".history strong")) == ["Returned by rita", "Filed by bo"]
+  })
+}
+
+// At this standard, to say that an earlier application is too close is to say just what its design
+// is.
+test "the advice that's drafted doesn't tell of an identical design that's waiting" {
+  play(() => {
+    _ = signed_in("admin").send(Server.standard.set(Edit.of(2, 1)))
+    _ = apply(joined("ann"), stars)
+    tab = researcher("rita").open_tab("/cases/{apply(joined("bo"), stars)}")
+    tab.click("Return with advice")
+    expect tab.value("Advice") == ""
+    expect tab.has_text(css(".alert.warning"), "An earlier application is in the way.")
   })
 }
 
