@@ -68,7 +68,7 @@ test "the advice that's drafted keeps a pending design secret, and the last thre
 
     tab.click("Return with advice")
     tab.click("Return it")
-    text = "Your design is too close to the arms of Murray. An earlier application, which is confidential, has priority over yours."
+    text = "Your design is too close to the arms of Murray."
     changes = [
       Design { ..stars, emblem: :key },
       Design { ..stars, emblem: :crown },

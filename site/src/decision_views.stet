@@ -89,6 +89,11 @@ view AdviceForm(findings: Findings, offered: List<Design>, on.send: Advice, on.c
   // allow(unchecked-edit): the advice starts from suggested wording, and replaces nothing.
   <form class="card" on.submit={await send(form)}>
     <h2>"Return with advice"</h2>
+    if findings.too_close.any(rival => rival.standing is :waiting(_, _)) {
+      <p class="alert warning">
+        "An earlier application is in the way. Saying so tells the applicant about its design, and so does each change that you attach. You can leave this one in line until that one is decided."
+      </p>
+    }
     <div>
       <label>
         "Advice"
@@ -112,23 +117,15 @@ view AdviceForm(findings: Findings, offered: List<Design>, on.send: Advice, on.c
   </form>
 }
 
-// A first draft, which names recorded arms but never a pending application.
+// A first draft, from the register alone. Even a mention of a pending clash would describe it.
 fn usual_advice(findings: Findings) -> Text {
   recorded = findings.too_close.filter(rival => rival.standing is :recorded(_))
-  var sentences = List<Text>()
-  if recorded.first() is some(closest) {
-    others = if recorded.size > 1 {
-      ", and to {(recorded.size - 1).with_noun("other", "others")} in the register"
-    } else {
-      ""
-    }
-
-    sentences.push("Your design is too close to the arms of {closest.bearer}{others}.")
+  closest = recorded.first() else return ""
+  others = if recorded.size > 1 {
+    ", and to {(recorded.size - 1).with_noun("other", "others")} in the register"
+  } else {
+    ""
   }
 
-  if recorded.size < findings.too_close.size {
-    sentences.push("An earlier application, which is confidential, has priority over yours.")
-  }
-
-  sentences.join(" ")
+  "Your design is too close to the arms of {closest.bearer}{others}."
 }
