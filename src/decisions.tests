@@ -192,6 +192,17 @@ test "a researcher can only offer a change that clears the register and the whol
   })
 }
 
+test "the same change can't be offered twice" {
+  play(() => {
+    (rita, roses) = (researcher("rita"), Design { ..stars, emblem: :rose })
+    _ = record(rita, "Vere", five_stars)
+    id = apply(joined("ann"), stars)
+    changes = [roses, Design { ..stars, emblem: :key }, roses]
+    expect office.send_back(rita, id, "Try this.", changes: changes) fails e and e.kind is :invalid
+    office.send_back(rita, id, "Try this.", changes: changes[..2])
+  })
+}
+
 test "a late return doesn't undo an application that has been sent again" {
   play(() => {
     (rita, ann) = (researcher("rita"), joined("ann"))
