@@ -130,6 +130,13 @@ pub fn offered_changes_are_clear(before: State, after: State) -> Bool {
   })
 }
 
+pub fn offered_changes_differ(before: State, after: State) -> Bool {
+  after.applications.all_changes(before.applications, (_, _, new_row) => {
+    :returned(advice) = opened(new_row else return true).stage else return true
+    advice.changes.all(changed => advice.changes.count(it => it == changed) == 1)
+  })
+}
+
 fn is_clear_of_all(db: State, design: Design) -> Bool {
   claim result == (db.is_clear_of_register(design) and db.is_clear_of_line(design, none))
 

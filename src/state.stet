@@ -138,6 +138,10 @@ pub State is saved_state.Stored {
     )
     proved require kept_advice
 
+    kept_variety =
+      tx.keeps_rule("no change is offered twice", rules.offered_changes_differ(before, after))
+    proved require kept_variety
+
     kept_ownership = tx.keeps_rule(
       "only its applicant files, revises or withdraws an application",
       rules.only_applicants_apply(before, after, tx.user_id),

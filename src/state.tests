@@ -309,6 +309,14 @@ test "a change that's offered with advice alters one feature, and clears the reg
   expect if is_fit { refusal == "" } else { refusal.contains("offered with advice") }
 }
 
+test "no change is offered twice" {
+  (before, roses) = (two_waiting(tower), Design { ..stars, emblem: :rose })
+  advice = records.Advice { text: "Try this.", changes: [roses, roses] }
+  refusal =
+    broken_by("rita", before, db => force(edit db, "ann", stars, :returned(advice), actor: "rita"))
+  expect refusal.contains("offered twice")
+}
+
 test "only the office adds a note, and nobody changes one" {
   (note, rule) = (Note { author_id: "rita", at: Moment.epoch(), text: "Checked." }, "adds a note")
   var before = State {}
