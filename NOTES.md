@@ -46,4 +46,4 @@ A design has five features: its background, its dividing pattern, its emblem, th
 - An applicant is told how many applications are ahead of theirs, and nothing else about them.
 - An applicant who joins the office can still withdraw an application, but can't revise it.
 - An applicant is emailed a link when their application is approved or returned. The mail says nothing more.
-- A researcher can attach up to three changes to their advice. None is reserved for the applicant.
+- A researcher can attach up to three different changes to their advice. None is reserved for the applicant.

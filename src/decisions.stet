@@ -75,7 +75,10 @@ export mutation return_with_advice(
   claim succeeds
     == (may_decide(old db, old tx.user_id, seen.value.filing)
       and seen.value.is_clear == is_approvable(old db, seen.value.filing)
-      and every changed in advice.changes { is_worth_offering(old db, seen.value.filing, changed) })
+      and every changed in advice.changes {
+        is_worth_offering(old db, seen.value.filing, changed)
+          and advice.changes.count(it => it == changed) == 1
+      })
 
   claim if succeeds {
     db.application(seen.value.filing.id) == Application {
@@ -97,6 +100,10 @@ export mutation return_with_advice(
     fail calls.invalid(
       "One of the changes that you chose wouldn't clear this design now. Choose again."
     )
+  }
+
+  if advice.changes.any(changed => advice.changes.count(it => it == changed) != 1) {
+    fail calls.invalid("Offer each change just once.")
   }
 
   line.move(edit db, edit tx, case, :returned(advice))
