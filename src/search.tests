@@ -1,8 +1,8 @@
-import test_tabs { css }
+import test_tabs { css, wait }
 import server/scenarios
 import ./account { joined }
 import ./main { play }
-import ./office { record, researcher, stars, tower }
+import ./office { apply, record, researcher, stars, tower }
 
 with scenarios, test_tabs
 
@@ -37,6 +37,21 @@ test "a suggested change clears the design, and none runs into other arms" {
     expect tab.texts(css(".nearest a")) == ["Vere", "Keyes"]
     tab.reload()
     expect tab.is_visible("Three gold roses on blue")
+  })
+}
+
+test "a design is never called clear on the strength of the last one's search" {
+  play(() => {
+    ann = joined("ann")
+    _ = record(researcher("rita"), "Vere", Design { ..stars, emblem: :key, count: 5 })
+    tab = ann.open_tab(each("/", "/apply", "/applications/{apply(ann, stars)}/revise"))
+    expect tab.is_visible("Clear of the register")
+    tab.set_network(each(:offline, :late_request(5s)))
+    tab.click("Emblem: Key")
+    expect tab.is_visible("Three gold keys on blue") and not tab.is_visible("Clear of the register")
+    tab.set_network(:ok)
+    wait(1m)
+    expect tab.is_visible("Too close to 1 other design")
   })
 }
 
