@@ -10,6 +10,7 @@
 }
 
 .verdict.is-clear { --tone: var(--success); background: var(--success-soft) }
+.verdict.is-unknown { --tone: var(--muted-foreground); background: var(--muted) }
 .verdict > :global(svg) { flex: none; width: 2.25rem; height: 2.25rem; color: var(--tone) }
 .verdict > div { flex: 1 1 12rem }
 .verdict strong { color: var(--tone); font-family: var(--font-heading); font-size: 1.4rem }

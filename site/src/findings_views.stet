@@ -28,17 +28,24 @@ pub view Nearest(findings: Findings) {
   }
 }
 
-pub view Verdict(findings: Findings, children: view()) {
-  live count = findings.too_close.size
+// `design` is the one on the screen. Until its search has come, `findings` are the last design's.
+pub view Verdict(design: Design, findings: Findings, children: view()) {
+  live count: Int? = if findings.design == design { findings.too_close.size } else { none }
+  live icon = match @count {
+    none => icons.shield
+    some(0) => icons.shield_check
+    some(_) => icons.shield_alert
+  }
 
-  <div class="verdict" class.is-clear={@count == 0}>
-    <Icon name={if @count == 0 { icons.shield_check } else { icons.shield_alert }}/>
+  <div class="verdict" class.is-clear={@count == 0} class.is-unknown={@count is none}>
+    <Icon name={@icon}/>
     <div role="status">
       <strong>
         match (@count, findings.covers_line) {
-          (0, true) => "Nothing stands in its way"
-          (0, false) => "Clear of the register"
-          else => "Too close to {@count.with_noun("other design", "other designs")}"
+          (none, _) => "Searching…"
+          (some(0), true) => "Nothing stands in its way"
+          (some(0), false) => "Clear of the register"
+          (some(many), _) => "Too close to {many.with_noun("other design", "other designs")}"
         }
       </strong>
       <p>
