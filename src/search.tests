@@ -46,7 +46,12 @@ test "a design is never called clear on the strength of the last one's search" {
     _ = record(researcher("rita"), "Vere", Design { ..stars, emblem: :key, count: 5 })
     tab = ann.open_tab(each("/", "/apply", "/applications/{apply(ann, stars)}/revise"))
     expect tab.is_visible("Clear of the register")
-    tab.set_network(each(:offline, :late_request(5s)))
+    if each(true, false) {
+      tab.set_network(:offline)
+    } else {
+      tab.set_network(:late_request(5s), only: "look_up")
+    }
+
     tab.click("Emblem: Key")
     expect tab.is_visible("Three gold keys on blue") and not tab.is_visible("Clear of the register")
     tab.set_network(:ok)

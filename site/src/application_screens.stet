@@ -121,7 +121,7 @@ view RegisterCheck(summary: Summary, is_quiet_if_clear: Bool = false) {
   live findings = Server.search.in_register(summary.proposal.design)
 
   if @findings is some(findings) and not (is_quiet_if_clear and findings.too_close.is_empty()) {
-    <Verdict findings={findings}></Verdict>
+    <Verdict design={summary.proposal.design} findings={findings}></Verdict>
     <TooClose findings={findings}/>
   }
 }

@@ -41,7 +41,7 @@ pub view Decision(filing: Filing, findings: Findings, may_decide: Bool) {
     }
   }
 
-  <Verdict findings={findings}>
+  <Verdict design={filing.proposal.design} findings={findings}>
     if may_decide and not @is_returning {
       <span class="row">
         if @is_clear {

@@ -30,7 +30,7 @@ view ApplyScreen(edit arms: Text = "") at "/apply" in Shell {
   <div class="workbench">
     <Designer design={@design} on.change={@arms = design_code.write(value)}/>
     <div class="stack">
-      <Verdict findings={@findings}></Verdict>
+      <Verdict design={@design} findings={@findings}></Verdict>
       <Report findings={@findings} on.pick={@arms = design_code.write(value)}/>
       <form class="card" on.submit={await file(form)}>
         <Field
@@ -83,7 +83,7 @@ view ReviseScreen(id: Text, arms: Text = "") at "/applications/{id}/revise" in S
         <p class="alert prose">"The office's advice: {advice.text}"</p>
       }
       if @findings is some(findings) {
-        <Verdict findings={findings}></Verdict>
+        <Verdict design={@design} findings={findings}></Verdict>
         <Report findings={findings} on.pick={@draft.design.set(value)}/>
       }
       <form

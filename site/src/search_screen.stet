@@ -23,7 +23,7 @@ view SearchScreen(edit arms: Text = "") at "/" in Shell {
   <div class="workbench">
     <Designer design={@design} on.change={@arms = design_code.write(value)}/>
     <div class="stack" aria-busy={@findings.design != @design}>
-      <Verdict findings={@findings}>
+      <Verdict design={@design} findings={@findings}>
         if @me.is_in_office {
           <a class="button" href="/enter?arms={design_code.write(@design)}">
             "Enter as existing arms"
