@@ -42,8 +42,11 @@ export mutation approve(staff: Staff, edit db: State, edit tx: Tx, seen: Seen<Fi
       }
   }
 
-  // It decides nothing else.
+  // It decides nothing else, and leaves the rest of the register as it was.
   claim db.applications.differs_only_at(old db.applications, seen.value.id)
+  claim if succeeds {
+    (old db).register.row(result) is none and db.register.differs_only_at(old db.register, result)
+  }
 
   (case, place) = undecided_case(db, staff, tx, seen)
   Proposal { bearer, design, .. } = case.application.proposal

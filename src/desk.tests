@@ -12,7 +12,7 @@ import ./office
 import ./office { proposal_for, stars }
 import ./progress { Status }
 import ./records { Advice }
-import ./register
+import ./register { ExistingArms }
 import ./standard
 
 // With only eight designs, any two are close at some standard.
@@ -47,6 +47,7 @@ type Action =
   | approve(Pick)
   | send_back(Pick)
   | enter(Arms)
+  | correct(Pick, Arms)
   | remove(Pick)
   | set_standard(Strictness)
   | crash
@@ -148,6 +149,21 @@ fn Model.take_step(edit self, people: People, action: Action, step: Int) {
     :enter(arms) => {
       number = @record(arms, false)
       expect office.record(staff, "Roll {step}", arms.design()) == number
+    }
+    :correct(pick, arms) => if not @register.is_empty() {
+      at = pick % @register.size
+      Recorded { number, is_granted, .. } = @register[at]
+      seen = staff.send(Server.register.entry(number))
+      was = ExistingArms {
+        bearer: seen.bearer,
+        source: seen.source else "None",
+        design: seen.design,
+      }
+
+      change = Edit.of(was, ExistingArms { ..was, design: arms.design() })
+      expect goes_through(() => { _ = staff.send(Server.register.correct(number, change)) })
+        == not is_granted
+      if not is_granted { @register[at].arms = arms }
     }
     :remove(pick) => if not @register.is_empty() {
       Recorded { number, is_granted, .. } = @register[pick % @register.size]

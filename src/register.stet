@@ -38,6 +38,17 @@ fn saved_entry(db: State, number: Int) -> Entry {
 
 // Returns the new entry's number.
 export mutation enter(_staff: Staff, edit db: State, edit tx: Tx, arms: ExistingArms) -> Int {
+  claim if succeeds {
+    (old db).register.row(result) is none
+      and db.register.row(result) == Entry {
+        bearer: arms.bearer,
+        design: arms.design,
+        origin: :existing(arms.source),
+        recorded_at: old tx.now,
+      }
+      and db.register.differs_only_at(old db.register, result)
+  }
+
   db.last_entry += 1
   check_is_new(db, db.last_entry, arms)
   ExistingArms { bearer, source, design } = arms
@@ -62,6 +73,20 @@ export mutation correct(
   number: Int,
   change: Edit<ExistingArms>,
 ) -> ExistingArms {
+  claim if succeeds {
+    (old db).register.row(number) is some(was)
+      and was.origin is :existing(source)
+      and change.over(ExistingArms { bearer: was.bearer, source, design: was.design }) == result
+      and db.register.row(number) == Entry {
+        ..was,
+        bearer: result.bearer,
+        design: result.design,
+        origin: :existing(result.source),
+      }
+  }
+
+  claim db.register.differs_only_at(old db.register, number)
+
   saved = saved_entry(db, number)
   arms = change.over(as_existing(saved))
   check_is_new(db, number, arms)
@@ -71,6 +96,15 @@ export mutation correct(
 }
 
 export mutation remove(_staff: Staff, edit db: State, seen: Seen<RecordedArms>) {
+  // Arms only leave the register if they're the ones that the researcher saw.
+  claim if succeeds and (old db).register.row(seen.value.number) is some(was) {
+    was.bearer == seen.value.bearer
+      and was.design == seen.value.design
+      and db.register.row(seen.value.number) is none
+  }
+
+  claim db.register.differs_only_at(old db.register, seen.value.number)
+
   number = seen.value.number
   saved = db.register.get(number) else return
   _ = as_existing(saved)

@@ -31,6 +31,12 @@ export mutation set(
   edit tx: Tx,
   change: Edit<Standard>,
 ) -> Standard {
+  claim succeeds
+    == (old tx.role >= roles.Role.registrar.rank() and change.over(old db.standard) returns _)
+  claim if succeeds {
+    db.standard == result and result == change.over(old db.standard)
+  }
+
   roles.check_is_registrar(tx.role)
   db.standard = change.over(db.standard)
   db.standard
