@@ -1,12 +1,15 @@
 import server/access_test { Customer }
 import server/scenarios { anonymous }
 import server/two_worlds
-import ../share/design { Design, Emblem, Pattern }
+import ../share/design { Color, Design, Emblem, Pattern }
 import ./account { joined, signed_in }
 import ./main { play }
 import ./office
 import ./office { apply, record, stars, tower }
 import ./people { invited }
+import ./records { Advice }
+import ./decisions
+import ./applications
 
 // This fails if a user can see or change what's another's, or use what's only for the office. It
 // finds each export by itself, and lists only those that are meant to be shared.
@@ -33,6 +36,17 @@ test "only staff can tell what a member's email address is" with scenarios {
       () => admin.post_call(Server.people.invite("Ann", "ann@example.com", :applicant)),
       () => admin.post_call(Server.people.invite("Ann", "amy@example.com", :applicant)),
     )
+
+    // The test can't make up arguments for these.
+    id = apply(bo, tower)
+    office.revise(bo, id, office.proposal_for(stars))
+    (filing, review) = (office.filing(admin, id), office.review(admin, id))
+    (withdrawal, advice) = (office.to_withdraw(bo, id), Advice { text: "No.", changes: [] })
+    for outsider in [bo, anonymous()] {
+      _ = outsider.post_call(Server.decisions.approve(filing))
+      _ = outsider.post_call(Server.decisions.return_with_advice(review, advice))
+      _ = outsider.post_call(Server.applications.withdraw(withdrawal))
+    }
   })
 }
 
@@ -59,9 +73,15 @@ fn set_up_users(name: Str) -> Customer {
   other = Design { ..granted, emblem: :sword, count: 6 }
   _ = office.approve(clerk, apply(user, if name == access_test.names[0] { granted } else { other }))
 
-  // The test can't make up a valid design by itself, so it's shown each emblem and each pattern.
+  // The test can't make up a valid design by itself, so it's shown each choice of each feature.
+  for index, background in Color.all {
+    design = Design { ..tower, background, emblem_color: Color.all[(index + 1) % Color.all.size] }
+    office.revise(user, apply(user, stars), office.proposal_for(design))
+  }
+
   for index, emblem in Emblem.all {
     design = Design { ..tower, emblem, pattern: Pattern.all[index % Pattern.all.size] }
+    office.revise(user, apply(user, stars), office.proposal_for(design))
     _ = (apply(user, design), record(clerk, "Kin of {name}", design))
   }
 

@@ -11,6 +11,7 @@ import ./main { play }
 import ./notes
 import ./office
 import ./office { apply, proposal_for, researcher, stars, tower }
+import ./people { invited }
 import ./records { Advice, Proposal }
 
 with scenarios
@@ -27,6 +28,7 @@ test "an applicant can't tell what another has applied for, even if it clashes w
     )
 
     for design in [stars, tower] { _ = bo.send(Server.search.look_up(design)) }
+    _ = invited("cy")  // so that a visitor chooses a password
     id = apply(bo, stars)
     try_to_decide(bo, id)
     office.revise(bo, id, proposal_for(tower))
@@ -143,6 +145,7 @@ test "an applicant can't tell that the office has made a note on their applicati
       () => rita.post_call(Server.notes.add(id, "A doubtful claim.")),
     )
     try_to_decide(ann, id)
+    office.revise(ann, id, proposal_for(tower))
     office.withdraw(ann, id)
   })
 }
