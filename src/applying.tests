@@ -119,6 +119,29 @@ test "new wording that crosses with a return doesn't send the application again"
   })
 }
 
+test "an applicant who revises on two devices is stopped, and then keeps both changes" {
+  play(() => {
+    ann = joined("ann")
+    id = apply(ann, stars)
+    tab = ann.open_tab("/applications/{id}/revise")
+    tab.type("Arms for", "Ann Lovell")
+    office.revise(ann, id, office.proposal_for(tower))
+
+    // If the page has heard, it tells of the new design and of the new place one at a time.
+    (delay, stops) = each((0s, 1), (15s, 2))
+    wait(delay)
+    for _ in 0..stops {
+      tab.click("Save")
+      expect tab.address() == "/applications/{id}/revise" and tab.has_text(css("form"), "changed")
+      wait(15s)
+    }
+
+    tab.click("Save")
+    expect ann.send(Server.applications.one(id)).summary.proposal
+      == office.proposal_for(tower, bearer: "Ann Lovell")
+  })
+}
+
 test "giving up on a returned application doesn't withdraw it once it has been sent again" {
   play(() => {
     (rita, ann) = (researcher("rita"), joined("ann"))
