@@ -1,8 +1,15 @@
 # Notes
 
 ## Open questions
-- **How much may an applicant learn about the line?** The brief has designs compared with those "waiting ahead", and also says that applicants never see another's pending design. Even a bare "something waiting is too close" would let an applicant try design after design until they had drawn it. So we kept the safer reading: an applicant's own search covers the register alone, and says so. Researchers search the line as well, and when they return an application they can attach changes that clear both. So an applicant only hears of an earlier clash from a researcher, and then learns that it exists, but not what it is.
+The first four are harms that the rules still permit. Please settle them before a release.
+- **May an application be returned just because an earlier one is too close?** Today it may. But an applicant who is clear of the register and is told to change their design can infer that someone has applied for one like it. At a standard of 1 that's the very same design, and at 2 it shares four features or more. Each change that's attached can confirm a feature. The drafted advice says nothing of the line, and the form warns the researcher. The alternative is to keep the later application waiting until the earlier is decided, and to attach no changes while one is in the way.
+- **Should anyone be able to join?** Today they can. One account is limited (rule 14), but about 200 accounts, which one person with a mail domain can make in seconds, can file more than the office's list and searches have the memory to read. Applications can't be removed. The alternatives are invitations only (share/joining.stet), or to have the office accept an account before it files.
+- **May someone in the office clear the way for their own application?** An applicant who joins the office keeps what they had filed. They can't decide it, but they can return an earlier rival, remove arms that are in its way or, as a registrar, lower the standard. The alternative is to have them withdraw before they join.
+- **Should changes to existing arms leave a record?** Today any researcher can correct or remove them, and the app keeps neither what they were nor who did it. So arms can be removed, a clashing design approved, and the arms entered again. The alternative is a history of the register, or to leave this to registrars.
+- **How much may an applicant learn about the line?** The brief has designs compared with those "waiting ahead", and also says that applicants never see another's pending design. Even a bare "something waiting is too close" would let an applicant try design after design until they had drawn it. So we kept the safer reading: an applicant's own search covers the register alone, and says so. Researchers search the line as well, and when they return an application they can attach changes that clear both. So an applicant only hears of an earlier clash from a researcher.
 - **Does a returned application keep its priority?** We say no. It leaves the line, and holds nobody up while its applicant thinks it over.
+- **Does an application keep its priority under another name?** We say yes, so that a misspelling costs nothing. But that also lets a place be handed to someone else, with no line of history.
+- **Are 100 applications enough for one account?** We assume that applicants apply for themselves. An agent with many clients would need more.
 - **Who is "the office" that sets the number of differences?** We say a registrar, and not every researcher.
 
 ## Rules that must always hold
@@ -43,7 +50,9 @@ A design has five features: its background, its dividing pattern, its emblem, th
 - An application that can't be approved still holds up later ones that are too close to it, until it's returned, revised or withdrawn.
 - A person's own arms and applications count against their next one, like anyone else's.
 - Existing arms are facts, so they can be entered however close they are to others. The same arms can't be entered twice under one name.
+- Disabling an applicant leaves their applications in line, until a researcher decides them.
 - An applicant is told how many applications are ahead of theirs, and nothing else about them.
 - An applicant who joins the office can still withdraw an application, but can't revise it.
 - An applicant is emailed a link when their application is approved or returned. The mail says nothing more.
 - A researcher can attach up to three different changes to their advice. None is reserved for the applicant.
+- The advice that's drafted for a researcher speaks only of the register, so it's empty if nothing there is too close.
