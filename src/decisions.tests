@@ -10,9 +10,11 @@ import ./office {
 import ./people { invited }
 import ./register
 import ./applications
+import ./standard
 
 with scenarios
 
+const four_stars = Design { ..stars, count: 4 }
 const five_stars = Design { ..stars, count: 5 }
 
 test "approved arms join the register, where everyone sees them and nobody can change them" {
@@ -217,5 +219,54 @@ test "a late return doesn't undo an application that has been sent again" {
     office.send_back(researcher("rolf"), id, "Not yet.")
     office.revise(ann, id, proposal_for(stars))
     expect rita.send(late) fails e and e.message.contains("changed this since you saw it")
+  })
+}
+
+// At this standard, to be returned for a clash is to be told just what the other design is.
+test "an application isn't returned while an identical one waits ahead, but can be once that's granted" {
+  play(() => {
+    (rita, ann, bo) = (researcher("rita"), joined("ann"), joined("bo"))
+    _ = signed_in("admin").send(Server.standard.set(Edit.of(2, 1)))
+    (first, second, since) = (apply(ann, stars), apply(bo, stars), scenarios.checkpoint())
+    expect office.send_back(rita, second, "No.") fails e and e.message.contains("has to wait")
+    expect office.send_back(rita, second, "Try four.", changes: [four_stars]) fails e
+      and e.message.contains("has to wait")
+    scenarios.wait(1h)
+    own = bo.send(Server.applications.one(second))
+    expect own.summary.status == :waiting(2) and own.events.size == 1
+    expect since.outgoing_calls("MAIL bo@example.com").is_empty()
+
+    expect approve(rita, first) == 1
+    office.send_back(rita, second, "Try four.", changes: [four_stars])
+    expect status_of(bo, second) == :returned(Advice { text: "Try four.", changes: [four_stars] })
+  })
+}
+
+test "an application that's held up is neither approved nor returned, until the earlier one leaves" {
+  play(() => {
+    (rita, ann, bo) = (researcher("rita"), joined("ann"), joined("bo"))
+    (first, second) = (apply(ann, stars), apply(bo, four_stars))
+    expect approve(rita, second) fails e and e.message.contains("came first")
+    expect office.send_back(rita, second, "No.") fails e and e.message.contains("has to wait")
+    office.send_back(rita, first, "Give your full name.")
+    expect approve(rita, second) == 1
+  })
+}
+
+test "an application that's too close to the register is returned whatever is ahead, while that lasts" {
+  play(() => {
+    (rita, ann, bo) = (researcher("rita"), joined("ann"), joined("bo"))
+    vere = rita.send(Server.register.entry(record(rita, "Vere", five_stars)))
+    (_, second) = (apply(ann, stars), apply(bo, four_stars))
+    advice = Advice { text: "Try red.", changes: [Design { ..four_stars, background: :red }] }
+    returning = Server.decisions.return_with_advice(office.review(rita, second), advice)
+    if each(true, false) {
+      rita.send(returning)
+      expect status_of(bo, second) == :returned(advice)
+    } else {
+      researcher("raj").send(Server.register.remove(Seen.of(vere)))
+      expect rita.send(returning) fails e and e.message.contains("has to wait")
+      expect status_of(bo, second) == :waiting(2)
+    }
   })
 }
