@@ -29,6 +29,7 @@ A design has five features: its background, its dividing pattern, its emblem, th
 12. An entry's number is never used again, even if the entry is removed.
 13. Each time that an application is filed, takes a new place, or is returned, approved or withdrawn, one true line is added to its history. That line is as private as the application, and never changes.
 14. An account files at most 100 applications, counting closed ones. An application with 100 lines of history takes no new place, but can still be reworded, decided or withdrawn.
+15. No application is returned while it's clear of the register and too close to one that's waiting ahead. It keeps its place, and its applicant sees only that it's waiting.
 
 | | Applicant | Researcher | Registrar |
 |-|-|-|-|

@@ -93,6 +93,11 @@ export mutation return_with_advice(
 
   claim db.applications.differs_only_at(old db.applications, seen.value.filing.id)
 
+  // Nobody is told to change a design that their own search would call clear.
+  claim if succeeds and not advice.changes.is_empty() {
+    not (old db).is_clear_of_register(seen.value.filing.proposal.design)
+  }
+
   (case, _) = undecided_case(db, staff, tx, Seen.of(seen.value.filing))
   found = search.findings_for(db, staff, case.id) else panic("it's waiting")
   seen.check_unchanged(

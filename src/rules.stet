@@ -64,6 +64,28 @@ fn is_first_with(db: State, design: Design, place: Int) -> Bool {
   true
 }
 
+// An applicant can search the register for themselves. If they're clear of it and are still turned
+// away for a clash, they've learned of a pending design.
+pub fn held_up_applications_wait(before: State, after: State) -> Bool {
+  after.applications.all_changes(before.applications, (_, old_row, new_row) => {
+    if opened(new_row else return true).stage is not :returned(_) { return true }
+    was = opened(old_row else return true)
+    :waiting(place) = was.stage else return true
+    design = was.proposal.design
+    not is_clear_of_entries(before, design) or is_first_with(before, design, place)
+  })
+}
+
+fn is_clear_of_entries(db: State, design: Design) -> Bool {
+  claim result == db.is_clear_of_register(design)
+
+  for row in db.register.all() {
+    if differences(design, row.value().design) < db.standard { return false }
+  }
+
+  true
+}
+
 // An approval and its entry in the register come together, and agree.
 pub fn grants_match_approvals(before: State, after: State) -> Bool {
   has_entries = after.applications.all_changes(before.applications, (id, _, new_row) => {
@@ -140,10 +162,7 @@ pub fn offered_changes_differ(before: State, after: State) -> Bool {
 fn is_clear_of_all(db: State, design: Design) -> Bool {
   claim result == (db.is_clear_of_register(design) and db.is_clear_of_line(design, none))
 
-  for row in db.register.all() {
-    if differences(design, row.value().design) < db.standard { return false }
-  }
-
+  if not is_clear_of_entries(db, design) { return false }
   for row in db.applications.all() {
     other = opened(row.value())
     if other.stage is :waiting(_) and differences(design, other.proposal.design) < db.standard {

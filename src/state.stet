@@ -120,6 +120,12 @@ pub State is saved_state.Stored {
     )
     proved require kept_priority
 
+    kept_waiting = tx.keeps_rule(
+      "no application is returned while only one that's waiting ahead is in its way",
+      rules.held_up_applications_wait(before, after),
+    )
+    proved require kept_waiting
+
     kept_matching = tx.keeps_rule(
       "the arms that are granted are those that were approved",
       rules.grants_match_approvals(before, after),

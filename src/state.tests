@@ -262,6 +262,24 @@ test "no design is approved while it's too close to one that's waiting ahead" {
     .contains("waiting ahead")
 }
 
+test "no application is returned while only one that's waiting ahead is in its way" {
+  var before = two_waiting(Design { ..stars, count: 4 })
+  returned = Stage.returned(records.Advice { text: "No.", changes: [] })
+  (applicant, count, standard, recorded, is_allowed) = each(
+    ("bo", 4, 2, tower, false),
+    ("bo", 4, 2, stars, true),   // too close to the register as well
+    ("bo", 4, 1, tower, true),   // clear of both
+    ("ann", 3, 2, tower, true),  // only too close to one behind
+  )
+  before.standard = standard
+  force_entry(edit before, 1, existing(recorded))
+  refusal = broken_by("rita", before, db => {
+    force(edit db, applicant, Design { ..stars, count }, returned, actor: "rita")
+  })
+
+  expect if is_allowed { refusal == "" } else { refusal.contains("in its way") }
+}
+
 test "the arms that are granted are those that were approved" {
   (before, rule) = (two_waiting(tower), "those that were approved")
   expect broken_by("rita", before, db => force(edit db, "ann", stars, :approved(1))).contains(rule)
