@@ -1,8 +1,7 @@
 # Notes
 
 ## Open questions
-The first four are harms that the rules still permit. Please settle them before a release.
-- **May an application be returned just because an earlier one is too close?** Today it may. But an applicant who is clear of the register and is told to change their design can infer that someone has applied for one like it. At a standard of 1 that's the very same design, and at 2 it shares four features or more. Each change that's attached can confirm a feature. The drafted advice says nothing of the line, and the form warns the researcher. The alternative is to keep the later application waiting until the earlier is decided, and to attach no changes while one is in the way.
+The first three are harms that the rules still permit. Please settle them before a release.
 - **Should anyone be able to join?** Today they can. One account is limited (rule 14), but about 200 accounts, which one person with a mail domain can make in seconds, can file more than the office's list and searches have the memory to read. Applications can't be removed. The alternatives are invitations only (share/joining.stet), or to have the office accept an account before it files.
 - **May someone in the office clear the way for their own application?** An applicant who joins the office keeps what they had filed. They can't decide it, but they can return an earlier rival, remove arms that are in its way or, as a registrar, lower the standard. The alternative is to have them withdraw before they join.
 - **Should changes to existing arms leave a record?** Today any researcher can correct or remove them, and the app keeps neither what they were nor who did it. So arms can be removed, a clashing design approved, and the arms entered again. The alternative is a history of the register, or to leave this to registrars.

@@ -21,6 +21,7 @@ pub data CaseFile {
   is_own: Bool,
   events: List<Event>,
   findings: Findings?,
+  must_wait: Bool,
 }
 
 // Gives the line in order, and then the other applications, newest first.
@@ -55,11 +56,13 @@ fn listed_case(db: State, case: access.Case, obstacles: Obstacles?) -> ListedCas
 
 export query file(staff: Staff, db: State, id: Text) -> CaseFile {
   case = access.case(db, staff, id)
+  findings = search.findings_for(db, staff, id)
   CaseFile {
     summary: progress.summary(db, case),
     applicant: account.name_of(db, case.applicant_id),
     is_own: case.applicant_id == staff.id,
     events: progress.events(db, access.history(db, staff, id)),
-    findings: search.findings_for(db, staff, id),
+    findings,
+    must_wait: findings is some(found) and found.must_wait(),
   }
 }

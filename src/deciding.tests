@@ -10,6 +10,7 @@ import ./office { apply, proposal_for, record, researcher, stars, status_of, tow
 import ./people { invited }
 import ./records { Advice }
 import ./standard
+import ./register
 
 with scenarios, test_tabs
 
@@ -22,7 +23,7 @@ test "the line is listed in order, with what stands in each application's way" {
     _ = record(rita, "Brandt", tower)
     revised = apply(ann, stars, bearer: "Abel")
     _ = (apply(ann, five_stars, bearer: "Zane"), apply(ann, tower, bearer: "Moss"))
-    office.send_back(rita, apply(ann, stars, bearer: "Back"), "Not yet.")
+    office.send_back(rita, apply(ann, tower, bearer: "Back"), "Not yet.")
     office.withdraw(ann, apply(ann, stars, bearer: "Gone"))
     office.revise(ann, revised, proposal_for(Design { ..stars, count: 1 }, bearer: "Abel"))
 
@@ -67,6 +68,7 @@ test "the advice that's drafted keeps a pending design secret, and the last thre
     }
 
     tab.click("Return with advice")
+    expect tab.has_text(css(".alert.warning"), "An earlier application is in the way too.")
     tab.click("Return it")
     text = "Your design is too close to the arms of Murray."
     changes = [
@@ -79,16 +81,41 @@ test "the advice that's drafted keeps a pending design secret, and the last thre
   })
 }
 
-// At this standard, to say that an earlier application is too close is to say just what its design
-// is.
-test "the advice that's drafted doesn't tell of an identical design that's waiting" {
+test "an application that has to wait says why to the researcher, and nothing to its applicant" {
   play(() => {
     _ = signed_in("admin").send(Server.standard.set(Edit.of(2, 1)))
-    _ = apply(joined("ann"), stars)
-    tab = researcher("rita").open_tab("/cases/{apply(joined("bo"), stars)}")
+    (rita, bo, first) = (researcher("rita"), joined("bo"), apply(joined("ann"), stars))
+    id = apply(bo, stars)
+    tab = rita.open_tab("/cases/{id}")
+    expect tab.has_text(css(".alert.warning"), "This application has to wait.")
+    expect tab.count(css(".beside .verdict button, .beside .changes, .beside form")) == 0
+    own = bo.open_tab("/applications/{id}")
+    expect own.is_visible("Waiting for a researcher") and own.is_visible("Clear of the register")
+    expect own.is_visible("Revise") and own.is_visible("Withdraw") and own.count(css(".alert")) == 0
+
+    _ = office.approve(rita, first)
+    wait(15s)
+    expect tab.count(css(".alert.warning")) == 0 and tab.is_visible("Return with advice")
+  })
+}
+
+test "advice isn't sent if the application has come to have to wait while it was written" {
+  play(() => {
+    (rita, bo) = (researcher("rita"), joined("bo"))
+    vere = rita.send(Server.register.entry(record(rita, "Vere", five_stars)))
+    (_, id) = (apply(joined("ann"), stars), apply(bo, Design { ..stars, count: 4 }))
+    tab = researcher("raj").open_tab("/cases/{id}")
+    tab.click("Change the background to red")
     tab.click("Return with advice")
-    expect tab.value("Advice") == ""
-    expect tab.has_text(css(".alert.warning"), "An earlier application is in the way.")
+    if each(true, false) {
+      tab.set_network(:late_request(2s))
+      tab.click("Return it")
+    }
+
+    rita.send(Server.register.remove(calls.Seen.of(vere)))
+    wait(15s)
+    expect status_of(bo, id) == :waiting(2) and not tab.is_visible("Return it")
+    expect tab.has_text(css(".alert.warning"), "This application has to wait.")
   })
 }
 
@@ -107,22 +134,22 @@ test "a design that's revised while the researcher is confirming isn't granted u
 
 test "an application isn't returned for a clash that has gone while the advice was written" {
   play(() => {
-    (rita, rolf, ann, bo) = (researcher("rita"), researcher("rolf"), joined("ann"), joined("bo"))
-    (first, second) = (apply(ann, stars), apply(bo, five_stars))
-    tab = rita.open_tab("/cases/{second}")
+    (rita, rolf, bo) = (researcher("rita"), researcher("rolf"), joined("bo"))
+    vere = rolf.send(Server.register.entry(record(rolf, "Vere", stars)))
+    id = apply(bo, five_stars)
+    tab = rita.open_tab("/cases/{id}")
     tab.click("Return with advice")
     tab.type("Advice", "Choose something else.")
-    office.send_back(rolf, first, "Give your full name.")
+    rolf.send(Server.register.remove(calls.Seen.of(vere)))
     wait(each(0s, 15s))
     tab.click("Return it")
-    expect status_of(bo, second) == :waiting(1) and tab.has_text(css("body"), "changed")
+    expect status_of(bo, id) == :waiting(1) and tab.has_text(css("body"), "changed")
 
     // Having seen that it's clear, they may still have a reason to return it.
     wait(15s)
     expect tab.is_visible("Nothing stands in its way")
     tab.click("Return it")
-    expect status_of(bo, second)
-      == :returned(Advice { text: "Choose something else.", changes: [] })
+    expect status_of(bo, id) == :returned(Advice { text: "Choose something else.", changes: [] })
   })
 }
 

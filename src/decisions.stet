@@ -74,9 +74,12 @@ export mutation return_with_advice(
   seen: Seen<Review>,
   advice: Advice,
 ) {
-  // It goes through unless the researcher's screen is behind, or one of the changes is unfit.
+  // It goes through unless the application has to wait, the researcher's screen is behind, or one
+  // of the changes is unfit.
   claim succeeds
     == (may_decide(old db, old tx.user_id, seen.value.filing)
+      and ((old db).has_priority(seen.value.filing.id)
+        or not (old db).is_clear_of_register(seen.value.filing.proposal.design))
       and seen.value.is_clear == is_approvable(old db, seen.value.filing)
       and every changed in advice.changes {
         is_worth_offering(old db, seen.value.filing, changed)
@@ -100,6 +103,12 @@ export mutation return_with_advice(
 
   (case, _) = undecided_case(db, staff, tx, Seen.of(seen.value.filing))
   found = search.findings_for(db, staff, case.id) else panic("it's waiting")
+  if found.must_wait() {
+    fail calls.invalid(
+      "This has to wait. Only an earlier application is in its way, and a return would give away that design."
+    )
+  }
+
   seen.check_unchanged(
     Review { ..seen.value, is_clear: found.too_close.is_empty() },
     message: "The search's verdict has changed since you saw it. Look it over again.",

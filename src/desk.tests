@@ -98,6 +98,12 @@ fn Model.is_approvable(self, index: Int) -> Bool {
   @close_entries(arms).is_empty() and @close_in_line(arms, 0, at).is_empty()
 }
 
+fn Model.is_returnable(self, index: Int) -> Bool {
+  at = @line.find(index) else return false
+  arms = @filed[index].arms
+  not @close_entries(arms).is_empty() or @close_in_line(arms, 0, at).is_empty()
+}
+
 fn Model.move(edit self, index: Int, outcome: Status?) {
   @line.retain(it => it != index)
   if outcome is none { @line.push(index) }
@@ -142,9 +148,9 @@ fn Model.take_step(edit self, people: People, action: Action, step: Int) {
     }
     :send_back(pick) => {
       (index, text) = (pick % @filed.size, "Advice {step}")
-      is_waiting = @line.has(index)
-      expect goes_through(() => office.send_back(staff, @filed[index].id, text)) == is_waiting
-      if is_waiting { @move(index, :returned(Advice { text, changes: [] })) }
+      is_returnable = @is_returnable(index)
+      expect goes_through(() => office.send_back(staff, @filed[index].id, text)) == is_returnable
+      if is_returnable { @move(index, :returned(Advice { text, changes: [] })) }
     }
     :enter(arms) => {
       number = @record(arms, false)
@@ -233,7 +239,9 @@ fn Model.check_office(self, staff: TestClient) {
     expect listed[at].summary.id == id
     expect listed[at].obstacles == cases.Obstacles { recorded: recorded.size, ahead: ahead.size }
 
-    found = staff.send(Server.cases.file(id)).findings else panic("it's waiting")
+    file = staff.send(Server.cases.file(id))
+    expect file.must_wait == not @is_returnable(index)
+    found = file.findings else panic("it's waiting")
     expect is_reordering(found.too_close.map(it => it.standing), recorded + ahead)
     expect is_reordering(
       found.held_up.map(it => it.standing),

@@ -79,6 +79,11 @@ pub fn Findings.new(
   }
 }
 
+// Whether something is in the way, and all of it is still pending.
+pub fn Findings.must_wait(self) -> Bool {
+  not @too_close.is_empty() and @too_close.all(rival => rival.standing is :waiting(_, _))
+}
+
 fn closest_first(design: Design, rivals: [Rival], standard: Standard) -> List<Rival> {
   rivals
     .filter(rival => comparing.is_too_close(design, rival.design, standard))

@@ -45,6 +45,11 @@ pub fn findings_for(db: State, staff: Staff, id: Str) -> Findings? {
     found.too_close.is_empty() == (db.is_clear_of_register(found.design) and db.has_priority(id))
   }
 
+  // It has to wait just when it's clear of the register, and too close to one ahead.
+  claim if result is some(found) {
+    found.must_wait() == (db.is_clear_of_register(found.design) and not db.has_priority(id))
+  }
+
   line = access.line(db, staff)
   application = (try line.first_where(case => case.id == id)).application
   :waiting(place) = application.stage else panic("it's in the line")

@@ -31,6 +31,7 @@ view CaseScreen(id: Text) at "/cases/{id}" in Shell {
       <Decision
         filing={Filing { id, proposal: @summary.proposal, since: @summary.since }}
         findings={findings}
+        must_wait={@file.must_wait}
         may_decide={not @file.is_own}
       />
     }

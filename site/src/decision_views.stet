@@ -10,7 +10,7 @@ import ./findings_views { Changes, Nearest, Rivals, TooClose, Verdict }
 import ./shield { Shield }
 import ./wording
 
-pub view Decision(filing: Filing, findings: Findings, may_decide: Bool) {
+pub view Decision(filing: Filing, findings: Findings, must_wait: Bool, may_decide: Bool) {
   live decision = calls.deciding_on(filing)
   live is_clear = findings.too_close.is_empty()
   live review = calls.deciding_on(Review { filing, is_clear: @is_clear })
@@ -42,7 +42,7 @@ pub view Decision(filing: Filing, findings: Findings, may_decide: Bool) {
   }
 
   <Verdict design={filing.proposal.design} findings={findings}>
-    if may_decide and not @is_returning {
+    if may_decide and not must_wait and not @is_returning {
       <span class="row">
         if @is_clear {
           <button class="primary" on.click={await approve()}>"Approve"</button>
@@ -53,8 +53,13 @@ pub view Decision(filing: Filing, findings: Findings, may_decide: Bool) {
       </span>
     }
   </Verdict>
+  if must_wait {
+    <p class="alert warning">
+      "This application has to wait. It's clear of the register, but too close to one that came earlier, and returning it would give away that design. It keeps its place, and can be decided once nothing ahead is too close."
+    </p>
+  }
   <TooClose findings={findings}/>
-  if not @is_clear {
+  if not @is_clear and not must_wait {
     <div class="stack">
       <hgroup>
         <h2>"Single changes that would clear it"</h2>
@@ -65,7 +70,7 @@ pub view Decision(filing: Filing, findings: Findings, may_decide: Bool) {
       <Changes findings={findings} picked={@offered} on.pick={toggle(value)}/>
     </div>
   }
-  if @is_returning {
+  if @is_returning and not must_wait {
     <AdviceForm
       findings={findings}
       offered={@offered}
@@ -91,7 +96,7 @@ view AdviceForm(findings: Findings, offered: List<Design>, on.send: Advice, on.c
     <h2>"Return with advice"</h2>
     if findings.too_close.any(rival => rival.standing is :waiting(_, _)) {
       <p class="alert warning">
-        "An earlier application is in the way. Saying so tells the applicant about its design, and so does each change that you attach. You can leave this one in line until that one is decided."
+        "An earlier application is in the way too. Saying so tells the applicant about its design, and so does each change that you attach. You can leave this one in line until that one is decided."
       </p>
     }
     <div>
