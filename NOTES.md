@@ -1,8 +1,7 @@
 # Notes
 
 ## Open questions
-The first three are harms that the rules still permit. Please settle them before a release.
-- **Should anyone be able to join?** Today they can. One account is limited (rule 14), but about 200 accounts, which one person with a mail domain can make in seconds, can file more than the office's list and searches have the memory to read. Applications can't be removed. The alternatives are invitations only (share/joining.stet), or to have the office accept an account before it files.
+The first two are harms that the rules still permit. Please settle them before a release.
 - **May someone in the office clear the way for their own application?** An applicant who joins the office keeps what they had filed. They can't decide it, but they can return an earlier rival, remove arms that are in its way or, as a registrar, lower the standard. The alternative is to have them withdraw before they join.
 - **Should changes to existing arms leave a record?** Today any researcher can correct or remove them, and the app keeps neither what they were nor who did it. So arms can be removed, a clashing design approved, and the arms entered again. The alternative is a history of the register, or to leave this to registrars.
 - **How much may an applicant learn about the line?** The brief has designs compared with those "waiting ahead", and also says that applicants never see another's pending design. Even a bare "something waiting is too close" would let an applicant try design after design until they had drawn it. So we kept the safer reading: an applicant's own search covers the register alone, and says so. Researchers search the line as well, and when they return an application they can attach changes that clear both. So an applicant only hears of an earlier clash from a researcher.
@@ -42,6 +41,7 @@ A design has five features: its background, its dividing pattern, its emblem, th
 
 ## Other rules that a user would notice
 - A new office requires 2 features to differ. A registrar can choose from 1 to 5. That applies at once to everything that's waiting, and undoes no grant.
+- Anyone may join. With 20,000 of the longest applications waiting, each of the office's screens still opens, and its decisions go through.
 - An emblem can't be the color of its background. A color on a color, or a metal on a metal, gets a warning and is allowed.
 - A dividing pattern is drawn in two shades of the background, so a shield shows nothing but its five features.
 - A design that's too close can still be filed, though it can't be approved as things stand.

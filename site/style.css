@@ -84,6 +84,7 @@ form > :is(p, ul) { max-width: none; margin-block: 0 }
 h1 { overflow-wrap: anywhere }
 h1 .badge { font-family: var(--font-sans); font-size: 0.85rem; letter-spacing: 0; vertical-align: middle }
 .prose { white-space: pre-line; overflow-wrap: anywhere }
+td.wrap { overflow-wrap: anywhere }
 .gallery { display: grid; grid-template-columns: repeat(auto-fill, minmax(15rem, 1fr)); gap: 1rem }
 .gallery > a { --shield-width: 7rem; display: grid; align-content: start; justify-items: center; gap: 0.5rem; color: inherit; text-align: center; text-decoration: none; overflow-wrap: anywhere }
 .gallery h2 { margin: 0.5rem 0 0; font-size: 1.2rem }

@@ -3,16 +3,17 @@
 import calls
 import server/backend { Staff, Tx, User }
 import server/private_rows { Private }
-import ./records { Application, Note, Step }
+import ../share/design { Design }
+import ./records { Application, Bearer, Note, Step }
 import ./roles
 import ./state { State }
 
 // An application that has been opened for someone who may see it.
 pub data Case { id: Text, applicant_id: Text, application: Application }
 
-pub fn Case.is_ahead_of(self, place: Int) -> Bool {
-  @application.stage is :waiting(own) and own < place
-}
+// What a search needs of a waiting application. A crowd's statements or advice won't fit in a
+// request's memory, so the office gets the line in this form, and a Case only one at a time.
+pub data InLine { id: Text, place: Int, bearer: Bearer, design: Design }
 
 const no_such_application = "There's no such application."
 
@@ -55,24 +56,13 @@ fn open_any<T: Copy + Owned>(stored: Private<T>) -> T {
   stored.read(private_rows.read_as(stored.owner)) else panic("that's its owner's reader")
 }
 
-fn open_case(id: Str, stored: Private<Application>) -> Case {
-  Case { id, applicant_id: stored.owner, application: open_any(stored) }
-}
-
-fn open_line(db: State) -> List<Case> {
+fn open_line(db: State) -> List<InLine> {
   // The index leaves out nobody who is waiting, has nobody else, and is in order.
   claim every id: Text {
-    if db.applications.row(id) is some(stored)
-        and db.application(id) is some(application)
-        and application.stage is :waiting(_) {
-      result.has(Case { id, applicant_id: stored.owner, application })
-    }
+    if saved_in_line(db, id) is some(waiting) { result.has(waiting) }
   }
 
-  claim every case in result {
-    db.application(case.id) == case.application and case.application.stage is :waiting(_)
-  }
-
+  claim every waiting in result { saved_in_line(db, waiting.id) == waiting }
   claim every j in 0..result.size {
     every i in 0..j {
       if db.place_of(result[i].id) is some(first) and db.place_of(result[j].id) is some(second) {
@@ -81,25 +71,43 @@ fn open_line(db: State) -> List<Case> {
     }
   }
 
-  db.applications.all_by(it => it.place).to_list().map(((id, stored)) => open_case(id, stored))
+  ids = db.applications.all_by(it => it.place).keys()
+  prove every j in 0..ids.size {
+    every i in 0..j {
+      if db.place_of(ids[i]) is some(first) and db.place_of(ids[j]) is some(second) {
+        first <= second
+      }
+    }
+  }
+
+  ids.map(id => open_in_line(db, id))
+}
+
+fn open_in_line(db: State, id: Str) -> InLine {
+  claim saved_in_line(db, id) == result
+
+  Application { proposal, stage, .. } = open_any(db.applications.get(id) else panic("it's indexed"))
+  :waiting(place) = stage else panic("it has a place")
+  InLine { id, place, bearer: proposal.bearer, design: proposal.design }
+}
+
+spec fn saved_in_line(db: State, id: Str) -> InLine? {
+  proposal = (try db.application(id)).proposal
+  InLine { id, place: try db.place_of(id), bearer: proposal.bearer, design: proposal.design }
 }
 
 // The waiting applications, from the front of the line to the back.
-pub fn line(db: State, _staff: Staff) -> List<Case> { open_line(db) }
+pub fn line(db: State, _staff: Staff) -> List<InLine> { open_line(db) }
 
-pub fn line_seen_by(db: State, user: User) -> List<Case>? {
+pub fn line_seen_by(db: State, user: User) -> List<InLine>? {
   claim (result is not none) == (user.role >= roles.Role.researcher.rank())
 
   if roles.is_in_office(user.role) { open_line(db) } else { none }
 }
 
-// Gives the oldest first.
-pub fn all_cases(db: State, _staff: Staff) -> List<Case> {
-  db.applications.all().map(row => open_case(row.key(), row.value()))
-}
-
 pub fn case(db: State, _staff: Staff, id: Str) -> Case {
-  open_case(id, db.applications.get(id) else fail calls.not_found(no_such_application))
+  stored = db.applications.get(id) else fail calls.not_found(no_such_application)
+  Case { id, applicant_id: stored.owner, application: open_any(stored) }
 }
 
 pub fn case_to_decide(db: State, staff: Staff, tx: Tx, id: Str) -> Case {

@@ -1,18 +1,28 @@
 // What the office reads about applications.
 import server/backend { Staff }
 import ../share/comparing
+import ../share/design { Design }
 import ./access
 import ./account
 import ./findings { Findings }
 import ./progress
-import ./progress { Event, Summary }
+import ./progress { Event, ShortStatus, Summary }
 import ./search
 import ./state { State }
 
 // How many designs a waiting application is too close to.
 pub data Obstacles { recorded: Int, ahead: Int }
 
-pub data ListedCase { summary: Summary, applicant: Text, obstacles: Obstacles? }
+// The list has every application, so it leaves their statements and advice to their files.
+pub data ListedCase {
+  key id: Text,
+  bearer: Text,
+  design: Design,
+  applicant: Text,
+  status: ShortStatus,
+  since: Moment,
+  obstacles: Obstacles?,
+}
 
 // Only a waiting application has findings.
 pub data CaseFile {
@@ -28,28 +38,46 @@ pub data CaseFile {
 export query list(staff: Staff, db: State) -> List<ListedCase> {
   recorded = search.recorded_designs(db)
   line = access.line(db, staff)
-  waiting = line.map(case => case.application.proposal.design)
+  waiting = line.map(it => it.design)
   var listed = List<ListedCase>()
-  for index, case in line {
+  for index, in_line in line {
     obstacles = Obstacles {
       recorded: comparing.count_too_close(waiting[index], recorded, db.standard),
       ahead: comparing.count_too_close(waiting[index], waiting[..index], db.standard),
     }
 
-    listed.push(listed_case(db, case, obstacles))
+    case = access.case(db, staff, in_line.id)
+    listed.push(listed_case(db, case, :waiting(index + 1), obstacles))
   }
 
-  for case in reverse access.all_cases(db, staff) {
-    if case.application.stage is not :waiting(_) { listed.push(listed_case(db, case, none)) }
+  for id in db.applications.all().reversed().keys() {
+    case = access.case(db, staff, id)
+    status: ShortStatus = match case.application.stage {
+      :waiting(_) => continue
+      :returned(_) => :returned
+      :approved(_) => :approved
+      :withdrawn => :withdrawn
+    }
+
+    listed.push(listed_case(db, case, status, none))
   }
 
   listed
 }
 
-fn listed_case(db: State, case: access.Case, obstacles: Obstacles?) -> ListedCase {
+fn listed_case(
+  db: State,
+  case: access.Case,
+  status: ShortStatus,
+  obstacles: Obstacles?,
+) -> ListedCase {
   ListedCase {
-    summary: progress.summary(db, case),
+    id: case.id,
+    bearer: case.application.proposal.bearer,
+    design: case.application.proposal.design,
     applicant: account.name_of(db, case.applicant_id),
+    status,
+    since: case.application.since,
     obstacles,
   }
 }

@@ -22,7 +22,7 @@ test "an application is compared with the register and those ahead, and holds up
     _ = apply(ann, Design { ..stars, emblem: :key }, bearer: "Third")
 
     listed = rita.send(Server.cases.list())
-    expect listed.map(it => it.summary.proposal.bearer) == ["First", "Second", "Third", "Gone"]
+    expect listed.map(it => it.bearer) == ["First", "Second", "Third", "Gone"]
     expect listed.filter_map(it => it.obstacles).map(it => (it.recorded, it.ahead))
       == [(0, 0), (1, 1), (0, 1)]
 

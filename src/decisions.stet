@@ -5,7 +5,7 @@ import server/backend { Staff, Tx }
 import ../share/comparing
 import ../share/design { Design }
 import ./access
-import ./access { Case }
+import ./access { Case, InLine }
 import ./decision_mail
 import ./line
 import ./records { Advice, Application, Entry, Proposal }
@@ -166,18 +166,15 @@ fn check_clear_of_register(db: State, design: Design) {
   }
 }
 
-fn check_has_priority(waiting: [Case], design: Design, place: Int, standard: comparing.Standard) {
+fn check_has_priority(waiting: [InLine], design: Design, place: Int, standard: comparing.Standard) {
   claim succeeds == (every other in waiting {
-    if other.application.stage is :waiting(earlier) and earlier < place {
-      comparing.differences(design, other.application.proposal.design) >= standard
-    }
+    if other.place < place { comparing.differences(design, other.design) >= standard }
   })
 
   for other in waiting {
-    proposal = other.application.proposal
-    if other.is_ahead_of(place) and comparing.is_too_close(design, proposal.design, standard) {
+    if other.place < place and comparing.is_too_close(design, other.design, standard) {
       fail calls.invalid(
-        "This can't be approved yet. It's too close to the application for {proposal.bearer}, which came first."
+        "This can't be approved yet. It's too close to the application for {other.bearer}, which came first."
       )
     }
   }

@@ -236,7 +236,8 @@ fn Model.check_office(self, staff: TestClient) {
   for at, index in @line {
     Filed { id, arms, .. } = @filed[index]
     (recorded, ahead) = (@close_entries(arms), @close_in_line(arms, 0, at))
-    expect listed[at].summary.id == id
+    expect listed[at].id == id and listed[at].status == :waiting(at + 1)
+    expect listed[at].bearer == @filed[index].bearer and listed[at].design == arms.design()
     expect listed[at].obstacles == cases.Obstacles { recorded: recorded.size, ahead: ahead.size }
 
     file = staff.send(Server.cases.file(id))

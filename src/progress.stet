@@ -13,6 +13,9 @@ pub type Status =
   | approved(entry: Int)
   | withdrawn
 
+// The same without the advice, for a badge or a long list.
+pub type ShortStatus = waiting(position: Int) | returned | approved | withdrawn
+
 pub data Summary { key id: Text, proposal: Proposal, status: Status, since: Moment }
 
 pub type Happening = filed | revised | returned(advice: Text) | approved | withdrawn

@@ -5,7 +5,7 @@ import server/backend { Staff, User }
 import server/store
 import ../share/design { Design }
 import ./access
-import ./access { Case }
+import ./access { InLine }
 import ./findings { Findings, Rival }
 import ./records { Entry }
 import ./roles { Role }
@@ -51,10 +51,10 @@ pub fn findings_for(db: State, staff: Staff, id: Str) -> Findings? {
   }
 
   line = access.line(db, staff)
-  application = (try line.first_where(case => case.id == id)).application
-  :waiting(place) = application.stage else panic("it's in the line")
-  ahead = recorded_rivals(db.register) + waiting_rivals(line, case => case.is_ahead_of(place))
-  behind = waiting_rivals(line, case => case.id != id and not case.is_ahead_of(place))
+  own = try line.first_where(it => it.id == id)
+  (place, design) = (own.place, own.design)
+  ahead = recorded_rivals(db.register) + waiting_rivals(line, it => it.place < place)
+  behind = waiting_rivals(line, it => it.id != id and it.place >= place)
   spec scope = Scope.application(id, place)
   prove every other: Text {
     if is_ahead(db, scope, other) { has_rival_for(db, ahead, other) }
@@ -64,7 +64,6 @@ pub fn findings_for(db: State, staff: Staff, id: Str) -> Findings? {
     if is_behind(db, scope, other) { has_rival_for(db, behind, other) }
   }
 
-  design = application.proposal.design
   found = Findings(design, ahead, db.standard, covers_line: true, behind: behind)
   proof close_ones_are_kept(db, design, ahead, found.too_close)
   proof close_ones_are_kept(db, design, behind, found.held_up)
@@ -94,39 +93,38 @@ fn recorded_rivals(register: store.Table<Int, Entry>) -> List<Rival> {
   })
 }
 
-fn waiting_rivals(line: [Case], is_wanted: fn(Case) -> Bool) -> List<Rival> {
+fn waiting_rivals(line: [InLine], is_wanted: fn(InLine) -> Bool) -> List<Rival> {
   claim every rival in result {
-    any case in line {
-      is_wanted(case) and describes(rival, case.id, case.application)
+    any waiting in line {
+      is_wanted(waiting) and describes(rival, waiting.id, waiting.bearer, waiting.design)
     }
   }
 
-  claim every case in line {
-    if is_wanted(case) {
-      any rival in result { describes(rival, case.id, case.application) }
+  claim every waiting in line {
+    if is_wanted(waiting) {
+      any rival in result { describes(rival, waiting.id, waiting.bearer, waiting.design) }
     }
   }
 
   var rivals = List<Rival>()
-  for index, case in line {
+  for index, waiting in line {
     invariant every rival in rivals {
       any done in line {
-        is_wanted(done) and describes(rival, done.id, done.application)
+        is_wanted(done) and describes(rival, done.id, done.bearer, done.design)
       }
     }
 
     invariant every done in line[..index] {
       if is_wanted(done) {
-        any rival in rivals { describes(rival, done.id, done.application) }
+        any rival in rivals { describes(rival, done.id, done.bearer, done.design) }
       }
     }
 
-    if not is_wanted(case) { continue }
-    proposal = case.application.proposal
+    if not is_wanted(waiting) { continue }
     rivals.push(Rival {
-      standing: :waiting(case.id, index + 1),
-      bearer: proposal.bearer,
-      design: proposal.design,
+      standing: :waiting(waiting.id, index + 1),
+      bearer: waiting.bearer,
+      design: waiting.design,
     })
   }
 

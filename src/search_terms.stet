@@ -2,7 +2,6 @@
 part of search
 
 import ../share/comparing { differences }
-import ./records { Application }
 
 // What a search covers. Each scope has the whole register.
 spec type Scope = register | whole_line | application(id: Str, place: Int)
@@ -93,20 +92,22 @@ spec fn is_real(db: State, rival: Rival) -> Bool {
     :recorded(number) => db.register.row(number) is some(entry)
       and entry.bearer == rival.bearer
       and entry.design == rival.design
-    :waiting(id, _) => db.application(id) is some(application) and describes(rival, id, application)
+    :waiting(id, _) => db.application(id) is some(application)
+      and describes(rival, id, application.proposal.bearer, application.proposal.design)
   }
 }
 
-spec fn describes(rival: Rival, id: Str, application: Application) -> Bool {
+spec fn describes(rival: Rival, id: Str, bearer: Str, design: Design) -> Bool {
   rival.standing is :waiting(named, _)
     and named == id
-    and rival.bearer == application.proposal.bearer
-    and rival.design == application.proposal.design
+    and rival.bearer == bearer
+    and rival.design == design
 }
 
 spec fn has_rival_for(db: State, rivals: [Rival], id: Str) -> Bool {
-  db.application(id) is some(application)
-    and any rival in rivals { describes(rival, id, application) }
+  db.application(id) is some(application) and any rival in rivals {
+    describes(rival, id, application.proposal.bearer, application.proposal.design)
+  }
 }
 
 proof fn close_ones_are_kept(db: State, design: Design, given: [Rival], listed: [Rival]) {

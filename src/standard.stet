@@ -15,8 +15,8 @@ export query outlook(staff: Staff, db: State) -> Outlook {
   var taken = search.recorded_designs(db)
   line = access.line(db, staff)
   var clear_at = List.filled(5, 0)
-  for case in line {
-    design = case.application.proposal.design
+  for waiting in line {
+    design = waiting.design
     fewest = taken.map(other => comparing.differences(design, other)).min() else 5
     for level in 1..=fewest { clear_at[level - 1] += 1 }
     taken.push(design)

@@ -120,9 +120,9 @@ def filing(office, id):
 
 def do_the_offices_work(office, ids):
     listed = office.timed("cases/list")
-    line = [case["summary"]["id"] for case in listed]
+    line = [case["id"] for case in listed]
     assert sorted(line) == sorted(ids) and len(line) == TOTAL
-    assert listed[-1]["summary"]["status"] == {"waiting": TOTAL}
+    assert listed[-1]["status"] == {"waiting": TOTAL}
 
     last = filing(office, line[-1])["proposal"]
     assert last["statement"] == LONGEST

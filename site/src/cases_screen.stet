@@ -4,9 +4,9 @@ import locale
 import extra/data_table
 import widgets/tabs
 import ../../src/cases { ListedCase }
-import ../../src/progress { Status }
+import ../../src/progress { ShortStatus }
 import ./layout { Shell }
-import ./progress_views { StatusBadge }
+import ./progress_views { ShortBadge }
 import ./shield { NamedShield }
 import ./wording
 
@@ -16,10 +16,10 @@ table Tray | label: Str | when_empty: Str {
   closed   | "Closed"   | "No application has been approved or withdrawn yet."
 }
 
-table tray_of(status: Status) -> Tray {
-  :waiting(_)                => :waiting
-  :returned(_)               => :returned
-  :approved(_) or :withdrawn => :closed
+table tray_of(status: ShortStatus) -> Tray {
+  :waiting(_)             => :waiting
+  :returned               => :returned
+  :approved or :withdrawn => :closed
 }
 
 view CasesScreen(edit tray: Tray = :waiting) at "/cases" in Shell {
@@ -41,15 +41,11 @@ view CasesScreen(edit tray: Tray = :waiting) at "/cases" in Shell {
     on.select={@tray = value}
   >
     view label(item) {
-      "{item.label} ({@all.count(it => tray_of(it.summary.status) == item)})"
+      "{item.label} ({@all.count(it => tray_of(it.status) == item)})"
     }
   </tabs.Tabs>
   <tabs.Panel id="trays" class="stack">
-    <CaseTable
-      key={@tray}
-      tray={@tray}
-      listed={@all.filter(it => tray_of(it.summary.status) == @tray)}
-    />
+    <CaseTable key={@tray} tray={@tray} listed={@all.filter(it => tray_of(it.status) == @tray)}/>
   </tabs.Panel>
 }
 
@@ -63,16 +59,8 @@ data Row { index: Int, id: Text, bearer: Text, words: Text, applicant: Text, sin
 Row is fields.Fields
 
 fn Row.new(index: Int, listed: ListedCase) -> Row {
-  (summary, proposal) = (listed.summary, listed.summary.proposal)
-  words = wording.describe(proposal.design)
-  Row {
-    index,
-    id: summary.id,
-    bearer: proposal.bearer,
-    words,
-    applicant: listed.applicant,
-    since: summary.since,
-  }
+  ListedCase { id, bearer, design, applicant, since, .. } = listed
+  Row { index, id, bearer, words: wording.describe(design), applicant, since }
 }
 
 view CaseTable(tray: Tray, listed: List<ListedCase>) {
@@ -80,7 +68,7 @@ view CaseTable(tray: Tray, listed: List<ListedCase>) {
   live columns = [
     data_table.column("bearer", "Arms for", cell_class: "wrap", also_shows: ["words"]),
     data_table.column("status", "Status", has_data: false),
-    data_table.column("applicant", "Applicant"),
+    data_table.column("applicant", "Applicant", cell_class: "wrap"),
     data_table.column("since", "Since"),
     data_table.column("findings", "Findings", hidden: tray is not :waiting, has_data: false),
   ]
@@ -91,10 +79,10 @@ view CaseTable(tray: Tray, listed: List<ListedCase>) {
     view cell(row, field) {
       case = listed.get(row.index) else return
       match field {
-        "bearer" => <NamedShield design={case.summary.proposal.design}>
+        "bearer" => <NamedShield design={case.design}>
           <a class="row-link" href="/cases/{row.id}">{row.bearer}</a>
         </NamedShield>
-        "status" => <StatusBadge status={case.summary.status}/>
+        "status" => <ShortBadge status={case.status}/>
         "since" => "{locale.moment_date(row.since)}"
         "findings" => if case.obstacles is some(found) { <Obstacles found={found}/> }
         else => "{@table.cell_text(row, field)}"

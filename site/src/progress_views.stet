@@ -1,6 +1,6 @@
 // Shows how far an application has got, to its applicant and to the office alike.
 import locale
-import ../../src/progress { Event, Status }
+import ../../src/progress { Event, ShortStatus, Status }
 import ../../src/records { Proposal }
 import ./shield { Portrait, Shield }
 import ./wording
@@ -18,11 +18,22 @@ pub view Dossier(proposal: Proposal, papers: view(), children: view()) {
   </div>
 }
 
-pub view StatusBadge(status: Status) {
+pub view StatusBadge(status: Status) { <ShortBadge status={shortened(status)}/> }
+
+fn shortened(status: Status) -> ShortStatus {
+  match status {
+    :waiting(position) => :waiting(position)
+    :returned(_) => :returned
+    :approved(_) => :approved
+    :withdrawn => :withdrawn
+  }
+}
+
+pub view ShortBadge(status: ShortStatus) {
   match status {
     :waiting(position) => <span class="badge hue-1">"{ordinal(position)} in line"</span>
-    :returned(_) => <span class="badge warning">"Returned"</span>
-    :approved(_) => <span class="badge success">"Approved"</span>
+    :returned => <span class="badge warning">"Returned"</span>
+    :approved => <span class="badge success">"Approved"</span>
     :withdrawn => <span class="badge">"Withdrawn"</span>
   }
 }
