@@ -28,6 +28,7 @@ A design has five features: its background, its dividing pattern, its emblem, th
 13. Each time that an application is filed, takes a new place, or is returned, approved or withdrawn, one true line is added to its history. That line is as private as the application, and never changes.
 14. An account files at most 100 applications, counting closed ones. An application with 100 lines of history takes no new place, but can still be reworded, decided or withdrawn.
 15. No application is returned while it's clear of the register and too close to one that's waiting ahead. It keeps its place, and its applicant sees only that it's waiting.
+16. Nobody enters the office while they have an application that's waiting or returned, even if they file as the role is given.
 
 | | Applicant | Researcher | Registrar |
 |-|-|-|-|

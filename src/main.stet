@@ -10,6 +10,7 @@ import server/compression
 import server/config
 import server/earlier_pages
 import server/http
+import server/members
 import server/private_rows
 import server/saved_state
 import ./access
@@ -20,6 +21,9 @@ import ./state { database }
 
 // Only these can look inside a private row.
 claim never uses private_rows.read_as except [access.own, access.open_any, state.State.rules]
+
+// So no route can bring someone into the office unchecked.
+claim never uses members.set_role except [people.give_role]
 
 fn main() { serve(routes.config()) }
 

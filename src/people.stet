@@ -65,7 +65,7 @@ Invitation is backend.Change {
   fn save(self, staff: Staff, edit db: State, edit tx: Tx) {
     if @role is not :applicant { roles.check_is_registrar(staff.role) }
     member = password_reset.invite(edit tx, @email, members.as_staff(staff), database)
-    members.set_role(edit tx, member.id, @role.rank(), members.as_staff(staff), database)
+    give_role(staff, db, edit tx, member.id, @role)
     db.names.put(member.id, @name)
   }
 }
@@ -76,8 +76,17 @@ export mutation withdraw(staff: Staff, edit db: State, edit tx: Tx, id: Text) {
   db.names.remove(id)
 }
 
-export mutation set_role(staff: Staff, edit _db: State, edit tx: Tx, id: Text, role: Role) {
+export mutation set_role(staff: Staff, edit db: State, edit tx: Tx, id: Text, role: Role) {
   roles.check_is_registrar(staff.role)
+  give_role(staff, db, edit tx, id, role)
+}
+
+// Only this changes an account's role, as main.stet claims.
+pub fn give_role(staff: Staff, db: State, edit tx: Tx, id: Str, role: Role) {
+  // Nobody enters the office with an open application, or they could clear its way.
+  spec was_applicant = (old tx.members).get(id) is some(it) and it.role < Role.researcher.rank()
+  claim if succeeds and was_applicant and role is not :applicant { not db.has_open_application(id) }
+
   members.set_role(edit tx, id, role.rank(), members.as_staff(staff), database)
 }
 

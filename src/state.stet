@@ -154,9 +154,11 @@ pub State is saved_state.Stored {
     )
     proved require kept_ownership
 
+    // `tx.role` is from when the request arrived, and a role may have been given since.
+    has_joined_office = tx.members.get(tx.user_id) is some(it) and roles.is_in_office(it.role)
     kept_impartial = tx.keeps_rule(
       "the office's people don't file or revise an application",
-      not is_in_office or rules.nothing_is_filed_or_revised(before, after),
+      not (is_in_office or has_joined_office) or rules.nothing_is_filed_or_revised(before, after),
     )
     proved require kept_impartial
 

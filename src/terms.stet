@@ -45,6 +45,15 @@ pub spec fn State.has_priority(self, id: Str) -> Bool {
   }
 }
 
+// Whether someone has an application that's waiting or has been returned.
+pub spec fn State.has_open_application(self, applicant_id: Str) -> Bool {
+  any id: Text {
+    @applications.row(id)?.owner == applicant_id
+      and @application(id) is some(application)
+      and application.stage is :waiting(_) | :returned(_)
+  }
+}
+
 // The next place in line is behind everyone, and the next entry's number is free.
 pub spec fn State.is_valid(self) -> Bool { @has_valid_places() and @has_valid_numbers() }
 
