@@ -1,8 +1,7 @@
 # Notes
 
 ## Open questions
-The first two are harms that the rules still permit. Please settle them before a release.
-- **May someone in the office clear the way for their own application?** An applicant who joins the office keeps what they had filed. They can't decide it, but they can return an earlier rival, remove arms that are in its way or, as a registrar, lower the standard. The alternative is to have them withdraw before they join.
+The first is a harm that the rules still permit. Please settle it before a release.
 - **Should changes to existing arms leave a record?** Today any researcher can correct or remove them, and the app keeps neither what they were nor who did it. So arms can be removed, a clashing design approved, and the arms entered again. The alternative is a history of the register, or to leave this to registrars.
 - **How much may an applicant learn about the line?** The brief has designs compared with those "waiting ahead", and also says that applicants never see another's pending design. Even a bare "something waiting is too close" would let an applicant try design after design until they had drawn it. So we kept the safer reading: an applicant's own search covers the register alone, and says so. Researchers search the line as well, and when they return an application they can attach changes that clear both. So an applicant only hears of an earlier clash from a researcher.
 - **Does a returned application keep its priority?** We say no. It leaves the line, and holds nobody up while its applicant thinks it over.
@@ -53,7 +52,7 @@ A design has five features: its background, its dividing pattern, its emblem, th
 - Existing arms are facts, so they can be entered however close they are to others. The same arms can't be entered twice under one name.
 - Disabling an applicant leaves their applications in line, until a researcher decides them.
 - An applicant is told how many applications are ahead of theirs, and nothing else about them.
-- An applicant who joins the office can still withdraw an application, but can't revise it.
+- Someone who was in the office with an open application before rule 16 keeps their role, and can be moved between researcher and registrar. They can withdraw it, but can't revise it.
 - An applicant is emailed a link when their application is approved or returned. The mail says nothing more.
 - A researcher can attach up to three different changes to their advice. None is reserved for the applicant.
 - The advice that's drafted for a researcher speaks only of the register, so it's empty if nothing there is too close.

@@ -17,6 +17,12 @@ pub data InLine { id: Text, place: Int, bearer: Bearer, design: Design }
 
 const no_such_application = "There's no such application."
 
+// This goes by the saved account. `tx.role` is from when a request arrived, so it misses a role
+// that has been given since.
+pub fn is_in_office_now(tx: Tx, user_id: Str) -> Bool {
+  tx.members.get(user_id) is some(member) and roles.is_in_office(member.role)
+}
+
 // ## Applicants
 
 // Returns none if the row is someone else's.
@@ -29,7 +35,7 @@ pub fn own<T>(user: User, stored: Private<T>) -> read T? {
 
 // The office can see the line, so it would be unfair for its people to design around it.
 pub fn check_may_apply(tx: Tx) {
-  if roles.is_in_office(tx.role) {
+  if roles.is_in_office(tx.role) or is_in_office_now(tx, tx.user_id) {
     fail calls.forbidden("People who work in the office can't file or revise an application.")
   }
 }
@@ -117,6 +123,20 @@ pub fn case_to_decide(db: State, staff: Staff, tx: Tx, id: Str) -> Case {
   }
 
   found
+}
+
+// Someone in the office could clear the way for an application of their own.
+pub fn check_may_join_office(db: State, _staff: Staff, applicant_id: Str) {
+  claim fails == db.has_open_application(applicant_id)
+
+  for id in db.applications.all_with_key(it => it.applicant, applicant_id).keys() {
+    stored = db.applications.get(id) else panic("it's indexed")
+    if open_any(stored).stage is :waiting(_) | :returned(_) {
+      fail calls.invalid(
+        "This person has an open application. It must be decided or withdrawn first."
+      )
+    }
+  }
 }
 
 pub fn history(db: State, _staff: Staff, id: Str) -> List<Step> {

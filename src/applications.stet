@@ -39,7 +39,7 @@ export query one(user: User, db: State, id: Text) -> OwnApplication {
 export mutation file(_user: User, edit db: State, edit tx: Tx, proposal: Proposal) -> Text {
   // Nothing that's recorded, or that others have applied for, can stop an applicant from filing.
   claim succeeds
-    == (old tx.role < Role.researcher.rank()
+    == (is_applicant(old tx)
       and (old db).applications.count_by(it => it.applicant, old tx.user_id) < most_applications)
 
   claim if succeeds {
@@ -68,7 +68,7 @@ export mutation revise(
   change: Edit<Proposal>,
 ) -> Proposal {
   claim succeeds
-    == (old tx.role < Role.researcher.rank()
+    == (is_applicant(old tx)
       and open_application(old db, user, seen.value.id, seen.value.since) is some(was)
       and change.over(was.proposal) returns revised
       and (was.stage is :waiting(_) and revised.design == was.proposal.design
@@ -140,7 +140,15 @@ fn check_is_open(stage: Stage) {
   }
 }
 
-// For the claims: the application, if it's the user's own, is waiting or has been returned, and
+// ## For the claims
+
+// The caller was outside the office when their request arrived, and still is.
+spec fn is_applicant(tx: Tx) -> Bool {
+  tx.role < Role.researcher.rank()
+    and (if tx.members.get(tx.user_id) is some(member) { member.role < Role.researcher.rank() })
+}
+
+// The application, if it's the user's own, is waiting or has been returned, and
 // hasn't moved since they saw it.
 spec fn open_application(db: State, user: User, id: Str, since: Moment) -> Application? {
   application = try db.application(id)

@@ -4,7 +4,7 @@ import test_tabs { css, wait }
 import server/scenarios
 import ../share/design { Design }
 import ./account { joined, signed_in }
-import ./main { play }
+import ./main { make_researcher_unchecked, play }
 import ./office
 import ./office { apply, proposal_for, record, researcher, stars, status_of, tower }
 import ./people { invited }
@@ -166,11 +166,11 @@ test "a researcher whose approval is overtaken is told why" {
   })
 }
 
-test "an applicant who joins the office can withdraw their application, but not decide or revise it" {
+test "someone who is already in the office can withdraw their application, but not decide or revise it" {
   play(() => {
     (ann, ann_id) = invited("ann")
     id = apply(ann, stars)
-    signed_in("admin").send(Server.people.set_role(ann_id, :researcher))
+    make_researcher_unchecked(ann_id)
     expect office.revise(ann, id, proposal_for(tower)) fails e and e.kind is :forbidden
     tab = ann.open_tab("/cases/{id}")
     expect not tab.is_visible("Approve") and not tab.is_visible("Return with advice")

@@ -2,7 +2,7 @@ import calls { Edit }
 import tasks
 import server/scenarios
 import ./account { joined, signed_in }
-import ./main { play }
+import ./main { make_researcher_unchecked, play }
 import ./office
 import ./office {
   apply, approve, filing, proposal_for, record, researcher, stars, status_of, tower,
@@ -150,12 +150,12 @@ test "an approval is saved whole and once, even if the server crashes or its dis
   })
 }
 
-test "an applicant can't approve their own arms, even after joining the office" {
+test "an applicant can't approve their own arms, even if they're in the office" {
   play(() => {
     (rita, (ann, ann_id)) = (researcher("rita"), invited("ann"))
     approval = Server.decisions.approve(filing(rita, apply(ann, stars)))
     expect ann.send(approval) fails e and e.kind is :forbidden
-    signed_in("admin").send(Server.people.set_role(ann_id, :researcher))
+    make_researcher_unchecked(ann_id)
     expect ann.send(approval) fails e and e.message.contains("your own application")
     expect rita.send(approval) == 1
   })

@@ -7,6 +7,7 @@
 import server/backend { After, Staff, Tx }
 import server/members
 import server/password_reset
+import ./access
 import ./account
 import ./account_mail
 import ./records { UserName }
@@ -86,6 +87,10 @@ pub fn give_role(staff: Staff, db: State, edit tx: Tx, id: Str, role: Role) {
   // Nobody enters the office with an open application, or they could clear its way.
   spec was_applicant = (old tx.members).get(id) is some(it) and it.role < Role.researcher.rank()
   claim if succeeds and was_applicant and role is not :applicant { not db.has_open_application(id) }
+
+  if role is not :applicant and not access.is_in_office_now(tx, id) {
+    access.check_may_join_office(db, staff, id)
+  }
 
   members.set_role(edit tx, id, role.rank(), members.as_staff(staff), database)
 }

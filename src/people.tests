@@ -3,7 +3,7 @@ import test_tabs { css, open_tab }
 import server/scenarios
 import server/scenarios { TestClient, anonymous, checkpoint }
 import ./account { mailed_code, signed_in }
-import ./main { play }
+import ./main { make_researcher_unchecked, play }
 import ./office
 import ./office { apply, proposal_for, researcher, stars, tower }
 import ./people
@@ -97,6 +97,32 @@ test "a registrar is told why an applicant can't join the office yet" with scena
     tab = admin.open_tab("/people")
     tab.click("Make bo@example.com researcher")
     expect tab.has_text(css("body"), "decided or withdrawn first")
+    expect role_of(admin, bo_id) == :applicant
+  })
+}
+
+test "someone who is already in the office with an open application keeps their role"
+    with scenarios {
+  play(() => {
+    (admin, (bo, bo_id)) = (signed_in("admin"), invited("bo"))
+    _ = apply(bo, stars)
+    make_researcher_unchecked(bo_id)
+    expect role_of(admin, bo_id) == :researcher
+
+    // They can move within the office, but once they've left it they're like any applicant.
+    for role in [Role.registrar, :researcher, :applicant] {
+      admin.send(Server.people.set_role(bo_id, role))
+    }
+
+    expect admin.send(Server.people.set_role(bo_id, :researcher)) fails e and e.kind is :invalid
+  })
+}
+
+test "an invitation doesn't bring an applicant into the office either" with scenarios {
+  play(() => {
+    (admin, (bo, bo_id)) = (signed_in("admin"), invited("bo"))
+    _ = apply(bo, stars)
+    expect admin.send(Server.people.invite("bo", "bo@example.com", :researcher)) fails _
     expect role_of(admin, bo_id) == :applicant
   })
 }
