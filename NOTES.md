@@ -28,6 +28,7 @@ A design has five features: its background, its dividing pattern, its emblem, th
 14. An account files at most 100 applications, counting closed ones. An application with 100 lines of history takes no new place, but can still be reworded, decided or withdrawn.
 15. No application is returned while it's clear of the register and too close to one that's waiting ahead. It keeps its place, and its applicant sees only that it's waiting.
 16. Nobody enters the office while they have an application that's waiting or returned, even if they file as the role is given.
+17. Each time that existing arms are entered, corrected or removed, one true line is added to the register's history, with who, when, the entry's number, and the name, source and design before and after. Nothing else adds one. Only the office reads it, and nobody changes or removes a line.
 
 | | Applicant | Researcher | Registrar |
 |-|-|-|-|
@@ -35,7 +36,7 @@ A design has five features: its background, its dividing pattern, its emblem, th
 | File and revise applications of their own | yes | no | no |
 | See and search everyone's applications, and keep notes | no | yes | yes |
 | Approve or return an application | no | yes | yes |
-| Enter, correct and remove existing arms | no | yes | yes |
+| Enter, correct and remove existing arms, and read the history of that | no | yes | yes |
 | Invite and disable applicants | no | yes | yes |
 | Set how many features must differ, and give roles | no | no | yes |
 

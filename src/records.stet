@@ -21,6 +21,10 @@ pub type Origin = granted(application_id: Text) | existing(source: Source)
 
 pub data Entry { bearer: Bearer, design: Design, origin: Origin, recorded_at: Moment }
 
+// One line of the register's history. `before` is none for arms that were entered, and `after` for
+// those that were removed.
+pub data Amendment { at: Moment, actor_id: Text, before: Entry?, after: Entry? }
+
 // ## Applications
 
 // Anyone may join, and applications and their history are kept for good. Without these limits, one

@@ -1,10 +1,10 @@
-// The rules about applications, which `State.rules` applies to every change. They're written apart
-// from the mutations' own checks, so that one slip can't loosen both.
+// The rules about applications and the register, which `State.rules` applies to every change.
+// They're written apart from the mutations' own checks, so that one slip can't loosen both.
 import server/private_rows { Private }
 import ../share/comparing { differences }
 import ../share/design { Design }
-import ./records { Application, full_history, most_applications, Step }
-import ./state { State }
+import ./records { Amendment, Application, Entry, full_history, most_applications, Step }
+import ./state { office, State }
 
 // Only `State.rules` may reach this, as main.stet claims.
 fn opened<T: Copy + Owned>(stored: Private<T>) -> T {
@@ -233,6 +233,31 @@ pub fn history_is_true(before: State, after: State, user_id: Str, now: Moment) -
     has_moved(before.applications.get(id), row)
       and line.owner == row.owner
       and opened(line) == Step { at: now, actor_id: user_id, design: proposal.design, stage }
+  })
+}
+
+// Whether existing arms were entered, corrected or removed.
+fn is_amendment(old_entry: Entry?, new_entry: Entry?) -> Bool {
+  old_entry != new_entry
+    and (old_entry?.origin is some(:existing(_)) or new_entry?.origin is some(:existing(_)))
+}
+
+pub fn amendments_are_recorded(before: State, after: State) -> Bool {
+  after.register.all_changes(before.register, (number, old_entry, new_entry) => {
+    not is_amendment(old_entry, new_entry)
+      or after.amendments.count_under(number) == before.amendments.count_under(number) + 1
+  })
+}
+
+// A new line also comes after every earlier one.
+pub fn amendments_are_true(before: State, after: State, user_id: Str, now: Moment) -> Bool {
+  after.amendments.all_changes(before.amendments, ((number, line_number), _, new_line) => {
+    line = new_line else return true
+    (old_entry, new_entry) = (before.register.get(number), after.register.get(number))
+    is_amendment(old_entry, new_entry)
+      and before.amendments.size() < line_number <= after.amendments.size()
+      and line.owner == office
+      and opened(line) == Amendment { at: now, actor_id: user_id, before: old_entry, after: new_entry }
   })
 }
 

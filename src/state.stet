@@ -6,7 +6,7 @@ import server/private_rows { Private }
 import server/saved_state
 import server/store
 import ../share/comparing { Standard }
-import ./records { Application, Entry, Note, Step, UserName }
+import ./records { Amendment, Application, Entry, Note, Step, UserName }
 import ./roles
 import ./roles { Role }
 import ./rules
@@ -24,6 +24,10 @@ pub type State {
   // An entry's number is never used again, even if the entry is removed.
   pub last_entry: Int = 0,
 
+  // By entry number and line number. Lines are counted from 1 across all entries, and belong to the
+  // office.
+  pub amendments: store.Table<(Int, Int), Private<Amendment>> = store.Table(),
+
   // By id. Each belongs to its applicant, and access.stet says who else may open it.
   pub applications: store.Table<Text, Private<Application>, store.InMemory, ApplicationIndexes> =
     store.Table(),
@@ -38,7 +42,7 @@ pub type State {
   pub notes: store.Table<(Text, Text), Private<Note>> = store.Table(),
 }
 
-// The owner of every note. No account has this id.
+// The owner of every note and amendment. No account has this id.
 pub const office = "office"
 
 // Only waiting applications have a place, so that index is the line.
@@ -77,6 +81,7 @@ pub State is saved_state.Stored {
       standard,
       register,
       last_entry,
+      amendments,
       applications: _,
       last_place: _,
       history,
@@ -107,6 +112,22 @@ pub State is saved_state.Stored {
 
     kept_numbers = tx.keeps_rule("an entry's number is never used again", numbers_are_new)
     proved require kept_numbers
+
+    amendments_last = amendments.all_old_rows(before.amendments, _ => false)
+    kept_amendments = tx.keeps_rule("the register's history is never changed", amendments_last)
+    proved require kept_amendments
+
+    kept_trace = tx.keeps_rule(
+      "each change to existing arms adds a line to the register's history",
+      rules.amendments_are_recorded(before, after),
+    )
+    proved require kept_trace
+
+    kept_truth = tx.keeps_rule(
+      "a line of the register's history tells of a real change, and is the office's",
+      rules.amendments_are_true(before, after, tx.user_id, tx.now),
+    )
+    proved require kept_truth
 
     kept_distance = tx.keeps_rule(
       "no design is approved while it's too close to recorded arms",

@@ -35,8 +35,20 @@ test "only a registrar sets the standard" {
     .contains("the standard")
 }
 
+fn ritas(before: Entry?, after: Entry?) -> Amendment {
+  Amendment { at: Moment.epoch(), actor_id: "rita", before, after }
+}
+
+fn add_amendment(edit db: State, number: Int, amendment: Amendment) {
+  db.amendments.insert((number, db.amendments.size() + 1), Private(office, amendment))
+}
+
 // Saves an entry, with none of a mutation's checks.
 fn force_entry(edit db: State, number: Int, entry: Entry) {
+  if entry.origin is :existing(_) {
+    add_amendment(edit db, number, ritas(db.register.get(number), entry))
+  }
+
   db.register.put(number, entry)
   db.last_entry = max(db.last_entry, number)
 }
@@ -67,6 +79,55 @@ test "granted arms are never changed or removed" {
   expect broken_by("reg", before, db => db.register.remove(1)).contains("never changed")
   expect broken_by("reg", before, db => db.register.put(1, existing(stars)))
     .contains("never changed")
+}
+
+test "each change to existing arms adds one line to the register's history" {
+  var before = State {}
+  force_entry(edit before, 1, existing(stars))
+  (number, entry): (Int, Entry?) =
+    each((2, some(existing(tower))), (1, some(existing(tower))), (1, none))
+  for lines in 0..=2 {
+    refusal = broken_by("rita", before, db => {
+      for _ in 0..lines {
+        add_amendment(edit db, number, ritas(before.register.get(number), entry))
+      }
+
+      if entry is some(arms) { db.register.put(number, arms) } else { db.register.remove(number) }
+      db.last_entry = 2
+    })
+
+    expect if lines == 1 { refusal == "" } else { refusal.contains("adds a line to the register") }
+  }
+}
+
+test "a line of the register's history tells of a real change, and is the office's" {
+  var before = State {}
+  force_entry(edit before, 1, existing(stars))
+  (removal, rule) = (ritas(existing(stars), none), "a real change")
+  (line_number, line) = each(
+    (0, Private(office, removal)),
+    (3, Private(office, removal)),
+    (2, Private("ann", removal)),
+    (2, Private(office, Amendment { ..removal, actor_id: "reg" })),
+    (2, Private(office, Amendment { ..removal, at: Moment.epoch() + 1s })),
+    (2, Private(office, ritas(existing(tower), none))),
+    (2, Private(office, ritas(existing(stars), existing(tower)))),
+  )
+  refusal = broken_by("rita", before, db => {
+    db.register.remove(1)
+    db.amendments.insert((1, line_number), line)
+  })
+
+  expect refusal.contains(rule)
+  expect broken_by("rita", before, db => force_entry(edit db, 1, existing(stars))).contains(rule)
+}
+
+test "the register's history is never changed" {
+  var before = State {}
+  force_entry(edit before, 1, existing(stars))
+  (forged, rule) = (Private(office, ritas(none, existing(tower))), "history is never changed")
+  expect broken_by("reg", before, db => db.amendments.remove((1, 1))).contains(rule)
+  expect broken_by("reg", before, db => db.amendments.put((1, 1), forged)).contains(rule)
 }
 
 // Saves an application under its applicant's name, with none of a mutation's checks. `actor` is
