@@ -1,10 +1,11 @@
-// Who may see and do what. Applications, their history and the notes on them are private rows,
-// which only the functions here can open. Queries and mutations get them from these.
+// Who may see and do what. Applications, their history, the notes on them and the register's
+// history are private rows, which only the functions here can open. Queries and mutations get them
+// from these.
 import calls
 import server/backend { Staff, Tx, User }
 import server/private_rows { Private }
 import ../share/design { Design }
-import ./records { Application, Bearer, Note, Step }
+import ./records { Amendment, Application, Bearer, Note, Step }
 import ./roles
 import ./state { State }
 
@@ -145,4 +146,8 @@ pub fn history(db: State, _staff: Staff, id: Str) -> List<Step> {
 
 pub fn notes(db: State, _staff: Staff, id: Str) -> List<Note> {
   db.notes.all().under(id).map(row => open_any(row.value()))
+}
+
+pub fn amendment(db: State, _staff: Staff, number: Int, line_number: Int) -> Amendment {
+  open_any(db.amendments.get((number, line_number)) else fail calls.not_found())
 }

@@ -91,7 +91,8 @@ fn set_up_users(name: Str) -> Customer {
     staff_only: [
       "/_calls/people/*", "/_calls/cases/*", "/_calls/standard/*", "/_calls/notes/*",
       "/_calls/decisions/*", "/_calls/register/enter", "/_calls/register/existing_arms",
-      "/_calls/register/correct", "/_calls/register/remove", "/_calls/account/check_in_office",
+      "/_calls/register/correct", "/_calls/register/remove", "/_calls/register_history/*",
+      "/_calls/account/check_in_office",
     ],
     refused: [(signed_out, "/_calls/account/me"), (clerk, only_for_registrars)],
     leavers: [(leaver, admin.new_call(Server.people.set_disabled(leaver_id, true)))],

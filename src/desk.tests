@@ -1,6 +1,7 @@
 // Runs made-up days at the office on the real server and on a plain model, which is written from
 // NOTES.md and shares no code with the server, and compares all that each person is shown.
 import calls { Edit, Seen }
+import extra/data_table { Query }
 import server/scenarios { TestClient, kill, start }
 import ../share/design { Design }
 import ./account { joined, signed_in }
@@ -13,6 +14,7 @@ import ./office { proposal_for, stars }
 import ./progress { Status }
 import ./records { Advice }
 import ./register { ExistingArms }
+import ./register_history
 import ./standard
 
 // With only eight designs, any two are close at some standard.
@@ -66,6 +68,8 @@ data Filed {
 
 data Recorded { number: Int, arms: Arms, is_granted: Bool }
 
+data Change { number: Int, before: Design?, after: Design? }
+
 // `line` has indexes into `filed`, from the front.
 data Model {
   standard: Strictness = 2,
@@ -73,6 +77,7 @@ data Model {
   line: List<Int> = [],
   register: List<Recorded> = [],
   numbers_given: Int = 0,
+  changes: List<Change> = [],
 }
 
 data People { registrar: TestClient, applicants: List<TestClient> }
@@ -155,6 +160,7 @@ fn Model.take_step(edit self, people: People, action: Action, step: Int) {
     :enter(arms) => {
       number = @record(arms, false)
       expect office.record(staff, "Roll {step}", arms.design()) == number
+      @changes.push(Change { number, before: none, after: arms.design() })
     }
     :correct(pick, arms) => if not @register.is_empty() {
       at = pick % @register.size
@@ -169,12 +175,19 @@ fn Model.take_step(edit self, people: People, action: Action, step: Int) {
       change = Edit.of(was, ExistingArms { ..was, design: arms.design() })
       expect goes_through(() => { _ = staff.send(Server.register.correct(number, change)) })
         == not is_granted
-      if not is_granted { @register[at].arms = arms }
+      if not is_granted and arms != @register[at].arms {
+        @changes.push(Change { number, before: @register[at].arms.design(), after: arms.design() })
+        @register[at].arms = arms
+      }
     }
     :remove(pick) => if not @register.is_empty() {
-      Recorded { number, is_granted, .. } = @register[pick % @register.size]
+      Recorded { number, arms, is_granted } = @register[pick % @register.size]
       seen = Seen.of(staff.send(Server.register.entry(number)))
       expect goes_through(() => staff.send(Server.register.remove(seen))) == not is_granted
+      if not is_granted {
+        @changes.push(Change { number, before: arms.design(), after: none })
+      }
+
       @register.retain(it => it.is_granted or it.number != number)
     }
     :set_standard(level) => {
@@ -257,6 +270,19 @@ fn Model.check_office(self, staff: TestClient) {
   }
 }
 
+fn Model.check_history(self, staff: TestClient) {
+  expect changes_to(staff, none) == @changes.reversed()
+  for number in 1..=@numbers_given {
+    expect changes_to(staff, number) == @changes.filter(it => it.number == number).reversed()
+  }
+}
+
+fn changes_to(staff: TestClient, entry: Int?) -> List<Change> {
+  staff.send(Server.register_history.list(entry, Query {})).rows.map(it => {
+    Change { number: it.number, before: it.before?.design, after: it.after?.design }
+  })
+}
+
 fn is_reordering(found: [Standing], expected: [Standing]) -> Bool {
   found.size == expected.size and expected.all(it => found.has(it))
 }
@@ -276,5 +302,7 @@ test "the server agrees with a plain model of the office" (
       model.check_applicants(people)
       model.check_office(people.registrar)
     }
+
+    model.check_history(people.registrar)
   })
 }

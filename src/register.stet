@@ -2,8 +2,9 @@
 import calls { Edit, Seen }
 import unicode
 import server/backend { Staff, Tx, User }
+import server/private_rows { Private }
 import ../share/design { Design }
-import ./records { Bearer, Entry, Source }
+import ./records { Amendment, Bearer, Entry, Source }
 import ./state { State }
 
 // `source` is none for arms that this office granted.
@@ -50,16 +51,13 @@ export mutation enter(_staff: Staff, edit db: State, edit tx: Tx, arms: Existing
   }
 
   db.last_entry += 1
-  check_is_new(db, db.last_entry, arms)
+  number = db.last_entry
+  check_is_new(db, number, arms)
   ExistingArms { bearer, source, design } = arms
-  db.register.insert(db.last_entry, Entry {
-    bearer,
-    design,
-    origin: :existing(source),
-    recorded_at: tx.now,
-  })
-
-  db.last_entry
+  entry = Entry { bearer, design, origin: :existing(source), recorded_at: tx.now }
+  db.register.insert(number, entry)
+  add_to_history(edit db, tx, number, none, entry)
+  number
 }
 
 // Gives an entry as the form for correcting it needs it.
@@ -70,6 +68,7 @@ export query existing_arms(_staff: Staff, db: State, number: Int) -> ExistingArm
 export mutation correct(
   _staff: Staff,
   edit db: State,
+  edit tx: Tx,
   number: Int,
   change: Edit<ExistingArms>,
 ) -> ExistingArms {
@@ -91,11 +90,16 @@ export mutation correct(
   arms = change.over(as_existing(saved))
   check_is_new(db, number, arms)
   ExistingArms { bearer, source, design } = arms
-  db.register.put(number, Entry { ..saved, bearer, design, origin: :existing(source) })
+  corrected = Entry { ..saved, bearer, design, origin: :existing(source) }
+  if corrected != saved {
+    db.register.put(number, corrected)
+    add_to_history(edit db, tx, number, saved, corrected)
+  }
+
   arms
 }
 
-export mutation remove(_staff: Staff, edit db: State, seen: Seen<RecordedArms>) {
+export mutation remove(_staff: Staff, edit db: State, edit tx: Tx, seen: Seen<RecordedArms>) {
   // Arms only leave the register if they're the ones that the researcher saw.
   claim if succeeds and (old db).register.row(seen.value.number) is some(was) {
     was.bearer == seen.value.bearer
@@ -110,10 +114,16 @@ export mutation remove(_staff: Staff, edit db: State, seen: Seen<RecordedArms>) 
   _ = as_existing(saved)
   seen.check_unchanged(shown(number, saved))
   db.register.remove(number)
+  add_to_history(edit db, tx, number, saved, none)
+}
+
+fn add_to_history(edit db: State, tx: Tx, number: Int, before: Entry?, after: Entry?) {
+  amendment = Amendment { at: tx.now, actor_id: tx.user_id, before, after }
+  db.amendments.insert((number, db.amendments.size() + 1), Private(state.office, amendment))
 }
 
 // Refuses arms that this office granted.
-fn as_existing(entry: Entry) -> ExistingArms {
+pub fn as_existing(entry: Entry) -> ExistingArms {
   :existing(source) = entry.origin
     else fail calls.forbidden("Arms that this office granted can't be changed or removed.")
   ExistingArms { bearer: entry.bearer, source, design: entry.design }

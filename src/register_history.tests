@@ -1,8 +1,10 @@
+import calls { Edit, Seen }
+import tasks
 import test_tabs { css }
-import server/scenarios { kill, start, wait }
+import server/scenarios { anonymous, kill, start, wait }
 import ./account { joined }
 import ./main { play }
-import ./office { record, researcher, stars }
+import ./office { record, researcher, stars, tower }
 
 with scenarios, test_tabs
 
@@ -37,5 +39,49 @@ test "the office reads who entered, corrected and removed existing arms, newest 
 
     outsider = ann.open_tab(each("/register", "/register/2", "/register/history"))
     expect not outsider.is_visible("History") and not outsider.screen().contains("raj")
+  })
+}
+
+test "a line has the time, and the name, source and design on both sides, for the office alone" {
+  play(() => {
+    rita = researcher("rita")
+    number = record(rita, "Vere", stars)
+    was = rita.send(Server.register.existing_arms(number))
+    now = each(ExistingArms { ..was, bearer: "De Vere" }, ExistingArms { ..was, source: "A seal" })
+    wait(3h)
+    _ = researcher("raj").send(Server.register.correct(number, Edit.of(was, now)))
+
+    reading = Server.register_history.list(each(none, some(number)), Query {})
+    lines = rita.send(reading).rows
+    expect lines.map(it => (it.actor, it.before, it.after))
+      == [("raj", some(was), some(now)), ("rita", none, some(was))]
+    expect lines[1].at == rita.send(Server.register.entry(number)).recorded_at
+    expect 3h <= lines[0].at - lines[1].at < 3h + 1m
+    expect joined("ann").send(reading) fails e and e.kind is :forbidden
+    expect anonymous().send(reading) fails e and e.kind is :signed_out
+  })
+}
+
+test "when researchers change the same arms at once, only the one that's saved leaves a line" {
+  play(() => {
+    staff = ["rita", "raj", "rolf"].map(name => researcher(name))
+    number = record(staff[0], "Vere", stars)
+    was = staff[0].send(Server.register.existing_arms(number))
+    removal = Server.register.remove(Seen.of(staff[0].send(Server.register.entry(number))))
+    correction =
+      Server.register.correct(number, Edit.of(was, ExistingArms { ..was, design: tower }))
+    simulate(only: [], () => {
+      replies = tasks.map_index(3, i => if i == 0 {
+        staff[i].post_call(correction)
+      } else {
+        staff[i].post_call(removal)
+      })
+
+      lines = staff[0].send(Server.register_history.list(none, Query {})).rows
+      is_corrected = replies[0].status() == 200
+      expect lines.size == 2 and lines[0].before == was
+      expect (lines[0].actor == "rita") == is_corrected
+      expect lines[0].after?.design == if is_corrected { some(tower) } else { none }
+    })
   })
 }

@@ -10,6 +10,7 @@ import ./decisions
 import ./notes
 import ./people
 import ./register
+import ./register_history
 import ./reset
 import ./search
 import ./standard
@@ -31,6 +32,7 @@ pub fn add(edit router: backend.Router) {
   notes.add_routes(edit router)
   people.add_routes(edit router)
   register.add_routes(edit router)
+  register_history.add_routes(edit router)
   reset.add_routes(edit router)
   search.add_routes(edit router)
   standard.add_routes(edit router)
