@@ -1,8 +1,6 @@
 # Notes
 
 ## Open questions
-The first is a harm that the rules still permit. Please settle it before a release.
-- **Should changes to existing arms leave a record?** Today any researcher can correct or remove them, and the app keeps neither what they were nor who did it. So arms can be removed, a clashing design approved, and the arms entered again. The alternative is a history of the register, or to leave this to registrars.
 - **How much may an applicant learn about the line?** The brief has designs compared with those "waiting ahead", and also says that applicants never see another's pending design. Even a bare "something waiting is too close" would let an applicant try design after design until they had drawn it. So we kept the safer reading: an applicant's own search covers the register alone, and says so. Researchers search the line as well, and when they return an application they can attach changes that clear both. So an applicant only hears of an earlier clash from a researcher.
 - **Does a returned application keep its priority?** We say no. It leaves the line, and holds nobody up while its applicant thinks it over.
 - **Does an application keep its priority under another name?** We say yes, so that a misspelling costs nothing. But that also lets a place be handed to someone else, with no line of history.
@@ -51,6 +49,7 @@ A design has five features: its background, its dividing pattern, its emblem, th
 - An application that can't be approved still holds up later ones that are too close to it, until it's returned, revised or withdrawn.
 - A person's own arms and applications count against their next one, like anyone else's.
 - Existing arms are facts, so they can be entered however close they are to others. The same arms can't be entered twice under one name.
+- An entry that was saved before the register had a history has no lines until it next changes. A removed entry's lines are only on the history's own screen. A printed entry leaves its history off.
 - Disabling an applicant leaves their applications in line, until a researcher decides them.
 - An applicant is told how many applications are ahead of theirs, and nothing else about them.
 - Someone who was in the office with an open application before rule 16 keeps their role, and can be moved between researcher and registrar. They can withdraw it, but can't revise it.

@@ -80,6 +80,14 @@ form > :is(p, ul) { max-width: none; margin-block: 0 }
 .certificate .provenance { margin-top: 1rem; padding-top: 1rem; border-top: 1px solid var(--border) }
 .eyebrow { color: var(--muted-foreground); font-size: 0.8rem; letter-spacing: 0.12em; text-transform: uppercase }
 
+/* The register's history */
+.amendments :is(.when, .source) { display: block; color: var(--muted-foreground); font-weight: normal }
+
+/* A printed entry may leave the office. */
+@media print {
+  .entry-history { display: none }
+}
+
 /* Applications */
 h1 { overflow-wrap: anywhere }
 h1 .badge { font-family: var(--font-sans); font-size: 0.85rem; letter-spacing: 0; vertical-align: middle }

@@ -13,7 +13,6 @@ test "the office reads who entered, corrected and removed existing arms, newest 
     (rita, raj, ann) = (researcher("rita"), researcher("raj"), joined("ann"))
     tab = rita.open_tab("/register/{record(rita, "Vere", stars)}")
     for _ in 0..2 {  // The second time changes nothing.
-      wait(1h)
       tab.click("Correct")
       tab.click("Number: 4")
       tab.click("Save the correction")
@@ -34,6 +33,9 @@ test "the office reads who entered, corrected and removed existing arms, newest 
     (three, four) = ("Three gold stars on blue", "Four gold stars on blue")
     expect tab.texts(css("tbody .before .named-shield small")) == [four, three]
     expect tab.texts(css("tbody .after .named-shield small")) == [three, four, three]
+    expect tab.texts(css("tbody .before strong")) == ["Vere", "Vere"]
+    expect tab.texts(css("tbody .after .source")) == List.filled(3, "Source: Glover's Roll")
+    expect tab.texts(css("tbody a")) == ["No. 2"]  // No. 1 has no screen any more.
     tab.click("No. 2")
     expect tab.address() == "/register/2" and tab.texts(css("tbody .what")) == ["Entered by raj"]
 
@@ -83,5 +85,19 @@ test "when researchers change the same arms at once, only the one that's saved l
       expect (lines[0].actor == "rita") == is_corrected
       expect lines[0].after?.design == if is_corrected { some(tower) } else { none }
     })
+  })
+}
+
+test "a long history is read a page at a time, and follows other people's changes" {
+  play(() => {
+    rita = researcher("rita")
+    tab = rita.open_tab("/register/history")
+    expect tab.is_visible("No change has been recorded.")
+    for number in 1..=27 { _ = record(rita, "House {number}", stars) }
+    wait(15s)
+    expect tab.texts(css("tbody .entry")) == List.filled_by(25, index => "No. {27 - index}")
+    expect tab.texts(css(".when")).all(it => it.starts_with("Mar 1, 2027, 9:00"))
+    tab.click("Next page")
+    expect tab.texts(css("tbody .entry")) == ["No. 2", "No. 1"]
   })
 }

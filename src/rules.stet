@@ -257,7 +257,8 @@ pub fn amendments_are_true(before: State, after: State, user_id: Str, now: Momen
     is_amendment(old_entry, new_entry)
       and before.amendments.size() < line_number <= after.amendments.size()
       and line.owner == office
-      and opened(line) == Amendment { at: now, actor_id: user_id, before: old_entry, after: new_entry }
+      and opened(line)
+        == Amendment { at: now, actor_id: user_id, before: old_entry, after: new_entry }
   })
 }
 

@@ -9,6 +9,7 @@ import ./cases_screen
 import ./entry_screens
 import ./people_screen
 import ./proposal_screens
+import ./register_history_screen
 import ./register_screen
 import ./reset_screens
 import ./search_screen

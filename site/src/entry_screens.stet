@@ -13,6 +13,7 @@ import ./design_code
 import ./designer { Designer }
 import ./findings_views { TooClose }
 import ./layout { Field, Shell }
+import ./register_history_screen { Amendments }
 import ./shield { Shield }
 import ./wording
 
@@ -36,7 +37,13 @@ view EntryScreen(number: Int) at "/register/{number}" in Shell {
       }
     </p>
   </article>
-  if @me.is_in_office and @arms.source is not none { <EntryButtons arms={@arms}/> }
+  if @me.is_in_office and @arms.source is not none {
+    <EntryButtons arms={@arms}/>
+    <section class="stack entry-history">
+      <h2>"History"</h2>
+      <Amendments entry={number}/>
+    </section>
+  }
 }
 
 view EntryButtons(arms: RecordedArms) {

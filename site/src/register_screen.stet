@@ -58,6 +58,7 @@ view RegisterScreen() at "/register" in Shell {
       <p>"{@entries.size.with_noun("coat of arms", "coats of arms")} on record"</p>
     </hgroup>
     if @me.is_in_office {
+      <a class="button" href="/register/history">"History"</a>
       <a class="button primary" href="/enter">"Enter existing arms"</a>
     }
   </header>
