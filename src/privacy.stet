@@ -1,5 +1,6 @@
-// Proves that an applicant can't feel out someone else's design, advice or notes. Each function
-// makes a call with a secret and without it, and compares the replies. Nothing calls them.
+// Proves that an applicant can't feel out someone else's design or advice, a note or the register's
+// history. Each function makes a call with a secret and without it, and compares the replies.
+// Nothing calls them.
 // privacy.tests tries every route, including those that aren't here.
 import calls { Edit, Seen }
 import server/backend { Tx, User }
@@ -8,7 +9,7 @@ import ../share/design { Design }
 import ./applications
 import ./applications { OwnApplication, Revision, Withdrawal }
 import ./findings { Findings }
-import ./records { Application, Note, Proposal, Step }
+import ./records { Amendment, Application, Note, Proposal, Step }
 import ./register
 import ./roles { Role }
 import ./search
@@ -21,12 +22,14 @@ pub type Secret =
   | application(id: Text, row: Private<Application>)
   | history(id: Text, step_id: Text, row: Private<Step>)
   | note(id: Text, note_id: Text, row: Private<Note>)
+  | amendment(number: Int, line_number: Int, row: Private<Amendment>)
 
 fn plant(edit db: State, secret: Secret) {
   match secret {
     :application(id, row) => db.applications.put(id, row)
     :history(id, step_id, row) => db.history.put((id, step_id), row)
     :note(id, note_id, row) => db.notes.put((id, note_id), row)
+    :amendment(number, line_number, row) => db.amendments.put((number, line_number), row)
   }
 }
 
@@ -34,7 +37,7 @@ fn is_users_own(db: State, user: User, secret: Secret) -> Bool {
   match secret {
     :application(id, row) => row.owner == user.id or db.applications.get(id)?.owner == user.id
     :history(id, _, _) => db.applications.get(id)?.owner == user.id
-    :note(_, _, _) => false
+    :note(_, _, _) | :amendment(_, _, _) => false
   }
 }
 
