@@ -8,6 +8,7 @@ import ./office
 import ./office { apply, record, stars, tower }
 import ./people { invited }
 import ./records { Advice }
+import ./roles { Role }
 import ./decisions
 import ./applications
 
@@ -63,6 +64,11 @@ fn set_up_users(name: Str) -> Customer {
   expect signed_out.post("/_calls/sign_out", "").status() == 204
   ((clerk, _), (leaver, leaver_id)) =
     (invited("clerk-{name}", :researcher), invited("left-{name}", :researcher))
+  (_, hired_id) = invited("hired-{name}")
+  for role in [Role.researcher, :registrar, :applicant] {
+    admin.send(Server.people.set_role(hired_id, role))
+  }
+
   _ = record(clerk, "House of {name}", stars)
   office.revise(user, apply(user, stars), office.proposal_for(tower, bearer: "The {name} family"))
   office.withdraw(user, apply(user, stars))

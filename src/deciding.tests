@@ -33,6 +33,9 @@ test "the line is listed in order, with what stands in each application's way" {
     expect tab.texts(css("tbody .badge")) == ["1st in line", "2nd in line", "3rd in line"]
     expect tab.texts(css("tbody .status"))
       == ["Clear", "Too close to 1 in the register", "Too close to 1 ahead in line"]
+    tab.type(css("input[type=search]"), each("moss", "silver tower"))
+    wait(1s)
+    expect tab.texts(css("tbody strong")) == ["Moss"]
     tab.click("Returned (1)")
     expect tab.texts(css("tbody strong")) == ["Back"]
     tab.click("Closed (1)")
