@@ -1,7 +1,6 @@
 // Runs made-up days at the office on the real server and on a plain model, which is written from
 // NOTES.md and shares no code with the server, and compares all that each person is shown.
 import calls { Edit, Seen }
-import extra/data_table { Query }
 import server/scenarios { TestClient, kill, start }
 import ../share/design { Design }
 import ./account { joined, signed_in }
@@ -278,7 +277,7 @@ fn Model.check_history(self, staff: TestClient) {
 }
 
 fn changes_to(staff: TestClient, entry: Int?) -> List<Change> {
-  staff.send(Server.register_history.list(entry, Query {})).rows.map(it => {
+  staff.send(Server.register_history.list(entry, 0, 25)).rows.map(it => {
     Change { number: it.number, before: it.before?.design, after: it.after?.design }
   })
 }

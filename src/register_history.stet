@@ -1,6 +1,5 @@
 // The history of existing arms, which stays within the office.
 import fields
-import extra/data_table { Query, ServerPage }
 import server/backend { Staff }
 import ./access
 import ./account
@@ -20,20 +19,25 @@ pub data ShownAmendment {
 
 pub ShownAmendment is fields.Fields
 
+pub type PageSize = Int where 1 <= it <= 1_000, "Ask for 1 to 1,000 lines."
+
+pub data HistoryPage { rows: List<ShownAmendment>, total: Int }
+
 // Gives one entry's lines, or else everyone's, newest first. They come a page at a time, so that
 // nobody can put the history out of reach by adding to it.
 export query list(
   staff: Staff,
   db: State,
   entry: Int?,
-  query: Query,
-) -> ServerPage<ShownAmendment> {
+  offset: Size,
+  limit: PageSize,
+) -> HistoryPage {
   walk = if entry is some(number) { db.amendments.all().under(number) } else { db.amendments.all() }
-  page = query.page_of(walk.keys().sorted_by(((_, line_number)) => -line_number))
-  ServerPage {
-    rows: page.rows.map(((number, line_number)) => shown(db, staff, number, line_number)),
-    total: page.total,
-    query: page.query,
+  keys = walk.keys().sorted_by(((_, line_number)) => -line_number)
+  wanted = keys[min(offset, keys.size)..min(offset + limit, keys.size)]
+  HistoryPage {
+    rows: wanted.map(((number, line_number)) => shown(db, staff, number, line_number)),
+    total: keys.size,
   }
 }
 

@@ -53,7 +53,7 @@ test "a line has the time, and the name, source and design on both sides, for th
     wait(3h)
     _ = researcher("raj").send(Server.register.correct(number, Edit.of(was, now)))
 
-    reading = Server.register_history.list(each(none, some(number)), Query {})
+    reading = Server.register_history.list(each(none, some(number)), 0, 25)
     lines = rita.send(reading).rows
     expect lines.map(it => (it.actor, it.before, it.after))
       == [("raj", some(was), some(now)), ("rita", none, some(was))]
@@ -79,7 +79,7 @@ test "when researchers change the same arms at once, only the one that's saved l
         staff[i].post_call(removal)
       })
 
-      lines = staff[0].send(Server.register_history.list(none, Query {})).rows
+      lines = staff[0].send(Server.register_history.list(none, 0, 25)).rows
       is_corrected = replies[0].status() == 200
       expect lines.size == 2 and lines[0].before == was
       expect (lines[0].actor == "rita") == is_corrected
@@ -99,5 +99,7 @@ test "a long history is read a page at a time, and follows other people's change
     expect tab.texts(css(".when")).all(it => it.starts_with("Mar 1, 2027, 9:00"))
     tab.click("Next page")
     expect tab.texts(css("tbody .entry")) == ["No. 2", "No. 1"]
+    beyond = rita.send(Server.register_history.list(none, each(27, 1 << 50), 25))
+    expect beyond.rows.is_empty() and beyond.total == 27
   })
 }

@@ -23,7 +23,7 @@ view RegisterHistoryScreen() at "/register/history" in Shell {
 // Shows one entry's lines, or else all of them.
 pub view Amendments(entry: Int?) {
   var query = Query {}
-  live found = Server.register_history.list(entry, @query)
+  live found = Server.register_history.list(entry, @query.offset(), @query.limit())
   live columns = [
     data_table.column("what", "Change", sortable: false, cell_class: "wrap"),
     data_table.column(
@@ -42,7 +42,6 @@ pub view Amendments(entry: Int?) {
     @columns,
     @query,
     server_total: @found?.total else 0,
-    is_loading: @found?.query != @query,
     on.query: @query = value,
   )
 
