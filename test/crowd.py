@@ -17,9 +17,11 @@ import tempfile
 import time
 import uuid
 from concurrent.futures import ThreadPoolExecutor
+from pathlib import Path
 
 ACCOUNTS = int(sys.argv[1]) if len(sys.argv) > 1 else 200
 TOTAL = ACCOUNTS * 100
+JOINING = Path(__file__).resolve().parent.parent / "share/joining.stet"
 PASSWORD = "a-password"
 LONGEST = "𝔸" * 2000
 
@@ -141,6 +143,9 @@ def do_the_offices_work(office, ids):
 
 
 def main():
+    if "anyone_may_join = false" in JOINING.read_text():
+        return Path(os.environ["SKIP_FILE"]).write_text("This office has closed joining.")
+
     with serving() as log, ThreadPoolExecutor(8) as pool:
         office = Client()
         office.call("account/sign_in", email="admin@example.com", password=PASSWORD)
