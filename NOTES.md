@@ -1,11 +1,8 @@
 # Notes
 
 ## Open questions
-- **How much may an applicant learn about the line?** The brief has designs compared with those "waiting ahead", and also says that applicants never see another's pending design. Even a bare "something waiting is too close" would let an applicant try design after design until they had drawn it. So we kept the safer reading: an applicant's own search covers the register alone, and says so. Researchers search the line as well, and when they return an application they can attach changes that clear both. So an applicant only hears of an earlier clash from a researcher.
-- **Does a returned application keep its priority?** We say no. It leaves the line, and holds nobody up while its applicant thinks it over.
-- **Does an application keep its priority under another name?** We say yes, so that a misspelling costs nothing. But that also lets a place be handed to someone else, with no line of history.
-- **Are 100 applications enough for one account?** We assume that applicants apply for themselves. An agent with many clients would need more.
-- **Who is "the office" that sets the number of differences?** We say a registrar, and not every researcher.
+- **May changes be attached while an earlier application is in the way too?** An application that's too close to the register can be returned whatever is ahead of it, and its attached changes clear the whole line. So an applicant who expected another change may still guess at a feature of a pending design. The form warns the researcher. The alternative is to attach none in that case.
+- **Should someone who is already in the office with an open application be promoted?** We say that they may, since they aren't entering the office. But until it's decided or withdrawn they can still clear its way, and as a registrar they could lower the standard. The alternative is to allow them only a lower role.
 
 ## Rules that must always hold
 A design has five features: its background, its dividing pattern, its emblem, the emblem's color and the number of emblems. Two designs are *too close* when fewer features differ than the office requires.
@@ -43,10 +40,12 @@ A design has five features: its background, its dividing pattern, its emblem, th
 - Anyone may join. With 20,000 of the longest applications waiting, each of the office's screens still opens, and its decisions go through.
 - An emblem can't be the color of its background. A color on a color, or a metal on a metal, gets a warning and is allowed.
 - A dividing pattern is drawn in two shades of the background, so a shield shows nothing but its five features.
+- An applicant's own search covers the register alone, and says so. Researchers search the line as well.
 - A design that's too close can still be filed, though it can't be approved as things stand.
-- Changing only an application's name or statement keeps its place, and adds nothing to its history. A returned one that's sent again goes to the back, even if it's unchanged.
+- Changing only an application's name or statement keeps its place, and adds nothing to its history. That holds even if the name is now someone else's.
+- A returned application loses its place, and holds nobody up. When it's sent again it goes to the back, even if it's unchanged.
 - Since a revised design goes to the back, the changes that are suggested to a researcher clear the whole line, and not just those ahead.
-- An application that can't be approved still holds up later ones that are too close to it, until it's returned, revised or withdrawn.
+- An application that can't be approved still holds up later ones that are too close to it, until it's returned, revised or withdrawn. That includes one that has to wait itself.
 - A person's own arms and applications count against their next one, like anyone else's.
 - Existing arms are facts, so they can be entered however close they are to others. The same arms can't be entered twice under one name.
 - An entry that was saved before the register had a history has no lines until it next changes. A removed entry's lines are only on the history's own screen. A printed entry leaves its history off.

@@ -22,7 +22,7 @@ import ./state { database }
 // Only these can look inside a private row.
 claim never uses private_rows.read_as except [access.own, access.open_any, state.State.rules]
 
-// So no route can bring someone into the office unchecked.
+// Every route that gives a role has to meet this function's claim.
 claim never uses members.set_role except [people.give_role]
 
 fn main() { serve(routes.config()) }

@@ -2,7 +2,7 @@
 """Has a crowd fill the built server with the longest applications, and then does the office's work.
 
 Only the built program shows the real memory and time at this size. To try another size, run
-`PROGRAM=tmp/main PORT=9000 test/crowd.py ACCOUNTS`.
+`PROGRAM=tmp/main PORT=9000 test/crowd.py ACCOUNTS`. One address can only add 600 accounts at once.
 """
 import contextlib
 import http.client
