@@ -1,29 +1,29 @@
 # Notes
 
 ## Open questions
-- **May changes be attached while an earlier application is in the way too?** An application that's too close to the register can be returned whatever is ahead of it, and its attached changes clear the whole line. So an applicant who expected another change may still guess at a feature of a pending design. The form warns the researcher. The alternative is to attach none in that case.
-- **Should someone who is already in the office with an open application be promoted?** We say that they may, since they aren't entering the office. But until it's decided or withdrawn they can still clear its way, and as a registrar they could lower the standard. The alternative is to allow them only a lower role.
+None.
 
 ## Rules that must always hold
-A design has five features: its background, its dividing pattern, its emblem, the emblem's color and the number of emblems. Two designs are *too close* when fewer features differ than the office requires.
+A design has five features: its background, its dividing pattern, its emblem, the emblem's color and the number of emblems. Two designs are *too close* when fewer features differ than the office requires. A person may mark any features to keep. A design *will do* if it's clear of all that a search covers, and leaves every kept feature as it is.
 
 1. No design is approved while it's too close to arms in the register, even when two approvals happen together.
 2. No application is approved while it's too close to one that's waiting ahead of it.
 3. A new or revised design takes the last place in line. Nobody moves ahead of anyone else.
-4. An applicant never sees another's design until it's approved. That goes for returned, withdrawn and replaced designs too, and for the advice and changes that were sent to another.
+4. An applicant never sees another's design until it's approved. That goes for returned, withdrawn and replaced designs too, and for the advice and changes that were sent to another. They never see another's marks, which don't reach the register. An applicant's search never depends on anyone's application.
 5. Research notes stay within the office, and nobody changes or removes one.
-6. Only a researcher approves or returns an application, and never their own. What they decide on is what they saw, including whether it was clear.
+6. Only a researcher approves or returns an application, and never their own. What they decide on is what they saw, including its marks and whether it was clear.
 7. Only its applicant files, revises or withdraws an application, and only at the stage that they saw. Nobody in the office files or revises one. Once it's approved or withdrawn, it never changes.
 8. Arms are only granted by approving an application, and are just the arms that were applied for. They're never changed or removed.
 9. Only researchers change the register, and only a registrar changes how many features must differ.
-10. A search lists just the designs that are too close. A suggested change alters one feature, and clears every design that the search covered. One that's attached to advice clears the register and the whole line.
-11. A waiting application that's clear of the register and of those ahead can be approved.
+10. A search lists just the designs that are too close, whatever is marked. Every suggestion will do. The desk passes over no nearer design whose contrast is as good, and says that none will do only when that's true.
+11. A waiting application that's clear of the register and of those ahead can be approved, whatever its marks.
 12. An entry's number is never used again, even if the entry is removed.
 13. Each time that an application is filed, takes a new place, or is returned, approved or withdrawn, one true line is added to its history. That line is as private as the application, and never changes.
 14. An account files at most 100 applications, counting closed ones. An application with 100 lines of history takes no new place, but can still be reworded, decided or withdrawn.
 15. No application is returned while it's clear of the register and too close to one that's waiting ahead. It keeps its place, and its applicant sees only that it's waiting.
 16. Nobody enters the office while they have an application that's waiting or returned, even if they file as the role is given.
 17. Each time that existing arms are entered, corrected or removed, one true line is added to the register's history, with who, when, the entry's number, and the name, source and design before and after. Nothing else adds one. Only the office reads it, and nobody changes or removes a line.
+18. Advice only carries designs that the applicant's own search suggests, with their marks, and that clear the whole line.
 
 | | Applicant | Researcher | Registrar |
 |-|-|-|-|
@@ -38,20 +38,27 @@ A design has five features: its background, its dividing pattern, its emblem, th
 ## Other rules that a user would notice
 - A new office requires 2 features to differ. A registrar can choose from 1 to 5. That applies at once to everything that's waiting, and undoes no grant.
 - Anyone may join. With 20,000 of the longest applications waiting, each of the office's screens still opens, and its decisions go through.
+- A search or a file answers within a second with 5,000 entries and 20,000 waiting, at any standard.
 - An emblem can't be the color of its background. A color on a color, or a metal on a metal, gets a warning and is allowed.
-- A dividing pattern is drawn in two shades of the background, so a shield shows nothing but its five features.
+- A dividing pattern is drawn in two shades of the background, so a shield shows nothing but its five features. Its blazon says so, as in "Per fess light and dark Azure".
 - An applicant's own search covers the register alone, and says so. Researchers search the line as well.
+- When something is too close, a search suggests every single change that will do. If none of those has good contrast, it adds all the nearest designs that will do and have it. If it still has nothing, it gives the nearest with poor contrast.
+- If no design will do, the search names each mark that would let one do if it alone were lifted, or says that lifting one isn't enough. If no design is free even with nothing kept, it says that instead.
+- The nearest designs are counted, and grouped by which features change. Each group shows six at first. Single changes are all shown. A suggestion with poor contrast is labeled so, in advice too.
+- Marks are set on the desk, and when applying or revising. None is set at first, or on an older application. A link to the desk carries them, and so does going on to apply. They only bind suggestions: a person can still change a marked feature, and the mark then keeps its new value.
+- On a phone, the verdict stays in view while features are chosen.
 - A design that's too close can still be filed, though it can't be approved as things stand.
-- Changing only an application's name or statement keeps its place, and adds nothing to its history. That holds even if the name is now someone else's.
+- Changing only an application's name, statement or marks keeps its place, and adds nothing to its history. That holds even if the name is now someone else's.
 - A returned application loses its place, and holds nobody up. When it's sent again it goes to the back, even if it's unchanged.
-- Since a revised design goes to the back, the changes that are suggested to a researcher clear the whole line, and not just those ahead.
+- An application's file suggests what its applicant's own search would, less any that are too close to another waiting application, ahead or behind, since a revised design goes to the back. It looks no further, and says so if the line takes them all. The office's own desk covers the line, so it does look further.
+- If the applicant's own search finds that no design will do, their file says what that search says. So the marks that it names go by the register alone.
 - An application that can't be approved still holds up later ones that are too close to it, until it's returned, revised or withdrawn. That includes one that has to wait itself.
 - A person's own arms and applications count against their next one, like anyone else's.
 - Existing arms are facts, so they can be entered however close they are to others. The same arms can't be entered twice under one name.
 - An entry that was saved before the register had a history has no lines until it next changes. A removed entry's lines are only on the history's own screen. A printed entry leaves its history off.
 - Disabling an applicant leaves their applications in line, until a researcher decides them.
 - An applicant is told how many applications are ahead of theirs, and nothing else about them.
-- Someone who was in the office with an open application before rule 16 keeps their role, and can be moved between researcher and registrar. They can withdraw it, but can't revise it.
+- Someone who was in the office with an open application before rule 16 keeps their role, and can be promoted to registrar or moved back. They can withdraw it, but can't revise it.
 - An applicant is emailed a link when their application is approved or returned. The mail says nothing more.
-- A researcher can attach up to three different changes to their advice. None is reserved for the applicant.
+- A researcher can attach up to three of the file's suggestions to their advice, each once. None is reserved for the applicant. They may do so while an earlier application is in the way too, and the form warns that this can hint at its design.
 - The advice that's drafted for a researcher speaks only of the register, so it's empty if nothing there is too close.
