@@ -74,7 +74,7 @@ test "a researcher picks a design and enters it" with test_tabs {
     tab.type("Source", "Glover's Roll")
     tab.click("Add to the register")
     expect tab.address() == "/register/1"
-    expect tab.is_visible("Per chevron Gules, two keys Argent")
+    expect tab.is_visible("Per chevron light and dark Gules, two keys Argent")
       and tab.count(css(".certificate .emblem")) == 2
     expect tab.is_visible("Existing arms, recorded on March 1, 2027. Source: Glover's Roll")
   })

@@ -45,7 +45,7 @@ pub fn change(design: Design, changed: Design) -> Text {
   "Change {parts.join(" and ")}"
 }
 
-// Such as "Quarterly Azure, three mullets Or".
+// Such as "Quarterly light and dark Azure, three mullets Or".
 pub fn blazon(design: Design) -> Text {
   (one, several) = charge(design.emblem)
   charges = if design.count == 1 {
@@ -54,7 +54,8 @@ pub fn blazon(design: Design) -> Text {
     "{number_word(design.count).lower_ascii()} {several}"
   }
 
-  "{division(design.pattern)}{tincture(design.background)}, {charges} {tincture(design.emblem_color)}"
+  shades = if design.pattern is :plain { "" } else { "light and dark " }
+  "{division(design.pattern)}{shades}{tincture(design.background)}, {charges} {tincture(design.emblem_color)}"
 }
 
 table number_word(count: EmblemCount) -> Str {

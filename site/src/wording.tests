@@ -17,7 +17,19 @@ const eagle = Design {
 expect describe(lilies) == "Three gold lilies on blue"
 expect describe(eagle) == "One black eagle on silver, divided upright"
 expect blazon(lilies) == "Azure, three fleurs-de-lis Or"
-expect blazon(eagle) == "Per pale Argent, an eagle displayed Sable"
+expect blazon(eagle) == "Per pale light and dark Argent, an eagle displayed Sable"
+
+test "a divided shield is blazoned with both of its shades" {
+  expect Pattern.all.map(pattern => Text(blazon(Design { ..lilies, pattern }).cut(',').0)) == [
+    "Azure",
+    "Per pale light and dark Azure",
+    "Per fess light and dark Azure",
+    "Per bend light and dark Azure",
+    "Per chevron light and dark Azure",
+    "Quarterly light and dark Azure",
+    "Per saltire light and dark Azure",
+  ]
+}
 
 test "designs that differ in any one feature are worded differently" {
   var designs = List<Design>()
