@@ -34,6 +34,11 @@ h2 { font-family: var(--font-heading); font-size: 1.35rem }
   .dossier > .beside { grid-row: span 2 }
 }
 
+/* So that a choice which takes the focus isn't left under the pinned verdict. */
+@media (width < 56rem) {
+  :root:has(.designer) { scroll-padding-top: 7.5rem }
+}
+
 form > :is(p, ul) { max-width: none; margin-block: 0 }
 .centered { justify-content: center }
 .short { max-width: 28rem }

@@ -60,6 +60,32 @@ test "a design is never called clear on the strength of the last one's search" {
   })
 }
 
+test "on a phone, the verdict stays in view while features are chosen" {
+  set_time_limit(2m)
+  play(() => {
+    (rita, ann) = (researcher("rita"), joined("ann"))
+    _ = record(rita, "Vere", stars)
+    revising = "/applications/{apply(ann, stars)}/revise"
+    for tab in [ann.open_tab("/"), ann.open_tab("/apply"), ann.open_tab(revising)] {
+      tab.resize(390, 500)
+      for (choice, verdict) in [
+        ("Number: 5", "Too close to 1 other design"),
+        ("Background: Red", "Clear of the register"),
+      ] {
+        tab.focus(choice)
+        tab.click(choice)
+        (bar, pinned) = (tab.bounding_box(css(".shell > header")), tab.bounding_box(css(".pinned")))
+        expect tab.texts(css(".pinned")) == [verdict]
+        expect bar.y + bar.height <= pinned.y
+          and pinned.y + pinned.height <= tab.bounding_box(choice).y
+      }
+
+      tab.resize(1280, 800)
+      expect tab.texts(css(".pinned")).is_empty()
+    }
+  })
+}
+
 test "the desk works with an empty register, and with an address that makes no sense" {
   play(() => {
     tab = joined("ann").open_tab("/?arms=blue-plain-star-blue-9")

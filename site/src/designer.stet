@@ -1,10 +1,14 @@
 // A shield, and the five choices that make it.
 import ../../share/design { Color, Design, Emblem, most_emblems, Pattern }
+import ../../src/findings { Findings }
 import ./artwork
+import ./findings_views { PinnedVerdict }
 import ./shield { Background, Portrait }
 
-pub view Designer(design: Design, on.change: Design) {
+// If there are `findings`, their verdict stays in view on a phone.
+pub view Designer(design: Design, findings: Findings? = none, on.change: Design) {
   <section class="card designer" aria-label="Design">
+    if findings is some(found) { <PinnedVerdict design={design} findings={found}/> }
     <Portrait design={design}/>
     <Choices legend="Background" chosen={design.background.label}>
       for color in Color.all {

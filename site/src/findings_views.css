@@ -1,4 +1,4 @@
-.verdict {
+.verdict, .pinned {
   --tone: var(--destructive);
   display: flex;
   flex-wrap: wrap;
@@ -9,11 +9,19 @@
   background: var(--destructive-soft);
 }
 
-.verdict.is-clear { --tone: var(--success); background: var(--success-soft) }
-.verdict.is-unknown { --tone: var(--muted-foreground); background: var(--muted) }
+:is(.verdict, .pinned).is-clear { --tone: var(--success); background: var(--success-soft) }
+:is(.verdict, .pinned).is-unknown { --tone: var(--muted-foreground); background: var(--muted) }
 .verdict > :global(svg) { flex: none; width: 2.25rem; height: 2.25rem; color: var(--tone) }
 .verdict > div { flex: 1 1 12rem }
 .verdict strong { color: var(--tone); font-family: var(--font-heading); font-size: 1.4rem }
+
+/* It stops just under the shell's bar. */
+.pinned { position: sticky; top: 3.65rem; z-index: 1; flex-wrap: nowrap; gap: 0.5rem; padding: 0.5rem 0.75rem; box-shadow: 0 0 0 0.4rem var(--card); color: var(--tone); font-family: var(--font-heading); font-size: 1.15rem }
+
+/* From this width, the workbench has the verdict beside the designer. */
+@media (width >= 56rem) {
+  .pinned { display: none }
+}
 
 .rivals, .features { margin: 0; padding: 0; list-style: none }
 .rivals > li { --shield-width: 3.75rem; display: flex; align-items: center; gap: 1rem; margin: 0; padding-block: 0.8rem; border-bottom: 1px solid var(--border) }

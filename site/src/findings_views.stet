@@ -30,24 +30,12 @@ pub view Nearest(findings: Findings) {
 
 // `design` is the one on the screen. Until its search has come, `findings` are the last design's.
 pub view Verdict(design: Design, findings: Findings, children: view()) {
-  live count: Int? = if findings.design == design { findings.too_close.size } else { none }
-  live icon = match @count {
-    none => icons.shield
-    some(0) => icons.shield_check
-    some(_) => icons.shield_alert
-  }
+  live count = clashes(design, findings)
 
   <div class="verdict" class.is-clear={@count == 0} class.is-unknown={@count is none}>
-    <Icon name={@icon}/>
+    <Icon name={verdict_icon(@count)}/>
     <div role="status">
-      <strong>
-        match (@count, findings.covers_line) {
-          (none, _) => "Searching…"
-          (some(0), true) => "Nothing stands in its way"
-          (some(0), false) => "Clear of the register"
-          (some(many), _) => "Too close to {many.with_noun("other design", "other designs")}"
-        }
-      </strong>
+      <strong>{headline(@count, findings.covers_line)}</strong>
       <p>
         "At least {findings.standard} of the 5 features must differ from "
         if findings.covers_line {
@@ -59,6 +47,44 @@ pub view Verdict(design: Design, findings: Findings, children: view()) {
     </div>
     children()
   </div>
+}
+
+// On a phone the verdict comes after the designer, so this repeats it inside. A screen reader
+// already hears the verdict itself.
+pub view PinnedVerdict(design: Design, findings: Findings) {
+  live count = clashes(design, findings)
+
+  <div
+    class="pinned"
+    class.is-clear={@count == 0}
+    class.is-unknown={@count is none}
+    aria-hidden="true"
+  >
+    <Icon name={verdict_icon(@count)}/>
+    <strong>{headline(@count, findings.covers_line)}</strong>
+  </div>
+}
+
+// Returns none while the findings are another design's.
+fn clashes(design: Design, findings: Findings) -> Int? {
+  if findings.design == design { findings.too_close.size } else { none }
+}
+
+fn verdict_icon(count: Int?) -> icons.Drawing {
+  match count {
+    none => icons.shield
+    some(0) => icons.shield_check
+    some(_) => icons.shield_alert
+  }
+}
+
+fn headline(count: Int?, covers_line: Bool) -> Text {
+  match (count, covers_line) {
+    (none, _) => "Searching…"
+    (some(0), true) => "Nothing stands in its way"
+    (some(0), false) => "Clear of the register"
+    (some(many), _) => "Too close to {many.with_noun("other design", "other designs")}"
+  }
 }
 
 pub view TooClose(findings: Findings) {

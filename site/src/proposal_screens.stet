@@ -28,7 +28,7 @@ view ApplyScreen(edit arms: Text = "") at "/apply" in Shell {
     </hgroup>
   </header>
   <div class="workbench">
-    <Designer design={@design} on.change={@arms = design_code.write(value)}/>
+    <Designer design={@design} findings={@findings} on.change={@arms = design_code.write(value)}/>
     <div class="stack">
       <Verdict design={@design} findings={@findings}></Verdict>
       <Report findings={@findings} on.pick={@arms = design_code.write(value)}/>
@@ -77,7 +77,7 @@ view ReviseScreen(id: Text, arms: Text = "") at "/applications/{id}/revise" in S
   <title>"Revise your application"</title>
   <h1>"Revise your application"</h1>
   <div class="workbench">
-    <Designer design={@design} on.change={@draft.design.set(value)}/>
+    <Designer design={@design} findings={@findings} on.change={@draft.design.set(value)}/>
     <div class="stack">
       if @own.summary.status is :returned(advice) {
         <p class="alert prose">"The office's advice: {advice.text}"</p>

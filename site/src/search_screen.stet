@@ -21,7 +21,7 @@ view SearchScreen(edit arms: Text = "") at "/" in Shell {
     </hgroup>
   </header>
   <div class="workbench">
-    <Designer design={@design} on.change={@arms = design_code.write(value)}/>
+    <Designer design={@design} findings={@findings} on.change={@arms = design_code.write(value)}/>
     <div class="stack" aria-busy={@findings.design != @design}>
       <Verdict design={@design} findings={@findings}>
         if @me.is_in_office {
