@@ -9,6 +9,43 @@ pub table Feature | label: Str {
   count           | "Number"
 }
 
+// Some of the five features, such as those that a person has marked to keep.
+pub data Features {
+  background: Bool = false,
+  pattern: Bool = false,
+  emblem: Bool = false,
+  emblem_color: Bool = false,
+  count: Bool = false,
+}
+
+pub fn Features.matching(is_in: fn(Feature) -> Bool) -> Features {
+  claim every feature: Feature { result.has(feature) == is_in(feature) }
+
+  Features {
+    background: is_in(:background),
+    pattern: is_in(:pattern),
+    emblem: is_in(:emblem),
+    emblem_color: is_in(:emblem_color),
+    count: is_in(:count),
+  }
+}
+
+pub fn Features.has(self, feature: Feature) -> Bool {
+  match feature {
+    :background => @background
+    :pattern => @pattern
+    :emblem => @emblem
+    :emblem_color => @emblem_color
+    :count => @count
+  }
+}
+
+pub fn Features.list(self) -> List<Feature> { Feature.all.filter(feature => @has(feature)) }
+
+pub fn Features.setting(self, feature: Feature, is_in: Bool) -> Features {
+  Features.matching(other => if other == feature { is_in } else { @has(other) })
+}
+
 // How many features the office requires to differ.
 pub type Standard = Int where 1 <= it <= 5, "Choose from 1 to 5 features."
 

@@ -96,6 +96,7 @@ form > :is(p, ul) { max-width: none; margin-block: 0 }
 /* Applications */
 h1 { overflow-wrap: anywhere }
 h1 .badge { font-family: var(--font-sans); font-size: 0.85rem; letter-spacing: 0; vertical-align: middle }
+.kept { color: var(--primary-text); font-weight: 600 }
 .prose { white-space: pre-line; overflow-wrap: anywhere }
 td.wrap { overflow-wrap: anywhere }
 .gallery { display: grid; grid-template-columns: repeat(auto-fill, minmax(15rem, 1fr)); gap: 1rem }

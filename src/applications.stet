@@ -58,8 +58,8 @@ export mutation file(_user: User, edit db: State, edit tx: Tx, proposal: Proposa
   line.join(edit db, edit tx, proposal)
 }
 
-// Priority belongs to the design, so a new one goes to the back, while new wording keeps its place.
-// A returned application has no place to keep.
+// Priority belongs to the design, so a new one goes to the back, while new wording or new marks
+// keep their place. A returned application has no place to keep.
 export mutation revise(
   user: User,
   edit db: State,

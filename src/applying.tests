@@ -1,6 +1,7 @@
 // What an applicant does through the page.
 import test_tabs { css, wait }
-import server/scenarios
+import server/scenarios { kill, start }
+import ../share/comparing { Features }
 import ../share/design { Design }
 import ./account { joined }
 import ./applications
@@ -26,6 +27,55 @@ test "an applicant finds a clear design, files it, and sees their place in line"
     expect tab.has_text(css("main"), "since March 1, 2027. One application is ahead of it.")
     tab.click("Applications")
     expect tab.texts(css(".gallery small")) == ["Three gold roses on blue"]
+  })
+}
+
+test "marks go from the desk to the application, and changing them is like rewording" {
+  play(() => {
+    (rita, ann) = (researcher("rita"), joined("ann"))
+    tab = ann.open_tab("/")
+    expect tab.count(css(".keep input")) == 5 and tab.count(css(".keep :checked")) == 0
+    tab.click("Keep the emblem")
+    expect rita.open_tab(tab.address()).is_checked("Keep the emblem")
+    tab.click("Apply for these arms")
+    expect tab.is_checked("Keep the emblem") and tab.count(css(".keep :checked")) == 1
+    tab.type("Arms for", "Ann Lovell")
+    tab.click("File application")
+    expect tab.is_visible("Marked to keep: the emblem.")
+    id = copy ann.send(Server.applications.mine())[0].id
+    _ = apply(joined("bo"), tower)
+
+    file = rita.open_tab("/cases/{id}")
+    expect file.is_visible("Marked to keep: the emblem.")
+    file.click("Approve")
+    tab.click("Revise")
+    tab.click("Keep the background")
+    tab.click("Save")
+    expect tab.is_visible("1st in line") and tab.texts(css(".history strong")) == ["Filed by ann"]
+    wait(each(0s, 15s))
+    file.click("Grant them")
+    expect file.has_text(css("body"), "changed") and office.status_of(ann, id) == :waiting(1)
+
+    kill()
+    start([])
+    expect ann.send(Server.applications.one(id)).summary.proposal.kept
+      == Features { background: true, emblem: true }
+    expect rita.open_tab("/cases/{id}").is_visible("Marked to keep: the background and the emblem.")
+    expect office.approve(rita, id) == 1
+  })
+}
+
+test "a mark can be set while applying, and lifted while revising" {
+  play(() => {
+    tab = joined("ann").open_tab("/apply")
+    tab.type("Arms for", "Ann Lovell")
+    tab.click("Keep the number")
+    tab.click("File application")
+    expect tab.is_visible("Marked to keep: the number.")
+    tab.click("Revise")
+    tab.click("Keep the number")
+    tab.click("Save")
+    expect tab.is_visible("1st in line") and tab.count(css(".kept")) == 0
   })
 }
 

@@ -1,6 +1,7 @@
 import calls { Edit }
 import tasks
 import server/scenarios
+import ../share/comparing { Features }
 import ./account { joined, signed_in }
 import ./main { make_researcher_unchecked, play }
 import ./office
@@ -123,15 +124,20 @@ test "an approval and a return at once make one decision, and one line of histor
 }
 
 // Rewording keeps both the place and the date, so only the wording shows that the screen is behind.
-test "arms aren't granted under a name or a statement that the researcher didn't see" {
+test "arms aren't granted under a name, a statement or marks that the researcher didn't see" {
   play(() => {
     (rita, ann) = (researcher("rita"), joined("ann"))
     id = apply(ann, stars)
     late = Server.decisions.approve(filing(rita, id))
-    office.revise(ann, id, each(proposal_for(stars, bearer: "The Crown"), Proposal {
-      ..proposal_for(stars),
-      statement: "New.",
-    }))
+    office.revise(
+      ann,
+      id,
+      each(
+        proposal_for(stars, bearer: "The Crown"),
+        Proposal { ..proposal_for(stars), statement: "New." },
+        proposal_for(stars, kept: Features { emblem: true }),
+      ),
+    )
 
     expect rita.send(late) fails e and e.message.contains("changed this since you saw it")
     expect status_of(ann, id) == :waiting(1) and approve(rita, id) == 1

@@ -1,6 +1,7 @@
 // The people and the arms that scenes share.
 import calls { Edit, Seen }
 import server/scenarios { TestClient }
+import ../share/comparing { Features }
 import ../share/design { Design }
 import ./decisions { Filing, Review }
 import ./people { invited }
@@ -35,13 +36,22 @@ pub fn record(staff: TestClient, bearer: Str, design: Design) -> Int {
   staff.send(Server.register.enter(ExistingArms { bearer, source: "Glover's Roll", design }))
 }
 
-pub fn proposal_for(design: Design, bearer: Str = "The Lovells") -> Proposal {
-  Proposal { bearer, statement: "", design }
+pub fn proposal_for(
+  design: Design,
+  bearer: Str = "The Lovells",
+  kept: Features = Features {},
+) -> Proposal {
+  Proposal { bearer, statement: "", design, kept }
 }
 
 // Files an application, and returns its id.
-pub fn apply(applicant: TestClient, design: Design, bearer: Str = "The Lovells") -> Text {
-  applicant.send(Server.applications.file(proposal_for(design, bearer: bearer)))
+pub fn apply(
+  applicant: TestClient,
+  design: Design,
+  bearer: Str = "The Lovells",
+  kept: Features = Features {},
+) -> Text {
+  applicant.send(Server.applications.file(proposal_for(design, bearer: bearer, kept: kept)))
 }
 
 pub fn status_of(applicant: TestClient, id: Str) -> Status {

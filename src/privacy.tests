@@ -3,6 +3,7 @@
 import calls
 import server/scenarios { TestClient, anonymous }
 import server/two_worlds
+import ../share/comparing { Features }
 import ../share/design { Design }
 import ./account { joined }
 import ./applications
@@ -24,7 +25,11 @@ test "an applicant can't tell what another has applied for, even if it clashes w
       owner: ann,
       outsiders: [bo, anonymous()],
       () => ann.post_call(Server.applications.file(proposal_for(stars, bearer: "Ann"))),
-      () => ann.post_call(Server.applications.file(proposal_for(tower, bearer: "Amy"))),
+      () => ann.post_call(
+        Server.applications.file(proposal_for(tower, bearer: "Amy", kept: Features {
+          emblem: true,
+        }))
+      ),
     )
 
     for design in [stars, tower] { _ = bo.send(Server.search.look_up(design)) }
@@ -116,11 +121,15 @@ test "an applicant can't tell what advice or changes another was sent" {
   })
 }
 
-test "an applicant can't tell the statement that came with another's granted arms" {
+test "an applicant can't tell the statement or the marks that came with another's granted arms" {
   set_time_limit(5m)
   two_worlds.run(play, worlds => {
     (rita, ann, bo) = (researcher("rita"), joined("ann"), joined("bo"))
-    sailors = Proposal { ..proposal_for(swords), statement: "Sailors." }
+    sailors = Proposal {
+      ..proposal_for(swords, kept: Features { emblem: true }),
+      statement: "Sailors.",
+    }
+
     _ = worlds.secretly_either(
       owner: ann,
       outsiders: [bo, anonymous()],

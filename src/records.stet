@@ -1,5 +1,5 @@
 // The rows that the server saves. A form shows the message that follows each `where`.
-import ../share/comparing { most_offered }
+import ../share/comparing { Features, most_offered }
 import ../share/design { Design }
 
 pub type UserName = Text
@@ -34,8 +34,13 @@ pub const full_history = 100  // An application with this many lines takes no ne
 
 pub type Statement = Text where it.char_count() <= 2_000, "Keep the statement to 2,000 characters."
 
-// What an applicant asks for.
-pub data Proposal { bearer: Bearer, statement: Statement, design: Design }
+// What an applicant asks for. `kept` has the features that no suggestion may change.
+pub data Proposal {
+  bearer: Bearer,
+  statement: Statement,
+  design: Design,
+  kept: Features = Features {},
+}
 
 pub type AdviceText = Text
   where not it.is_blank() and it.char_count() <= 2_000,

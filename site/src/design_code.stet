@@ -1,4 +1,6 @@
-// A design as it's written in an address, such as blue-plain-star-gold-3.
+// A design as it's written in an address, such as blue-plain-star-gold-3, and the features to keep,
+// such as background-emblem.
+import ../../share/comparing { Features }
 import ../../share/design { Color, Design, Emblem, EmblemCount, Pattern }
 
 const first_design = Design {
@@ -30,6 +32,19 @@ pub fn read(code: Str) -> Design? {
 
 // Gives a design to start from if the address has none.
 pub fn read_or_first(code: Str) -> Design { read(code) else first_design }
+
+pub fn write_kept(kept: Features) -> Text { kept.list().map(feature => feature.name).join("-") }
+
+// This passes over any word that isn't a feature.
+pub fn read_kept(code: Str) -> Features {
+  Features.matching(feature => code.split('-').any(word => word == feature.name))
+}
+
+test "all marks are read back as they were written" (kept: Features) {
+  expect read_kept(write_kept(kept)) == kept
+}
+
+expect read_kept("lion-emblem_color-") == Features { emblem_color: true }
 
 test "every design is read back as it was written" (design: Design) {
   expect read(write(design)) == design

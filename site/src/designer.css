@@ -1,8 +1,10 @@
 .designer { display: grid; gap: 0.85rem }
 fieldset { display: block; min-width: 0; margin: 0; padding: 0; border: 0 }
-legend { margin-bottom: 0.3rem; padding: 0; font-size: 0.9rem; font-weight: 600 }
+legend { float: inline-start; margin-bottom: 0.3rem; padding: 0; font-size: 0.9rem; font-weight: 600 }
 legend span { margin-inline-start: 0.5rem; color: var(--muted-foreground); font-weight: normal }
-.choices { display: grid; grid-template-columns: repeat(7, 1fr); gap: 0.3rem }
+.keep { float: inline-end; display: flex; align-items: center; gap: 0.4rem; margin-block: -0.3rem 0; padding: 0.3rem 0 0.3rem 0.75rem; color: var(--muted-foreground); font-size: 0.9rem; font-weight: normal; cursor: pointer }
+.keep:has(:checked) { color: var(--primary-text); font-weight: 600 }
+.choices { clear: both; display: grid; grid-template-columns: repeat(7, 1fr); gap: 0.3rem }
 
 .choice {
   --shield-width: 1.65rem;

@@ -1,16 +1,29 @@
 // A shield, and the five choices that make it.
+import ../../share/comparing { Feature, Features }
 import ../../share/design { Color, Design, Emblem, most_emblems, Pattern }
 import ../../src/findings { Findings }
 import ./artwork
 import ./findings_views { PinnedVerdict }
 import ./shield { Background, Portrait }
 
-// If there are `findings`, their verdict stays in view on a phone.
-pub view Designer(design: Design, findings: Findings? = none, on.change: Design) {
+// If there are `findings`, their verdict stays in view on a phone. If `kept` is given, each feature
+// can be marked.
+pub view Designer(
+  design: Design,
+  kept: Features? = none,
+  findings: Findings? = none,
+  on.change: Design,
+  on.keep: Features,
+) {
   <section class="card designer" aria-label="Design">
     if findings is some(found) { <PinnedVerdict design={design} findings={found}/> }
     <Portrait design={design}/>
-    <Choices legend="Background" chosen={design.background.label}>
+    <Choices
+      feature={:background}
+      kept={kept}
+      on.keep={on.keep(value)}
+      chosen={design.background.label}
+    >
       for color in Color.all {
         <Choice
           group="Background"
@@ -22,7 +35,7 @@ pub view Designer(design: Design, findings: Findings? = none, on.change: Design)
         </Choice>
       }
     </Choices>
-    <Choices legend="Pattern" chosen={design.pattern.label}>
+    <Choices feature={:pattern} kept={kept} on.keep={on.keep(value)} chosen={design.pattern.label}>
       for pattern in Pattern.all {
         <Choice
           group="Pattern"
@@ -36,7 +49,7 @@ pub view Designer(design: Design, findings: Findings? = none, on.change: Design)
         </Choice>
       }
     </Choices>
-    <Choices legend="Emblem" chosen={design.emblem.label}>
+    <Choices feature={:emblem} kept={kept} on.keep={on.keep(value)} chosen={design.emblem.label}>
       for emblem in Emblem.all {
         <Choice
           group="Emblem"
@@ -50,7 +63,12 @@ pub view Designer(design: Design, findings: Findings? = none, on.change: Design)
         </Choice>
       }
     </Choices>
-    <Choices legend="Emblem color" chosen={design.emblem_color.label}>
+    <Choices
+      feature={:emblem_color}
+      kept={kept}
+      on.keep={on.keep(value)}
+      chosen={design.emblem_color.label}
+    >
       for color in Color.all {
         <Choice
           group="Emblem color"
@@ -62,7 +80,7 @@ pub view Designer(design: Design, findings: Findings? = none, on.change: Design)
         </Choice>
       }
     </Choices>
-    <Choices legend="Number" chosen="{design.count}">
+    <Choices feature={:count} kept={kept} on.keep={on.keep(value)} chosen="{design.count}">
       for count in 1..=most_emblems {
         <Choice
           group="Number"
@@ -103,9 +121,21 @@ fn swapped(design: Design) -> Design {
   Design { ..design, background: design.emblem_color, emblem_color: design.background }
 }
 
-view Choices(legend: Str, chosen: Str, children: view()) {
+view Choices(feature: Feature, chosen: Str, kept: Features?, on.keep: Features, children: view()) {
   <fieldset>
-    <legend>{legend} <span aria-hidden="true">{chosen}</span></legend>
+    <legend>{feature.label} <span aria-hidden="true">{chosen}</span></legend>
+    if kept is some(marks) {
+      <label class="keep" title="No suggestion will change this">
+        <input
+          type="checkbox"
+          aria-label="Keep the {feature.label.lower_ascii()}"
+          data-never-store=""
+          checked={marks.has(feature)}
+          on.change={on.keep(marks.setting(feature, checked))}
+        />
+        "Keep"
+      </label>
+    }
     <div class="choices">children()</div>
   </fieldset>
 }

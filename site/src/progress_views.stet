@@ -11,6 +11,10 @@ pub view Dossier(proposal: Proposal, papers: view(), children: view()) {
   <div class="workbench dossier">
     <div class="card stack">
       <Portrait design={proposal.design}/>
+      kept = proposal.kept.list()
+      if not kept.is_empty() {
+        <p class="kept">"Marked to keep: {wording.features(kept)}."</p>
+      }
       if not proposal.statement.is_blank() { <p class="prose">{proposal.statement}</p> }
     </div>
     <div class="stack beside">children()</div>

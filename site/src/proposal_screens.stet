@@ -11,12 +11,19 @@ import ./designer { Designer }
 import ./findings_views { Nearest, Report, Verdict }
 import ./layout { Field, Shell }
 
-view ApplyScreen(edit arms: Text = "") at "/apply" in Shell {
+view ApplyScreen(edit arms: Text = "", edit keep: Text = "") at "/apply" in Shell {
   live findings = await Server.search.look_up(design_code.read_or_first(@arms))
   live design = design_code.read_or_first(@arms)
+  live kept = design_code.read_kept(@keep)
 
   fn file(bearer: Bearer, statement: Statement) {
-    id = await Server.applications.file(Proposal { bearer, statement, design: @design })
+    id = await Server.applications.file(Proposal {
+      bearer,
+      statement,
+      design: @design,
+      kept: @kept,
+    })
+
     router.push("/applications/{id}")
   }
 
@@ -28,7 +35,13 @@ view ApplyScreen(edit arms: Text = "") at "/apply" in Shell {
     </hgroup>
   </header>
   <div class="workbench">
-    <Designer design={@design} findings={@findings} on.change={@arms = design_code.write(value)}/>
+    <Designer
+      design={@design}
+      kept={@kept}
+      findings={@findings}
+      on.change={@arms = design_code.write(value)}
+      on.keep={@keep = design_code.write_kept(value)}
+    />
     <div class="stack">
       <Verdict design={@design} findings={@findings}></Verdict>
       <Report findings={@findings} on.pick={@arms = design_code.write(value)}/>
@@ -62,6 +75,7 @@ view ReviseScreen(id: Text, arms: Text = "") at "/applications/{id}/revise" in S
   })
 
   live design = @draft.design.value() else @saved.design
+  live kept = @draft.kept.value() else @saved.kept
   live latest = Server.search.look_up(@design)
   var findings: Findings? = none
   live is_closed = @own.summary.status is :approved(_) | :withdrawn
@@ -77,7 +91,13 @@ view ReviseScreen(id: Text, arms: Text = "") at "/applications/{id}/revise" in S
   <title>"Revise your application"</title>
   <h1>"Revise your application"</h1>
   <div class="workbench">
-    <Designer design={@design} findings={@findings} on.change={@draft.design.set(value)}/>
+    <Designer
+      design={@design}
+      kept={@kept}
+      findings={@findings}
+      on.change={@draft.design.set(value)}
+      on.keep={@draft.kept.set(value)}
+    />
     <div class="stack">
       if @own.summary.status is :returned(advice) {
         <p class="alert prose">"The office's advice: {advice.text}"</p>

@@ -37,6 +37,16 @@ pub fn value_of(design: Design, feature: Feature) -> Text {
   }
 }
 
+// Such as "the background, the emblem and the number".
+pub fn features(named: [Feature], conjunction: Str = "and") -> Text {
+  listed(named.map(feature => "the {feature.label.lower_ascii()}"), conjunction)
+}
+
+fn listed(parts: [Text], conjunction: Str) -> Text {
+  if parts.size < 2 { return parts.join("") }
+  "{parts[..parts.size - 1].join(", ")} {conjunction} {parts[parts.size - 1]}"
+}
+
 // Such as "Change the emblem to rose".
 pub fn change(design: Design, changed: Design) -> Text {
   parts = Feature.all
