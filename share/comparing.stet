@@ -40,6 +40,10 @@ pub fn Features.has(self, feature: Feature) -> Bool {
   }
 }
 
+pub fn Features.size(self) -> Int {
+  one_if(@background) + one_if(@pattern) + one_if(@emblem) + one_if(@emblem_color) + one_if(@count)
+}
+
 pub fn Features.list(self) -> List<Feature> { Feature.all.filter(feature => @has(feature)) }
 
 pub fn Features.setting(self, feature: Feature, is_in: Bool) -> Features {
