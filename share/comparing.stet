@@ -81,6 +81,19 @@ fn one_if(is_true: Bool) -> Int {
   if is_true { 1 } else { 0 }
 }
 
+// Whether a change leaves every kept feature as it is.
+pub fn keeps(kept: Features, design: Design, changed: Design) -> Bool {
+  claim result == (every feature: Feature {
+    if kept.has(feature) { not differs_in(design, changed, feature) }
+  })
+
+  (not kept.background or design.background == changed.background)
+    and (not kept.pattern or design.pattern == changed.pattern)
+    and (not kept.emblem or design.emblem == changed.emblem)
+    and (not kept.emblem_color or design.emblem_color == changed.emblem_color)
+    and (not kept.count or design.count == changed.count)
+}
+
 pub fn is_too_close(a: Design, b: Design, standard: Standard) -> Bool {
   // However lax the office is, two people never get the very same arms. However strict it is, it
   // never objects to arms that have nothing in common.
