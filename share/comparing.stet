@@ -1,5 +1,5 @@
-// Counts the differences between designs, and finds the single changes that clear one.
-import ./design { Color, Design, Emblem, most_emblems, Pattern }
+// Counts the differences between designs.
+import ./design { Design }
 
 pub table Feature | label: Str {
   background      | "Background"
@@ -17,6 +17,8 @@ pub data Features {
   emblem_color: Bool = false,
   count: Bool = false,
 }
+
+pub const all_features = Features.matching(_ => true)
 
 pub fn Features.matching(is_in: fn(Feature) -> Bool) -> Features {
   claim every feature: Feature { result.has(feature) == is_in(feature) }
@@ -118,56 +120,4 @@ pub fn count_too_close(design: Design, rivals: [Design], standard: Standard) -> 
   claim (result == 0) == is_clear(design, rivals, standard)
 
   rivals.count(rival => is_too_close(design, rival, standard))
-}
-
-// Returns each design that's one change away from this one, and clear of all the rivals.
-pub fn clearing_changes(design: Design, rivals: [Design], standard: Standard) -> List<Design> {
-  claim every changed in result { differences(changed, design) == 1 }
-  claim every changed in result {
-    every rival in rivals { differences(changed, rival) >= standard }
-  }
-
-  // None is missed, so an empty list means that no single change is enough.
-  claim every changed: Design {
-    if differences(changed, design) == 1
-        and (every rival in rivals { differences(changed, rival) >= standard }) {
-      result.has(changed)
-    }
-  }
-
-  single_changes(design).filter(changed => is_clear(changed, rivals, standard))
-}
-
-fn single_changes(design: Design) -> List<Design> {
-  claim every changed: Design { result.has(changed) == (differences(changed, design) == 1) }
-
-  // Neither color may become the other, or the emblem would vanish.
-  unused = Color.all.filter(color => color != design.background and color != design.emblem_color)
-  changes = unused.map(background => Design { ..design, background })
-    + Pattern.all.map(pattern => Design { ..design, pattern })
-    + Emblem.all.map(emblem => Design { ..design, emblem })
-    + unused.map(emblem_color => Design { ..design, emblem_color })
-    + List.filled_by(most_emblems, index => Design { ..design, count: index + 1 })
-  prove every color: Color {
-    if color != design.background and color != design.emblem_color {
-      changes.has(Design { ..design, background: color })
-        and changes.has(Design { ..design, emblem_color: color })
-    }
-  }
-
-  prove every changed: Design {
-    if differences(changed, design) == 1 { changes.has(changed) }
-  } by {
-    prove changed == Design { ..design, pattern: changed.pattern }
-      or changed == Design { ..design, emblem: changed.emblem }
-      or changed == Design { ..design, count: changed.count }
-      or (changed.background != design.emblem_color
-        and changed.background != design.background
-        and changed == Design { ..design, background: changed.background })
-      or (changed.emblem_color != design.background
-        and changed.emblem_color != design.emblem_color
-        and changed == Design { ..design, emblem_color: changed.emblem_color })
-  }
-
-  changes.filter(changed => differences(changed, design) == 1)
 }

@@ -4,6 +4,7 @@
 import calls
 import server/backend { Staff, Tx, User }
 import server/private_rows { Private }
+import ../share/comparing { Features }
 import ../share/design { Design }
 import ./records { Amendment, Application, Bearer, Note, Step }
 import ./roles
@@ -14,7 +15,7 @@ pub data Case { id: Text, applicant_id: Text, application: Application }
 
 // What a search needs of a waiting application. A crowd's statements or advice won't fit in a
 // request's memory, so the office gets the line in this form, and a Case only one at a time.
-pub data InLine { id: Text, place: Int, bearer: Bearer, design: Design }
+pub data InLine { id: Text, place: Int, bearer: Bearer, design: Design, kept: Features }
 
 const no_such_application = "There's no such application."
 
@@ -95,12 +96,18 @@ fn open_in_line(db: State, id: Str) -> InLine {
 
   Application { proposal, stage, .. } = open_any(db.applications.get(id) else panic("it's indexed"))
   :waiting(place) = stage else panic("it has a place")
-  InLine { id, place, bearer: proposal.bearer, design: proposal.design }
+  InLine { id, place, bearer: proposal.bearer, design: proposal.design, kept: proposal.kept }
 }
 
 spec fn saved_in_line(db: State, id: Str) -> InLine? {
   proposal = (try db.application(id)).proposal
-  InLine { id, place: try db.place_of(id), bearer: proposal.bearer, design: proposal.design }
+  InLine {
+    id,
+    place: try db.place_of(id),
+    bearer: proposal.bearer,
+    design: proposal.design,
+    kept: proposal.kept,
+  }
 }
 
 // The waiting applications, from the front of the line to the back.

@@ -32,7 +32,8 @@ test "an application is compared with the register and those ahead, and holds up
 
     // A revision would go behind Third, so another emblem wouldn't do. That leaves 5 backgrounds
     // and 6 patterns.
-    expect findings.changes.size == 11 and findings.changes.all(it => it.emblem == :star)
+    changes = findings.suggestions.changes
+    expect changes.size == 11 and changes.all(it => it.emblem == :star)
   })
 }
 

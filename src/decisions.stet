@@ -96,6 +96,13 @@ export mutation return_with_advice(
 
   claim db.applications.differs_only_at(old db.applications, seen.value.filing.id)
 
+  // Nobody is offered a design that gives up what they came for.
+  claim if succeeds {
+    every changed in advice.changes {
+      comparing.keeps(seen.value.filing.proposal.kept, seen.value.filing.proposal.design, changed)
+    }
+  }
+
   // Nobody is told to change a design that their own search would call clear.
   claim if succeeds and not advice.changes.is_empty() {
     not (old db).is_clear_of_register(seen.value.filing.proposal.design)
@@ -113,9 +120,9 @@ export mutation return_with_advice(
     Review { ..seen.value, is_clear: found.too_close.is_empty() },
     message: "The search's verdict has changed since you saw it. Look it over again.",
   )
-  if not advice.changes.all(changed => found.changes.has(changed)) {
+  if not advice.changes.all(changed => found.suggestions.changes.has(changed)) {
     fail calls.invalid(
-      "One of the changes that you chose wouldn't clear this design now. Choose again."
+      "One of the changes that you chose isn't among this file's suggestions now. Choose again."
     )
   }
 
@@ -195,11 +202,8 @@ spec fn is_approvable(db: State, filing: Filing) -> Bool {
   db.is_clear_of_register(filing.proposal.design) and db.has_priority(filing.id)
 }
 
-// The application can't be approved as it stands, but could be after this single change, even from
-// the back of the line.
+// The applicant's own search suggests this change, and it could be approved even from the back of
+// the line.
 spec fn is_worth_offering(db: State, filing: Filing, changed: Design) -> Bool {
-  not is_approvable(db, filing)
-    and comparing.differences(changed, filing.proposal.design) == 1
-    and db.is_clear_of_register(changed)
-    and db.is_clear_of_line(changed, filing.id)
+  db.suggests_to_applicant(filing.proposal, changed) and db.is_clear_of_line(changed, filing.id)
 }

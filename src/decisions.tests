@@ -190,7 +190,7 @@ test "a researcher can only offer a change that clears the register and the whol
     _ = apply(joined("bo"), Design { ..stars, emblem: :key, pattern: :across })
     for unfit in [Design { ..stars, count: 4 }, Design { ..stars, emblem: :key }, tower] {
       expect office.send_back(rita, id, "Try this.", changes: [unfit]) fails e
-        and e.message.contains("wouldn't clear")
+        and e.message.contains("isn't among this file's suggestions")
     }
 
     roses = Design { ..stars, emblem: :rose }

@@ -1,7 +1,8 @@
 // What a search reports about one design, given the others that it has to be told apart from.
 import ../share/comparing
-import ../share/comparing { Standard }
+import ../share/comparing { Features, Standard }
 import ../share/design { Design }
+import ./suggesting { Suggestions }
 
 // Why a design is spoken for.
 pub type Standing = recorded(number: Int) | waiting(id: Text, position: Int)
@@ -10,27 +11,31 @@ pub data Rival { standing: Standing, bearer: Text, design: Design }
 
 pub data Findings {
   design: Design,
+  kept: Features,
   standard: Standard,
   covers_line: Bool,
   too_close: List<Rival>,      // closest first
   held_up: List<Rival>,        // later applications, which this design has priority over
   nearest_clear: List<Rival>,  // a few that only just pass, for comparison
-  changes: List<Design>,       // empty unless something is too close
+  suggestions: Suggestions,
 }
 
 const most_nearest = 3
 
-// Those `behind` are no obstacle to the design, but they would be to a revision of it, which goes
-// to the back of the line. So the changes clear them too.
+// Those `behind` are no obstacle to the design.
 pub fn Findings.new(
   design: Design,
+  kept: Features,
   rivals: [Rival],
   standard: Standard,
+  suggestions: Suggestions,
   covers_line: Bool,
   behind: [Rival] = [],
 ) -> Findings {
   claim result.design == design
+    and result.kept == kept
     and result.standard == standard
+    and identical(result.suggestions, suggestions)
     and result.covers_line == covers_line
   claim every rival: Rival {
     result.too_close.has(rival)
@@ -51,31 +56,18 @@ pub fn Findings.new(
     rivals.has(rival) and comparing.differences(design, rival.design) == standard
   }
 
-  claim every changed: Design {
-    result.changes.has(changed)
-      == (not result.too_close.is_empty()
-        and comparing.differences(changed, design) == 1
-        and (every rival in rivals { comparing.differences(changed, rival.design) >= standard })
-        and (every rival in behind { comparing.differences(changed, rival.design) >= standard }))
-  }
-
-  too_close = closest_first(design, rivals, standard)
   var nearest_clear =
     rivals.filter(rival => comparing.differences(design, rival.design) == standard)
   nearest_clear.truncate(most_nearest)
-  everyone = rivals.map(rival => rival.design) + behind.map(rival => rival.design)
   Findings {
     design,
+    kept,
     standard,
     covers_line,
-    too_close,
+    too_close: closest_first(design, rivals, standard),
     held_up: closest_first(design, behind, standard),
     nearest_clear,
-    changes: if too_close.is_empty() {
-      []
-    } else {
-      comparing.clearing_changes(design, everyone, standard)
-    },
+    suggestions,
   }
 }
 

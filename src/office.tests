@@ -29,6 +29,9 @@ pub const tower = Design {
   count: 1,
 }
 
+// The marks of someone who came for three stars on blue.
+pub const on_blue = Features { background: true, emblem: true, count: true }
+
 pub fn researcher(name: Str) -> TestClient { invited(name, :researcher).0 }
 
 // Enters existing arms, and returns their number.

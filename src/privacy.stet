@@ -5,6 +5,7 @@
 import calls { Edit, Seen }
 import server/backend { Tx, User }
 import server/private_rows { Private }
+import ../share/comparing { Features }
 import ../share/design { Design }
 import ./applications
 import ./applications { OwnApplication, Revision, Withdrawal }
@@ -49,19 +50,29 @@ fn outcome<T, E>(call: fn() -> T fails E) -> Outcome<T, E> {
 }
 
 // An applicant's search finds just what it did before, even if the secret is their own.
-pub fn search_keeps_secrets(edit db: State, user: User, tried: Design, secret: Secret) -> Bool
-    fails nothing {
+pub fn search_keeps_secrets(
+  edit db: State,
+  user: User,
+  tried: Design,
+  kept: Features,
+  secret: Secret,
+) -> Bool fails nothing {
   claim result
 
   if user.role >= Role.researcher.rank() { return true }
-  before = searches(db, user, tried)
+  before = searches(db, user, tried, kept)
   plant(edit db, secret)
-  before is not none and before == searches(db, user, tried)
+  before is not none and before == searches(db, user, tried, kept)
 }
 
 // Returns none for a refusal.
-fn searches(db: State, user: User, tried: Design) -> (Findings, Findings)? {
-  (search.look_up(user, db, tried), search.in_register(user, db, tried)) catch _ { return none }
+fn searches(db: State, user: User, tried: Design, kept: Features) -> (Findings, Findings)? {
+  (
+    search.look_up(user, db, tried, kept: kept),
+    search.in_register(user, db, tried, kept: kept),
+  ) catch _ {
+    return none
+  }
 }
 
 pub fn register_keeps_secrets(

@@ -3,8 +3,9 @@
 import server/private_rows { Private }
 import ../share/comparing { differences }
 import ../share/design { Design }
-import ./records { Amendment, Application, Entry, full_history, most_applications, Step }
+import ./records { Amendment, Application, Entry, full_history, most_applications, Proposal, Step }
 import ./state { office, State }
+import ./suggesting { Suggestions }
 
 // Only `State.rules` may reach this, as main.stet claims.
 fn opened<T: Copy + Owned>(stored: Private<T>) -> T {
@@ -146,10 +147,25 @@ pub fn offered_changes_are_clear(before: State, after: State) -> Bool {
   after.applications.all_changes(before.applications, (_, _, new_row) => {
     now = opened(new_row else return true)
     :returned(advice) = now.stage else return true
-    advice.changes.all(
-      changed => differences(changed, now.proposal.design) == 1 and is_clear_of_all(after, changed)
-    )
+    advice.changes.all(changed => is_clear_of_all(after, changed))
   })
+}
+
+// Any other offer would tell the applicant that those which they can find are spoken for.
+pub fn offered_changes_are_suggested(before: State, after: State) -> Bool {
+  after.applications.all_changes(before.applications, (_, _, new_row) => {
+    now = opened(new_row else return true)
+    :returned(advice) = now.stage else return true
+    advice.changes.is_empty() or are_suggested(before, now.proposal, advice.changes)
+  })
+}
+
+fn are_suggested(db: State, proposal: Proposal, changes: [Design]) -> Bool {
+  claim result == (every changed in changes { db.suggests_to_applicant(proposal, changed) })
+
+  recorded = db.register.all().map(row => row.value().design)
+  suggested = Suggestions(proposal.design, proposal.kept, recorded, db.standard).changes
+  changes.all(changed => suggested.has(changed))
 }
 
 pub fn offered_changes_differ(before: State, after: State) -> Bool {

@@ -3,6 +3,7 @@ part search_terms
 
 import server/backend { Staff, User }
 import server/store
+import ../share/comparing { Features, Standard }
 import ../share/design { Design }
 import ./access
 import ./access { InLine }
@@ -10,25 +11,47 @@ import ./findings { Findings, Rival }
 import ./records { Entry }
 import ./roles { Role }
 import ./state { State }
+import ./suggesting { Suggestions }
 
 // For the office this covers the line too, as if the design were to join the back of it.
-export query look_up(user: User, db: State, design: Design) -> Findings {
+export query look_up(
+  user: User,
+  db: State,
+  design: Design,
+  kept: Features = Features {},
+) -> Findings {
   spec scope = if user.role >= Role.researcher.rank() { Scope.whole_line } else { Scope.register }
-  claim succeeds and is_search_of(db, design, scope, result)
+  claim succeeds and is_search_of(db, design, kept, scope, result)
 
-  line = access.line_seen_by(db, user) else return in_register(user, db, design)
+  line = access.line_seen_by(db, user) else return in_register(user, db, design, kept: kept)
   waiting = waiting_rivals(line, _ => true)
   prove every id: Text {
     if is_ahead(db, scope, id) { has_rival_for(db, waiting, id) }
   }
 
-  Findings(design, recorded_rivals(db.register) + waiting, db.standard, covers_line: true)
+  at_desk(design, kept, recorded_rivals(db.register) + waiting, db.standard, covers_line: true)
 }
 
-export query in_register(_user: User, db: State, design: Design) -> Findings {
-  claim succeeds and is_search_of(db, design, :register, result)
+export query in_register(
+  _user: User,
+  db: State,
+  design: Design,
+  kept: Features = Features {},
+) -> Findings {
+  claim succeeds and is_search_of(db, design, kept, :register, result)
 
-  Findings(design, recorded_rivals(db.register), db.standard, covers_line: false)
+  at_desk(design, kept, recorded_rivals(db.register), db.standard, covers_line: false)
+}
+
+fn at_desk(
+  design: Design,
+  kept: Features,
+  rivals: [Rival],
+  standard: Standard,
+  covers_line: Bool,
+) -> Findings {
+  suggestions = Suggestions(design, kept, rivals.map(rival => rival.design), standard)
+  Findings(design, kept, rivals, standard, suggestions, covers_line: covers_line)
 }
 
 // Returns none if the application isn't waiting.
@@ -37,7 +60,13 @@ pub fn findings_for(db: State, staff: Staff, id: Str) -> Findings? {
   claim if result is some(found)
       and db.application(id) is some(application)
       and application.stage is :waiting(place) {
-    is_search_of(db, application.proposal.design, :application(id, place), found)
+    is_search_of(
+      db,
+      application.proposal.design,
+      application.proposal.kept,
+      :application(id, place),
+      found,
+    )
   }
 
   // It finds nothing in the way just when `decisions.approve` wouldn't.
@@ -52,7 +81,7 @@ pub fn findings_for(db: State, staff: Staff, id: Str) -> Findings? {
 
   line = access.line(db, staff)
   own = try line.first_where(it => it.id == id)
-  (place, design) = (own.place, own.design)
+  (place, design, kept) = (own.place, own.design, own.kept)
   ahead = recorded_rivals(db.register) + waiting_rivals(line, it => it.place < place)
   behind = waiting_rivals(line, it => it.id != id and it.place >= place)
   spec scope = Scope.application(id, place)
@@ -64,7 +93,10 @@ pub fn findings_for(db: State, staff: Staff, id: Str) -> Findings? {
     if is_behind(db, scope, other) { has_rival_for(db, behind, other) }
   }
 
-  found = Findings(design, ahead, db.standard, covers_line: true, behind: behind)
+  // A revision goes to the back, so those behind would be in its way too.
+  others = line.filter(it => it.id != id).map(it => it.design)
+  suggestions = Suggestions(design, kept, recorded_designs(db), db.standard, line: others)
+  found = Findings(design, kept, ahead, db.standard, suggestions, covers_line: true, behind: behind)
   proof close_ones_are_kept(db, design, ahead, found.too_close)
   proof close_ones_are_kept(db, design, behind, found.held_up)
   found

@@ -24,14 +24,21 @@ spec fn is_behind(db: State, scope: Scope, id: Str) -> Bool {
     and theirs >= place
 }
 
-spec fn is_search_of(db: State, design: Design, scope: Scope, found: Findings) -> Bool {
+spec fn is_search_of(
+  db: State,
+  design: Design,
+  kept: Features,
+  scope: Scope,
+  found: Findings,
+) -> Bool {
   found.design == design
+    and found.kept == kept
     and found.standard == db.standard
     and found.covers_line == (scope is not :register)
     and misses_no_arms(db, found)
     and misses_no_application(db, scope, found)
     and lists_only_clashes(db, scope, found)
-    and suggests_each_clearing_change(db, scope, found)
+    and suggests_rightly(db, scope, found)
 }
 
 spec fn misses_no_arms(db: State, found: Findings) -> Bool {
@@ -71,19 +78,17 @@ spec fn lists_only_clashes(db: State, scope: Scope, found: Findings) -> Bool {
     })
 }
 
-// If anything is too close, the changes are all those that alter one feature and clear everything.
-spec fn suggests_each_clearing_change(db: State, scope: Scope, found: Findings) -> Bool {
-  every changed: Design {
-    found.changes.has(changed)
-      == (not found.too_close.is_empty()
-        and differences(changed, found.design) == 1
-        and db.is_clear_of_register(changed)
-        and match scope {
-          :register => true
-          :whole_line => db.is_clear_of_line(changed, none)
-          :application(id, _) => db.is_clear_of_line(changed, id)
-        })
-  }
+// A desk suggests what's best among the designs that clear all that it covers. A file suggests what
+// its applicant's desk would, less what's too close to another in line.
+spec fn suggests_rightly(db: State, scope: Scope, found: Findings) -> Bool {
+  suggesting.are_right(
+    found.design,
+    found.kept,
+    it => db.is_clear_of_register(it)
+      and (if scope is :whole_line { db.is_clear_of_line(it, none) }),
+    it => if scope is :application(id, _) { db.is_clear_of_line(it, id) } else { true },
+    found.suggestions,
+  )
 }
 
 // Whether there's an entry or an application with this rival's name and design.

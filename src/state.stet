@@ -160,10 +160,16 @@ pub State is saved_state.Stored {
     proved require kept_deciders
 
     kept_advice = tx.keeps_rule(
-      "a change that's offered with advice alters one feature, and clears the register and the line",
+      "a change that's offered with advice clears the register and the line",
       rules.offered_changes_are_clear(before, after),
     )
     proved require kept_advice
+
+    kept_to_search = tx.keeps_rule(
+      "a change that's offered with advice is one that the applicant's own search suggests",
+      rules.offered_changes_are_suggested(before, after),
+    )
+    proved require kept_to_search
 
     kept_variety =
       tx.keeps_rule("no change is offered twice", rules.offered_changes_differ(before, after))

@@ -1,5 +1,6 @@
 // These tests break each rule in `State.rules` on purpose. The mutations never do, so nothing else
 // would notice if a rule were weakened or removed.
+import ../share/comparing { Features }
 import ../share/design { Design }
 import ./office { proposal_for, stars, tower }
 import ./records
@@ -367,9 +368,10 @@ test "only a researcher decides an application, as it stands, and never their ow
     .contains("as it stands")
 }
 
-test "a change that's offered with advice alters one feature, and clears the register and the line" {
+test "a change that's offered with advice clears the register and the line" {
   var before = two_waiting(Design { ..stars, emblem: :key, count: 1 })
   force_entry(edit before, 1, existing(Design { ..stars, pattern: :across, background: :red }))
+  force_entry(edit before, 2, existing(Design { ..stars, count: 5 }))
   force(edit before, "cy", Design { ..stars, emblem: :rose }, :withdrawn)
   (changed, is_fit) = each(
     (Design { ..stars, emblem: :lily }, true),
@@ -388,8 +390,34 @@ test "a change that's offered with advice alters one feature, and clears the reg
   expect if is_fit { refusal == "" } else { refusal.contains("offered with advice") }
 }
 
+test "a change that's offered with advice is one that the applicant's own search suggests" {
+  silver = Design { ..stars, emblem_color: :silver, pattern: :chevron }
+  (recorded, changed, is_fit) = each(
+    (stars, silver, true),
+    (stars, Design { ..stars, background: :red, pattern: :chevron }, false),  // alters what's kept
+    (stars, Design { ..silver, emblem_color: :red }, false),  // has poor contrast
+    (stars, Design { ..silver, count: 4 }, false),  // is further away
+    (Design { ..stars, count: 5 }, silver, false),  // isn't needed
+    (tower, silver, false),  // nothing is too close
+  )
+  proposal = proposal_for(stars, kept: Features { background: true })
+  waiting = Application { proposal, stage: :waiting(1), since: Moment.epoch() }
+  var before = State { last_place: 1 }
+  before.applications.put("ann", Private("ann", waiting))
+  force_entry(edit before, 1, existing(recorded))
+  stage = Stage.returned(records.Advice { text: "Try this.", changes: [changed] })
+  refusal = broken_by("rita", before, db => {
+    db.applications.put("ann", Private("ann", Application { ..waiting, stage }))
+    add_line(edit db, "ann", Step { at: Moment.epoch(), actor_id: "rita", design: stars, stage })
+  })
+
+  expect if is_fit { refusal == "" } else { refusal.contains("own search suggests") }
+}
+
 test "no change is offered twice" {
-  (before, roses) = (two_waiting(tower), Design { ..stars, emblem: :rose })
+  var before = two_waiting(tower)
+  force_entry(edit before, 1, existing(Design { ..stars, count: 5 }))
+  roses = Design { ..stars, emblem: :rose }
   advice = records.Advice { text: "Try this.", changes: [roses, roses] }
   refusal =
     broken_by("rita", before, db => force(edit db, "ann", stars, :returned(advice), actor: "rita"))

@@ -1,15 +1,52 @@
 // Finds the nearest designs that are free and keep what's marked. There are only 21,168 designs, so
 // this tries them all. `is_free` says whether one is clear of all that a search covers.
-import ../share/comparing { differences, Feature, Features, keeps }
+import ../share/comparing { differences, Feature, Features, is_clear, keeps, Standard }
 import ../share/design { Color, Design, Emblem, most_emblems, Pattern }
+import ./taken { Taken }
+
+// Both parts are empty if nothing is too close.
+pub data Suggestions { changes: List<Design> = [], dead_end: DeadEnd? = none }
 
 // Why a search has nothing to suggest. `liftable` has each mark that would let a design do if it
 // alone were lifted.
-pub type DeadEnd = none_will_do(liftable: List<Feature>) | none_is_free
+pub type DeadEnd = none_will_do(liftable: List<Feature>) | none_is_free | line_takes_all
 
-pub fn suggest(design: Design, kept: Features, is_free: fn(Design) -> Bool) -> List<Design> {
+// The `line` only strikes suggestions out. To look further on its account would tell an applicant
+// that the nearer ones are spoken for.
+pub fn Suggestions.new(
+  design: Design,
+  kept: Features,
+  rivals: [Design],
+  standard: Standard,
+  line: [Design] = [],
+) -> Suggestions {
+  claim are_right(
+    design,
+    kept,
+    it => is_clear(it, rivals, standard),
+    it => is_clear(it, line, standard),
+    result,
+  )
+
+  if is_clear(design, rivals, standard) { return Suggestions {} }
+  taken = Taken(rivals, standard)
+  found = suggest(design, kept, it => taken.is_clear(it))
+  if found.is_empty() {
+    return Suggestions { dead_end: dead_end(design, kept, it => taken.is_clear(it)) }
+  }
+
+  spoken_for = Taken(line, standard)
+  changes = found.filter(it => spoken_for.is_clear(it))
+  if changes.is_empty() {
+    Suggestions { dead_end: :line_takes_all }
+  } else {
+    Suggestions { changes }
+  }
+}
+
+fn suggest(design: Design, kept: Features, is_free: fn(Design) -> Bool) -> List<Design> {
   claim every changed: Design {
-    result.has(changed) == is_suggested(design, kept, is_free, changed)
+    result.has(changed) == is_among_best(design, kept, is_free, changed)
   }
 
   // It only comes back empty-handed if there's nothing to find.
@@ -27,9 +64,8 @@ pub fn suggest(design: Design, kept: Features, is_free: fn(Design) -> Bool) -> L
   singles + best.filter(it => differences(it, design) != 1)
 }
 
-// This is for when `suggest` has nothing.
-pub fn dead_end(design: Design, kept: Features, is_free: fn(Design) -> Bool) -> DeadEnd {
-  claim explains(design, kept, is_free, result)
+fn dead_end(design: Design, kept: Features, is_free: fn(Design) -> Bool) -> DeadEnd {
+  claim if none_will_do(design, kept, is_free) { explains(design, kept, is_free, result) }
 
   if not any_design(is_free) { return :none_is_free }
   :none_will_do(kept.list().filter(feature => {
@@ -109,22 +145,34 @@ fn in_colors(background: Color, emblem_color: Color) -> List<Design> {
 
 // ## For the claims
 
-pub spec fn will_do(
+// The changes are all that's suggested and that the line spares. There's a dead end just when
+// something is too close and that leaves nothing, and the reason that it gives is true.
+pub spec fn are_right(
+  design: Design,
+  kept: Features,
+  is_free: fn(Design) -> Bool,
+  is_spared: fn(Design) -> Bool,
+  found: Suggestions,
+) -> Bool {
+  (every changed: Design {
+    found.changes.has(changed)
+      == (is_suggested(design, kept, is_free, changed) and is_spared(changed))
+  })
+    and (found.dead_end is none) == (is_free(design) or not found.changes.is_empty())
+    and (if found.dead_end is some(reason) { explains(design, kept, is_free, reason) })
+}
+
+pub spec fn is_suggested(
   design: Design,
   kept: Features,
   is_free: fn(Design) -> Bool,
   changed: Design,
 ) -> Bool {
-  is_free(changed) and keeps(kept, design, changed)
+  not is_free(design) and is_among_best(design, kept, is_free, changed)
 }
 
-pub spec fn none_will_do(design: Design, kept: Features, is_free: fn(Design) -> Bool) -> Bool {
-  every changed: Design { not will_do(design, kept, is_free, changed) }
-}
-
-// A design that will do is suggested if it's a single change, or if no other that will do is
-// better.
-pub spec fn is_suggested(
+// The design will do, and either it's a single change or no other that will do is better.
+spec fn is_among_best(
   design: Design,
   kept: Features,
   is_free: fn(Design) -> Bool,
@@ -145,7 +193,20 @@ spec fn is_better(design: Design, a: Design, b: Design) -> Bool {
   }
 }
 
-pub spec fn explains(
+spec fn will_do(
+  design: Design,
+  kept: Features,
+  is_free: fn(Design) -> Bool,
+  changed: Design,
+) -> Bool {
+  is_free(changed) and keeps(kept, design, changed)
+}
+
+spec fn none_will_do(design: Design, kept: Features, is_free: fn(Design) -> Bool) -> Bool {
+  every changed: Design { not will_do(design, kept, is_free, changed) }
+}
+
+spec fn explains(
   design: Design,
   kept: Features,
   is_free: fn(Design) -> Bool,
@@ -153,9 +214,12 @@ pub spec fn explains(
 ) -> Bool {
   match reason {
     :none_is_free => every other: Design { not is_free(other) }
-    :none_will_do(liftable) => (any other: Design { is_free(other) }) and every feature: Feature {
-      liftable.has(feature)
-        == (kept.has(feature) and not none_will_do(design, kept.setting(feature, false), is_free))
-    }
+    :none_will_do(liftable) => none_will_do(design, kept, is_free)
+      and (any other: Design { is_free(other) })
+      and every feature: Feature {
+        liftable.has(feature)
+          == (kept.has(feature) and not none_will_do(design, kept.setting(feature, false), is_free))
+      }
+    :line_takes_all => any changed: Design { is_among_best(design, kept, is_free, changed) }
   }
 }

@@ -2,6 +2,7 @@
 import calls
 import locale
 import widgets/dialog
+import ../../share/comparing { all_features }
 import ../../src/account
 import ../../src/applications { Withdrawal }
 import ../../src/progress { Summary }
@@ -118,7 +119,8 @@ view Returned(summary: Summary, advice: Advice) {
 }
 
 view RegisterCheck(summary: Summary, is_quiet_if_clear: Bool = false) {
-  live findings = Server.search.in_register(summary.proposal.design)
+  // Suggestions are left to the screen for revising.
+  live findings = Server.search.in_register(summary.proposal.design, kept: all_features)
 
   if @findings is some(findings) and not (is_quiet_if_clear and findings.too_close.is_empty()) {
     <Verdict design={summary.proposal.design} findings={findings}></Verdict>

@@ -18,7 +18,7 @@ pub view Decision(filing: Filing, findings: Findings, must_wait: Bool, may_decid
   var picked = List<Design>()
 
   // A change that was picked may stop clearing the design, as others apply.
-  live offered = @picked.filter(changed => findings.changes.has(changed))
+  live offered = @picked.filter(changed => findings.suggestions.changes.has(changed))
 
   fn toggle(changed: Design) {
     @picked = if @offered.has(changed) {
@@ -63,7 +63,7 @@ pub view Decision(filing: Filing, findings: Findings, must_wait: Bool, may_decid
     <div class="stack">
       <hgroup>
         <h2>"Single changes that would clear it"</h2>
-        if not findings.changes.is_empty() {
+        if not findings.suggestions.changes.is_empty() {
           <p>"These clear the whole line too. Pick up to three to send with your advice."</p>
         }
       </hgroup>

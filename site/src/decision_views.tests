@@ -2,13 +2,14 @@
 test "drafted advice depends on nothing but the recorded arms that are too close" (
   findings: Findings,
 ) {
-  public = Findings {
+  var public = Findings {
     ..findings,
     too_close: findings.too_close.filter(rival => rival.standing is :recorded(_)),
     held_up: [],
     nearest_clear: [],
-    changes: [],
   }
 
+  public.suggestions.changes = []
+  public.suggestions.dead_end = none
   expect usual_advice(findings) == usual_advice(public)
 }

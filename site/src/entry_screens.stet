@@ -5,6 +5,7 @@ import locale
 import router
 import widgets/dialog
 import widgets/toasts
+import ../../share/comparing { all_features }
 import ../../src/account
 import ../../src/records { Bearer, Source }
 import ../../src/register { ExistingArms, RecordedArms }
@@ -71,7 +72,9 @@ view EntryButtons(arms: RecordedArms) {
 
 view EnterScreen(edit arms: Text = "") at "/enter" in Shell {
   live _allowed = await Server.account.check_in_office()
-  live findings = await Server.search.look_up(design_code.read_or_first(@arms))
+
+  // Existing arms are what they are, so no suggestions are wanted.
+  live findings = await Server.search.look_up(design_code.read_or_first(@arms), kept: all_features)
   live design = design_code.read_or_first(@arms)
 
   fn enter(bearer: Bearer, source: Source) {

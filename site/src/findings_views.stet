@@ -149,11 +149,14 @@ view RivalRow(design: Design, rival: Rival) {
 
 // If `picked` is given, each change is a toggle.
 pub view Changes(findings: Findings, picked: List<Design>? = none, on.pick: Design) {
-  if findings.changes.is_empty() {
+  live singles =
+    findings.suggestions.changes.filter(it => comparing.differences(it, findings.design) == 1)
+
+  if @singles.is_empty() {
     <p class="muted">"No single change is enough. At least two features will have to change."</p>
   }
   for feature in Feature.all {
-    changes = findings.changes.filter(it => comparing.differs_in(it, findings.design, feature))
+    changes = @singles.filter(it => comparing.differs_in(it, findings.design, feature))
     if changes.is_empty() { continue }
     <div class="changes" role="group" aria-label="Changes of {feature.label.lower_ascii()}">
       <h3>{feature.label}</h3>

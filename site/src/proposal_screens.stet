@@ -12,7 +12,10 @@ import ./findings_views { Nearest, Report, Verdict }
 import ./layout { Field, Shell }
 
 view ApplyScreen(edit arms: Text = "", edit keep: Text = "") at "/apply" in Shell {
-  live findings = await Server.search.look_up(design_code.read_or_first(@arms))
+  live findings = await Server.search.look_up(
+    design_code.read_or_first(@arms),
+    kept: design_code.read_kept(@keep),
+  )
   live design = design_code.read_or_first(@arms)
   live kept = design_code.read_kept(@keep)
 
@@ -76,7 +79,7 @@ view ReviseScreen(id: Text, arms: Text = "") at "/applications/{id}/revise" in S
 
   live design = @draft.design.value() else @saved.design
   live kept = @draft.kept.value() else @saved.kept
-  live latest = Server.search.look_up(@design)
+  live latest = Server.search.look_up(@design, kept: @kept)
   var findings: Findings? = none
   live is_closed = @own.summary.status is :approved(_) | :withdrawn
   live keeps_place = @own.summary.status is :waiting(_) and @design == @saved.design

@@ -9,7 +9,10 @@ import ./layout { Shell }
 
 view SearchScreen(edit arms: Text = "", edit keep: Text = "") at "/" in Shell {
   live me = await Server.account.me()
-  live findings = await Server.search.look_up(design_code.read_or_first(@arms))
+  live findings = await Server.search.look_up(
+    design_code.read_or_first(@arms),
+    kept: design_code.read_kept(@keep),
+  )
   live design = design_code.read_or_first(@arms)
   live kept = design_code.read_kept(@keep)
 
