@@ -68,6 +68,10 @@ pub fn differs_in(a: Design, b: Design, feature: Feature) -> Bool {
   }
 }
 
+pub fn differing(a: Design, b: Design) -> Features {
+  Features.matching(feature => differs_in(a, b, feature))
+}
+
 pub fn differences(a: Design, b: Design) -> Int {
   claim result == Feature.all.count(feature => differs_in(a, b, feature))
   claim (result == 0) == (a == b)

@@ -6,7 +6,7 @@ import ../share/design { Design }
 import ./account { joined, signed_in }
 import ./main { make_researcher_unchecked, play }
 import ./office
-import ./office { apply, proposal_for, record, researcher, stars, status_of, tower }
+import ./office { apply, on_blue, proposal_for, record, researcher, stars, status_of, tower }
 import ./people { invited }
 import ./records { Advice }
 import ./standard
@@ -81,6 +81,44 @@ test "the advice that's drafted keeps a pending design secret, and the last thre
     ]
     expect status_of(bo, id) == :returned(Advice { text, changes })
     expect tab.texts(css(".history strong")) == ["Returned by rita", "Filed by bo"]
+  })
+}
+
+test "a nearest design is attached to advice, and its applicant reads it, takes it and is granted it" {
+  play(() => {
+    (rita, bo) = (researcher("rita"), joined("bo"))
+    _ = record(rita, "Vere", stars)
+    id = apply(bo, stars, kept: on_blue)
+    _ = apply(joined("ann"), Design { ..stars, emblem_color: :silver, pattern: :across, count: 4 })
+    change = "Change the pattern to chevron and the emblem color to silver"
+    file = rita.open_tab("/cases/{id}")
+    expect file.is_visible("5 nearest designs") and not file.has_text(css(".changes"), "Across")
+    for button in [change, "Return with advice", "Return it"] { file.click(button) }
+
+    own = bo.open_tab("/applications/{id}")
+    expect own.texts(css(".offers a")) == [change]
+    own.click(change)
+    own.click("Send the revision")
+    expect own.is_visible("Marked to keep: the background, the emblem and the number.")
+    expect bo.open_tab("/register/{office.approve(rita, id)}")
+      .is_visible("Per chevron light and dark Azure, three mullets Argent")
+  })
+}
+
+test "a file says when the line takes every suggestion, and its applicant's own search doesn't" {
+  play(() => {
+    (rita, bo) = (researcher("rita"), joined("bo"))
+    _ = record(rita, "Vere", five_stars)
+    (id, _) = (apply(bo, stars, kept: on_blue), apply(joined("ann"), stars))
+    own = bo.open_tab("/applications/{id}/revise")
+    expect own.count(css(".changes .shield")) == 11 and own.count(css(".poor")) == 4
+    expect own.count(css(".dead-end, .nearest-free")) == 0
+    file = rita.open_tab("/cases/{id}")
+    expect file.has_text(css(".dead-end"), "The line takes them all.")
+      and file.count(css(".changes")) == 0
+    file.click("Return with advice")
+    file.click("Return it")
+    expect status_of(bo, id) is :returned(advice) and advice.changes.is_empty()
   })
 }
 

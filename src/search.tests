@@ -1,8 +1,11 @@
+import calls { Edit }
 import test_tabs { css, wait }
 import server/scenarios
-import ./account { joined }
+import ../share/design { Color }
+import ./account { joined, signed_in }
 import ./main { play }
 import ./office { apply, record, researcher, stars, tower }
+import ./standard
 
 with scenarios, test_tabs
 
@@ -18,7 +21,7 @@ test "the desk lists what's too close, closest first, and marks the features tha
     expect tab.texts(css(".too-close a")) == ["Ashby", "Vere"]
     expect tab.texts(css(".tally strong")) == ["0", "1"]
     expect tab.count(css(".differs")) == 1 and tab.has_text(css(".differs"), "Five")
-    expect tab.is_visible("No single change is enough. At least two features will have to change.")
+    expect tab.is_visible("No single change will do. Each of these changes 2 features.")
   })
 }
 
@@ -30,13 +33,101 @@ test "a suggested change clears the design, and none runs into other arms" {
     tab = joined("ann").open_tab("/")
     expect tab.count(css(".changes button")) == 25
     expect not tab.is_visible("Change the emblem to key")
-    expect tab.texts(css(`[aria-label="Changes of background"] button`))
+    expect tab.texts(css(`[aria-label="Changes of background"] button span`))
       == ["Red", "Green", "Purple", "Black", "Silver"]
     tab.click("Change the emblem to rose")
     expect tab.is_visible("Clear of the register") and tab.is_checked("Emblem: Rose")
     expect tab.texts(css(".nearest a")) == ["Vere", "Keyes"]
     tab.reload()
     expect tab.is_visible("Three gold roses on blue")
+  })
+}
+
+test "the nearest designs are counted and grouped, and follow the marks" {
+  play(() => {
+    ann = joined("ann")
+    _ = record(researcher("rita"), "Vere", stars)
+    tab = ann.open_tab(each("/", "/apply", "/applications/{apply(ann, stars)}/revise"))
+    expect tab.is_visible("275 nearest designs") and tab.count(css(".singles, .poor")) == 0
+    expect tab.texts(css(".changes h3")) == [
+      "Background and pattern", "Background and emblem", "Background and emblem color",
+      "Background and number", "Pattern and emblem", "Pattern and emblem color",
+      "Pattern and number", "Emblem and emblem color", "Emblem and number",
+      "Emblem color and number",
+    ]
+
+    // The last group has only five.
+    expect tab.count(css(".changes .shield")) == 9 * 6 + 5
+    both_colors = css(`[aria-label="Changes of background and emblem color"] .shield`)
+    expect tab.count(both_colors) == 6
+    tab.click("Show all 14")
+    expect tab.count(both_colors) == 14
+
+    for feature in ["background", "emblem", "number"] { tab.click("Keep the {feature}") }
+    expect tab.is_visible("6 nearest designs") and tab.is_visible("Too close to 1 other design")
+    expect tab.texts(css(".changes span")).join(" ")
+      == "Upright Silver Across Silver Diagonal Silver Chevron Silver Quartered Silver Crossed Silver"
+    tab.click("Change the pattern to chevron and the emblem color to silver")
+    expect tab.is_visible("Clear of the register") and tab.count(css(".changes")) == 0
+    expect tab.is_visible("Three silver stars on blue, divided by a chevron")
+    expect tab.count(css(".keep :checked")) == 3
+  })
+}
+
+test "each suggestion with poor contrast is labeled so" {
+  play(() => {
+    rita = researcher("rita")
+    _ = record(rita, "Kerr", Design { ..stars, background: :red })
+    _ = record(rita, "Murray", Design { ..stars, emblem_color: :silver, count: 4 })
+    tab = joined("ann").open_tab("/?keep=pattern-emblem-count")
+    expect tab.texts(css(".singles span")) == ["Red", "Green", "Purple", "Black"]
+    expect tab.texts(css(".singles .poor")) == List.filled(4, Text("Poor contrast"))
+    expect tab.is_visible("13 nearest designs") and tab.count(css(".nearest-free .poor")) == 0
+    expect tab.is_visible("No single change has good contrast. Each of these changes 2 features.")
+    tab.click("Change the emblem color to red (poor contrast)")
+    expect tab.is_visible("Clear of the register")
+
+    _ = record(rita, "Hay", Design { ..stars, emblem_color: :red })
+    tab.visit("/?arms=blue-plain-star-red-3&keep=background-emblem-emblem_color")
+    expect tab.texts(css(".changes h3")) == ["Pattern and number"]
+    tab.click("Show all 30")
+    expect tab.count(css(".changes .shield")) == 30 and tab.count(css(".poor")) == 30
+  })
+}
+
+test "the desk says why it has nothing to suggest" {
+  play(() => {
+    (rita, ann) = (researcher("rita"), joined("ann"))
+    all_kept = "/?keep=background-pattern-emblem-emblem_color-count"
+    expect ann.open_tab(all_kept).count(css(".dead-end, .changes")) == 0
+    _ = record(rita, "Kerr", Design { ..stars, background: :red })
+    expect ann.open_tab(all_kept).texts(css(".dead-end")) == [
+      "No design will do with these marks. It would help to lift the mark on the pattern, the emblem, the emblem color or the number.",
+    ]
+
+    _ = signed_in("admin").send(Server.standard.set(Edit.of(2, 5)))
+    expect ann.open_tab(all_kept)
+      .is_visible("No design will do with these marks, and lifting any one of them isn't enough.")
+    for background in Color.all.filter(it => it != :red) {
+      _ = record(rita, "Kerr", Design { ..stars, background, emblem_color: :red })
+    }
+
+    expect ann.open_tab(all_kept).is_visible("No design is free, even with nothing kept.")
+  })
+}
+
+test "nothing is suggested on the strength of the last marks' search" {
+  play(() => {
+    ann = joined("ann")
+    _ = record(researcher("rita"), "Vere", Design { ..stars, count: 5 })
+    tab = ann.open_tab(each("/", "/apply", "/applications/{apply(ann, stars)}/revise"))
+    expect tab.is_visible("Change the emblem to anchor")
+    tab.set_network(:offline)
+    tab.click("Keep the emblem")
+    expect not tab.is_visible("Change the emblem to anchor")
+    tab.set_network(:ok)
+    wait(1m)
+    expect tab.texts(css(".changes h3")) == ["Background", "Pattern", "Emblem color"]
   })
 }
 

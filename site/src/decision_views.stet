@@ -6,8 +6,9 @@ import ../../share/design { Design }
 import ../../src/decisions { Filing, Review }
 import ../../src/findings { Findings }
 import ../../src/records { Advice, AdviceText }
-import ./findings_views { Changes, Nearest, Rivals, TooClose, Verdict }
+import ./findings_views { Nearest, Rivals, TooClose, Verdict }
 import ./shield { Shield }
+import ./suggestion_views { Changes }
 import ./wording
 
 pub view Decision(filing: Filing, findings: Findings, must_wait: Bool, may_decide: Bool) {
@@ -60,15 +61,13 @@ pub view Decision(filing: Filing, findings: Findings, must_wait: Bool, may_decid
   }
   <TooClose findings={findings}/>
   if not @is_clear and not must_wait {
-    <div class="stack">
-      <hgroup>
-        <h2>"Single changes that would clear it"</h2>
-        if not findings.suggestions.changes.is_empty() {
-          <p>"These clear the whole line too. Pick up to three to send with your advice."</p>
-        }
-      </hgroup>
-      <Changes findings={findings} picked={@offered} on.pick={toggle(value)}/>
-    </div>
+    <p class="muted">
+      "Suggestions come from the applicant's own search of the register, with their marks."
+      if not findings.suggestions.changes.is_empty() {
+        " These clear the whole line too. Pick up to three to send with your advice."
+      }
+    </p>
+    <Changes findings={findings} picked={@offered} on.pick={toggle(value)}/>
   }
   if @is_returning and not must_wait {
     <AdviceForm

@@ -41,14 +41,6 @@
 .tally { flex: none; width: 4.5rem; color: var(--muted-foreground); font-size: 0.8rem; text-align: center }
 .tally strong { display: block; color: var(--foreground); font-family: var(--font-heading); font-size: 1.9rem; line-height: 1 }
 
-.changes { display: grid; grid-template-columns: 6.5rem 1fr; gap: 0.25rem }
-.changes h3 { padding-top: 0.4rem; color: var(--muted-foreground); font-family: var(--font-sans); font-size: 0.85rem; font-weight: 600; letter-spacing: 0 }
-.changes > div { display: flex; flex-wrap: wrap; gap: 0.15rem }
-.changes button { --shield-width: 2.6rem; display: grid; justify-items: center; gap: 0.15rem; width: 4rem; padding: 0.35rem 0; border-radius: var(--radius); font-size: 0.75rem; text-align: center }
-.changes button:hover { background: var(--muted) }
-.changes button[aria-pressed=true] { background: var(--selected); box-shadow: inset 0 0 0 2px var(--primary-text) }
-
 @media (width < 36rem) {
-  .changes { grid-template-columns: 1fr }
   .rivals > li { --shield-width: 2.75rem; align-items: start; gap: 0.6rem }
 }

@@ -1,21 +1,22 @@
 // Shows what a search found: the verdict, the designs that come close, and the changes that help.
 import icons { Icon }
 import ../../share/comparing
-import ../../share/comparing { Feature }
+import ../../share/comparing { Feature, Features }
 import ../../share/design { Design }
 import ../../src/findings { Findings, Rival }
 import ./progress_views { StatusBadge }
 import ./shield { Shield }
+import ./suggestion_views { Changes }
 import ./wording
 
-// What's too close and how to get clear of it, for a screen whose design can be changed.
-pub view Report(findings: Findings, on.pick: Design) {
+// What's too close and how to get clear of it, for a screen whose design can be changed. `kept` has
+// the marks on the screen, which the last search's suggestions may not fit.
+pub view Report(kept: Features, findings: Findings, on.pick: Design) {
   <TooClose findings={findings}/>
-  if not findings.too_close.is_empty() {
-    <div class="stack">
-      <h2>"Single changes that would clear it"</h2>
-      <Changes findings={findings} on.pick={on.pick(value)}/>
-    </div>
+  if findings.kept == kept {
+    <Changes findings={findings} on.pick={on.pick(value)}/>
+  } else if not findings.too_close.is_empty() {
+    <p class="muted">"Looking for suggestions…"</p>
   }
 }
 
@@ -145,35 +146,4 @@ view RivalRow(design: Design, rival: Rival) {
       <strong>"{@count}"</strong> if @count == 1 { " difference" } else { " differences" }
     </p>
   </li>
-}
-
-// If `picked` is given, each change is a toggle.
-pub view Changes(findings: Findings, picked: List<Design>? = none, on.pick: Design) {
-  live singles =
-    findings.suggestions.changes.filter(it => comparing.differences(it, findings.design) == 1)
-
-  if @singles.is_empty() {
-    <p class="muted">"No single change is enough. At least two features will have to change."</p>
-  }
-  for feature in Feature.all {
-    changes = @singles.filter(it => comparing.differs_in(it, findings.design, feature))
-    if changes.is_empty() { continue }
-    <div class="changes" role="group" aria-label="Changes of {feature.label.lower_ascii()}">
-      <h3>{feature.label}</h3>
-      <div>
-        for changed in changes.sorted_by(it => not it.has_contrast()) key changed {
-          <button
-            type="button"
-            class="plain"
-            aria-label={wording.change(findings.design, changed)}
-            aria-pressed={picked.map(all => all.has(changed))}
-            on.click={on.pick(changed)}
-          >
-            <Shield design={changed}/>
-            {wording.value_of(changed, feature)}
-          </button>
-        }
-      </div>
-    </div>
-  }
 }

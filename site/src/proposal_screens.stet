@@ -47,7 +47,7 @@ view ApplyScreen(edit arms: Text = "", edit keep: Text = "") at "/apply" in Shel
     />
     <div class="stack">
       <Verdict design={@design} findings={@findings}></Verdict>
-      <Report findings={@findings} on.pick={@arms = design_code.write(value)}/>
+      <Report kept={@kept} findings={@findings} on.pick={@arms = design_code.write(value)}/>
       <form class="card" on.submit={await file(form)}>
         <Field
           label="Arms for"
@@ -107,7 +107,7 @@ view ReviseScreen(id: Text, arms: Text = "") at "/applications/{id}/revise" in S
       }
       if @findings is some(findings) {
         <Verdict design={@design} findings={findings}></Verdict>
-        <Report findings={findings} on.pick={@draft.design.set(value)}/>
+        <Report kept={@kept} findings={findings} on.pick={@draft.design.set(value)}/>
       }
       <form
         class="card"

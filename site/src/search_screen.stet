@@ -48,7 +48,7 @@ view SearchScreen(edit arms: Text = "", edit keep: Text = "") at "/" in Shell {
           </a>
         }
       </Verdict>
-      <Report findings={@findings} on.pick={@arms = design_code.write(value)}/>
+      <Report kept={@kept} findings={@findings} on.pick={@arms = design_code.write(value)}/>
       <Nearest findings={@findings}/>
     </div>
   </div>

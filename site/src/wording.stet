@@ -42,17 +42,24 @@ pub fn features(named: [Feature], conjunction: Str = "and") -> Text {
   listed(named.map(feature => "the {feature.label.lower_ascii()}"), conjunction)
 }
 
+// Such as "Background, emblem and number".
+pub fn heading(named: [Feature]) -> Text {
+  words = listed(named.map(feature => Text(feature.label)), "and")
+  words[..1] + words[1..].lower_ascii()
+}
+
 fn listed(parts: [Text], conjunction: Str) -> Text {
   if parts.size < 2 { return parts.join("") }
   "{parts[..parts.size - 1].join(", ")} {conjunction} {parts[parts.size - 1]}"
 }
 
-// Such as "Change the emblem to rose".
+// Such as "Change the emblem to rose", or "Change the background to silver (poor contrast)".
 pub fn change(design: Design, changed: Design) -> Text {
-  parts = Feature.all
-    .filter(feature => comparing.differs_in(design, changed, feature))
+  parts = comparing.differing(design, changed)
+    .list()
     .map(feature => "the {feature.label} to {value_of(changed, feature)}".lower_ascii())
-  "Change {parts.join(" and ")}"
+  warning = if changed.has_contrast() { "" } else { " (poor contrast)" }
+  "Change {listed(parts, "and")}{warning}"
 }
 
 // Such as "Quarterly light and dark Azure, three mullets Or".

@@ -19,6 +19,9 @@ expect describe(eagle) == "One black eagle on silver, divided upright"
 expect blazon(lilies) == "Azure, three fleurs-de-lis Or"
 expect blazon(eagle) == "Per pale light and dark Argent, an eagle displayed Sable"
 
+expect change(lilies, Design { ..lilies, emblem_color: :red, emblem: :rose, count: 1 })
+  == "Change the emblem to rose, the emblem color to red and the number to one (poor contrast)"
+
 test "a divided shield is blazoned with both of its shades" {
   expect Pattern.all.map(pattern => Text(blazon(Design { ..lilies, pattern }).cut(',').0)) == [
     "Azure",
