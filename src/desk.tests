@@ -2,6 +2,7 @@
 // NOTES.md and shares no code with the server, and compares all that each person is shown.
 import calls { Edit, Seen }
 import server/scenarios { TestClient, kill, start }
+import ../share/comparing { Features }
 import ../share/design { Design }
 import ./account { joined, signed_in }
 import ./applications
@@ -14,7 +15,9 @@ import ./progress { Status }
 import ./records { Advice }
 import ./register { ExistingArms }
 import ./register_history
+import ./search
 import ./standard
+import ./suggesting { agree, model_search, Suggestions }
 
 // With only eight designs, any two are close at some standard.
 data Arms { has_keys: Bool, has_five: Bool, is_divided: Bool }
@@ -44,6 +47,7 @@ type Action =
   | file(Applicant, Arms)
   | revise(Pick, Arms)
   | reword(Pick)
+  | mark(Pick, Features)
   | withdraw(Pick)
   | approve(Pick)
   | send_back(Pick)
@@ -61,6 +65,7 @@ data Filed {
   applicant: Applicant,
   bearer: Text,
   arms: Arms,
+  kept: Features = Features {},
   outcome: Status?,
   history: List<Design>,
 }
@@ -108,6 +113,18 @@ fn Model.is_returnable(self, index: Int) -> Bool {
   not @close_entries(arms).is_empty() or @close_in_line(arms, 0, at).is_empty()
 }
 
+// What's suggested for an application's design and marks, by a search that covers `waiting` as well
+// as the register, less what's too close to `others`.
+fn Model.suggestions(self, index: Int, waiting: [Int], others: [Int]) -> Suggestions {
+  rivals = @register.map(it => it.arms.design()) + waiting.map(it => @filed[it].arms.design())
+  line = others.map(it => @filed[it].arms.design())
+  model_search(@filed[index].arms.design(), @filed[index].kept, rivals, @standard, line)
+}
+
+fn Model.in_file(self, index: Int) -> Suggestions {
+  @suggestions(index, [], @line.filter(it => it != index))
+}
+
 fn Model.move(edit self, index: Int, outcome: Status?) {
   @line.retain(it => it != index)
   if outcome is none { @line.push(index) }
@@ -132,6 +149,10 @@ fn Model.take_step(edit self, people: People, action: Action, step: Int) {
       @move(@filed.size - 1, none)
     }
     :revise(pick, arms) => @revise(people, pick % @filed.size, arms, "House {step}")
+    :mark(pick, kept) => {
+      index = pick % @filed.size
+      @revise(people, index, @filed[index].arms, @filed[index].bearer, marks: kept)
+    }
     :reword(pick) =>
       @revise(people, pick % @filed.size, @filed[pick % @filed.size].arms, "House {step}")
     :withdraw(pick) => {
@@ -153,8 +174,11 @@ fn Model.take_step(edit self, people: People, action: Action, step: Int) {
     :send_back(pick) => {
       (index, text) = (pick % @filed.size, "Advice {step}")
       is_returnable = @is_returnable(index)
-      expect goes_through(() => office.send_back(staff, @filed[index].id, text)) == is_returnable
-      if is_returnable { @move(index, :returned(Advice { text, changes: [] })) }
+      var changes = @in_file(index).changes
+      changes.truncate(3)
+      expect goes_through(() => office.send_back(staff, @filed[index].id, text, changes: changes))
+        == is_returnable
+      if is_returnable { @move(index, :returned(Advice { text, changes })) }
     }
     :enter(arms) => {
       number = @record(arms, false)
@@ -202,14 +226,23 @@ fn Model.take_step(edit self, people: People, action: Action, step: Int) {
 
 fn Model.is_open(self, index: Int) -> Bool { @filed[index].outcome is none | some(:returned(_)) }
 
-fn Model.revise(edit self, people: People, index: Int, arms: Arms, bearer: Text) {
+fn Model.revise(
+  edit self,
+  people: People,
+  index: Int,
+  arms: Arms,
+  bearer: Text,
+  marks: Features? = none,
+) {
   (applicant, is_open) = (people.applicants[Int(@filed[index].applicant)], @is_open(index))
-  proposal = proposal_for(arms.design(), bearer: bearer)
+  kept = marks else @filed[index].kept
+  proposal = proposal_for(arms.design(), bearer: bearer, kept: kept)
   expect goes_through(() => office.revise(applicant, @filed[index].id, proposal)) == is_open
   if not is_open { return }
   keeps_place = @line.has(index) and arms == @filed[index].arms
   @filed[index].arms = arms
   @filed[index].bearer = bearer
+  @filed[index].kept = kept
   if not keeps_place { @move(index, none) }
 }
 
@@ -232,7 +265,8 @@ fn Model.check_applicants(self, people: People) {
 
   for index, filed in @filed {
     own = people.applicants[Int(filed.applicant)].send(Server.applications.one(filed.id))
-    expect own.summary.proposal == proposal_for(filed.arms.design(), bearer: filed.bearer)
+    expect own.summary.proposal
+      == proposal_for(filed.arms.design(), bearer: filed.bearer, kept: filed.kept)
     expect own.summary.status
       == if @line.find(index) is some(at) { Status.waiting(at + 1) } else { filed.outcome }
     expect own.events.map(it => it.design) == filed.history
@@ -269,6 +303,20 @@ fn Model.check_office(self, staff: TestClient) {
   }
 }
 
+fn Model.check_suggestions(self, people: People) {
+  for index in @line {
+    Filed { id, applicant, arms, kept, .. } = @filed[index]
+    search = Server.search.look_up(arms.design(), kept: kept)
+    expect agree(
+      people.applicants[Int(applicant)].send(search).suggestions,
+      @suggestions(index, [], []),
+    )
+    expect agree(people.registrar.send(search).suggestions, @suggestions(index, @line, []))
+    found = people.registrar.send(Server.cases.file(id)).findings else panic("it's waiting")
+    expect agree(found.suggestions, @in_file(index))
+  }
+}
+
 fn Model.check_history(self, staff: TestClient) {
   expect changes_to(staff, none) == @changes.reversed()
   for number in 1..=@numbers_given {
@@ -302,6 +350,7 @@ test "the server agrees with a plain model of the office" (
       model.check_office(people.registrar)
     }
 
+    model.check_suggestions(people)
     model.check_history(people.registrar)
   })
 }
