@@ -1,5 +1,6 @@
 #!/usr/bin/env python3
 """Has a crowd fill the built server with the longest applications, and then does the office's work.
+With 5,000 entries added, it then times the searches.
 
 Only the built program shows the real memory and time at this size. To try another size, run
 `PROGRAM=tmp/main PORT=9000 test/crowd.py ACCOUNTS`. One address can only add 600 accounts at once.
@@ -22,6 +23,7 @@ from pathlib import Path
 ACCOUNTS = int(sys.argv[1]) if len(sys.argv) > 1 else 200
 TOTAL = ACCOUNTS * 100
 JOINING = Path(__file__).resolve().parent.parent / "share/joining.stet"
+ENTRIES = 5000
 PASSWORD = "a-password"
 LONGEST = "𝔸" * 2000
 
@@ -142,6 +144,48 @@ def do_the_offices_work(office, ids):
     assert office.call("standard/outlook")["waiting"] == TOTAL - 2
 
 
+def enter(office, number):
+    # These start from the far end of the designs, so that with the line's they take them all.
+    arms = dict(bearer=long_name(number), source="A roll", design=DESIGNS[-1 - number])
+    office.call("register/enter", arms=arms)
+
+
+def within_a_second(client, export, /, **arguments):
+    """Goes by the best of three tries, since other tests may be using the machine."""
+    for _ in range(3):
+        began = time.monotonic()
+        result = client.call(export, **arguments)
+        took = time.monotonic() - began
+        if took < 1:
+            print(f"  {export}: {took:.2f} s", flush=True)
+            return result
+    raise AssertionError(f"{export} took {took:.2f} s")
+
+
+def time_the_searches(office, applicant):
+    design = DESIGNS[-1]
+    marks = [{feature: feature in kept for feature in design} for kept in [[], ["emblem"]]]
+
+    # These two take the places of those that were decided.
+    proposals = [dict(bearer="Last", statement=LONGEST, design=design, kept=kept) for kept in marks]
+    ids = [applicant.call("applications/file", proposal=proposal) for proposal in proposals]
+    was = 2
+    for standard in range(1, 6):
+        was = office.call("standard/set", change=dict(was=was, now=standard))
+        for id, kept in zip(ids, marks):
+            print(f"At a standard of {standard}, keeping {[it for it in kept if kept[it]]}")
+            own = within_a_second(applicant, "search/look_up", design=design, kept=kept)
+            desk = within_a_second(office, "search/look_up", design=design, kept=kept)
+            file = within_a_second(office, "cases/file", id=id)["findings"]
+            assert own["too_close"] and (own["suggestions"]["changes"] or standard > 1)
+            if TOTAL + ENTRIES >= len(DESIGNS) and standard == 1:
+                # Only the design that was returned is free.
+                assert len(desk["suggestions"]["changes"]) == 1 or kept["emblem"]
+            elif TOTAL + ENTRIES >= len(DESIGNS):
+                assert desk["suggestions"] == dict(changes=[], dead_end="none_is_free")
+            assert all(it in own["suggestions"]["changes"] for it in file["suggestions"]["changes"])
+
+
 def main():
     if "anyone_may_join = false" in JOINING.read_text():
         return Path(os.environ["SKIP_FILE"]).write_text("This office has closed joining.")
@@ -152,6 +196,8 @@ def main():
         crowd = list(pool.map(lambda number: join(log, number), range(ACCOUNTS)))
         ids = [id for filed in pool.map(file_all, range(ACCOUNTS), crowd) for id in filed]
         do_the_offices_work(office, ids)
+        list(pool.map(lambda number: enter(office, number), range(ENTRIES)))
+        time_the_searches(office, join(log, ACCOUNTS))
 
 
 if __name__ == "__main__":
