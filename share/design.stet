@@ -48,4 +48,8 @@ pub data Design {
   count: EmblemCount,
 } where emblem_color != background, "An emblem can't be the color of its background."
 
-pub fn Design.has_contrast(self) -> Bool { @background.is_metal != @emblem_color.is_metal }
+pub fn Design.has_contrast(self) -> Bool {
+  claim result == ((@background is :gold | :silver) != (@emblem_color is :gold | :silver))
+
+  @background.is_metal != @emblem_color.is_metal
+}

@@ -99,7 +99,7 @@ fn open_in_line(db: State, id: Str) -> InLine {
   InLine { id, place, bearer: proposal.bearer, design: proposal.design, kept: proposal.kept }
 }
 
-spec fn saved_in_line(db: State, id: Str) -> InLine? {
+pub spec fn saved_in_line(db: State, id: Str) -> InLine? {
   proposal = (try db.application(id)).proposal
   InLine {
     id,

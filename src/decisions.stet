@@ -205,5 +205,6 @@ spec fn is_approvable(db: State, filing: Filing) -> Bool {
 // The applicant's own search suggests this change, and it could be approved even from the back of
 // the line.
 spec fn is_worth_offering(db: State, filing: Filing, changed: Design) -> Bool {
-  db.suggests_to_applicant(filing.proposal, changed) and db.is_clear_of_line(changed, filing.id)
+  db.suggests_to_applicant(filing.proposal.design, filing.proposal.kept, changed)
+    and db.is_clear_of_line(changed, filing.id)
 }

@@ -1,11 +1,12 @@
 // The rules about applications and the register, which `State.rules` applies to every change.
-// They're written apart from the mutations' own checks, so that one slip can't loosen both.
+// They're written apart from the mutations' own checks, so that one slip can't loosen both. The
+// exception is the applicant's search, which has claims of its own.
 import server/private_rows { Private }
 import ../share/comparing { differences }
 import ../share/design { Design }
-import ./records { Amendment, Application, Entry, full_history, most_applications, Proposal, Step }
+import ./records { Amendment, Application, Entry, full_history, most_applications, Step }
+import ./search
 import ./state { office, State }
-import ./suggesting { Suggestions }
 
 // Only `State.rules` may reach this, as main.stet claims.
 fn opened<T: Copy + Owned>(stored: Private<T>) -> T {
@@ -156,16 +157,10 @@ pub fn offered_changes_are_suggested(before: State, after: State) -> Bool {
   after.applications.all_changes(before.applications, (_, _, new_row) => {
     now = opened(new_row else return true)
     :returned(advice) = now.stage else return true
-    advice.changes.is_empty() or are_suggested(before, now.proposal, advice.changes)
+    if advice.changes.is_empty() { return true }
+    suggested = search.suggest_to_applicant(before, now.proposal.design, now.proposal.kept).changes
+    advice.changes.all(changed => suggested.has(changed))
   })
-}
-
-fn are_suggested(db: State, proposal: Proposal, changes: [Design]) -> Bool {
-  claim result == (every changed in changes { db.suggests_to_applicant(proposal, changed) })
-
-  recorded = db.register.all().map(row => row.value().design)
-  suggested = Suggestions(proposal.design, proposal.kept, recorded, db.standard).changes
-  changes.all(changed => suggested.has(changed))
 }
 
 pub fn offered_changes_differ(before: State, after: State) -> Bool {

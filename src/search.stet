@@ -3,7 +3,7 @@ part search_terms
 
 import server/backend { Staff, User }
 import server/store
-import ../share/comparing { Features, Standard }
+import ../share/comparing { Features, is_clear }
 import ../share/design { Design }
 import ./access
 import ./access { InLine }
@@ -29,7 +29,9 @@ export query look_up(
     if is_ahead(db, scope, id) { has_rival_for(db, waiting, id) }
   }
 
-  at_desk(design, kept, recorded_rivals(db.register) + waiting, db.standard, covers_line: true)
+  rivals = recorded_rivals(db.register) + waiting
+  suggestions = suggest_to_office(db, line, design, kept)
+  Findings(design, kept, rivals, db.standard, suggestions, covers_line: true)
 }
 
 export query in_register(
@@ -40,18 +42,8 @@ export query in_register(
 ) -> Findings {
   claim succeeds and is_search_of(db, design, kept, :register, result)
 
-  at_desk(design, kept, recorded_rivals(db.register), db.standard, covers_line: false)
-}
-
-fn at_desk(
-  design: Design,
-  kept: Features,
-  rivals: [Rival],
-  standard: Standard,
-  covers_line: Bool,
-) -> Findings {
-  suggestions = Suggestions(design, kept, rivals.map(rival => rival.design), standard)
-  Findings(design, kept, rivals, standard, suggestions, covers_line: covers_line)
+  suggestions = suggest_to_applicant(db, design, kept)
+  Findings(design, kept, recorded_rivals(db.register), db.standard, suggestions, covers_line: false)
 }
 
 // Returns none if the application isn't waiting.
@@ -93,17 +85,72 @@ pub fn findings_for(db: State, staff: Staff, id: Str) -> Findings? {
     if is_behind(db, scope, other) { has_rival_for(db, behind, other) }
   }
 
-  // A revision goes to the back, so those behind would be in its way too.
-  others = line.filter(it => it.id != id).map(it => it.design)
-  suggestions = Suggestions(design, kept, recorded_designs(db), db.standard, line: others)
+  suggestions = suggest_in_file(db, line, own)
   found = Findings(design, kept, ahead, db.standard, suggestions, covers_line: true, behind: behind)
   proof close_ones_are_kept(db, design, ahead, found.too_close)
   proof close_ones_are_kept(db, design, behind, found.held_up)
+  proof verdict_matches_the_rows(db, id, place, found)
+  found
+}
+
+pub fn suggest_to_applicant(db: State, design: Design, kept: Features) -> Suggestions {
+  claim suggests_rightly(db, :register, design, kept, result)
+  claim every changed: Design {
+    result.changes.has(changed) == db.suggests_to_applicant(design, kept, changed)
+  }
+
+  recorded = recorded_designs(db)
+  found = Suggestions(design, kept, recorded, db.standard)
+  proof lists_stand_for_rows(db, :register, design, kept, recorded, [], found)
+  found
+}
+
+fn suggest_to_office(db: State, line: [InLine], design: Design, kept: Features) -> Suggestions {
+  proved require is_whole_line(db, line)
+  claim suggests_rightly(db, :whole_line, design, kept, result)
+
+  taken = recorded_designs(db) + waiting_designs(db, line, none)
+  found = Suggestions(design, kept, taken, db.standard)
+  proof lists_stand_for_rows(db, :whole_line, design, kept, taken, [], found)
+  found
+}
+
+// A revision goes to the back, so those behind would be in its way too.
+fn suggest_in_file(db: State, line: [InLine], own: InLine) -> Suggestions {
+  proved require is_whole_line(db, line)
+  spec scope = Scope.application(own.id, own.place)
+  claim suggests_rightly(db, scope, own.design, own.kept, result)
+
+  (recorded, others) = (recorded_designs(db), waiting_designs(db, line, own.id))
+  found = Suggestions(own.design, own.kept, recorded, db.standard, line: others)
+  proof lists_stand_for_rows(db, scope, own.design, own.kept, recorded, others, found)
   found
 }
 
 pub fn recorded_designs(db: State) -> List<Design> {
-  db.register.all().map(row => row.value().design)
+  claim every design: Design {
+    is_clear(design, result, db.standard) == db.is_clear_of_register(design)
+  }
+
+  designs = db.register.all().map(row => row.value().design)
+  prove every number: Int {
+    if db.register.row(number) is some(entry) { designs.has(entry.design) }
+  }
+
+  prove every design in designs {
+    any number: Int { db.register.row(number)?.design == design }
+  }
+
+  designs
+}
+
+fn waiting_designs(db: State, line: [InLine], apart_from: Str?) -> List<Design> {
+  proved require is_whole_line(db, line)
+  claim every design: Design {
+    is_clear(design, result, db.standard) == db.is_clear_of_line(design, apart_from)
+  }
+
+  line.filter(it => apart_from != it.id).map(it => it.design)
 }
 
 fn recorded_rivals(register: store.Table<Int, Entry>) -> List<Rival> {

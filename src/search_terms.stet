@@ -38,7 +38,7 @@ spec fn is_search_of(
     and misses_no_arms(db, found)
     and misses_no_application(db, scope, found)
     and lists_only_clashes(db, scope, found)
-    and suggests_rightly(db, scope, found)
+    and suggests_rightly(db, scope, design, kept, found.suggestions)
 }
 
 spec fn misses_no_arms(db: State, found: Findings) -> Bool {
@@ -80,15 +80,36 @@ spec fn lists_only_clashes(db: State, scope: Scope, found: Findings) -> Bool {
 
 // A desk suggests what's best among the designs that clear all that it covers. A file suggests what
 // its applicant's desk would, less what's too close to another in line.
-spec fn suggests_rightly(db: State, scope: Scope, found: Findings) -> Bool {
+spec fn suggests_rightly(
+  db: State,
+  scope: Scope,
+  design: Design,
+  kept: Features,
+  found: Suggestions,
+) -> Bool {
+  opaque
   suggesting.are_right(
-    found.design,
-    found.kept,
-    it => db.is_clear_of_register(it)
-      and (if scope is :whole_line { db.is_clear_of_line(it, none) }),
-    it => if scope is :application(id, _) { db.is_clear_of_line(it, id) } else { true },
-    found.suggestions,
+    design,
+    kept,
+    it => is_free(db, scope, it),
+    it => is_spared(db, scope, it),
+    found,
   )
+}
+
+spec fn is_free(db: State, scope: Scope, design: Design) -> Bool {
+  db.is_clear_of_register(design)
+    and (if scope is :whole_line { db.is_clear_of_line(design, none) })
+}
+
+spec fn is_spared(db: State, scope: Scope, design: Design) -> Bool {
+  if scope is :application(id, _) { db.is_clear_of_line(design, id) }
+}
+
+spec fn is_whole_line(db: State, line: [InLine]) -> Bool {
+  (every id: Text {
+    if access.saved_in_line(db, id) is some(waiting) { line.has(waiting) }
+  }) and (every waiting in line { access.saved_in_line(db, waiting.id) == waiting })
 }
 
 // Whether there's an entry or an application with this rival's name and design.
@@ -127,4 +148,41 @@ proof fn close_ones_are_kept(db: State, design: Design, given: [Rival], listed: 
       has_rival_for(db, listed, id)
     }
   }
+}
+
+proof fn lists_stand_for_rows(
+  db: State,
+  scope: Scope,
+  design: Design,
+  kept: Features,
+  rivals: [Design],
+  line: [Design],
+  found: Suggestions,
+) {
+  require every it: Design { is_clear(it, rivals, db.standard) == is_free(db, scope, it) }
+  require every it: Design { is_clear(it, line, db.standard) == is_spared(db, scope, it) }
+  require suggesting.are_right(
+    design,
+    kept,
+    it => is_clear(it, rivals, db.standard),
+    it => is_clear(it, line, db.standard),
+    found,
+  )
+
+  claim suggests_rightly(db, scope, design, kept, found)
+}
+
+proof fn verdict_matches_the_rows(db: State, id: Str, place: Int, found: Findings) {
+  require db.application(id)?.proposal.design == found.design and db.place_of(id) == place
+  require misses_no_arms(db, found)
+  require misses_no_application(db, :application(id, place), found)
+  require lists_only_clashes(db, :application(id, place), found)
+
+  claim found.too_close.is_empty()
+    == (db.is_clear_of_register(found.design) and db.has_priority(id))
+  claim found.must_wait() == (db.is_clear_of_register(found.design) and not db.has_priority(id))
+
+  prove db.is_clear_of_register(found.design)
+    == (every rival in found.too_close { rival.standing is :waiting(_, _) })
+  prove db.has_priority(id) == (every rival in found.too_close { rival.standing is :recorded(_) })
 }

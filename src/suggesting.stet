@@ -28,6 +28,23 @@ pub fn Suggestions.new(
     result,
   )
 
+  // Nobody is sent to arms that are taken, or that give up what they came for.
+  claim every changed in result.changes {
+    is_clear(changed, rivals, standard)
+      and is_clear(changed, line, standard)
+      and keeps(kept, design, changed)
+  }
+
+  // Nobody changes more than they need to, or is told to give up while a design would do.
+  claim every other: Design {
+    if is_clear(other, rivals, standard) and keeps(kept, design, other) {
+      result.dead_end is none | some(:line_takes_all) and every changed in result.changes {
+        differences(changed, design) <= differences(other, design)
+          or (changed.has_contrast() and not other.has_contrast())
+      }
+    }
+  }
+
   if is_clear(design, rivals, standard) { return Suggestions {} }
   taken = Taken(rivals, standard)
   found = suggest(design, kept, it => taken.is_clear(it))

@@ -3,9 +3,8 @@
 part of state
 
 import server/private_rows
-import ../share/comparing { differences }
+import ../share/comparing { differences, Features }
 import ../share/design { Design }
-import ./records { Proposal }
 import ./suggesting
 
 // Lets a claim look at anyone's application.
@@ -36,9 +35,14 @@ pub spec fn State.is_clear_of_line(self, design: Design, apart_from: Str?) -> Bo
   }
 }
 
-// Whether an applicant's own search for their proposal, with its marks, suggests a design.
-pub spec fn State.suggests_to_applicant(self, proposal: Proposal, changed: Design) -> Bool {
-  suggesting.is_suggested(proposal.design, proposal.kept, it => @is_clear_of_register(it), changed)
+// Whether an applicant's own search for a design, with these marks, suggests a change.
+pub spec fn State.suggests_to_applicant(
+  self,
+  design: Design,
+  kept: Features,
+  changed: Design,
+) -> Bool {
+  suggesting.is_suggested(design, kept, it => @is_clear_of_register(it), changed)
 }
 
 // Whether an application is waiting, and differs enough from every one that's waiting ahead of it.
