@@ -1,7 +1,7 @@
 # Notes
 
 ## Open questions
-None.
+- **Should advice carry fewer changes when the applicant's own search has only a few?** Marks let an applicant narrow their search to three suggestions or fewer. If the advice then leaves one out, they may guess that it's close to a pending design, even one behind theirs. They can't be sure, since a researcher needn't attach any. We attach up to three, as the ticket says. The alternative is to attach none unless the file has more than three.
 
 ## Rules that must always hold
 A design has five features: its background, its dividing pattern, its emblem, the emblem's color and the number of emblems. Two designs are *too close* when fewer features differ than the office requires. A person may mark any features to keep. A design *will do* if it's clear of all that a search covers, and leaves every kept feature as it is.
