@@ -1,7 +1,7 @@
 # Notes
 
 ## Open questions
-- **Should advice carry fewer changes when the applicant's own search has only a few?** Marks let an applicant narrow their search to three suggestions or fewer. If the advice then leaves one out, they may guess that it's close to a pending design, even one behind theirs. They can't be sure, since a researcher needn't attach any. We attach up to three, as the ticket says. The alternative is to attach none unless the file has more than three.
+- **Should a waiting application make an offered design count as taken?** The ticket says to judge "as things stand". But offered designs were clear of the line when they were sent, so a label or a refusal that went by the line would tell the applicant of a design that has been filed since, against rule 4. We go by the register alone, and the screen says so. So a design that's called free can be sent, and then have to wait behind one that clashes with it. The alternative needs an exception to rule 4.
 
 ## Rules that must always hold
 A design has five features: its background, its dividing pattern, its emblem, the emblem's color and the number of emblems. Two designs are *too close* when fewer features differ than the office requires. A person may mark any features to keep. A design *will do* if it's clear of all that a search covers, and leaves every kept feature as it is.
@@ -24,6 +24,8 @@ A design has five features: its background, its dividing pattern, its emblem, th
 16. Nobody enters the office while they have an application that's waiting or returned, even if they file as the role is given.
 17. Each time that existing arms are entered, corrected or removed, one true line is added to the register's history, with who, when, the entry's number, and the name, source and design before and after. Nothing else adds one. Only the office reads it, and nobody changes or removes a line.
 18. Advice only carries designs that the applicant's own search suggests, with their marks, and that clear the whole line.
+19. An offered design is called taken just when it's too close to arms in the register, at today's standard. Neither that nor a refusal to send it depends on anyone else's application.
+20. An offered design's button sends just that design, and only while it's free and the application's present advice offers it. That's a revision like any other, which leaves the name, statement and marks as they are.
 
 | | Applicant | Researcher | Registrar |
 |-|-|-|-|
@@ -40,7 +42,7 @@ A design has five features: its background, its dividing pattern, its emblem, th
 - Anyone may join. With 20,000 of the longest applications waiting, each of the office's screens still opens, and its decisions go through.
 - A search or a file answers within a second with 5,000 entries and 20,000 waiting, at any standard.
 - An emblem can't be the color of its background. A color on a color, or a metal on a metal, gets a warning and is allowed.
-- A dividing pattern is drawn in two shades of the background, so a shield shows nothing but its five features. Its blazon says so, as in "Per fess light and dark Azure".
+- A dividing pattern is drawn in two shades of the background, so a shield shows nothing but its five features. Its blazon says so, as in "Per fess light and dark Azure". Black is drawn with its dark shade first, so it's "dark and light Sable".
 - An applicant's own search covers the register alone, and says so. Researchers search the line as well.
 - When something is too close, a search suggests every single change that will do. If none of those has good contrast, it adds all the nearest designs that will do and have it. If it still has nothing, it gives the nearest with poor contrast.
 - If no design will do, the search names each mark that would let one do if it alone were lifted, or says that lifting one isn't enough. If no design is free even with nothing kept, it says that instead.
@@ -58,7 +60,9 @@ A design has five features: its background, its dividing pattern, its emblem, th
 - An entry that was saved before the register had a history has no lines until it next changes. A removed entry's lines are only on the history's own screen. A printed entry leaves its history off.
 - Disabling an applicant leaves their applications in line, until a researcher decides them.
 - An applicant is told how many applications are ahead of theirs, and nothing else about them.
-- Someone who was in the office with an open application before rule 16 keeps their role, and can be promoted to registrar or moved back. They can withdraw it, but can't revise it.
+- Someone who was in the office with an open application before rule 16 keeps their role, and can be promoted to registrar or moved back. They can withdraw it, but can't revise it or send an offered design.
 - An applicant is emailed a link when their application is approved or returned. The mail says nothing more.
-- A researcher can attach up to three of the file's suggestions to their advice, each once. None is reserved for the applicant. They may do so while an earlier application is in the way too, and the form warns that this can hint at its design.
+- A researcher can attach up to three of the file's suggestions to their advice, each once, however few there are to choose from. None is reserved for the applicant. They may do so while an earlier application is in the way too, and the form warns that this can hint at its design.
+- A returned application labels each offered design as still free or taken. A taken one stays in view, has no button, and names the arms that it's too close to, closest first and three at first. If all are taken, the screen says so and points to Revise. Any of them can be opened in the revising form, and sent from there.
+- If a design is taken by the time that its button is pressed, nothing is sent. The applicant is told which arms are closest, and the labels are brought up to date.
 - The advice that's drafted for a researcher speaks only of the register, so it's empty if nothing there is too close.
