@@ -71,8 +71,14 @@ pub fn blazon(design: Design) -> Text {
     "{number_word(design.count).lower_ascii()} {several}"
   }
 
-  shades = if design.pattern is :plain { "" } else { "light and dark " }
-  "{division(design.pattern)}{shades}{tincture(design.background)}, {charges} {tincture(design.emblem_color)}"
+  "{division(design.pattern)}{shades(design.pattern, design.background)}{tincture(design.background)}, {charges} {tincture(design.emblem_color)}"
+}
+
+// In the order that they're drawn. Only black has a second shade that's lighter than its first.
+table shades(pattern: Pattern, background: Color) -> Str {
+  :plain | _      => ""
+  _      | :black => "dark and light "
+  _      | _      => "light and dark "
 }
 
 table number_word(count: EmblemCount) -> Str {

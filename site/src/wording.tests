@@ -34,6 +34,14 @@ test "a divided shield is blazoned with both of its shades" {
   ]
 }
 
+test "a divided black shield is blazoned with its dark shade first" {
+  stars = Design { ..lilies, emblem: :star, background: :black, pattern: :across }
+  expect blazon(stars) == "Per fess dark and light Sable, three mullets Or"
+  expect blazon(Design { ..stars, pattern: :plain }) == "Sable, three mullets Or"
+  expect blazon(Design { ..stars, background: :blue })
+    == "Per fess light and dark Azure, three mullets Or"
+}
+
 test "designs that differ in any one feature are worded differently" {
   var designs = List<Design>()
   for pattern in Pattern.all {
