@@ -105,8 +105,6 @@ td.wrap { overflow-wrap: anywhere }
 .gallery > a:hover { border-color: var(--primary-text) }
 .granted { align-items: start; justify-items: start; border-color: transparent; background: var(--success-soft) }
 .advice { border-color: transparent; background: var(--warning-soft) }
-.offers { grid-template-columns: repeat(auto-fill, minmax(11rem, 1fr)) }
-.offers > a { --shield-width: 5.5rem }
 .note { padding: 0.6rem 0.85rem; border-radius: var(--radius); background: var(--secondary) }
 .note p { margin: 0 }
 .offered { --shield-width: 2rem; display: grid; gap: 0.5rem; padding: 0; list-style: none }

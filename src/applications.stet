@@ -1,17 +1,23 @@
-// What applicants do. Nothing here reads anyone else's design, so no reply or refusal can give one
-// away.
+// What applicants do. Nothing here reads anyone else's application, so no reply or refusal can give
+// one away.
 import calls { Edit, Seen }
 import server/backend { Tx, User }
+import ../share/design { Design }
 import ./access
 import ./access { Case }
+import ./findings { Rival }
 import ./line
 import ./progress
 import ./progress { Event, Summary }
 import ./records { Application, full_history, most_applications, Proposal, Stage }
 import ./roles { Role }
+import ./search
 import ./state { State }
 
 pub data OwnApplication { summary: Summary, events: List<Event> }
+
+// A design that came with advice. It's still free if nothing is too close.
+pub data Offer { key design: Design, too_close: List<Rival> }
 
 // What an applicant saw when they chose to revise or withdraw. Each move sets `since`, so that
 // stands for the stage. These leave out their position, which changes harmlessly.
@@ -33,6 +39,18 @@ export query one(user: User, db: State, id: Text) -> OwnApplication {
     summary: progress.summary(db, access.own_case(db, user, id)),
     events: progress.events(db, access.own_history(db, user, id)),
   }
+}
+
+// These go by the register alone. Each was clear of the line when it was offered, so to call one
+// taken on that account would tell what has been applied for since.
+export query offers(user: User, db: State, id: Text) -> List<Offer> {
+  offered_designs(access.own_case(db, user, id).application.stage).map(design => {
+    Offer { design, too_close: search.too_close_in_register(db, design) }
+  })
+}
+
+fn offered_designs(stage: Stage) -> List<Design> {
+  if stage is :returned(advice) { advice.changes } else { [] }
 }
 
 // Returns the new application's id.

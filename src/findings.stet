@@ -76,7 +76,7 @@ pub fn Findings.must_wait(self) -> Bool {
   not @too_close.is_empty() and @too_close.all(rival => rival.standing is :waiting(_, _))
 }
 
-fn closest_first(design: Design, rivals: [Rival], standard: Standard) -> List<Rival> {
+pub fn closest_first(design: Design, rivals: [Rival], standard: Standard) -> List<Rival> {
   rivals
     .filter(rival => comparing.is_too_close(design, rival.design, standard))
     .sorted_by(rival => comparing.differences(design, rival.design))

@@ -47,6 +47,27 @@ test "an applicant can't tell what another has applied for, even if it clashes w
   })
 }
 
+test "an applicant can't tell whether another has applied for a design that they were offered" {
+  set_time_limit(5m)
+  two_worlds.run(play, worlds => {
+    (rita, ann, bo) = (researcher("rita"), joined("ann"), joined("bo"))
+    _ = office.record(rita, "Vere", Design { ..stars, count: 5 })
+    (id, roses) = (apply(bo, stars), Design { ..stars, emblem: :rose })
+    office.send_back(rita, id, "Try roses.", changes: [roses])
+    _ = worlds.secretly_either(
+      owner: ann,
+      outsiders: [bo, anonymous()],
+      () => ann.post_call(Server.applications.file(proposal_for(roses))),
+      () => ann.post_call(Server.applications.file(proposal_for(tower))),
+    )
+
+    expect bo.send(Server.applications.offers(id)).map(it => it.too_close.size) == [0]
+    try_to_decide(bo, id)
+    office.revise(bo, id, proposal_for(tower))
+    office.withdraw(bo, id)
+  })
+}
+
 // The ways in which a design can leave the line without being approved.
 type Fate = returned | withdrawn | replaced | replaced_and_approved
 
@@ -180,6 +201,7 @@ fn feel_around(applicant: TestClient) -> Text {
 fn try_to_reach(outsider: TestClient, owner: TestClient, id: Str, guess: Proposal) {
   since = owner.send(Server.applications.one(id)).summary.since
   expect outsider.send(Server.applications.one(id)) fails e and e.kind is :not_found
+  expect outsider.send(Server.applications.offers(id)) fails e and e.kind is :not_found
   revision = Server.applications.revise(
     calls.Seen.of(applications.Revision { id, since }),
     calls.Edit.of(guess, proposal_for(tower)),

@@ -7,6 +7,7 @@ import ../share/comparing { Features, is_clear }
 import ../share/design { Design }
 import ./access
 import ./access { InLine }
+import ./findings
 import ./findings { Findings, Rival }
 import ./records { Entry }
 import ./roles { Role }
@@ -44,6 +45,11 @@ export query in_register(
 
   suggestions = suggest_to_applicant(db, design, kept)
   Findings(design, kept, recorded_rivals(db.register), db.standard, suggestions, covers_line: false)
+}
+
+// The recorded arms that a design is too close to, closest first.
+pub fn too_close_in_register(db: State, design: Design) -> List<Rival> {
+  findings.closest_first(design, recorded_rivals(db.register), db.standard)
 }
 
 // Returns none if the application isn't waiting.

@@ -8,9 +8,9 @@ import ../../src/applications { Withdrawal }
 import ../../src/progress { Summary }
 import ../../src/records { Advice }
 import ../../src/search
-import ./design_code
 import ./findings_views { TooClose, Verdict }
 import ./layout { Shell }
+import ./offer_views { Offers }
 import ./progress_views { Dossier, Granted, History, StatusBadge }
 import ./shield { Shield }
 import ./wording
@@ -42,6 +42,7 @@ view ApplicationsScreen() at "/applications" in Shell {
 
 view ApplicationScreen(id: Text) at "/applications/{id}" in Shell {
   live own = await Server.applications.one(id)
+  live offers = await Server.applications.offers(id)
   live me = await Server.account.me()
   live summary = @own.summary
 
@@ -61,7 +62,11 @@ view ApplicationScreen(id: Text) at "/applications/{id}" in Shell {
   <Dossier proposal={@summary.proposal}>
     match @summary.status {
       :waiting(position) => <Waiting summary={@summary} ahead={position - 1}/>
-      :returned(advice) => <Returned summary={@summary} advice={advice}/>
+      :returned(advice) => <Returned summary={@summary} advice={advice}>
+        if not @offers.is_empty() {
+          <Offers summary={@summary} offers={@offers} may_revise={not @me.is_in_office}/>
+        }
+      </Returned>
       :approved(entry) => <Granted entry={entry} since={@summary.since}/>
       :withdrawn => <p class="alert">
         "You withdrew this application on {locale.moment_date(@summary.since, :long)}."
@@ -89,32 +94,13 @@ view Waiting(summary: Summary, ahead: Int) {
   <RegisterCheck summary={summary}/>
 }
 
-view Returned(summary: Summary, advice: Advice) {
+view Returned(summary: Summary, advice: Advice, children: view()) {
   <div class="card stack advice">
     <h2>"The office's advice"</h2>
     <p class="prose">{advice.text}</p>
     <small>"This application is out of the line until you revise it and send it again."</small>
   </div>
-  if not advice.changes.is_empty() {
-    <hgroup>
-      <h2>"Suggested changes"</h2>
-      <p>
-        "Each was clear of the register and of every waiting application on {locale.moment_date(summary.since, :long)}. None is reserved for you."
-      </p>
-    </hgroup>
-    <div class="gallery offers">
-      for changed in advice.changes key changed {
-        <a
-          class="card"
-          href="/applications/{summary.id}/revise?arms={design_code.write(changed)}"
-          aria-label={wording.change(summary.proposal.design, changed)}
-        >
-          <Shield design={changed}/>
-          {wording.change(summary.proposal.design, changed)}
-        </a>
-      }
-    </div>
-  }
+  children()
   <RegisterCheck summary={summary} is_quiet_if_clear={true}/>
 }
 
