@@ -11,6 +11,7 @@ import ./records { Advice }
 import ./roles { Role }
 import ./decisions
 import ./applications
+import ./cases
 
 // This fails if a user can see or change what's another's, or use what's only for the office. It
 // finds each export by itself, and lists only those that are meant to be shared.
@@ -43,7 +44,9 @@ test "only staff can tell what a member's email address is" with scenarios {
     office.revise(bo, id, office.proposal_for(stars))
     (filing, review) = (office.filing(admin, id), office.review(admin, id))
     (withdrawal, advice) = (office.to_withdraw(bo, id), Advice { text: "No.", changes: [] })
+    revision = office.to_revise(bo, id)
     for outsider in [bo, anonymous()] {
+      _ = outsider.post_call(Server.applications.send_offer(revision, tower))
       _ = outsider.post_call(Server.decisions.approve(filing))
       _ = outsider.post_call(Server.decisions.return_with_advice(review, advice))
       _ = outsider.post_call(Server.applications.withdraw(withdrawal))
@@ -73,6 +76,12 @@ fn set_up_users(name: Str) -> Customer {
   office.revise(user, apply(user, stars), office.proposal_for(tower, bearer: "The {name} family"))
   office.withdraw(user, apply(user, stars))
   office.send_back(clerk, apply(user, stars), "Think again, {name}.")
+
+  advised = apply(user, stars)
+  found = clerk.send(Server.cases.file(advised)).findings else panic("it's waiting")
+  offered = found.suggestions.changes[0]
+  office.send_back(clerk, advised, "Try this, {name}.", changes: [offered])
+  office.send_offer(user, advised, offered)
 
   // Each user is granted arms, which have to be clear of the other's.
   granted = Design { ..stars, background: :green, pattern: :across }

@@ -112,23 +112,47 @@ export mutation revise(
   var case = access.own_case(db, user, seen.value.id)
   check_is_open(case.application.stage)
   proposal = change.over(case.application.proposal)
-  seen.check_unchanged(
-    Revision { id: case.id, since: case.application.since },
-    message: "This application has moved since you saw it. Look it over again.",
-  )
+  check_has_not_moved(seen, case)
   keeps_place =
     case.application.stage is :waiting(_) and proposal.design == case.application.proposal.design
   case.application.proposal = proposal
-  if keeps_place {
-    line.save(edit db, case)
-  } else if db.history.count_under(case.id) >= full_history {
-    fail calls.invalid("This application has been revised too often. File a new one instead.")
-  } else {
-    stage = line.take_last_place(edit db)
-    line.move(edit db, edit tx, case, stage)
+  if keeps_place { line.save(edit db, case) } else { send_again(edit db, edit tx, case) }
+  proposal
+}
+
+// Revises a returned application to one of the designs that came with its advice.
+export mutation send_offer(
+  user: User,
+  edit db: State,
+  edit tx: Tx,
+  seen: Seen<Revision>,
+  design: Design,
+) {
+  access.check_may_apply(tx)
+  var case = access.own_case(db, user, seen.value.id)
+  check_is_open(case.application.stage)
+  check_has_not_moved(seen, case)
+  if not offered_designs(case.application.stage).has(design) {
+    fail calls.invalid("The office's advice doesn't offer that design.")
   }
 
-  proposal
+  if search.too_close_in_register(db, design).first() is some(closest) {
+    fail calls.invalid(
+      "That design has been taken, so nothing was sent. It's too close to the arms of {closest.bearer}."
+    )
+  }
+
+  case.application.proposal.design = design
+  send_again(edit db, edit tx, case)
+}
+
+fn send_again(edit db: State, edit tx: Tx, take case: Case) {
+  if db.history.count_under(case.id) >= full_history {
+    fail calls.invalid("This application has been revised too often. File a new one instead.")
+  }
+
+  stage = line.take_last_place(edit db)
+  line.move(edit db, edit tx, case, stage)
 }
 
 export mutation withdraw(user: User, edit db: State, edit tx: Tx, seen: Seen<Withdrawal>) {
@@ -147,6 +171,13 @@ export mutation withdraw(user: User, edit db: State, edit tx: Tx, seen: Seen<Wit
   Application { proposal, since, .. } = case.application
   seen.check_unchanged(Withdrawal { id: case.id, proposal, since })
   line.move(edit db, edit tx, case, :withdrawn)
+}
+
+fn check_has_not_moved(seen: Seen<Revision>, case: Case) {
+  seen.check_unchanged(
+    Revision { id: case.id, since: case.application.since },
+    message: "This application has moved since you saw it. Look it over again.",
+  )
 }
 
 fn check_is_open(stage: Stage) {

@@ -76,6 +76,10 @@ pub fn revise(applicant: TestClient, id: Str, proposal: Proposal) {
   _ = applicant.send(Server.applications.revise(to_revise(applicant, id), Edit.of(was, proposal)))
 }
 
+pub fn send_offer(applicant: TestClient, id: Str, design: Design) {
+  applicant.send(Server.applications.send_offer(to_revise(applicant, id), design))
+}
+
 pub fn withdraw(applicant: TestClient, id: Str) {
   applicant.send(Server.applications.withdraw(to_withdraw(applicant, id)))
 }

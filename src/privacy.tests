@@ -62,6 +62,7 @@ test "an applicant can't tell whether another has applied for a design that they
     )
 
     expect bo.send(Server.applications.offers(id)).map(it => it.too_close.size) == [0]
+    office.send_offer(bo, id, roses)
     try_to_decide(bo, id)
     office.revise(bo, id, proposal_for(tower))
     office.withdraw(bo, id)
@@ -175,6 +176,10 @@ test "an applicant can't tell that the office has made a note on their applicati
       () => rita.post_call(Server.notes.add(id, "A doubtful claim.")),
     )
     try_to_decide(ann, id)
+    roses = Design { ..stars, emblem: :rose }
+    _ = office.record(rita, "Vere", Design { ..stars, count: 5 })
+    office.send_back(rita, id, "Try roses.", changes: [roses])
+    office.send_offer(ann, id, roses)
     office.revise(ann, id, proposal_for(tower))
     office.withdraw(ann, id)
   })
@@ -207,6 +212,11 @@ fn try_to_reach(outsider: TestClient, owner: TestClient, id: Str, guess: Proposa
     calls.Edit.of(guess, proposal_for(tower)),
   )
   expect outsider.send(revision) fails e and e.kind is :not_found
+  offer = Server.applications.send_offer(
+    calls.Seen.of(applications.Revision { id, since }),
+    Design { ..stars, emblem: :rose },
+  )
+  expect outsider.send(offer) fails e and e.kind is :not_found
   withdrawal = Server.applications.withdraw(calls.Seen.of(applications.Withdrawal {
     id,
     proposal: guess,

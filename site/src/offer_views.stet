@@ -1,6 +1,7 @@
 // The designs that came with an application's advice, and whether each is still free.
+import calls
 import locale
-import ../../src/applications { Offer }
+import ../../src/applications { Offer, Revision }
 import ../../src/findings { Rival }
 import ../../src/progress { Summary }
 import ./design_code
@@ -8,11 +9,14 @@ import ./shield { Shield }
 import ./wording
 
 pub view Offers(summary: Summary, offers: [Offer], may_revise: Bool) {
+  live decision = calls.deciding_on(Revision { id: summary.id, since: summary.since })
+
   <hgroup>
     <h2>"Suggested changes"</h2>
     <p>
       "Each was clear of the register and of every waiting application on {locale.moment_date(summary.since, :long)}. None is reserved for you. "
-      "The labels go by today's register alone, since other applications are confidential."
+      "The labels go by today's register alone, since other applications are confidential. "
+      "Choose a shield to open it in the revising form."
     </p>
   </hgroup>
   if offers.all(offer => not offer.too_close.is_empty()) {
@@ -39,6 +43,15 @@ pub view Offers(summary: Summary, offers: [Offer], may_revise: Bool) {
         </a>
         if offer.too_close.is_empty() {
           <span class="badge success">"Still free"</span>
+          if may_revise {
+            <button
+              class="send"
+              aria-label="Send this design: {wording.describe(offer.design)}"
+              on.click={await Server.applications.send_offer(@decision.seen, offer.design)}
+            >
+              "Send this design"
+            </button>
+          }
         } else {
           <span class="badge danger">"Taken"</span>
           <TakenBy rivals={offer.too_close}/>
