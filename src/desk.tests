@@ -31,10 +31,27 @@ fn Arms.design(self) -> Design {
   }
 }
 
-fn Arms.distance(self, other: Arms) -> Int {
-  [@has_keys != other.has_keys, @has_five != other.has_five, @is_divided != other.is_divided].count(
-    differs => differs
-  )
+fn Arms.distance(self, other: Arms) -> Int { distance(@design(), other.design()) }
+
+fn arms_with(design: Design) -> Arms? {
+  arms = Arms {
+    has_keys: design.emblem == :key,
+    has_five: design.count == 5,
+    is_divided: design.pattern == :across,
+  }
+
+  if arms.design() == design { arms } else { none }
+}
+
+// An offered design needn't be one of the eight.
+fn distance(a: Design, b: Design) -> Int {
+  [
+    a.background == b.background,
+    a.pattern == b.pattern,
+    a.emblem == b.emblem,
+    a.emblem_color == b.emblem_color,
+    a.count == b.count,
+  ].count(is_same => not is_same)
 }
 
 type Applicant = ann | bo
@@ -48,6 +65,7 @@ type Action =
   | revise(Pick, Arms)
   | reword(Pick)
   | mark(Pick, Features)
+  | send_offer(Pick, Arms)
   | withdraw(Pick)
   | approve(Pick)
   | send_back(Pick)
@@ -86,8 +104,16 @@ data Model {
 
 data People { registrar: TestClient, applicants: List<TestClient> }
 
-fn Model.close_entries(self, arms: Arms) -> List<Standing> {
-  @register.filter(it => it.arms.distance(arms) < @standard).map(it => Standing.recorded(it.number))
+fn Model.close_entries(self, arms: Arms) -> List<Standing> { @entries_near(arms.design()) }
+
+fn Model.entries_near(self, design: Design) -> List<Standing> {
+  @register
+    .filter(it => distance(it.arms.design(), design) < @standard)
+    .map(it => Standing.recorded(it.number))
+}
+
+fn Model.offered(self, index: Int) -> List<Design> {
+  if @filed[index].outcome is some(:returned(advice)) { advice.changes } else { [] }
 }
 
 // Looks at the part of the line that's in `from..to`.
@@ -155,6 +181,16 @@ fn Model.take_step(edit self, people: People, action: Action, step: Int) {
     }
     :reword(pick) =>
       @revise(people, pick % @filed.size, @filed[pick % @filed.size].arms, "House {step}")
+    :send_offer(pick, arms) => {
+      index = pick % @filed.size
+      (applicant, id) = (people.applicants[Int(@filed[index].applicant)], @filed[index].id)
+      is_sendable = @offered(index).has(arms.design()) and @close_entries(arms).is_empty()
+      expect goes_through(() => office.send_offer(applicant, id, arms.design())) == is_sendable
+      if is_sendable {
+        @filed[index].arms = arms
+        @move(index, none)
+      }
+    }
     :withdraw(pick) => {
       index = pick % @filed.size
       (filed, is_open) = (@filed[index], @is_open(index))
@@ -174,7 +210,9 @@ fn Model.take_step(edit self, people: People, action: Action, step: Int) {
     :send_back(pick) => {
       (index, text) = (pick % @filed.size, "Advice {step}")
       is_returnable = @is_returnable(index)
-      var changes = @in_file(index).changes
+
+      // Any of the eight come first, so that a later step can send one.
+      var changes = @in_file(index).changes.sorted_by(it => arms_with(it) is none)
       changes.truncate(3)
       expect goes_through(() => office.send_back(staff, @filed[index].id, text, changes: changes))
         == is_returnable
@@ -270,6 +308,12 @@ fn Model.check_applicants(self, people: People) {
     expect own.summary.status
       == if @line.find(index) is some(at) { Status.waiting(at + 1) } else { filed.outcome }
     expect own.events.map(it => it.design) == filed.history
+
+    offers = people.applicants[Int(filed.applicant)].send(Server.applications.offers(filed.id))
+    expect offers.map(it => it.design) == @offered(index)
+    for offer in offers {
+      expect is_reordering(offer.too_close.map(it => it.standing), @entries_near(offer.design))
+    }
   }
 
   expect people.applicants[0].send(Server.register.list()).map(it => (it.number, it.design))
@@ -334,17 +378,11 @@ fn is_reordering(found: [Standing], expected: [Standing]) -> Bool {
   found.size == expected.size and expected.all(it => found.has(it))
 }
 
-test "the server agrees with a plain model of the office" (
-  first: Arms,
-  second: Arms,
-  actions: Actions,
-) with scenarios {
-  set_time_limit(3m)
+fn compare_day(actions: [Action]) {
   play(() => {
     people = People { registrar: signed_in("admin"), applicants: [joined("ann"), joined("bo")] }
     var model = Model {}
-    opening: List<Action> = [:file(:ann, first), :file(:bo, second)]
-    for step, action in opening + actions {
+    for step, action in actions {
       model.take_step(people, action, step)
       model.check_applicants(people)
       model.check_office(people.registrar)
@@ -353,4 +391,27 @@ test "the server agrees with a plain model of the office" (
     model.check_suggestions(people)
     model.check_history(people.registrar)
   })
+}
+
+test "the server agrees with a plain model of the office" (
+  first: Arms,
+  second: Arms,
+  actions: Actions,
+) with scenarios {
+  set_time_limit(3m)
+  opening: List<Action> = [:file(:ann, first), :file(:bo, second)]
+  compare_day(opening + actions)
+}
+
+type FewActions = List<Action> where it.size <= 4
+
+// A day like those above seldom gets as far as sending an offered design.
+test "the server agrees with the model when designs have been offered" (
+  first: Arms,
+  actions: FewActions,
+  sent: (Arms, Arms, Arms),
+) with scenarios {
+  set_time_limit(3m)
+  opening: List<Action> = [:enter(first), :file(:ann, first), :send_back(0)]
+  compare_day(opening + actions + [sent.0, sent.1, sent.2].map(it => Action.send_offer(0, it)))
 }
