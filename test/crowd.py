@@ -1,6 +1,6 @@
 #!/usr/bin/env python3
 """Has a crowd fill the built server with the longest applications, and then does the office's work.
-With 5,000 entries added, it then times the searches.
+With 5,000 entries added, it then times the searches, and the labels on offered designs.
 
 Only the built program shows the real memory and time at this size. To try another size, run
 `PROGRAM=tmp/main PORT=9000 test/crowd.py ACCOUNTS`. One address can only add 600 accounts at once.
@@ -186,6 +186,49 @@ def time_the_searches(office, applicant):
             assert all(it in own["suggestions"]["changes"] for it in file["suggestions"]["changes"])
 
 
+def differences(a, b):
+    return sum(a[feature] != b[feature] for feature in a)
+
+
+def set_standard(office, standard):
+    was = office.call("standard/outlook")["standard"]
+    office.call("standard/set", change=dict(was=was, now=standard))
+
+
+def free_near(design, crowd, ids):
+    """The line and the register take every design, so this withdraws those that are one change away."""
+    for number, id in enumerate(ids):
+        if differences(DESIGNS[number % len(DESIGNS)], design) == 1:
+            applicant = crowd[number // 100]
+            summary = applicant.call("applications/one", id=id)["summary"]
+            if "waiting" in summary["status"]:
+                seen = dict(id=id, proposal=summary["proposal"], since=summary["since"])
+                applicant.call("applications/withdraw", seen=seen)
+
+
+def time_the_offers(office, applicant):
+    set_standard(office, 1)
+    proposal = dict(bearer="Offered", statement=LONGEST, design=DESIGNS[-1])
+    id = applicant.call("applications/file", proposal=proposal)
+    changes = office.call("cases/file", id=id)["findings"]["suggestions"]["changes"][:3]
+    assert len(changes) == 3
+    review = dict(filing=filing(office, id), is_clear=False)
+    office.call("decisions/return_with_advice", seen=review, advice=dict(text=LONGEST, changes=changes))
+
+    register = [entry["design"] for entry in applicant.call("register/list")]
+    for standard in range(5, 0, -1):
+        set_standard(office, standard)
+        print(f"Offers at a standard of {standard}")
+        offers = within_a_second(applicant, "applications/offers", id=id)
+        assert [len(offer["too_close"]) for offer in offers] == [
+            sum(differences(design, other) < standard for other in register) for design in changes
+        ]
+
+    seen = dict(id=id, since=applicant.call("applications/one", id=id)["summary"]["since"])
+    applicant.timed("applications/send_offer", seen=seen, design=changes[1])
+    assert applicant.call("applications/one", id=id)["summary"]["proposal"]["design"] == changes[1]
+
+
 def main():
     if "anyone_may_join = false" in JOINING.read_text():
         return Path(os.environ["SKIP_FILE"]).write_text("This office has closed joining.")
@@ -197,7 +240,10 @@ def main():
         ids = [id for filed in pool.map(file_all, range(ACCOUNTS), crowd) for id in filed]
         do_the_offices_work(office, ids)
         list(pool.map(lambda number: enter(office, number), range(ENTRIES)))
-        time_the_searches(office, join(log, ACCOUNTS))
+        applicant = join(log, ACCOUNTS)
+        time_the_searches(office, applicant)
+        free_near(DESIGNS[-1], crowd, ids)
+        time_the_offers(office, applicant)
 
 
 if __name__ == "__main__":
