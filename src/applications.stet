@@ -44,6 +44,26 @@ export query one(user: User, db: State, id: Text) -> OwnApplication {
 // These go by the register alone. Each was clear of the line when it was offered, so to call one
 // taken on that account would tell what has been applied for since.
 export query offers(user: User, db: State, id: Text) -> List<Offer> {
+  claim succeeds == (db.applications.row(id)?.owner == user.id)
+
+  // It lists the present advice's designs, whether they're free or taken.
+  claim if succeeds and db.application(id) is some(application) {
+    if application.stage is :returned(advice) {
+      result.map(it => it.design) == advice.changes
+    } else {
+      result.is_empty()
+    }
+  }
+
+  // One is called taken just when it is, and names just the arms that it's too close to.
+  claim if succeeds {
+    every offer in result {
+      offer.too_close.is_empty() == db.is_clear_of_register(offer.design) and every rival: Rival {
+        offer.too_close.has(rival) == search.is_recorded_near(db, offer.design, rival)
+      }
+    }
+  }
+
   offered_designs(access.own_case(db, user, id).application.stage).map(design => {
     Offer { design, too_close: search.too_close_in_register(db, design) }
   })
@@ -128,6 +148,27 @@ export mutation send_offer(
   seen: Seen<Revision>,
   design: Design,
 ) {
+  claim succeeds
+    == (is_applicant(old tx)
+      and open_application(old db, user, seen.value.id, seen.value.since) is some(was)
+      and was.stage is :returned(advice)
+      and advice.changes.has(design)
+      and (old db).is_clear_of_register(design)
+      and (old db).history.count_under(seen.value.id) < full_history)
+
+  claim if succeeds and (old db).application(seen.value.id) is some(was) {
+    db.application(seen.value.id) == Application {
+      proposal: Proposal { ..was.proposal, design },
+      stage: :waiting(old db.last_place + 1),
+      since: old tx.now,
+    }
+  }
+
+  claim db.applications.differs_only_at(old db.applications, seen.value.id)
+
+  // A press never replaces a design that's in line, and so never costs anyone a place.
+  claim if (old db).place_of(seen.value.id) is not none { fails }
+
   access.check_may_apply(tx)
   var case = access.own_case(db, user, seen.value.id)
   check_is_open(case.application.stage)

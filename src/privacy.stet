@@ -112,6 +112,52 @@ fn without_position(take own: OwnApplication) -> OwnApplication {
   own
 }
 
+pub fn offers_keep_secrets(
+  edit db: State,
+  user: User,
+  asked_id: Text,
+  secret: Secret,
+) -> ProofOnly<Bool> fails nothing {
+  claim result
+
+  if is_users_own(db, user, secret) { return proof_only(true) }
+  before = outcome(() => applications.offers(user, db, asked_id))
+  plant(edit db, secret)
+  after = outcome(() => applications.offers(user, db, asked_id))
+  proof_only(identical(before, after))
+}
+
+pub fn sending_an_offer_keeps_secrets(
+  edit db: State,
+  tx: Tx,
+  user: User,
+  seen: Seen<Revision>,
+  offered: Design,
+  secret: Secret,
+) -> ProofOnly<Bool> fails nothing {
+  claim result
+
+  if is_users_own(db, user, secret) { return proof_only(true) }
+  before = dry_run(
+    db,
+    tx,
+    (state, run) => applications.send_offer(user, edit state, edit run, seen, offered),
+  )
+  spec was = db
+  plant(edit db, secret)
+  prove if was.applications.row(seen.value.id)?.owner == user.id {
+    identical(db.applications.row(seen.value.id), was.applications.row(seen.value.id))
+      and db.history.count_under(seen.value.id) == was.history.count_under(seen.value.id)
+  }
+
+  after = dry_run(
+    db,
+    tx,
+    (state, run) => applications.send_offer(user, edit state, edit run, seen, offered),
+  )
+  proof_only(identical(before, after))
+}
+
 pub fn revising_keeps_secrets(
   edit db: State,
   tx: Tx,
@@ -125,7 +171,13 @@ pub fn revising_keeps_secrets(
   if is_users_own(db, user, secret) { return proof_only(true) }
   before =
     dry_run(db, tx, (state, run) => applications.revise(user, edit state, edit run, seen, change))
+  spec was = db
   plant(edit db, secret)
+  prove if was.applications.row(seen.value.id)?.owner == user.id {
+    identical(db.applications.row(seen.value.id), was.applications.row(seen.value.id))
+      and db.history.count_under(seen.value.id) == was.history.count_under(seen.value.id)
+  }
+
   after =
     dry_run(db, tx, (state, run) => applications.revise(user, edit state, edit run, seen, change))
   proof_only(identical(before, after))

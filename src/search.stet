@@ -49,6 +49,9 @@ export query in_register(
 
 // The recorded arms that a design is too close to, closest first.
 pub fn too_close_in_register(db: State, design: Design) -> List<Rival> {
+  claim every rival: Rival { result.has(rival) == is_recorded_near(db, design, rival) }
+  claim result.is_empty() == db.is_clear_of_register(design)
+
   findings.closest_first(design, recorded_rivals(db.register), db.standard)
 }
 

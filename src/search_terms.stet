@@ -123,6 +123,13 @@ spec fn is_real(db: State, rival: Rival) -> Bool {
   }
 }
 
+// Whether a rival is an entry of the register, and is too close to a design.
+pub spec fn is_recorded_near(db: State, design: Design, rival: Rival) -> Bool {
+  rival.standing is :recorded(_)
+    and is_real(db, rival)
+    and differences(design, rival.design) < db.standard
+}
+
 spec fn describes(rival: Rival, id: Str, bearer: Str, design: Design) -> Bool {
   rival.standing is :waiting(named, _)
     and named == id
