@@ -44,13 +44,17 @@ test "only staff can tell what a member's email address is" with scenarios {
     office.revise(bo, id, office.proposal_for(stars))
     (filing, review) = (office.filing(admin, id), office.review(admin, id))
     (withdrawal, advice) = (office.to_withdraw(bo, id), Advice { text: "No.", changes: [] })
-    revision = office.to_revise(bo, id)
     for outsider in [bo, anonymous()] {
-      _ = outsider.post_call(Server.applications.send_offer(revision, tower))
       _ = outsider.post_call(Server.decisions.approve(filing))
       _ = outsider.post_call(Server.decisions.return_with_advice(review, advice))
       _ = outsider.post_call(Server.applications.withdraw(withdrawal))
     }
+
+    _ = record(admin, "Vere", Design { ..stars, count: 5 })
+    (advised, roses) = (apply(bo, stars), Design { ..stars, emblem: :rose })
+    office.send_back(admin, advised, "Try roses.", changes: [roses])
+    offer = Server.applications.send_offer(office.to_revise(bo, advised), roses)
+    for outsider in [bo, anonymous()] { _ = outsider.post_call(offer) }
   })
 }
 
