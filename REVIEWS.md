@@ -31,3 +31,30 @@ I saw each of these. They follow the rules as they're written, or come from the 
 - **A returned application with 100 lines of history can't be reworded,** though rule 14 says that one with 100 lines can. If the advice was "Give your full name", the applicant has to file again.
 - **A name can be invisible.** One Hangul filler (U+3164) is accepted as a name, and arms can be granted under it for good. "Vere" followed by a zero-width space can be entered beside "Vere" with the same design.
 - **Someone who leaves the office can read for a few seconds more.** A researcher began a request for the list, was disabled, and finished sending it two seconds later. The reply had a design that was filed after they were disabled. At three seconds it was refused. Changes that were held back in that way were all refused.
+
+## 2027-01-09, a second look, at e8e212e
+Two more bugs, both on the page, and the first can cost an applicant their place. The code hasn't changed since the review above, so its two bugs are still open. I found no wrong grant, and nothing of another's pending design on an applicant's screen.
+
+### What I tried
+All of it was on the built server, with Chromium for the page, apart from one scene for a session's 30 days.
+- **Sessions and navigation:** a session that ends under an open decision, an applicant signing in after a researcher on one browser, Back under the Approve dialog, a slow or dead connection while designing, and choosing by keyboard.
+- **Text and screens:** 17 odd names and statements, such as a NUL, a byte order mark and `</script>`, each refused or else revised and granted unaltered. The HTML that the server sends for 12 addresses, to a visitor, two applicants and a researcher. Sorting, searching and paging the tables as they change.
+- **Running it:** upgrades from 374b709 and 4df30b8 with tabs left open, two servers on one folder, and a store that's cut short, which is refused or logged. A mail relay that's down over a kill, or has one full mailbox. Two registrars demoting each other at once, 60 times.
+
+### Bugs
+Both start from a new office at a standard of 2, with Vere's three gold stars on plain blue in the register.
+
+**1. Advice that was written for one design can return another, which is clear, without the usual stop.**
+- *Input.* Ann files Vere's design. A researcher opens her file, presses Return with advice, and types "Too close to Vere." Their session ends, because it's 30 days old or they've changed their password elsewhere. Ann revises to one silver tower on red, divided by a chevron. The researcher signs in again in the dialog, and presses Return it.
+- *Right answer.* The first press is stopped with "this has changed since you opened it", and Ann stays first in line. That's what happens if the session doesn't end, however long the new design has been on the screen. Rule 6 has a researcher decide on what they saw, and a return can't be undone.
+- *What it did.* The file was redrawn with the tower and "Nothing stands in its way", with the old advice still in the form and no message. The first press went through. Ann's clear design was returned as "Too close to Vere.", and she lost her place.
+- *Two more ways.* It's the same if Vere's entry is removed while they're signed out, and Ann changes nothing. It also happens with no end of session, if the researcher presses Add note within a second of Ann's revision, and then Return it. An Approve dialog that was open across a sign-in was rightly refused.
+
+**2. While a search is on its way, a suggestion can change a feature that's marked to keep.**
+- *Input.* On a connection with two seconds' delay, an applicant opens `/?arms=blue-plain-star-gold-4&keep=emblem`, and chooses the rose. Before the new search has come, they press "Change the background to red".
+- *Right answer.* Four gold roses on red, or no such button until the search has come. NOTES.md says that a mark keeps its feature's new value, and the desk says "no suggestion will change them".
+- *What it did.* The design became "Four gold stars on red", with Keep still ticked on the emblem. Applying and revising do the same. The verdict does say "Searching…", but the last design's suggestions stay under it, as does its "1 difference" from Vere. On the revising form they were still there 40 seconds into an outage.
+
+### For the owner to decide
+- **The revising form forgets a design and its marks without a word.** Choose a new number, tick Keep, follow the form's own link to Vere's entry, and go Back. Both are as they were saved, with no notice, and a reload does the same. Typed text is at least quoted, and the form for applying keeps its design.
+- **Looking through the backgrounds by keyboard changes the emblem's color,** even if that's marked to keep. From three gold stars on blue, seven presses of the right arrow come back to blue with black stars, since passing gold swaps the two colors. Neither NOTES.md nor the screen mentions the swap.
