@@ -3,7 +3,7 @@ import test_tabs { css, wait }
 import server/scenarios { kill, start }
 import ../share/comparing { Features }
 import ../share/design { Design }
-import ./account { joined }
+import ./account { joined, signed_in, while_signed_out }
 import ./applications
 import ./main { play }
 import ./office
@@ -164,6 +164,22 @@ test "new wording that crosses with a return doesn't send the application again"
 
     // Now that they've been shown the advice, they can send what they typed.
     tab.set_network(:ok)
+    tab.click("Send the revision")
+    expect tab.is_visible("1st in line") and tab.title() == "Application for Ann Lovell"
+  })
+}
+
+test "new wording doesn't send an application again if it was returned while they were signed out" {
+  play(() => {
+    (rita, ann) = (researcher("rita"), joined("ann"))
+    id = apply(ann, stars)
+    tab = ann.open_tab("/applications/{id}/revise")
+    tab.type("Arms for", "Ann Lovell")
+    while_signed_out(tab, "ann", () => office.send_back(rita, id, "Try roses."))
+    tab.double_click("Send the revision")
+    expect office.status_of(signed_in("ann"), id) is :returned(_)
+    expect tab.has_text(css(".form-error"), "changed")
+    wait(1s)
     tab.click("Send the revision")
     expect tab.is_visible("1st in line") and tab.title() == "Application for Ann Lovell"
   })

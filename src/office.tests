@@ -39,6 +39,10 @@ pub fn record(staff: TestClient, bearer: Str, design: Design) -> Int {
   staff.send(Server.register.enter(ExistingArms { bearer, source: "Glover's Roll", design }))
 }
 
+pub fn remove(staff: TestClient, number: Int) {
+  staff.send(Server.register.remove(Seen.of(staff.send(Server.register.entry(number)))))
+}
+
 pub fn proposal_for(
   design: Design,
   bearer: Str = "The Lovells",
