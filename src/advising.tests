@@ -6,7 +6,9 @@ import ./account { joined, while_signed_out }
 import ./main { play }
 import ./office
 import ./office { apply, on_blue, proposal_for, record, researcher, stars, status_of, tower }
-import ./records { Advice }
+import ./records { Advice, Proposal }
+import ./applications
+import ./register
 
 with scenarios, test_tabs
 
@@ -103,4 +105,95 @@ test "the rest of a double press doesn't send a return that was just stopped" {
     wait(1s)
     scene.expect_return()
   })
+}
+
+// ## Any change, however it reaches the screen
+
+// Arms that are nothing like Ann's change nothing that the advice rests on.
+type Change = nothing | other_arms | new_design | new_name | new_marks | vere_comes_or_goes
+
+// What the researcher is doing as it happens.
+type Doing = reading | adding_a_note | signed_out | offline | on_another_tab | starting_over
+
+type Events = List<(Change, Doing)> where it.size <= 3
+
+fn Scene.make(self, change: Change) {
+  was = @ann.send(Server.applications.one(@id)).summary.proposal
+  recorded = @raj.send(Server.register.list())
+  match change {
+    :nothing => {}
+    :other_arms => _ = record(@raj, "House of {Clock.now()}", Design { ..tower, count: 6 })
+    :new_design => {
+      design = Design { ..stars, count: was.design.count % 6 + 1 }
+      office.revise(@ann, @id, Proposal { ..was, design })
+    }
+    :new_name => office.revise(@ann, @id, Proposal { ..was, bearer: "{was.bearer} again" })
+    :new_marks => office.revise(@ann, @id, Proposal {
+      ..was,
+      kept: was.kept.setting(:count, not was.kept.count),
+    })
+    :vere_comes_or_goes => if recorded.first_where(it => it.bearer == "Vere") is some(vere) {
+      office.remove(@raj, vere.number)
+    } else {
+      _ = record(@raj, "Vere", stars)
+    }
+  }
+}
+
+fn Scene.undergo(self, change: Change, doing: Doing) {
+  match doing {
+    :reading => @make(change)
+    :adding_a_note => {
+      @make(change)
+      @add_note()
+    }
+    :signed_out => while_signed_out(@tab, "rita", () => @make(change))
+    :offline => {
+      @tab.set_network(:offline)
+      @make(change)
+      wait(5s)
+      @tab.set_network(:ok)
+    }
+    :on_another_tab => {
+      @tab.hide()
+      @make(change)
+      wait(5s)
+      @tab.show()
+    }
+    :starting_over => {
+      @tab.click("Cancel")
+      @make(change)
+      @tab.click("Return with advice")
+      @tab.type("Advice", words)
+    }
+  }
+
+  wait(15s)
+}
+
+fn Change.matters(self) -> Bool { self is not :nothing | :other_arms }
+
+// The page hears of the `events`. Then `last` comes so late that only the server knows of it.
+fn expect_one_stop_for_news(events: [(Change, Doing)], last: Change) {
+  play(() => {
+    scene = begin_advice()
+    for (change, doing) in events { scene.undergo(change, doing) }
+    if events.any(it => it.0.matters()) { _ = scene.expect_stop() }
+    scene.make(last)
+    if last.matters() { _ = scene.expect_stop() }
+    scene.expect_return()
+  })
+}
+
+test "each change stops one press, whatever the researcher was doing" {
+  set_time_limit(3m)
+  expect_one_stop_for_news([(each(Change.all), each(Doing.all))], :nothing)
+}
+
+test "a press is stopped just when the file has changed since the last one" (
+  events: Events,
+  last: Change,
+) {
+  set_time_limit(3m)
+  expect_one_stop_for_news(events, last)
 }
