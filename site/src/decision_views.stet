@@ -9,12 +9,14 @@ import ../../src/records { Advice, AdviceText }
 import ./findings_views { Nearest, Rivals, TooClose, Verdict }
 import ./shield { Shield }
 import ./suggestion_views { Changes }
+import ./watching { SendButton, watching }
 import ./wording
 
 pub view Decision(filing: Filing, findings: Findings, must_wait: Bool, may_decide: Bool) {
   live decision = calls.deciding_on(filing)
   live is_clear = findings.too_close.is_empty()
-  live review = calls.deciding_on(Review { filing, is_clear: @is_clear })
+  live review = Review { filing, is_clear: @is_clear }
+  live watch = watching(@review)
   var is_returning = false
   var picked = List<Design>()
 
@@ -40,6 +42,11 @@ pub view Decision(filing: Filing, findings: Findings, must_wait: Bool, may_decid
     ) {
       _ = await Server.decisions.approve(@decision.seen)
     }
+  }
+
+  fn send_back(advice: Advice) {
+    seen = calls.Seen.of(@review)
+    await @watch.unless_changed(() => await Server.decisions.return_with_advice(seen, advice))
   }
 
   <Verdict design={filing.proposal.design} findings={findings}>
@@ -73,7 +80,7 @@ pub view Decision(filing: Filing, findings: Findings, must_wait: Bool, may_decid
     <AdviceForm
       findings={findings}
       offered={@offered}
-      on.send={await Server.decisions.return_with_advice(@review.seen, value)}
+      on.send={await send_back(value)}
       on.cancel={@is_returning = false}
     />
   }
@@ -115,7 +122,7 @@ view AdviceForm(findings: Findings, offered: List<Design>, on.send: Advice, on.c
       </ul>
     }
     <footer>
-      <button class="primary">"Return it"</button>
+      <SendButton>"Return it"</SendButton>
       <button type="button" on.click={on.cancel()}>"Cancel"</button>
     </footer>
   </form>

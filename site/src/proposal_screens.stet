@@ -10,6 +10,7 @@ import ./design_code
 import ./designer { Designer }
 import ./findings_views { Nearest, Report, Verdict }
 import ./layout { Field, Shell }
+import ./watching { SendButton, watching }
 
 view ApplyScreen(edit arms: Text = "", edit keep: Text = "") at "/apply" in Shell {
   live findings = await Server.search.look_up(
@@ -72,7 +73,8 @@ view ApplyScreen(edit arms: Text = "", edit keep: Text = "") at "/apply" in Shel
 view ReviseScreen(id: Text, arms: Text = "") at "/applications/{id}/revise" in Shell {
   live own = await Server.applications.one(id)
   live saved = @own.summary.proposal
-  live decision = calls.deciding_on(Revision { id, since: @own.summary.since })
+  live revision = Revision { id, since: @own.summary.since }
+  live watch = watching(@revision)
   var draft = Draft.of(@saved).preset((edit new) => if design_code.read(arms) is some(suggested) {
     new.design.set(suggested)
   })
@@ -89,6 +91,12 @@ view ReviseScreen(id: Text, arms: Text = "") at "/applications/{id}/revise" in S
     restart on @latest
 
     if @latest is not none { @findings = @latest }
+  }
+
+  fn revise(change: calls.Edit<Proposal>) {
+    seen = calls.Seen.of(@revision)
+    await @watch.unless_changed(() => await Server.applications.revise(seen, change))
+    router.push("/applications/{id}")
   }
 
   <title>"Revise your application"</title>
@@ -109,15 +117,7 @@ view ReviseScreen(id: Text, arms: Text = "") at "/applications/{id}/revise" in S
         <Verdict design={@design} findings={findings}></Verdict>
         <Report kept={@kept} findings={findings} on.pick={@draft.design.set(value)}/>
       }
-      <form
-        class="card"
-        edits={edit @draft}
-        key={id}
-        on.submit={
-          await Server.applications.revise(@decision.seen, form)
-          router.push("/applications/{id}")
-        }
-      >
+      <form class="card" edits={edit @draft} key={id} on.submit={await revise(form)}>
         <Field label="Arms for" value={edit @draft.bearer} required autocomplete="off"/>
         <StatementField value={edit @draft.statement}/>
         if @is_closed {
@@ -130,9 +130,9 @@ view ReviseScreen(id: Text, arms: Text = "") at "/applications/{id}/revise" in S
           <p class="alert warning">"This design will take a new place, at the back of the line."</p>
         }
         <footer>
-          <button class="primary" disabled={@is_closed}>
+          <SendButton disabled={@is_closed}>
             if @keeps_place { "Save" } else { "Send the revision" }
-          </button>
+          </SendButton>
           <button type="button" on.click={router.push("/applications/{id}")}>"Cancel"</button>
         </footer>
       </form>
