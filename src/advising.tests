@@ -1,7 +1,7 @@
 // What becomes of a researcher's advice when the file changes while they're writing it.
 import test_tabs { BrowserTab, css, wait }
 import server/scenarios { TestClient }
-import ../share/design { Design }
+import ../share/design { Design, Pattern }
 import ./account { joined, while_signed_out }
 import ./main { play }
 import ./office
@@ -17,13 +17,26 @@ const words = "Too close to Vere."
 // Ann has filed Vere's design, and `tab` is Rita's, with her advice typed. Raj is a colleague.
 data Scene { ann: TestClient, raj: TestClient, id: Text, vere: Int, tab: BrowserTab }
 
-fn begin_advice() -> Scene {
+fn begin_advice(picks: [Pattern] = []) -> Scene {
   (ann, raj) = (joined("ann"), researcher("raj"))
   (vere, id) = (record(raj, "Vere", stars), apply(ann, stars, kept: on_blue))
   tab = researcher("rita").open_tab("/cases/{id}")
+  for pattern in picks { tab.click(suggestion(pattern)) }
   tab.click("Return with advice")
   tab.type("Advice", words)
   Scene { ann, raj, id, vere, tab }
+}
+
+// With her marks, Ann's file suggests silver stars with each dividing pattern.
+fn silver_stars(pattern: Pattern) -> Design { Design { ..stars, pattern, emblem_color: :silver } }
+
+fn suggestion(pattern: Pattern) -> Text {
+  "Change the pattern to {pattern.name} and the emblem color to silver"
+}
+
+// Files a design that's too close to just one of those, and returns its id.
+fn crowd_out(applicant: TestClient, pattern: Pattern) -> Text {
+  apply(applicant, Design { ..silver_stars(pattern), background: :red })
 }
 
 fn Scene.add_note(self) {
@@ -104,6 +117,44 @@ test "the rest of a double press doesn't send a return that was just stopped" {
     expect scene.tab.has_text(css(".form-error"), "changed")
     wait(1s)
     scene.expect_return()
+  })
+}
+
+test "a return is stopped once if an attached design can't be attached now, and says which" {
+  play(() => {
+    scene = begin_advice(picks: [:chevron, :across])
+    _ = crowd_out(joined("cy"), :chevron)
+    wait(each(3s, 15s, 0s))
+    told = scene.expect_stop()
+    expect told.contains("Three silver stars on blue, divided by a chevron")
+      and told.contains("can't be attached now")
+      and not told.contains("across")
+    expect scene.tab.texts(css(".offered li")) == [suggestion(:across)]
+    scene.expect_return(changes: [silver_stars(:across)])
+  })
+}
+
+test "one stop tells of a revision and of the attached designs that it has ruled out" {
+  play(() => {
+    scene = begin_advice(picks: [:chevron, :across])
+    office.revise(scene.ann, scene.id, proposal_for(tower))
+    wait(each(0s, 15s))
+    told = scene.expect_stop()
+    expect told.contains("divided by a chevron") and told.contains("divided across")
+    scene.expect_return()
+  })
+}
+
+test "a design that comes free again doesn't push out a later pick" {
+  play(() => {
+    (scene, cy) = (begin_advice(picks: [:across, :chevron]), joined("cy"))
+    rival = crowd_out(cy, :chevron)
+    wait(5s)
+    for pattern in [Pattern.upright, :diagonal] { scene.tab.click(suggestion(pattern)) }
+    office.withdraw(cy, rival)
+    wait(5s)
+    expect not scene.expect_stop().contains("can't be attached")
+    scene.expect_return(changes: [Pattern.across, :upright, :diagonal].map(silver_stars))
   })
 }
 
