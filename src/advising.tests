@@ -191,29 +191,29 @@ fn Scene.make(self, change: Change) {
   }
 }
 
-fn Scene.undergo(self, change: Change, doing: Doing) {
+fn Scene.while_busy(self, doing: Doing, happen: fn()) {
   match doing {
-    :reading => @make(change)
+    :reading => happen()
     :adding_a_note => {
-      @make(change)
+      happen()
       @add_note()
     }
-    :signed_out => while_signed_out(@tab, "rita", () => @make(change))
+    :signed_out => while_signed_out(@tab, "rita", happen)
     :offline => {
       @tab.set_network(:offline)
-      @make(change)
+      happen()
       wait(5s)
       @tab.set_network(:ok)
     }
     :on_another_tab => {
       @tab.hide()
-      @make(change)
+      happen()
       wait(5s)
       @tab.show()
     }
     :starting_over => {
       @tab.click("Cancel")
-      @make(change)
+      happen()
       @tab.click("Return with advice")
       @tab.type("Advice", words)
     }
@@ -228,7 +228,7 @@ fn Change.matters(self) -> Bool { self is not :nothing | :other_arms }
 fn expect_one_stop_for_news(events: [(Change, Doing)], last: Change) {
   play(() => {
     scene = begin_advice()
-    for (change, doing) in events { scene.undergo(change, doing) }
+    for (change, doing) in events { scene.while_busy(doing, () => scene.make(change)) }
     if events.any(it => it.0.matters()) { _ = scene.expect_stop() }
     scene.make(last)
     if last.matters() { _ = scene.expect_stop() }
@@ -247,4 +247,61 @@ test "a press is stopped just when the file has changed since the last one" (
 ) {
   set_time_limit(3m)
   expect_one_stop_for_news(events, last)
+}
+
+// ## Any design that's attached, whatever becomes of it
+
+// There are three, so that none is dropped to make room for another.
+table Divided | pattern: Pattern {
+  upright     | :upright
+  across      | :across
+  chevron     | :chevron
+}
+
+// The researcher presses a suggestion, or Cy files or withdraws a design that crowds it out.
+type Move = pick_or_unpick(Divided) | cy_comes_or_goes(Divided, Doing)
+type Moves = List<Move> where it.size <= 5
+
+test "advice goes with every design that was picked, unless they've been told that it can't" (
+  moves: Moves,
+) {
+  set_time_limit(3m)
+  play(() => {
+    (scene, cy) = (begin_advice(picks: [:chevron, :across]), joined("cy"))
+    var picked = Set.of([Pattern.chevron, :across]), rivals = Map<Pattern, Text>()
+    var has_lost_one = false
+    for move in moves {
+      match move {
+        :pick_or_unpick(divided) => if not rivals.has(divided.pattern) {
+          scene.tab.click(suggestion(divided.pattern))
+          if not picked.swap_remove(divided.pattern) { picked.add(divided.pattern) }
+        }
+        :cy_comes_or_goes(divided, doing) => if rivals.swap_remove(divided.pattern) is some(id) {
+          scene.while_busy(doing, () => office.withdraw(cy, id))
+        } else {
+          scene.while_busy(doing, () => {
+            rivals[divided.pattern] = crowd_out(cy, divided.pattern)
+          })
+
+          if picked.has(divided.pattern) { has_lost_one = true }
+        }
+      }
+    }
+
+    if has_lost_one {
+      told = scene.expect_stop()
+      for pattern in Divided.all.map(it => it.pattern) {
+        expect told.contains(pattern.name) == (picked.has(pattern) and rivals.has(pattern))
+      }
+    }
+
+    shown = scene.tab.texts(css(".offered li"))
+    scene.tab.click("Return it")
+    :returned(advice) = status_of(scene.ann, scene.id) else panic("the press didn't go through")
+    expect advice.text == words and advice.changes.map(it => suggestion(it.pattern)) == shown
+    for pattern in Pattern.all {
+      expect advice.changes.has(silver_stars(pattern))
+        == (picked.has(pattern) and not rivals.has(pattern))
+    }
+  })
 }
