@@ -26,7 +26,7 @@ A design has five features: its background, its dividing pattern, its emblem, th
 18. Advice only carries designs that the applicant's own search suggests, with their marks, and that clear the whole line.
 19. An offered design is called taken just when it's too close to arms in the register, at today's standard. Neither that nor a refusal to send it depends on anyone else's application.
 20. An offered design's button sends just that design, and only while it's free and the application's present advice offers it. That's a revision like any other, which leaves the name, statement and marks as they are.
-21. If an application or its verdict changes while a researcher is writing advice, their next press is stopped and they're told, whatever else they did meanwhile. What they typed stays, and the press after that sends what the form then shows.
+21. If an application, its verdict or an attached design changes while a researcher is writing advice, their next press is stopped and they're told, whatever else they did meanwhile. What they typed stays, as do the picks that still do, and the press after that sends what the form then shows.
 
 | | Applicant | Researcher | Registrar |
 |-|-|-|-|
@@ -67,4 +67,5 @@ A design has five features: its background, its dividing pattern, its emblem, th
 - A returned application labels each offered design as still free or taken. A taken one stays in view, has no button, and names the arms that it's too close to, closest first and three at first. If all are taken, the screen says so and points to Revise. Any of them can be opened in the revising form, and sent from there.
 - If a design is taken by the time that its button is pressed, nothing is sent. The applicant is told which arms are closest, and the labels are brought up to date.
 - A verdict changes when an application becomes clear or stops being clear, and not when it's just too close to other arms than before. Any change since the file was opened stops a return once, even if it has been undone. In the same way, the revising form is stopped once if its application has moved.
+- A picked design that can't be attached any more leaves the advice form at once, and the stopped press names it. If it comes free again before that press, it's attached again if there's room, and the press is still stopped.
 - The advice that's drafted for a researcher speaks only of the register, so it's empty if nothing there is too close.

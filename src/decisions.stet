@@ -123,7 +123,7 @@ export mutation return_with_advice(
   if not advice.changes.all(changed => found.suggestions.changes.has(changed)) {
     fail calls.invalid(
       "One of the changes that you chose isn't among this file's suggestions now. Choose again."
-    )
+    ).with_code("changed_elsewhere")
   }
 
   if advice.changes.any(changed => advice.changes.count(it => it == changed) != 1) {

@@ -9,7 +9,7 @@ import ../../src/records { Advice, AdviceText }
 import ./findings_views { Nearest, Rivals, TooClose, Verdict }
 import ./shield { Shield }
 import ./suggestion_views { Changes }
-import ./watching { SendButton, watching }
+import ./watching { changed_elsewhere, SendButton, watching }
 import ./wording
 
 pub view Decision(filing: Filing, findings: Findings, must_wait: Bool, may_decide: Bool) {
@@ -20,17 +20,26 @@ pub view Decision(filing: Filing, findings: Findings, must_wait: Bool, may_decid
   var is_returning = false
   var picked = List<Design>()
 
-  // A change that was picked may stop clearing the design, as others apply.
-  live offered = @picked.filter(changed => findings.suggestions.changes.has(changed))
+  // A change that was picked may stop clearing the design, as others apply. It's then lost, but
+  // stays in `picked` until the researcher has been told. A press that has waited for the server
+  // still sees the `findings` that it began with, so `lost` is a var.
+  var lost = List<Design>()
+  live offered = newest(@picked.filter(changed => not @lost.has(changed)))
 
+  task notice_loss {
+    restart on findings.suggestions.changes
+
+    @lost = @picked.filter(changed => not findings.suggestions.changes.has(changed))
+    if not @lost.is_empty() { @watch.add_news() }
+  }
+
+  // Lost ones count as the oldest, so one that comes free again pushes out no other.
   fn toggle(changed: Design) {
-    @picked = if @offered.has(changed) {
+    @picked = @lost + if @offered.has(changed) {
       @offered.filter(it => it != changed)
     } else {
-      @offered + [changed]
+      newest(@offered + [changed])
     }
-
-    if @picked.size > most_offered { _ = @picked.remove(0) }
   }
 
   fn approve() {
@@ -46,7 +55,17 @@ pub view Decision(filing: Filing, findings: Findings, must_wait: Bool, may_decid
 
   fn send_back(advice: Advice) {
     seen = calls.Seen.of(@review)
-    await @watch.unless_changed(() => await Server.decisions.return_with_advice(seen, advice))
+    await @watch.unless_changed(() => {
+      await Server.decisions.return_with_advice(seen, advice)
+    }) catch error {
+      if error.code != changed_elsewhere { fail error }
+      named = @lost.map(it => "“{wording.describe(it)}” can't be attached now.").join(" ")
+      (@picked, @lost) = (@offered, [])
+      if named.is_empty() { fail error }
+      fail calls.invalid(
+        "That wasn't saved, because this has changed since you opened it. {named} Please check your advice and try again."
+      )
+    }
   }
 
   <Verdict design={filing.proposal.design} findings={findings}>
@@ -93,6 +112,8 @@ pub view Decision(filing: Filing, findings: Findings, must_wait: Bool, may_decid
   }
   <Nearest findings={findings}/>
 }
+
+fn newest(picks: [Design]) -> List<Design> { picks[max(0, picks.size - most_offered)..] }
 
 view AdviceForm(findings: Findings, offered: List<Design>, on.send: Advice, on.cancel) {
   fn send(text: AdviceText) { await on.send(Advice { text, changes: offered }) }

@@ -2,7 +2,7 @@
 import calls
 
 // The code of a refusal for a change that the person may not have seen, ours or the server's.
-const changed_elsewhere = "changed_elsewhere"
+pub const changed_elsewhere = "changed_elsewhere"
 
 // `calls.deciding_on` takes whatever comes with the answer to a save or a sign-in for the person's
 // own change. That suits a dialog, but a form can stay open through either. So this counts every
@@ -16,6 +16,9 @@ pub helper watching<T: Owned + Copy + Equal>(shown: T) {
 
     if shown != @last { (@last, @has_news) = (shown, true) }
   }
+
+  // For a change that `shown` doesn't have.
+  pub fn add_news() { @has_news = true }
 
   // Runs `save`, unless there's a change that the person hasn't been told of.
   pub fn unless_changed(save: fn() fails calls.CallError) {
