@@ -27,6 +27,7 @@ A design has five features: its background, its dividing pattern, its emblem, th
 19. An offered design is called taken just when it's too close to arms in the register, at today's standard. Neither that nor a refusal to send it depends on anyone else's application.
 20. An offered design's button sends just that design, and only while it's free and the application's present advice offers it. That's a revision like any other, which leaves the name, statement and marks as they are.
 21. If an application, its verdict or an attached design changes while a researcher is writing advice, their next press is stopped and they're told, whatever else they did meanwhile. What they typed stays, as do the picks that still do, and the press after that sends what the form then shows.
+22. A kept feature never changes through a suggestion. Until a design's own search has come, the screen shows no suggestion and no close arms.
 
 | | Applicant | Researcher | Registrar |
 |-|-|-|-|

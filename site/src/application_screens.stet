@@ -110,7 +110,7 @@ view RegisterCheck(summary: Summary, is_quiet_if_clear: Bool = false) {
 
   if @findings is some(findings) and not (is_quiet_if_clear and findings.too_close.is_empty()) {
     <Verdict design={summary.proposal.design} findings={findings}></Verdict>
-    <TooClose findings={findings}/>
+    <TooClose design={summary.proposal.design} findings={findings}/>
   }
 }
 

@@ -85,7 +85,7 @@ pub view Decision(filing: Filing, findings: Findings, must_wait: Bool, may_decid
       "This application has to wait. It's clear of the register, but too close to one that came earlier, and returning it would give away that design. It keeps its place, and can be decided once nothing ahead is too close."
     </p>
   }
-  <TooClose findings={findings}/>
+  <TooClose design={filing.proposal.design} findings={findings}/>
   if not @is_clear and not must_wait {
     <p class="muted">
       "Suggestions come from the applicant's own search of the register, with their marks."
@@ -110,7 +110,7 @@ pub view Decision(filing: Filing, findings: Findings, must_wait: Bool, may_decid
     </hgroup>
     <Rivals design={findings.design} rivals={findings.held_up} class="held-up"/>
   }
-  <Nearest findings={findings}/>
+  <Nearest design={filing.proposal.design} findings={findings}/>
 }
 
 fn newest(picks: [Design]) -> List<Design> { picks[max(0, picks.size - most_offered)..] }

@@ -12,7 +12,7 @@ import ../../src/register { ExistingArms, RecordedArms }
 import ../../src/search
 import ./design_code
 import ./designer { Designer }
-import ./findings_views { TooClose }
+import ./findings_views { is_found_too_close, TooClose }
 import ./layout { Field, Shell }
 import ./register_history_screen { Amendments }
 import ./shield { Shield }
@@ -109,14 +109,14 @@ view EnterScreen(edit arms: Text = "") at "/enter" in Shell {
         />
         <footer><button class="primary">"Add to the register"</button></footer>
       </form>
-      if not @findings.too_close.is_empty() {
+      if is_found_too_close(@design, @findings) {
         <hgroup>
           <h2>"Close to these"</h2>
           <p>
             "Existing arms are recorded however close they are. Check that these aren't already here."
           </p>
         </hgroup>
-        <TooClose findings={@findings}/>
+        <TooClose design={@design} findings={@findings}/>
       }
     </div>
   </div>

@@ -1,4 +1,6 @@
 // Shows what a search found: the verdict, the designs that come close, and the changes that help.
+// Until a design's own search has come, a screen still has the last one's findings. So each view
+// takes the `design` that's on the screen, and shows nothing that was found for another.
 import icons { Icon }
 import ../../share/comparing
 import ../../share/comparing { Feature, Features }
@@ -11,25 +13,26 @@ import ./wording
 
 // What's too close and how to get clear of it, for a screen whose design can be changed. `kept` has
 // the marks on the screen, which the last search's suggestions may not fit.
-pub view Report(kept: Features, findings: Findings, on.pick: Design) {
-  <TooClose findings={findings}/>
-  if findings.kept == kept {
-    <Changes findings={findings} on.pick={on.pick(value)}/>
-  } else if not findings.too_close.is_empty() {
-    <p class="muted">"Looking for suggestions…"</p>
+pub view Report(design: Design, kept: Features, findings: Findings, on.pick: Design) {
+  if is_found_too_close(design, findings) {
+    <TooClose design={design} findings={findings}/>
+    if findings.kept == kept {
+      <Changes findings={findings} on.pick={on.pick(value)}/>
+    } else {
+      <p class="muted">"Looking for suggestions…"</p>
+    }
   }
 }
 
-pub view Nearest(findings: Findings) {
-  if findings.too_close.is_empty() and not findings.nearest_clear.is_empty() {
+pub view Nearest(design: Design, findings: Findings) {
+  if is_found_clear(design, findings) and not findings.nearest_clear.is_empty() {
     <div class="stack">
       <h2>"Similar, but different enough"</h2>
-      <Rivals design={findings.design} rivals={findings.nearest_clear} class="nearest"/>
+      <Rivals design={design} rivals={findings.nearest_clear} class="nearest"/>
     </div>
   }
 }
 
-// `design` is the one on the screen. Until its search has come, `findings` are the last design's.
 pub view Verdict(design: Design, findings: Findings, children: view()) {
   live count = clashes(design, findings)
 
@@ -71,6 +74,13 @@ fn clashes(design: Design, findings: Findings) -> Int? {
   if findings.design == design { findings.too_close.size } else { none }
 }
 
+// Neither is true until the design's own search has come.
+pub fn is_found_clear(design: Design, findings: Findings) -> Bool { clashes(design, findings) == 0 }
+
+pub fn is_found_too_close(design: Design, findings: Findings) -> Bool {
+  clashes(design, findings) is some(count) and count > 0
+}
+
 fn verdict_icon(count: Int?) -> icons.Drawing {
   match count {
     none => icons.shield
@@ -88,9 +98,9 @@ fn headline(count: Int?, covers_line: Bool) -> Text {
   }
 }
 
-pub view TooClose(findings: Findings) {
-  if not findings.too_close.is_empty() {
-    <Rivals design={findings.design} rivals={findings.too_close} class="too-close"/>
+pub view TooClose(design: Design, findings: Findings) {
+  if is_found_too_close(design, findings) {
+    <Rivals design={design} rivals={findings.too_close} class="too-close"/>
   }
 }
 

@@ -8,7 +8,7 @@ import ../../src/records { Bearer, Proposal, Statement }
 import ../../src/search
 import ./design_code
 import ./designer { Designer }
-import ./findings_views { Nearest, Report, Verdict }
+import ./findings_views { is_found_too_close, Nearest, Report, Verdict }
 import ./layout { Field, Shell }
 import ./watching { SendButton, watching }
 
@@ -48,7 +48,7 @@ view ApplyScreen(edit arms: Text = "", edit keep: Text = "") at "/apply" in Shel
     />
     <div class="stack">
       <Verdict design={@design} findings={@findings}></Verdict>
-      <Report kept={@kept} findings={@findings} on.pick={@arms = design_code.write(value)}/>
+      <Report design={@design} kept={@kept} findings={@findings} on.pick={@arms = design_code.write(value)}/>
       <form class="card" on.submit={await file(form)}>
         <Field
           label="Arms for"
@@ -60,11 +60,11 @@ view ApplyScreen(edit arms: Text = "", edit keep: Text = "") at "/apply" in Shel
         <StatementField name="statement"/>
         <footer>
           <button class="primary">
-            if @findings.too_close.is_empty() { "File application" } else { "File it anyway" }
+            if is_found_too_close(@design, @findings) { "File it anyway" } else { "File application" }
           </button>
         </footer>
       </form>
-      <Nearest findings={@findings}/>
+      <Nearest design={@design} findings={@findings}/>
     </div>
   </div>
 }
@@ -86,7 +86,7 @@ view ReviseScreen(id: Text, arms: Text = "") at "/applications/{id}/revise" in S
   live is_closed = @own.summary.status is :approved(_) | :withdrawn
   live keeps_place = @own.summary.status is :waiting(_) and @design == @saved.design
 
-  // The last findings stay until the next have come, so that the screen doesn't jump.
+  // The last findings stay until the next have come, so that the verdict keeps its place.
   task keep_findings {
     restart on @latest
 
@@ -115,7 +115,7 @@ view ReviseScreen(id: Text, arms: Text = "") at "/applications/{id}/revise" in S
       }
       if @findings is some(findings) {
         <Verdict design={@design} findings={findings}></Verdict>
-        <Report kept={@kept} findings={findings} on.pick={@draft.design.set(value)}/>
+        <Report design={@design} kept={@kept} findings={findings} on.pick={@draft.design.set(value)}/>
       }
       <form class="card" edits={edit @draft} key={id} on.submit={await revise(form)}>
         <Field label="Arms for" value={edit @draft.bearer} required autocomplete="off"/>
@@ -137,7 +137,7 @@ view ReviseScreen(id: Text, arms: Text = "") at "/applications/{id}/revise" in S
         </footer>
       </form>
       if @findings is some(findings) {
-        <Nearest findings={findings}/>
+        <Nearest design={@design} findings={findings}/>
       }
     </div>
   </div>

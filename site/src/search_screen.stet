@@ -4,7 +4,7 @@ import ../../src/account
 import ../../src/search
 import ./design_code
 import ./designer { Designer }
-import ./findings_views { Nearest, Report, Verdict }
+import ./findings_views { is_found_clear, Nearest, Report, Verdict }
 import ./layout { Shell }
 
 view SearchScreen(edit arms: Text = "", edit keep: Text = "") at "/" in Shell {
@@ -39,7 +39,7 @@ view SearchScreen(edit arms: Text = "", edit keep: Text = "") at "/" in Shell {
           <a class="button" href="/enter?arms={design_code.write(@design)}">
             "Enter as existing arms"
           </a>
-        } else if @findings.too_close.is_empty() {
+        } else if is_found_clear(@design, @findings) {
           <a
             class="button primary"
             href="/apply?arms={design_code.write(@design)}&keep={design_code.write_kept(@kept)}"
@@ -48,8 +48,8 @@ view SearchScreen(edit arms: Text = "", edit keep: Text = "") at "/" in Shell {
           </a>
         }
       </Verdict>
-      <Report kept={@kept} findings={@findings} on.pick={@arms = design_code.write(value)}/>
-      <Nearest findings={@findings}/>
+      <Report design={@design} kept={@kept} findings={@findings} on.pick={@arms = design_code.write(value)}/>
+      <Nearest design={@design} findings={@findings}/>
     </div>
   </div>
 }
