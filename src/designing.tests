@@ -142,3 +142,42 @@ fn take_suggestion(tab: BrowserTab, kept: Features) {
 
   expect differences_from_vere(tab) >= 2
 }
+
+// ## The two colors
+
+const swap_notice =
+  "The two colors were swapped, since an emblem can't be the color of its background."
+
+test "a kept color stays as the other is gone through by arrow key, and the screen says why" {
+  play(() => {
+    tab = open(each(Screen.all), stars, Features { emblem_color: true })
+    tab.focus("Background: Blue")
+    for background in ["green", "purple", "black", "silver", "red", "blue"] {
+      tab.press("right")
+      expect portrait(tab) == "Three gold stars on {background}"
+    }
+
+    expect tab.is_disabled("Background: Gold") and tab.is_enabled("Emblem color: Blue")
+    expect tab.texts(css(".designer .why"))
+      == ["Gold can't be chosen, because the emblem color is gold and is marked to keep."]
+
+    tab.click("Keep the emblem color")
+    tab.click("Keep the background")
+    expect tab.is_enabled("Background: Gold") and tab.is_disabled("Emblem color: Blue")
+    expect tab.texts(css(".designer .why"))
+      == ["Blue can't be chosen, because the background is blue and is marked to keep."]
+  })
+}
+
+test "the colors swap if the other isn't kept, and the screen says so until the next change" {
+  play(() => {
+    tab = open(each(Screen.all), stars, Features { background: each(false, true) })
+    expect not tab.is_visible(swap_notice)
+    tab.click("Background: Gold")
+    expect portrait(tab) == "Three blue stars on gold" and tab.is_visible(swap_notice)
+    for count in [4, 3] {
+      tab.click("Number: {count}")
+      expect not tab.is_visible(swap_notice)
+    }
+  })
+}
