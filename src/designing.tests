@@ -2,7 +2,7 @@
 import test_tabs { BrowserTab, css, wait }
 import server/scenarios
 import ../share/comparing { Feature, Features }
-import ../share/design { Design }
+import ../share/design { Color, Design, Emblem, Pattern }
 import ./account { joined }
 import ./main { play }
 import ./office { apply, record, researcher, stars }
@@ -178,6 +178,47 @@ test "the colors swap if the other isn't kept, and the screen says so until the 
     for count in [4, 3] {
       tab.click("Number: {count}")
       expect not tab.is_visible(swap_notice)
+    }
+  })
+}
+
+// The name of each of a feature's choices.
+fn choices_for(feature: Feature) -> List<Text> {
+  match feature {
+    :background | :emblem_color => Color.all.map(it => Text(it.label))
+    :pattern => Pattern.all.map(it => Text(it.label))
+    :emblem => Emblem.all.map(it => Text(it.label))
+    :count => List.filled_by(6, i => "{i + 1}")
+  }
+}
+
+// Each choice in turn starts from the design that the last one left.
+test "no choice changes another feature that's kept, or any other without saying so" (
+  screen: Screen,
+  design: Design,
+  kept: Features,
+  feature: Feature,
+) {
+  set_time_limit(3m)
+  play(() => {
+    tab = open(screen, design, kept)
+    for name in choices_for(feature) {
+      (before, control) = (chosen(tab), "{feature.label}: {name}")
+      if before[Int(feature)] == name { continue }
+
+      // Only the two colors have any names in common.
+      holder = Feature.all.first_where(other => before[Int(other)] == name)
+      if holder is some(other) and kept.has(other) {
+        expect tab.is_disabled(control)
+          and tab.has_text(css(".designer .why"), "{name} can't be chosen")
+        continue
+      }
+
+      tab.click(control)
+      var expected = copy before
+      expected[Int(feature)] = name
+      if holder is some(other) { expected[Int(other)] = before[Int(feature)] }
+      expect chosen(tab) == expected and tab.is_visible(swap_notice) == (holder is not none)
     }
   })
 }
