@@ -27,7 +27,7 @@ A design has five features: its background, its dividing pattern, its emblem, th
 19. An offered design is called taken just when it's too close to arms in the register, at today's standard. Neither that nor a refusal to send it depends on anyone else's application.
 20. An offered design's button sends just that design, and only while it's free and the application's present advice offers it. That's a revision like any other, which leaves the name, statement and marks as they are.
 21. If an application, its verdict or an attached design changes while a researcher is writing advice, their next press is stopped and they're told, whatever else they did meanwhile. What they typed stays, as do the picks that still do, and the press after that sends what the form then shows.
-22. A kept feature never changes through a suggestion. Until a design's own search has come, the screen shows no suggestion and no close arms.
+22. A kept feature never changes through a suggestion, or through choosing another feature. Until a design's own search has come, the screen shows no suggestion and no close arms.
 
 | | Applicant | Researcher | Registrar |
 |-|-|-|-|
@@ -43,13 +43,13 @@ A design has five features: its background, its dividing pattern, its emblem, th
 - A new office requires 2 features to differ. A registrar can choose from 1 to 5. That applies at once to everything that's waiting, and undoes no grant.
 - Anyone may join. With 20,000 of the longest applications waiting, each of the office's screens still opens, and its decisions go through.
 - A search or a file answers within a second with 5,000 entries and 20,000 waiting, at any standard.
-- An emblem can't be the color of its background. A color on a color, or a metal on a metal, gets a warning and is allowed.
+- An emblem can't be the color of its background, so choosing that swaps the two, and the screen says so. If the other color is kept, that choice can't be made, and the screen says why. A color on a color, or a metal on a metal, gets a warning and is allowed.
 - A dividing pattern is drawn in two shades of the background, so a shield shows nothing but its five features. Its blazon says so, as in "Per fess light and dark Azure". Black is drawn with its dark shade first, so it's "dark and light Sable".
 - An applicant's own search covers the register alone, and says so. Researchers search the line as well.
 - When something is too close, a search suggests every single change that will do. If none of those has good contrast, it adds all the nearest designs that will do and have it. If it still has nothing, it gives the nearest with poor contrast.
 - If no design will do, the search names each mark that would let one do if it alone were lifted, or says that lifting one isn't enough. If no design is free even with nothing kept, it says that instead.
 - The nearest designs are counted, and grouped by which features change. Each group shows six at first. Single changes are all shown. A suggestion with poor contrast is labeled so, in advice too.
-- Marks are set on the desk, and when applying or revising. None is set at first, or on an older application. A link to the desk carries them, and so does going on to apply. They only bind suggestions: a person can still change a marked feature, and the mark then keeps its new value.
+- Marks are set on the desk, and when applying or revising. None is set at first, or on an older application. A link to the desk carries them, and so does going on to apply. A person can still change a marked feature by choosing it, and the mark then keeps its new value.
 - On a phone, the verdict stays in view while features are chosen.
 - A design that's too close can still be filed, though it can't be approved as things stand.
 - Changing only an application's name, statement or marks keeps its place, and adds nothing to its history. That holds even if the name is now someone else's.

@@ -145,8 +145,7 @@ fn take_suggestion(tab: BrowserTab, kept: Features) {
 
 // ## The two colors
 
-const swap_notice =
-  "The two colors were swapped, since an emblem can't be the color of its background."
+const swap_notice = "The two colors were swapped, as they must differ."
 
 test "a kept color stays as the other is gone through by arrow key, and the screen says why" {
   play(() => {
@@ -159,13 +158,13 @@ test "a kept color stays as the other is gone through by arrow key, and the scre
 
     expect tab.is_disabled("Background: Gold") and tab.is_enabled("Emblem color: Blue")
     expect tab.texts(css(".designer .why"))
-      == ["Gold can't be chosen, because the emblem color is gold and is marked to keep."]
+      == ["Gold can't be chosen, as it's the kept emblem color."]
 
     tab.click("Keep the emblem color")
     tab.click("Keep the background")
     expect tab.is_enabled("Background: Gold") and tab.is_disabled("Emblem color: Blue")
     expect tab.texts(css(".designer .why"))
-      == ["Blue can't be chosen, because the background is blue and is marked to keep."]
+      == ["Blue can't be chosen, as it's the kept background."]
   })
 }
 

@@ -1,5 +1,5 @@
 // A shield, and the five choices that make it.
-import ../../share/comparing { Feature, Features }
+import ../../share/comparing { Feature, Features, keeps }
 import ../../share/design { Color, Design, Emblem, most_emblems, Pattern }
 import ../../src/findings { Findings }
 import ./artwork
@@ -15,6 +15,8 @@ pub view Designer(
   on.change: Design,
   on.keep: Features,
 ) {
+  live marks = kept else Features {}
+
   <section class="card designer" aria-label="Design">
     if findings is some(found) { <PinnedVerdict design={design} findings={found}/> }
     <Portrait design={design}/>
@@ -24,16 +26,7 @@ pub view Designer(
       on.keep={on.keep(value)}
       chosen={design.background.label}
     >
-      for color in Color.all {
-        <Choice
-          group="Background"
-          label={color.label}
-          is_chosen={color == design.background}
-          on.choose={on.change(with_background(design, color))}
-        >
-          <Swatch color={color}/>
-        </Choice>
-      }
+      <Colors part={:background} design={design} kept={@marks} on.change={on.change(value)}/>
     </Choices>
     <Choices feature={:pattern} kept={kept} on.keep={on.keep(value)} chosen={design.pattern.label}>
       for pattern in Pattern.all {
@@ -69,16 +62,7 @@ pub view Designer(
       on.keep={on.keep(value)}
       chosen={design.emblem_color.label}
     >
-      for color in Color.all {
-        <Choice
-          group="Emblem color"
-          label={color.label}
-          is_chosen={color == design.emblem_color}
-          on.choose={on.change(with_emblem_color(design, color))}
-        >
-          <Swatch color={color}/>
-        </Choice>
-      }
+      <Colors part={:emblem_color} design={design} kept={@marks} on.change={on.change(value)}/>
     </Choices>
     <Choices feature={:count} kept={kept} on.keep={on.keep(value)} chosen="{design.count}">
       for count in 1..=most_emblems {
@@ -100,25 +84,76 @@ pub view Designer(
   </section>
 }
 
-// An emblem can't be the color of its background, so choosing that swaps the two.
-fn with_background(design: Design, color: Color) -> Design {
-  if color == design.emblem_color {
-    swapped(design)
-  } else {
-    Design { ..design, background: color }
-  }
+// The two features that are colors.
+table Part     | feature: Feature | label: Literal | other: Str {
+  background   | :background      | "Background"   | "emblem color"
+  emblem_color | :emblem_color    | "Emblem color" | "background"
 }
 
-fn with_emblem_color(design: Design, color: Color) -> Design {
-  if color == design.background {
-    swapped(design)
-  } else {
-    Design { ..design, emblem_color: color }
+fn color_of(design: Design, part: Part) -> Color {
+  if part is :background { design.background } else { design.emblem_color }
+}
+
+// An emblem can't be the color of its background, so choosing that swaps the two. Returns none if
+// that would change the other while it's kept.
+fn with_color(design: Design, kept: Features, part: Part, color: Color) -> Design? {
+  claim (result is none) == match part {
+    :background => color == design.emblem_color and kept.emblem_color
+    :emblem_color => color == design.background and kept.background
+  }
+
+  claim if result is some(changed) {
+    color_of(changed, part) == color and keeps(kept.setting(part.feature, false), design, changed)
+  }
+
+  match part {
+    :background if color != design.emblem_color => Design { ..design, background: color }
+    :emblem_color if color != design.background => Design { ..design, emblem_color: color }
+    :background if not kept.emblem_color => swapped(design)
+    :emblem_color if not kept.background => swapped(design)
+    else => none
   }
 }
 
 fn swapped(design: Design) -> Design {
   Design { ..design, background: design.emblem_color, emblem_color: design.background }
+}
+
+view Colors(part: Part, design: Design, kept: Features, on.change: Design) {
+  // The notice of a swap lasts until the design next changes.
+  var swapped_to: Design? = none
+
+  task end_notice {
+    restart on design
+
+    if @swapped_to != design { @swapped_to = none }
+  }
+
+  fn choose(color: Color) {
+    changed = with_color(design, kept, part, color) else panic("that choice is disabled")
+    if changed == swapped(design) { @swapped_to = changed }
+    on.change(changed)
+  }
+
+  live barred = Color.all.first_where(color => with_color(design, kept, part, color) is none)
+
+  for color in Color.all {
+    <Choice
+      group={part.label}
+      label={color.label}
+      is_chosen={color == color_of(design, part)}
+      disabled={color == @barred}
+      on.choose={choose(color)}
+    >
+      <Swatch color={color}/>
+    </Choice>
+  }
+  <div class="remarks" aria-live="polite">
+    if @barred is some(color) {
+      <p class="why">"{color.label} can't be chosen, as it's the kept {part.other}."</p>
+    }
+    if @swapped_to == design { <p>"The two colors were swapped, as they must differ."</p> }
+  </div>
 }
 
 view Choices(feature: Feature, chosen: Str, kept: Features?, on.keep: Features, children: view()) {
@@ -140,7 +175,7 @@ view Choices(feature: Feature, chosen: Str, kept: Features?, on.keep: Features, 
   </fieldset>
 }
 
-view Choice(group: Literal, label: Str, is_chosen: Bool, on.choose, children: view()) {
+view Choice(group: Literal, label: Str, is_chosen: Bool, on.choose, children: view(), ...input) {
   <label class="choice" title={label}>
     <input
       type="radio"
@@ -149,6 +184,7 @@ view Choice(group: Literal, label: Str, is_chosen: Bool, on.choose, children: vi
       data-never-store=""
       checked={is_chosen}
       on.change={on.choose()}
+      ...
     />
     children()
   </label>
