@@ -5,7 +5,7 @@ import ../share/comparing { Feature, Features }
 import ../share/design { Color, Design, Emblem, Pattern }
 import ./account { joined }
 import ./main { play }
-import ./office { apply, record, researcher, stars }
+import ./office { apply, portrait, record, researcher, stars }
 
 with scenarios, test_tabs
 
@@ -24,8 +24,6 @@ fn open(screen: Screen, design: Design, kept: Features) -> BrowserTab {
     :revising => "/applications/{apply(ann, design, kept: kept)}/revise"
   })
 }
-
-fn portrait(tab: BrowserTab) -> Text { tab.texts(css(".portrait strong")).join(" ") }
 
 // ## A search that hasn't come
 

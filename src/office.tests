@@ -1,5 +1,6 @@
 // The people and the arms that scenes share.
 import calls { Edit, Seen }
+import test_tabs { BrowserTab, css }
 import server/scenarios { TestClient }
 import ../share/comparing { Features }
 import ../share/design { Design }
@@ -37,6 +38,11 @@ pub fn researcher(name: Str) -> TestClient { invited(name, :researcher).0 }
 // Enters existing arms, and returns their number.
 pub fn record(staff: TestClient, bearer: Str, design: Design) -> Int {
   staff.send(Server.register.enter(ExistingArms { bearer, source: "Glover's Roll", design }))
+}
+
+pub fn correct(staff: TestClient, number: Int, design: Design) {
+  was = staff.send(Server.register.existing_arms(number))
+  _ = staff.send(Server.register.correct(number, Edit.of(was, ExistingArms { ..was, design })))
 }
 
 pub fn remove(staff: TestClient, number: Int) {
@@ -110,3 +116,6 @@ pub fn send_back(staff: TestClient, id: Str, text: Str, changes: List<Design> = 
     changes,
   }))
 }
+
+// The design that a screen shows, in words.
+pub fn portrait(tab: BrowserTab) -> Text { tab.texts(css(".portrait strong")).join(" ") }
