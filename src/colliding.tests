@@ -1,12 +1,12 @@
 // What a form does when its design is saved elsewhere while it's open.
 import test_tabs { BrowserTab, css, wait }
 import server/scenarios { TestClient }
-import ../share/design { Design }
+import ../share/design { Color, Design }
 import ./account { joined }
 import ./applications
 import ./main { play }
 import ./office
-import ./office { apply, portrait, proposal_for, record, researcher, stars }
+import ./office { apply, chosen, portrait, proposal_for, record, researcher, stars }
 import ./register
 
 with scenarios, test_tabs
@@ -101,5 +101,76 @@ test "whatever doesn't collide is combined" {
     scene.save_elsewhere(theirs)
     wait(5s)
     expect portrait(scene.tab) == shown
+  })
+}
+
+// ## Any two changes
+
+// With only three colors, two changes often collide.
+table Tint | color: Color {
+  gold     | :gold
+  silver   | :silver
+  blue     | :blue
+}
+
+data Arms { background: Tint, emblem_color: Tint, has_five: Bool } where background != emblem_color
+
+fn Arms.design(self) -> Design {
+  count = if @has_five { 5 } else { 3 }
+  Design { ..stars, background: @background.color, emblem_color: @emblem_color.color, count }
+}
+
+fn labels(design: Design) -> List<Text> {
+  Design { background, pattern, emblem, emblem_color, count } = design
+  [background.label, pattern.label, emblem.label, emblem_color.label, "{count}"]
+}
+
+// Each feature is mine if I changed it, and otherwise theirs. If that's no design, the colors are
+// both mine.
+fn combined(mine: Design, theirs: Design) -> Design {
+  background = if mine.background != :blue { mine.background } else { theirs.background }
+  emblem_color = if mine.emblem_color != :gold { mine.emblem_color } else { theirs.emblem_color }
+  count = if mine.count != 3 { mine.count } else { theirs.count }
+  if background == emblem_color { return Design { ..mine, count } }
+  Design { ..mine, background, emblem_color, count }
+}
+
+test "a form keeps what was chosen, warns before it saves over a change, and saves what it shows" (
+  form: Form,
+  mine: Arms,
+  theirs: Arms,
+  has_heard: Bool,
+  keeps_mine: Bool,
+) {
+  set_time_limit(3m)
+  play(() => {
+    scene = open(form)
+    own = Design { ..mine.design(), emblem: :key }
+    scene.tab.click("Background: {own.background.label}")
+    scene.tab.click("Emblem color: {own.emblem_color.label}")
+    for choice in ["Emblem: Key", "Number: {own.count}"] { scene.tab.click(choice) }
+    expect chosen(scene.tab) == labels(own)
+
+    scene.save_elsewhere(theirs.design())
+    if has_heard { wait(5s) }
+    if theirs.design() != stars { expect not scene.press_save() }
+    expect chosen(scene.tab) == labels(combined(own, theirs.design()))
+    expect scene.saved() == theirs.design()
+
+    // It asks about each feature that both have changed, and a revision tells of its new place.
+    answer =
+      css("form > :last-child button", text: if keeps_mine { "Keep mine" } else { "Use theirs" })
+    for _ in 0..5 {
+      if scene.tab.count(answer) > 0 { scene.tab.click(answer) }
+      shown = chosen(scene.tab)
+      if scene.press_save() {
+        expect labels(scene.saved()) == shown
+        return
+      }
+
+      expect chosen(scene.tab) == shown
+    }
+
+    panic("the form can't be saved")
   })
 }

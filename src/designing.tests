@@ -5,7 +5,7 @@ import ../share/comparing { Feature, Features }
 import ../share/design { Color, Design, Emblem, Pattern }
 import ./account { joined }
 import ./main { play }
-import ./office { apply, portrait, record, researcher, stars }
+import ./office { apply, chosen, portrait, record, researcher, stars }
 
 with scenarios, test_tabs
 
@@ -60,9 +60,6 @@ test "arms that are being entered aren't called close to what the last design wa
     expect not tab.is_visible("Close to these") and tab.count(css(".tally")) == 0
   })
 }
-
-// The five features as the designer names them, in its order.
-fn chosen(tab: BrowserTab) -> List<Text> { tab.texts(css(".designer legend span")) }
 
 fn differences_from_vere(tab: BrowserTab) -> Int {
   (shown, vere) = (chosen(tab), ["Blue", "Plain", "Star", "Gold", "3"])

@@ -119,3 +119,6 @@ pub fn send_back(staff: TestClient, id: Str, text: Str, changes: List<Design> = 
 
 // The design that a screen shows, in words.
 pub fn portrait(tab: BrowserTab) -> Text { tab.texts(css(".portrait strong")).join(" ") }
+
+// The five features as the designer names them, in its order.
+pub fn chosen(tab: BrowserTab) -> List<Text> { tab.texts(css(".designer legend span")) }
