@@ -28,6 +28,7 @@ A design has five features: its background, its dividing pattern, its emblem, th
 20. An offered design's button sends just that design, and only while it's free and the application's present advice offers it. That's a revision like any other, which leaves the name, statement and marks as they are.
 21. If an application, its verdict or an attached design changes while a researcher is writing advice, their next press is stopped and they're told, whatever else they did meanwhile. What they typed stays, as do the picks that still do, and the press after that sends what the form then shows.
 22. A kept feature never changes through a suggestion, or through choosing another feature. Until a design's own search has come, the screen shows no suggestion and no close arms.
+23. A form saves or refuses just the design that it shows.
 
 | | Applicant | Researcher | Registrar |
 |-|-|-|-|
@@ -53,6 +54,7 @@ A design has five features: its background, its dividing pattern, its emblem, th
 - On a phone, the verdict stays in view while features are chosen.
 - A design that's too close can still be filed, though it can't be approved as things stand.
 - Changing only an application's name, statement or marks keeps its place, and adds nothing to its history. That holds even if the name is now someone else's.
+- If a design is saved elsewhere while it's being corrected or revised, the form combines the two changes feature by feature, and is stopped before it saves. If that would make the emblem the color of its background, the form keeps its own two colors, combines the rest, and says so. Pressing again saves those colors, and "Use theirs" only takes a color that doesn't collide.
 - A returned application loses its place, and holds nobody up. When it's sent again it goes to the back, even if it's unchanged.
 - An application's file suggests what its applicant's own search would, less any that are too close to another waiting application, ahead or behind, since a revised design goes to the back. It looks no further, and says so if the line takes them all. The office's own desk covers the line, so it does look further.
 - If the applicant's own search finds that no design will do, their file says what that search says. So the marks that it names go by the register alone.

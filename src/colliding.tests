@@ -76,6 +76,17 @@ test "a correction that collides with another keeps its choices, and is stopped 
   })
 }
 
+test "it's the same if their emblem takes the color of this form's background" {
+  play(() => {
+    scene = open(:correcting)
+    scene.tab.click("Background: Silver")
+    scene.save_elsewhere(silver_keys)
+    wait(5s)
+    expect portrait(scene.tab) == "Five gold keys on silver" and not scene.press_save()
+    expect scene.press_save() and scene.saved() == Design { ..on_silver, emblem: :key, count: 5 }
+  })
+}
+
 test "a revision that collides with another tab's keeps its choices, and says what it will cost" {
   play(() => {
     scene = choose_silver_keys(:revising)
@@ -87,6 +98,21 @@ test "a revision that collides with another tab's keeps its choices, and says wh
     // It tells of the new design and of the new place one at a time.
     for _ in 0..2 { expect not scene.press_save() and scene.saved() == on_silver }
     expect scene.press_save() and scene.saved() == silver_keys
+  })
+}
+
+test "their color is only taken once it doesn't collide, and the form says why" {
+  play(() => {
+    (scene, has_made_room) = (choose_silver_keys(:correcting), each(false, true))
+    scene.save_elsewhere(on_silver)
+    wait(5s)
+    expect not scene.press_save()
+    if has_made_room { scene.tab.click("Emblem color: Red") }
+    scene.tab.click("Use theirs")
+    expect portrait(scene.tab)
+      == if has_made_room { "Five red keys on silver" } else { "Five silver keys on blue" }
+    expect scene.tab.has_text(css("form"), "collides with your choices") == not has_made_room
+    expect scene.press_save()
   })
 }
 

@@ -11,6 +11,7 @@ import ../../src/records { Bearer, Source }
 import ../../src/register { ExistingArms, RecordedArms }
 import ../../src/search
 import ./design_code
+import ./design_draft { CollisionNotice, drafted_design }
 import ./designer { Designer }
 import ./findings_views { is_found_too_close, TooClose }
 import ./layout { Field, Shell }
@@ -125,7 +126,8 @@ view EnterScreen(edit arms: Text = "") at "/enter" in Shell {
 view CorrectScreen(number: Int) at "/register/{number}/correct" in Shell {
   live saved = await Server.register.existing_arms(number)
   var draft = Draft.of(@saved)
-  live design = @draft.design.value() else @saved.design
+  live drafted = drafted_design(@draft.design, on.mend: @draft.design.set(value))
+  live design = @drafted.design
 
   <title>"Correct No. {number}"</title>
   <h1>"Correct No. {number}"</h1>
@@ -143,8 +145,9 @@ view CorrectScreen(number: Int) at "/register/{number}/correct" in Shell {
       >
         <Field label="Arms of" value={edit @draft.bearer} required autocomplete="off"/>
         <Field label="Source" value={edit @draft.source} required/>
+        if @drafted.has_collided { <CollisionNotice/> }
         <footer>
-          <button class="primary">"Save the correction"</button>
+          <button class="primary" on.click={@drafted.keep_own_color()}>"Save the correction"</button>
           <button type="button" on.click={router.push("/register/{number}")}>"Cancel"</button>
         </footer>
       </form>

@@ -7,6 +7,7 @@ import ../../src/findings { Findings }
 import ../../src/records { Bearer, Proposal, Statement }
 import ../../src/search
 import ./design_code
+import ./design_draft { CollisionNotice, drafted_design }
 import ./designer { Designer }
 import ./findings_views { is_found_too_close, Nearest, Report, Verdict }
 import ./layout { Field, Shell }
@@ -79,7 +80,8 @@ view ReviseScreen(id: Text, arms: Text = "") at "/applications/{id}/revise" in S
     new.design.set(suggested)
   })
 
-  live design = @draft.design.value() else @saved.design
+  live drafted = drafted_design(@draft.design, on.mend: @draft.design.set(value))
+  live design = @drafted.design
   live kept = @draft.kept.value() else @saved.kept
   live latest = Server.search.look_up(@design, kept: @kept)
   var findings: Findings? = none
@@ -120,6 +122,7 @@ view ReviseScreen(id: Text, arms: Text = "") at "/applications/{id}/revise" in S
       <form class="card" edits={edit @draft} key={id} on.submit={await revise(form)}>
         <Field label="Arms for" value={edit @draft.bearer} required autocomplete="off"/>
         <StatementField value={edit @draft.statement}/>
+        if @drafted.has_collided { <CollisionNotice/> }
         if @is_closed {
           <p class="alert warning">
             "This application has been approved or withdrawn, so it can't be revised."
@@ -130,7 +133,7 @@ view ReviseScreen(id: Text, arms: Text = "") at "/applications/{id}/revise" in S
           <p class="alert warning">"This design will take a new place, at the back of the line."</p>
         }
         <footer>
-          <SendButton disabled={@is_closed}>
+          <SendButton disabled={@is_closed} on.click={@drafted.keep_own_color()}>
             if @keeps_place { "Save" } else { "Send the revision" }
           </SendButton>
           <button type="button" on.click={router.push("/applications/{id}")}>"Cancel"</button>
