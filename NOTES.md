@@ -69,6 +69,6 @@ A design has five features: its background, its dividing pattern, its emblem, th
 - A researcher can attach up to three of the file's suggestions to their advice, each once, however few there are to choose from. None is reserved for the applicant. They may do so while an earlier application is in the way too, and the form warns that this can hint at its design.
 - A returned application labels each offered design as still free or taken. A taken one stays in view, has no button, and names the arms that it's too close to, closest first and three at first. If all are taken, the screen says so and points to Revise. Any of them can be opened in the revising form, and sent from there.
 - If a design is taken by the time that its button is pressed, nothing is sent. The applicant is told which arms are closest, and the labels are brought up to date.
-- A verdict changes when an application becomes clear or stops being clear, and not when it's just too close to other arms than before. Any change since the file was opened stops a return once, even if it has been undone. In the same way, the revising form is stopped once if its application has moved.
+- A verdict says that an application is clear, is too close, or has to wait. A change under a researcher's advice stops their return once, even if it has been undone, and so does a revision, or a change of whether it's clear, from before they began but since they opened the file. In the same way, the revising form is stopped once if its application has moved.
 - A picked design that can't be attached any more leaves the advice form at once, and the stopped press names it. If it comes free again before that press, it's attached again if there's room, and the press is still stopped.
 - The advice that's drafted for a researcher speaks only of the register, so it's empty if nothing there is too close.

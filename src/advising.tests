@@ -99,6 +99,25 @@ test "a note and a new sign-in don't stop a return when nothing has changed" {
   })
 }
 
+test "a return is stopped once if the application had to wait for a while" {
+  play(() => {
+    (raj, ann) = (researcher("raj"), joined("ann"))
+    vere = record(raj, "Vere", stars)
+    (_, id) = (apply(joined("bo"), stars), apply(ann, stars))
+    tab = researcher("rita").open_tab("/cases/{id}")
+    tab.click("Return with advice")
+    office.remove(raj, vere)
+    wait(5s)
+    expect not tab.is_visible("Return it")
+    _ = record(raj, "Vere", stars)
+    wait(5s)
+    tab.click("Return it")
+    expect status_of(ann, id) == :waiting(2) and tab.has_text(css(".form-error"), "changed")
+    tab.click("Return it")
+    expect status_of(ann, id) is :returned(_)
+  })
+}
+
 test "the rest of a double press doesn't send a return that was just stopped" {
   play(() => {
     scene = begin_advice()

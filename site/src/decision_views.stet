@@ -16,8 +16,8 @@ pub view Decision(filing: Filing, findings: Findings, must_wait: Bool, may_decid
   live decision = calls.deciding_on(filing)
   live is_clear = findings.too_close.is_empty()
   live review = Review { filing, is_clear: @is_clear }
-  live watch = watching(@review)
   var is_returning = false
+  live watch = watching((@review, @is_returning and must_wait))
   var picked = List<Design>()
 
   // A change that was picked may stop clearing the design, as others apply. It's then lost, but
