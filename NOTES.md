@@ -1,7 +1,7 @@
 # Notes
 
 ## Open questions
-- **Should a waiting application make an offered design count as taken?** The ticket says to judge "as things stand". But offered designs were clear of the line when they were sent, so a label or a refusal that went by the line would tell the applicant of a design that has been filed since, against rule 4. We go by the register alone, and the screen says so. So a design that's called free can be sent, and then have to wait behind one that clashes with it. The alternative needs an exception to rule 4.
+- **Has a verdict changed if an application is still too close, but to other arms?** We say no, as rule 6 does. So if Vere is removed while Ashby is still in the way, advice that names Vere goes through on the first press. The return is right, and its words may not be. Counting that would stop more returns, and the request would have to list the arms that were seen.
 
 ## Rules that must always hold
 A design has five features: its background, its dividing pattern, its emblem, the emblem's color and the number of emblems. Two designs are *too close* when fewer features differ than the office requires. A person may mark any features to keep. A design *will do* if it's clear of all that a search covers, and leaves every kept feature as it is.
@@ -67,8 +67,9 @@ A design has five features: its background, its dividing pattern, its emblem, th
 - Someone who was in the office with an open application before rule 16 keeps their role, and can be promoted to registrar or moved back. They can withdraw it, but can't revise it or send an offered design.
 - An applicant is emailed a link when their application is approved or returned. The mail says nothing more.
 - A researcher can attach up to three of the file's suggestions to their advice, each once, however few there are to choose from. None is reserved for the applicant. They may do so while an earlier application is in the way too, and the form warns that this can hint at its design.
+- A waiting application never makes an offered design count as taken. So one that's called free can be sent, and then have to wait behind one that clashes with it.
 - A returned application labels each offered design as still free or taken. A taken one stays in view, has no button, and names the arms that it's too close to, closest first and three at first. If all are taken, the screen says so and points to Revise. Any of them can be opened in the revising form, and sent from there.
 - If a design is taken by the time that its button is pressed, nothing is sent. The applicant is told which arms are closest, and the labels are brought up to date.
-- A verdict says that an application is clear, is too close, or has to wait. A change under a researcher's advice stops their return once, even if it has been undone, and so does a revision, or a change of whether it's clear, from before they began but since they opened the file. In the same way, the revising form is stopped once if its application has moved.
+- A verdict says that an application is clear, is too close, or has to wait. A change stops a return once, even if it has been undone. That includes a revision, or a change in whether it's clear, between opening the file and beginning the advice. The revising form is likewise stopped once if its application has moved.
 - A picked design that can't be attached any more leaves the advice form at once, and the stopped press names it. If it comes free again before that press, it's attached again if there's room, and the press is still stopped.
 - The advice that's drafted for a researcher speaks only of the register, so it's empty if nothing there is too close.

@@ -1,5 +1,7 @@
 # Reviews
 
+The four bugs below have been fixed, and so has the swap of a kept color. The owner has settled that a waiting application never makes an offered design count as taken. The other points stand.
+
 ## 2027-01-09, at 868f43b
 Two small bugs, both on the page. I found no wrong grant, no lost place, no lost saved data, and no reply to an applicant that carries another's pending design.
 
