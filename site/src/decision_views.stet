@@ -35,11 +35,12 @@ pub view Decision(filing: Filing, findings: Findings, must_wait: Bool, may_decid
 
   // Lost ones count as the oldest, so one that comes free again pushes out no other.
   fn toggle(changed: Design) {
-    @picked = @lost + if @offered.has(changed) {
-      @offered.filter(it => it != changed)
-    } else {
-      newest(@offered + [changed])
-    }
+    @picked = @lost
+      + if @offered.has(changed) {
+        @offered.filter(it => it != changed)
+      } else {
+        newest(@offered + [changed])
+      }
   }
 
   fn approve() {
@@ -54,6 +55,7 @@ pub view Decision(filing: Filing, findings: Findings, must_wait: Bool, may_decid
   }
 
   fn send_back(advice: Advice) {
+    // allow(unchecked-edit): `watch` stops the press if this has changed since it was read.
     seen = calls.Seen.of(@review)
     await @watch.unless_changed(() => {
       await Server.decisions.return_with_advice(seen, advice)

@@ -147,7 +147,9 @@ view CorrectScreen(number: Int) at "/register/{number}/correct" in Shell {
         <Field label="Source" value={edit @draft.source} required/>
         if @drafted.has_collided { <CollisionNotice/> }
         <footer>
-          <button class="primary" on.click={@drafted.keep_own_color()}>"Save the correction"</button>
+          <button class="primary" on.click={@drafted.keep_own_color()}>
+            "Save the correction"
+          </button>
           <button type="button" on.click={router.push("/register/{number}")}>"Cancel"</button>
         </footer>
       </form>

@@ -49,7 +49,12 @@ view ApplyScreen(edit arms: Text = "", edit keep: Text = "") at "/apply" in Shel
     />
     <div class="stack">
       <Verdict design={@design} findings={@findings}></Verdict>
-      <Report design={@design} kept={@kept} findings={@findings} on.pick={@arms = design_code.write(value)}/>
+      <Report
+        design={@design}
+        kept={@kept}
+        findings={@findings}
+        on.pick={@arms = design_code.write(value)}
+      />
       <form class="card" on.submit={await file(form)}>
         <Field
           label="Arms for"
@@ -61,7 +66,11 @@ view ApplyScreen(edit arms: Text = "", edit keep: Text = "") at "/apply" in Shel
         <StatementField name="statement"/>
         <footer>
           <button class="primary">
-            if is_found_too_close(@design, @findings) { "File it anyway" } else { "File application" }
+            if is_found_too_close(@design, @findings) {
+              "File it anyway"
+            } else {
+              "File application"
+            }
           </button>
         </footer>
       </form>
@@ -96,6 +105,7 @@ view ReviseScreen(id: Text, arms: Text = "") at "/applications/{id}/revise" in S
   }
 
   fn revise(change: calls.Edit<Proposal>) {
+    // allow(unchecked-edit): `watch` stops the press if this has changed since it was read.
     seen = calls.Seen.of(@revision)
     await @watch.unless_changed(() => await Server.applications.revise(seen, change))
     router.push("/applications/{id}")
@@ -117,7 +127,12 @@ view ReviseScreen(id: Text, arms: Text = "") at "/applications/{id}/revise" in S
       }
       if @findings is some(findings) {
         <Verdict design={@design} findings={findings}></Verdict>
-        <Report design={@design} kept={@kept} findings={findings} on.pick={@draft.design.set(value)}/>
+        <Report
+          design={@design}
+          kept={@kept}
+          findings={findings}
+          on.pick={@draft.design.set(value)}
+        />
       }
       <form class="card" edits={edit @draft} key={id} on.submit={await revise(form)}>
         <Field label="Arms for" value={edit @draft.bearer} required autocomplete="off"/>

@@ -48,7 +48,12 @@ view SearchScreen(edit arms: Text = "", edit keep: Text = "") at "/" in Shell {
           </a>
         }
       </Verdict>
-      <Report design={@design} kept={@kept} findings={@findings} on.pick={@arms = design_code.write(value)}/>
+      <Report
+        design={@design}
+        kept={@kept}
+        findings={@findings}
+        on.pick={@arms = design_code.write(value)}
+      />
       <Nearest design={@design} findings={@findings}/>
     </div>
   </div>
