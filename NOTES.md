@@ -70,6 +70,6 @@ A design has five features: its background, its dividing pattern, its emblem, th
 - A waiting application never makes an offered design count as taken. So one that's called free can be sent, and then have to wait behind one that clashes with it.
 - A returned application labels each offered design as still free or taken. A taken one stays in view, has no button, and names the arms that it's too close to, closest first and three at first. If all are taken, the screen says so and points to Revise. Any of them can be opened in the revising form, and sent from there.
 - If a design is taken by the time that its button is pressed, nothing is sent. The applicant is told which arms are closest, and the labels are brought up to date.
-- A verdict says that an application is clear, is too close, or has to wait. A change stops a return once, even if it has been undone. That includes a revision, or a change in whether it's clear, between opening the file and beginning the advice. The revising form is likewise stopped once if its application has moved.
+- A verdict says that an application is clear, is too close, or has to wait. A change stops a return once, even if it has been undone. That includes a revision, or a change in whether it's clear, between opening the file and beginning the advice. If the application leaves the line or comes to have to wait, the advice form goes, and its text is only quoted in a notice. The revising form is also stopped once if its application has moved.
 - A picked design that can't be attached any more leaves the advice form at once, and the stopped press names it. If it comes free again before that press, it's attached again if there's room, and the press is still stopped.
 - The advice that's drafted for a researcher speaks only of the register, so it's empty if nothing there is too close.

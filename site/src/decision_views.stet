@@ -35,12 +35,13 @@ pub view Decision(filing: Filing, findings: Findings, must_wait: Bool, may_decid
 
   // Lost ones count as the oldest, so one that comes free again pushes out no other.
   fn toggle(changed: Design) {
-    @picked = @lost
-      + if @offered.has(changed) {
-        @offered.filter(it => it != changed)
-      } else {
-        newest(@offered + [changed])
-      }
+    attached = if @offered.has(changed) {
+      @offered.filter(it => it != changed)
+    } else {
+      newest(@offered + [changed])
+    }
+
+    @picked = @lost + attached
   }
 
   fn approve() {
