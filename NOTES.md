@@ -70,8 +70,6 @@ A design has five features: its background, its dividing pattern, its emblem, th
 ### The line
 - A design that's too close can be filed. It then holds up later ones that are too close to it, even if it has to wait itself, until it's returned, revised or withdrawn. A returned application has no place, and holds nobody up.
 - A person's own arms and applications count against their next one, like anyone else's.
-- Changing only a waiting application's name, statement or marks adds nothing to its history. That holds even if the name is now someone else's.
-- Disabling an applicant leaves their applications in line, until a researcher decides them.
 - A new standard applies at once to everything that's waiting, and undoes no grant.
 - The revising form is stopped once if its application has moved.
 - An applicant is emailed a link when their application is approved or returned. The mail says nothing more.
