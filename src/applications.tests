@@ -1,3 +1,4 @@
+// The calls that file, revise and withdraw an application.
 import server/scenarios { anonymous, kill, start }
 import ./account { joined }
 import ./cases

@@ -1,3 +1,4 @@
+// The calls that approve and return an application.
 import calls { Edit }
 import tasks
 import server/scenarios

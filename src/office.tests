@@ -1,4 +1,4 @@
-// The people and the arms that scenes share.
+// The people, the arms and the steps that scenes share. There are no tests here.
 import calls { Edit, Seen }
 import test_tabs { BrowserTab, css }
 import server/scenarios { TestClient }

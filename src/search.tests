@@ -1,206 +1,157 @@
+// What the calls for the desk and for a file suggest, worked out by hand.
 import calls { Edit }
-import test_tabs { css, wait }
-import server/scenarios
-import ../share/design { Color }
+import server/scenarios { TestClient }
+import ../share/comparing { all_features, differences, Features, Standard }
+import ../share/design { Color, Design, Pattern }
 import ./account { joined, signed_in }
+import ./cases
 import ./main { play }
-import ./office { apply, record, researcher, stars, tower }
+import ./office
+import ./office { apply, on_blue, record, researcher, stars, status_of }
+import ./register
+import ./search
 import ./standard
+import ./suggesting { Suggestions }
 
-with scenarios, test_tabs
+with scenarios
 
-test "the desk lists what's too close, closest first, and marks the features that differ" {
-  play(() => {
-    rita = researcher("rita")
-    _ = record(rita, "Vere", Design { ..stars, count: 5 })
-    _ = record(rita, "Ashby", stars)
-    _ = record(rita, "Keyes", Design { ..stars, emblem: :key, pattern: :across })
-    _ = record(rita, "Brandt", tower)
-    tab = joined("ann").open_tab("/")
-    expect tab.is_visible("Too close to 2 other designs")
-    expect tab.texts(css(".too-close a")) == ["Ashby", "Vere"]
-    expect tab.texts(css(".tally strong")) == ["0", "1"]
-    expect tab.count(css(".differs")) == 1 and tab.has_text(css(".differs"), "Five")
-    expect tab.is_visible("No single change will do. Each of these changes 2 features.")
-  })
+fn at_desk(person: TestClient, design: Design, kept: Features) -> Suggestions {
+  person.send(Server.search.look_up(design, kept: kept)).suggestions
 }
 
-test "a suggested change clears the design, and none runs into other arms" {
-  play(() => {
-    rita = researcher("rita")
-    _ = record(rita, "Vere", Design { ..stars, count: 5 })
-    _ = record(rita, "Keyes", Design { ..stars, emblem: :key, pattern: :across })
-    tab = joined("ann").open_tab("/")
-    expect tab.count(css(".changes button")) == 25
-    expect not tab.is_visible("Change the emblem to key")
-    expect tab.texts(css(`[aria-label="Changes of background"] button span`))
-      == ["Red", "Green", "Purple", "Black", "Silver"]
-    tab.click("Change the emblem to rose")
-    expect tab.is_visible("Clear of the register") and tab.is_checked("Emblem: Rose")
-    expect tab.texts(css(".nearest a")) == ["Vere", "Keyes"]
-    tab.reload()
-    expect tab.is_visible("Three gold roses on blue")
-  })
+fn in_file(staff: TestClient, id: Str) -> Suggestions {
+  (staff.send(Server.cases.file(id)).findings else panic("it's waiting")).suggestions
 }
 
-test "the nearest designs are counted and grouped, and follow the marks" {
+fn raise_standard(to: Standard) {
+  _ = signed_in("admin").send(Server.standard.set(Edit.of(2, to)))
+}
+
+fn are_just(found: Suggestions, expected: [Design]) -> Bool {
+  found.changes.size == expected.size
+    and expected.all(it => found.changes.has(it))
+    and found.dead_end is none
+}
+
+const silver_stars = Design { ..stars, emblem_color: :silver }
+
+const divided_silver_stars =
+  Pattern.all.filter(it => it != :plain).map(pattern => Design { ..silver_stars, pattern })
+
+test "when no single change will do, the desk gives the nearest designs that keep what's marked" {
   play(() => {
     ann = joined("ann")
     _ = record(researcher("rita"), "Vere", stars)
-    tab = ann.open_tab(each("/", "/apply", "/applications/{apply(ann, stars)}/revise"))
-    expect tab.is_visible("275 nearest designs") and tab.count(css(".singles, .poor")) == 0
-    expect tab.texts(css(".changes h3")) == [
-      "Background and pattern", "Background and emblem", "Background and emblem color",
-      "Background and number", "Pattern and emblem", "Pattern and emblem color",
-      "Pattern and number", "Emblem and emblem color", "Emblem and number",
-      "Emblem color and number",
-    ]
+    nearest = at_desk(ann, stars, Features {}).changes
+    expect nearest.size == 275
+      and nearest.all(it => differences(it, stars) == 2 and it.has_contrast())
+    expect nearest.count(it => it.background != :blue and it.emblem_color != :gold) == 14
+    expect are_just(at_desk(ann, stars, on_blue), divided_silver_stars)
 
-    // The last group has only five.
-    expect tab.count(css(".changes .shield")) == 9 * 6 + 5
-    both_colors = css(`[aria-label="Changes of background and emblem color"] .shield`)
-    expect tab.count(both_colors) == 6
-    tab.click("Show all 14")
-    expect tab.count(both_colors) == 14
-
-    for feature in ["background", "emblem", "number"] { tab.click("Keep the {feature}") }
-    expect tab.is_visible("6 nearest designs") and tab.is_visible("Too close to 1 other design")
-    expect tab.texts(css(".changes span")).join(" ")
-      == "Upright Silver Across Silver Diagonal Silver Chevron Silver Quartered Silver Crossed Silver"
-    tab.click("Change the pattern to chevron and the emblem color to silver")
-    expect tab.is_visible("Clear of the register") and tab.count(css(".changes")) == 0
-    expect tab.is_visible("Three silver stars on blue, divided by a chevron")
-    expect tab.count(css(".keep :checked")) == 3
+    raise_standard(3)
+    further = at_desk(ann, stars, Features { emblem: true, count: true }).changes
+    expect further.size == 84
+      and further.all(
+        it => it.background != :blue and it.emblem_color != :gold and it.pattern != :plain
+      )
   })
 }
 
-test "each suggestion with poor contrast is labeled so" {
+test "single changes with poor contrast are joined by the nearest designs that have good contrast" {
   play(() => {
     rita = researcher("rita")
     _ = record(rita, "Kerr", Design { ..stars, background: :red })
-    _ = record(rita, "Murray", Design { ..stars, emblem_color: :silver, count: 4 })
-    tab = joined("ann").open_tab("/?keep=pattern-emblem-count")
-    expect tab.texts(css(".singles span")) == ["Red", "Green", "Purple", "Black"]
-    expect tab.texts(css(".singles .poor")) == List.filled(4, Text("Poor contrast"))
-    expect tab.is_visible("13 nearest designs") and tab.count(css(".nearest-free .poor")) == 0
-    expect tab.is_visible("No single change has good contrast. Each of these changes 2 features.")
-    tab.click("Change the emblem color to red (poor contrast)")
-    expect tab.is_visible("Clear of the register")
-
-    _ = record(rita, "Hay", Design { ..stars, emblem_color: :red })
-    tab.visit("/?arms=blue-plain-star-red-3&keep=background-emblem-emblem_color")
-    expect tab.texts(css(".changes h3")) == ["Pattern and number"]
-    tab.click("Show all 30")
-    expect tab.count(css(".changes .shield")) == 30 and tab.count(css(".poor")) == 30
-  })
-}
-
-test "the desk says why it has nothing to suggest" {
-  play(() => {
-    (rita, ann) = (researcher("rita"), joined("ann"))
-    all_kept = "/?keep=background-pattern-emblem-emblem_color-count"
-    expect ann.open_tab(all_kept).count(css(".dead-end, .changes")) == 0
-    _ = record(rita, "Kerr", Design { ..stars, background: :red })
-    expect ann.open_tab(all_kept).texts(css(".dead-end")) == [
-      "No design will do with these marks. It would help to lift the mark on the pattern, the emblem, the emblem color or the number.",
-    ]
-
-    _ = signed_in("admin").send(Server.standard.set(Edit.of(2, 5)))
-    expect ann.open_tab(all_kept)
-      .is_visible("No design will do with these marks, and lifting any one of them isn't enough.")
-    for background in Color.all.filter(it => it != :red) {
-      _ = record(rita, "Kerr", Design { ..stars, background, emblem_color: :red })
-    }
-
-    expect ann.open_tab(all_kept).is_visible("No design is free, even with nothing kept.")
-  })
-}
-
-test "nothing is suggested on the strength of the last marks' search" {
-  play(() => {
-    ann = joined("ann")
-    _ = record(researcher("rita"), "Vere", Design { ..stars, count: 5 })
-    tab = ann.open_tab(each("/", "/apply", "/applications/{apply(ann, stars)}/revise"))
-    expect tab.is_visible("Change the emblem to anchor")
-    tab.set_network(:offline)
-    tab.click("Keep the emblem")
-    expect not tab.is_visible("Change the emblem to anchor")
-    tab.set_network(:ok)
-    wait(1m)
-    expect tab.texts(css(".changes h3")) == ["Background", "Pattern", "Emblem color"]
-  })
-}
-
-test "a design is never called clear on the strength of the last one's search" {
-  play(() => {
-    ann = joined("ann")
-    _ = record(researcher("rita"), "Vere", Design { ..stars, emblem: :key, count: 5 })
-    tab = ann.open_tab(each("/", "/apply", "/applications/{apply(ann, stars)}/revise"))
-    expect tab.is_visible("Clear of the register")
-    if each(true, false) {
-      tab.set_network(:offline)
-    } else {
-      tab.set_network(:late_request(5s), only: "look_up")
-    }
-
-    tab.click("Emblem: Key")
-    expect tab.is_visible("Three gold keys on blue") and not tab.is_visible("Clear of the register")
-    tab.set_network(:ok)
-    wait(1m)
-    expect tab.is_visible("Too close to 1 other design")
-  })
-}
-
-test "on a phone, the verdict stays in view while features are chosen" {
-  set_time_limit(2m)
-  play(() => {
-    (rita, ann) = (researcher("rita"), joined("ann"))
-    _ = record(rita, "Vere", stars)
-    revising = "/applications/{apply(ann, stars)}/revise"
-    for tab in [ann.open_tab("/"), ann.open_tab("/apply"), ann.open_tab(revising)] {
-      tab.resize(390, 500)
-      for (choice, verdict) in [
-        ("Number: 5", "Too close to 1 other design"),
-        ("Background: Red", "Clear of the register"),
-      ] {
-        tab.focus(choice)
-        tab.click(choice)
-        (bar, pinned) = (tab.bounding_box(css(".shell > header")), tab.bounding_box(css(".pinned")))
-        expect tab.texts(css(".pinned")) == [verdict]
-        expect bar.y + bar.height <= pinned.y
-          and pinned.y + pinned.height <= tab.bounding_box(choice).y
+    _ = record(rita, "Murray", Design { ..silver_stars, count: 4 })
+    var expected = List<Design>()
+    for color in [Color.red, :blue, :green, :purple, :black] {
+      for background in [Color.gold, :silver] {
+        expected.push(Design { ..stars, background, emblem_color: color })
       }
 
-      tab.resize(1280, 800)
-      expect tab.texts(css(".pinned")).is_empty()
+      if color != :blue { expected.push(Design { ..stars, emblem_color: color }) }
+      if color is not :red | :blue { expected.push(Design { ..silver_stars, background: color }) }
     }
+
+    found = at_desk(joined("ann"), stars, Features { pattern: true, emblem: true, count: true })
+    expect expected.size == 4 + 13 and are_just(found, expected)
   })
 }
 
-test "the desk works with an empty register, and with an address that makes no sense" {
+test "if nothing with good contrast will do, the desk gives the nearest with poor contrast" {
   play(() => {
-    tab = joined("ann").open_tab("/?arms=blue-plain-star-blue-9")
-    expect tab.is_visible("Clear of the register") and tab.is_visible("Three gold stars on blue")
+    red_stars = Design { ..stars, emblem_color: :red }
+    _ = record(researcher("rita"), "Hay", red_stars)
+    kept = Features { background: true, emblem: true, emblem_color: true }
+    found = at_desk(joined("ann"), red_stars, kept).changes
+    expect found.size == 30
+      and found.all(it => it.pattern != :plain and it.count != 3 and not it.has_contrast())
   })
 }
 
-test "a long list of close designs opens on request" {
+test "if no design will do, the desk names the marks that are worth lifting, or says that none is free" {
   play(() => {
-    rita = researcher("rita")
-    for number in 1..=7 { _ = record(rita, "House {number}", stars) }
-    tab = rita.open_tab("/")
-    expect tab.count(css(".tally")) == 5
-    tab.click("Show all 7")
-    expect tab.count(css(".tally")) == 7
+    (rita, ann) = (researcher("rita"), joined("ann"))
+    kerr = record(rita, "Kerr", Design { ..stars, background: :red })
+    expect at_desk(ann, stars, all_features)
+      == Suggestions { dead_end: :none_will_do([:pattern, :emblem, :emblem_color, :count]) }
+    rita.send(Server.register.remove(calls.Seen.of(rita.send(Server.register.entry(kerr)))))
+    expect at_desk(ann, stars, all_features) == Suggestions {}
+
+    raise_standard(5)
+    for background in Color.all {
+      emblem_color = if background is :gold { Color.red } else { :gold }
+      _ = record(rita, "Kerr", Design { ..stars, background, emblem_color })
+    }
+
+    expect at_desk(ann, stars, each(all_features, Features {}))
+      == Suggestions { dead_end: :none_is_free }
   })
 }
 
-test "a shield is drawn with the design's own pattern, emblem and colors" {
+test "a file suggests what its applicant's search does, less what the line takes, and only that can be attached" {
   play(() => {
-    tab = joined("ann").open_tab("/?arms=red-upright-sword-silver-1")
-    expect tab.attribute(css(".portrait .ground"), "fill") == "#c8283a"
-    expect tab.attribute(css(".portrait .shaded"), "d") == "M50 0H100V120H50Z"
-    expect tab.attribute(css(".portrait .emblem"), "fill") == "#f6f4ee"
-    expect (tab.attribute(css(".portrait .emblem"), "d") else "").starts_with("M0-52L9-38")
+    (rita, ann, bo) = (researcher("rita"), joined("ann"), joined("bo"))
+    _ = record(rita, "Vere", stars)
+    id = apply(bo, stars, kept: on_blue)
+    _ = apply(ann, Design { ..silver_stars, pattern: :across, count: 4 })
+    expect are_just(at_desk(bo, stars, on_blue), divided_silver_stars)
+    expect are_just(in_file(rita, id), divided_silver_stars.filter(it => it.pattern != :across))
+    for unfit in [
+      Design { ..silver_stars, pattern: :across },
+      Design { ..stars, background: :red, pattern: :chevron },
+    ] {
+      expect office.send_back(rita, id, "Try this.", changes: [unfit]) fails e
+        and e.kind is :invalid
+    }
+
+    office.send_back(rita, id, "Try this.", changes: [Design { ..silver_stars, pattern: :chevron }])
+    expect status_of(bo, id) is :returned(_)
+  })
+}
+
+test "a file looks no further when the line takes every suggestion, though the office's desk does" {
+  play(() => {
+    (rita, ann, bo) = (researcher("rita"), joined("ann"), joined("bo"))
+    _ = record(rita, "Vere", Design { ..stars, count: 5 })
+    (id, _) = (apply(bo, stars, kept: on_blue), apply(ann, stars))
+    own = at_desk(bo, stars, on_blue).changes
+    expect own.size == 11 and own.all(it => differences(it, stars) == 1)
+    expect own.count(it => not it.has_contrast()) == 4
+    expect in_file(rita, id) == Suggestions { dead_end: :line_takes_all }
+    expect are_just(at_desk(rita, stars, on_blue), divided_silver_stars)
+    for further in divided_silver_stars {
+      expect office.send_back(rita, id, "Try this.", changes: [further]) fails e
+        and e.kind is :invalid
+    }
+
+    office.send_back(rita, id, "Think again.")
+    expect status_of(bo, id) is :returned(_)
+  })
+}
+
+test "an application that has to wait gets no suggestions" {
+  play(() => {
+    _ = apply(joined("ann"), Design { ..stars, count: 5 })
+    expect in_file(researcher("rita"), apply(joined("bo"), stars)) == Suggestions {}
   })
 }

@@ -1,13 +1,13 @@
 // What a form does when its design is saved elsewhere while it's open.
 import test_tabs { BrowserTab, css, wait }
 import server/scenarios { TestClient }
-import ../share/design { Color, Design }
-import ./account { joined }
-import ./applications
-import ./main { play }
-import ./office
-import ./office { apply, chosen, portrait, proposal_for, record, researcher, stars }
-import ./register
+import ../../share/design { Color, Design }
+import ../account { joined }
+import ../applications
+import ../main { play }
+import ../office
+import ../office { apply, chosen, portrait, proposal_for, record, researcher, stars }
+import ../register
 
 with scenarios, test_tabs
 

@@ -1,14 +1,14 @@
 // What becomes of a researcher's advice when the file changes while they're writing it.
 import test_tabs { BrowserTab, css, wait }
 import server/scenarios { TestClient }
-import ../share/design { Design, Pattern }
-import ./account { joined, while_signed_out }
-import ./main { play }
-import ./office
-import ./office { apply, on_blue, proposal_for, record, researcher, stars, status_of, tower }
-import ./records { Advice, Proposal }
-import ./applications
-import ./register
+import ../../share/design { Design, Pattern }
+import ../account { joined, while_signed_out }
+import ../main { play }
+import ../office
+import ../office { apply, on_blue, proposal_for, record, researcher, stars, status_of, tower }
+import ../records { Advice, Proposal }
+import ../applications
+import ../register
 
 with scenarios, test_tabs
 

@@ -1,16 +1,16 @@
-// What a researcher does through the page.
+// A researcher's screens: the list of applications, and the file where one is decided.
 import calls { Edit }
 import test_tabs { css, wait }
 import server/scenarios
-import ../share/design { Design }
-import ./account { joined, signed_in }
-import ./main { make_researcher_unchecked, play }
-import ./office
-import ./office { apply, on_blue, proposal_for, record, researcher, stars, status_of, tower }
-import ./people { invited }
-import ./records { Advice }
-import ./standard
-import ./register
+import ../../share/design { Design }
+import ../account { joined, signed_in }
+import ../main { make_researcher_unchecked, play }
+import ../office
+import ../office { apply, on_blue, proposal_for, record, researcher, stars, status_of, tower }
+import ../people { invited }
+import ../records { Advice }
+import ../standard
+import ../register
 
 with scenarios, test_tabs
 

@@ -1,11 +1,11 @@
 // What the designer and its search show, as features are chosen and kept.
 import test_tabs { BrowserTab, css, wait }
 import server/scenarios
-import ../share/comparing { Feature, Features }
-import ../share/design { Color, Design, Emblem, Pattern }
-import ./account { joined }
-import ./main { play }
-import ./office { apply, chosen, portrait, record, researcher, stars }
+import ../../share/comparing { Feature, Features }
+import ../../share/design { Color, Design, Emblem, Pattern }
+import ../account { joined }
+import ../main { play }
+import ../office { apply, chosen, portrait, record, researcher, stars }
 
 with scenarios, test_tabs
 

@@ -3,16 +3,16 @@ import calls { Edit, Seen }
 import tasks
 import test_tabs { BrowserTab, css, wait }
 import server/scenarios { TestClient }
-import ../share/design { Design }
-import ./account { joined, signed_in }
-import ./applications
-import ./main { make_researcher_unchecked, play }
-import ./office
-import ./office { apply, on_blue, record, researcher, stars, tower }
-import ./people { invited }
-import ./records { Proposal }
-import ./register
-import ./standard
+import ../../share/design { Design }
+import ../account { joined, signed_in }
+import ../applications
+import ../main { make_researcher_unchecked, play }
+import ../office
+import ../office { apply, on_blue, record, researcher, stars, tower }
+import ../people { invited }
+import ../records { Proposal }
+import ../register
+import ../standard
 
 with scenarios, test_tabs
 
