@@ -5,7 +5,7 @@ import ../share/design { Color, Design, Emblem, Pattern }
 import ./account { joined, signed_in }
 import ./main { play }
 import ./office
-import ./office { apply, record, stars, tower }
+import ./office { apply, five_stars, record, stars, tower }
 import ./people { invited }
 import ./records { Advice }
 import ./roles { Role }
@@ -50,7 +50,7 @@ test "only staff can tell what a member's email address is" with scenarios {
       _ = outsider.post_call(Server.applications.withdraw(withdrawal))
     }
 
-    _ = record(admin, "Vere", Design { ..stars, count: 5 })
+    _ = record(admin, "Vere", five_stars)
     (advised, roses) = (apply(bo, stars), Design { ..stars, emblem: :rose })
     office.send_back(admin, advised, "Try roses.", changes: [roses])
     offer = Server.applications.send_offer(office.to_revise(bo, advised), roses)

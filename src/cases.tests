@@ -3,19 +3,17 @@ import ../share/design { Design }
 import ./account { joined }
 import ./main { play, play_with_memory }
 import ./office
-import ./office { apply, record, researcher, stars, tower }
+import ./office { apply, five_stars, record, researcher, silver_stars, stars, tower }
 import ./records { Proposal }
 import ./applications
 import ./standard
 
 with scenarios
 
-const five_stars = Design { ..stars, count: 5 }
-
 test "an application is compared with the register and those ahead, and holds up those behind" {
   play(() => {
     (rita, ann, bo) = (researcher("rita"), joined("ann"), joined("bo"))
-    _ = record(rita, "Murray", Design { ..stars, emblem_color: :silver })
+    _ = record(rita, "Murray", silver_stars(:plain))
     office.withdraw(ann, apply(ann, stars, bearer: "Gone"))
     _ = apply(ann, five_stars, bearer: "First")
     id = apply(bo, stars, bearer: "Second")

@@ -3,26 +3,23 @@ import calls { Edit }
 import tasks
 import server/scenarios
 import ../share/comparing { Features }
-import ./account { joined, signed_in }
+import ./account { joined }
 import ./main { make_researcher_unchecked, play }
 import ./office
 import ./office {
-  apply, approve, filing, proposal_for, record, researcher, stars, status_of, tower,
+  apply, approve, filing, five_stars, four_stars, proposal_for, record, researcher, silver_stars,
+  stars, status_of, tower,
 }
 import ./people { invited }
 import ./register
 import ./applications
-import ./standard
 
 with scenarios
-
-const four_stars = Design { ..stars, count: 4 }
-const five_stars = Design { ..stars, count: 5 }
 
 test "approved arms join the register, where everyone sees them and nobody can change them" {
   play(() => {
     (rita, ann, bo) = (researcher("rita"), joined("ann"), joined("bo"))
-    _ = record(rita, "Murray", Design { ..five_stars, emblem_color: :silver })
+    _ = record(rita, "Murray", Design { ..silver_stars(:plain), count: 5 })
     id = apply(ann, stars)
     expect approve(rita, id) == 2 and status_of(ann, id) == :approved(2)
     arms = bo.send(Server.register.entry(2))
@@ -31,7 +28,7 @@ test "approved arms join the register, where everyone sees them and nobody can c
     expect approve(rita, id) fails e and e.message.contains("already been approved")
     expect office.revise(ann, id, proposal_for(tower)) fails e and e.message.contains("approved")
     expect office.withdraw(ann, id) fails e and e.message.contains("approved")
-    expect rita.send(Server.register.remove(Seen.of(arms))) fails e and e.kind is :forbidden
+    expect office.remove(rita, 2) fails e and e.kind is :forbidden
   })
 }
 
@@ -189,7 +186,7 @@ test "a researcher can only offer a change that clears the register and the whol
     _ = record(rita, "Vere", five_stars)
     id = apply(ann, stars)
     _ = apply(joined("bo"), Design { ..stars, emblem: :key, pattern: :across })
-    for unfit in [Design { ..stars, count: 4 }, Design { ..stars, emblem: :key }, tower] {
+    for unfit in [four_stars, Design { ..stars, emblem: :key }, tower] {
       expect office.send_back(rita, id, "Try this.", changes: [unfit]) fails e
         and e.message.contains("isn't among this file's suggestions")
     }
@@ -233,7 +230,7 @@ test "a late return doesn't undo an application that has been sent again" {
 test "an application isn't returned while an identical one waits ahead, but can be once that's granted" {
   play(() => {
     (rita, ann, bo) = (researcher("rita"), joined("ann"), joined("bo"))
-    _ = signed_in("admin").send(Server.standard.set(Edit.of(2, 1)))
+    office.set_standard(1)
     (first, second, since) = (apply(ann, stars), apply(bo, stars), scenarios.checkpoint())
     expect office.send_back(rita, second, "No.") fails e and e.message.contains("has to wait")
     expect office.send_back(rita, second, "Try four.", changes: [four_stars]) fails e
@@ -263,7 +260,7 @@ test "an application that's held up is neither approved nor returned, until the 
 test "an application that's too close to the register is returned whatever is ahead, while that lasts" {
   play(() => {
     (rita, ann, bo) = (researcher("rita"), joined("ann"), joined("bo"))
-    vere = rita.send(Server.register.entry(record(rita, "Vere", five_stars)))
+    vere = record(rita, "Vere", five_stars)
     (_, second) = (apply(ann, stars), apply(bo, four_stars))
     advice = Advice { text: "Try red.", changes: [Design { ..four_stars, background: :red }] }
     returning = Server.decisions.return_with_advice(office.review(rita, second), advice)
@@ -271,7 +268,7 @@ test "an application that's too close to the register is returned whatever is ah
       rita.send(returning)
       expect status_of(bo, second) == :returned(advice)
     } else {
-      researcher("raj").send(Server.register.remove(Seen.of(vere)))
+      office.remove(researcher("raj"), vere)
       expect rita.send(returning) fails e and e.message.contains("has to wait")
       expect status_of(bo, second) == :waiting(2)
     }

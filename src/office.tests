@@ -2,16 +2,18 @@
 import calls { Edit, Seen }
 import test_tabs { BrowserTab, css }
 import server/scenarios { TestClient }
-import ../share/comparing { Features }
-import ../share/design { Design }
+import ../share/comparing { Features, Standard }
+import ../share/design { Design, Pattern }
+import ./account { signed_in }
+import ./applications { Revision, Withdrawal }
+import ./cases
 import ./decisions { Filing, Review }
 import ./people { invited }
 import ./progress { Status }
 import ./records
 import ./records { Proposal }
 import ./register { ExistingArms }
-import ./applications { Revision, Withdrawal }
-import ./cases
+import ./standard
 
 pub const stars = Design {
   background: :blue,
@@ -20,6 +22,9 @@ pub const stars = Design {
   emblem_color: :gold,
   count: 3,
 }
+
+pub const four_stars = Design { ..stars, count: 4 }
+pub const five_stars = Design { ..stars, count: 5 }
 
 // This differs from `stars` in all five features.
 pub const tower = Design {
@@ -32,6 +37,17 @@ pub const tower = Design {
 
 // The marks of someone who came for three stars on blue.
 pub const on_blue = Features { background: true, emblem: true, count: true }
+
+// With those marks and Vere's `stars` in the way, a search suggests these with each dividing
+// pattern.
+pub fn silver_stars(pattern: Pattern) -> Design {
+  Design { ..stars, pattern, emblem_color: :silver }
+}
+
+// The label of such a suggestion.
+pub fn to_silver_stars(pattern: Pattern) -> Text {
+  "Change the pattern to {pattern.name} and the emblem color to silver"
+}
 
 pub fn researcher(name: Str) -> TestClient { invited(name, :researcher).0 }
 
@@ -47,6 +63,12 @@ pub fn correct(staff: TestClient, number: Int, design: Design) {
 
 pub fn remove(staff: TestClient, number: Int) {
   staff.send(Server.register.remove(Seen.of(staff.send(Server.register.entry(number)))))
+}
+
+pub fn set_standard(level: Standard) {
+  registrar = signed_in("admin")
+  was = registrar.send(Server.standard.outlook()).standard
+  expect registrar.send(Server.standard.set(Edit.of(was, level))) == level
 }
 
 pub fn proposal_for(

@@ -1,6 +1,6 @@
 // Runs made-up days at the office on the real server and on a plain model, which is written from
 // NOTES.md and shares no code with the server, and compares all that each person is shown.
-import calls { Edit, Seen }
+import calls { Edit }
 import server/scenarios { TestClient, kill, start }
 import ../share/comparing { Features }
 import ../share/design { Design }
@@ -243,8 +243,7 @@ fn Model.take_step(edit self, people: People, action: Action, step: Int) {
     }
     :remove(pick) => if not @register.is_empty() {
       Recorded { number, arms, is_granted } = @register[pick % @register.size]
-      seen = Seen.of(staff.send(Server.register.entry(number)))
-      expect goes_through(() => staff.send(Server.register.remove(seen))) == not is_granted
+      expect goes_through(() => office.remove(staff, number)) == not is_granted
       if not is_granted {
         @changes.push(Change { number, before: arms.design(), after: none })
       }

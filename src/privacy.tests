@@ -11,7 +11,7 @@ import ./decisions
 import ./main { play }
 import ./notes
 import ./office
-import ./office { apply, proposal_for, researcher, stars, tower }
+import ./office { apply, five_stars, proposal_for, researcher, stars, tower }
 import ./people { invited }
 import ./records { Advice, Proposal }
 
@@ -51,7 +51,7 @@ test "an applicant can't tell whether another has applied for a design that they
   set_time_limit(5m)
   two_worlds.run(play, worlds => {
     (rita, ann, bo) = (researcher("rita"), joined("ann"), joined("bo"))
-    _ = office.record(rita, "Vere", Design { ..stars, count: 5 })
+    _ = office.record(rita, "Vere", five_stars)
     (id, roses) = (apply(bo, stars), Design { ..stars, emblem: :rose })
     office.send_back(rita, id, "Try roses.", changes: [roses])
     _ = worlds.secretly_either(
@@ -119,7 +119,7 @@ test "an applicant can't tell what advice or changes another was sent" {
   set_time_limit(5m)
   two_worlds.run(play, worlds => {
     (rita, ann, bo) = (researcher("rita"), joined("ann"), joined("bo"))
-    _ = office.record(rita, "Vere", Design { ..stars, count: 5 })
+    _ = office.record(rita, "Vere", five_stars)
     anns = apply(ann, stars)
     seen = office.review(rita, anns)
     (roses, keys) = (Design { ..stars, emblem: :rose }, Design { ..stars, emblem: :key })
@@ -177,7 +177,7 @@ test "an applicant can't tell that the office has made a note on their applicati
     )
     try_to_decide(ann, id)
     roses = Design { ..stars, emblem: :rose }
-    _ = office.record(rita, "Vere", Design { ..stars, count: 5 })
+    _ = office.record(rita, "Vere", five_stars)
     office.send_back(rita, id, "Try roses.", changes: [roses])
     office.send_offer(ann, id, roses)
     office.revise(ann, id, proposal_for(tower))

@@ -1,16 +1,13 @@
 // What the calls for the desk and for a file suggest, worked out by hand.
-import calls { Edit }
 import server/scenarios { TestClient }
-import ../share/comparing { all_features, differences, Features, Standard }
+import ../share/comparing { all_features, differences, Features }
 import ../share/design { Color, Design, Pattern }
-import ./account { joined, signed_in }
+import ./account { joined }
 import ./cases
 import ./main { play }
 import ./office
-import ./office { apply, on_blue, record, researcher, stars, status_of }
-import ./register
+import ./office { apply, five_stars, on_blue, record, researcher, silver_stars, stars, status_of }
 import ./search
-import ./standard
 import ./suggesting { Suggestions }
 
 with scenarios
@@ -23,20 +20,13 @@ fn in_file(staff: TestClient, id: Str) -> Suggestions {
   (staff.send(Server.cases.file(id)).findings else panic("it's waiting")).suggestions
 }
 
-fn raise_standard(to: Standard) {
-  _ = signed_in("admin").send(Server.standard.set(Edit.of(2, to)))
-}
-
 fn are_just(found: Suggestions, expected: [Design]) -> Bool {
   found.changes.size == expected.size
     and expected.all(it => found.changes.has(it))
     and found.dead_end is none
 }
 
-const silver_stars = Design { ..stars, emblem_color: :silver }
-
-const divided_silver_stars =
-  Pattern.all.filter(it => it != :plain).map(pattern => Design { ..silver_stars, pattern })
+const divided_silver_stars = Pattern.all.filter(it => it != :plain).map(silver_stars)
 
 test "when no single change will do, the desk gives the nearest designs that keep what's marked" {
   play(() => {
@@ -48,7 +38,7 @@ test "when no single change will do, the desk gives the nearest designs that kee
     expect nearest.count(it => it.background != :blue and it.emblem_color != :gold) == 14
     expect are_just(at_desk(ann, stars, on_blue), divided_silver_stars)
 
-    raise_standard(3)
+    office.set_standard(3)
     further = at_desk(ann, stars, Features { emblem: true, count: true }).changes
     expect further.size == 84
       and further.all(
@@ -61,7 +51,7 @@ test "single changes with poor contrast are joined by the nearest designs that h
   play(() => {
     rita = researcher("rita")
     _ = record(rita, "Kerr", Design { ..stars, background: :red })
-    _ = record(rita, "Murray", Design { ..silver_stars, count: 4 })
+    _ = record(rita, "Murray", Design { ..silver_stars(:plain), count: 4 })
     var expected = List<Design>()
     for color in [Color.red, :blue, :green, :purple, :black] {
       for background in [Color.gold, :silver] {
@@ -69,7 +59,9 @@ test "single changes with poor contrast are joined by the nearest designs that h
       }
 
       if color != :blue { expected.push(Design { ..stars, emblem_color: color }) }
-      if color is not :red | :blue { expected.push(Design { ..silver_stars, background: color }) }
+      if color is not :red | :blue {
+        expected.push(Design { ..silver_stars(:plain), background: color })
+      }
     }
 
     found = at_desk(joined("ann"), stars, Features { pattern: true, emblem: true, count: true })
@@ -94,10 +86,10 @@ test "if no design will do, the desk names the marks that are worth lifting, or 
     kerr = record(rita, "Kerr", Design { ..stars, background: :red })
     expect at_desk(ann, stars, all_features)
       == Suggestions { dead_end: :none_will_do([:pattern, :emblem, :emblem_color, :count]) }
-    rita.send(Server.register.remove(calls.Seen.of(rita.send(Server.register.entry(kerr)))))
+    office.remove(rita, kerr)
     expect at_desk(ann, stars, all_features) == Suggestions {}
 
-    raise_standard(5)
+    office.set_standard(5)
     for background in Color.all {
       emblem_color = if background is :gold { Color.red } else { :gold }
       _ = record(rita, "Kerr", Design { ..stars, background, emblem_color })
@@ -113,18 +105,15 @@ test "a file suggests what its applicant's search does, less what the line takes
     (rita, ann, bo) = (researcher("rita"), joined("ann"), joined("bo"))
     _ = record(rita, "Vere", stars)
     id = apply(bo, stars, kept: on_blue)
-    _ = apply(ann, Design { ..silver_stars, pattern: :across, count: 4 })
+    _ = apply(ann, Design { ..silver_stars(:across), count: 4 })
     expect are_just(at_desk(bo, stars, on_blue), divided_silver_stars)
     expect are_just(in_file(rita, id), divided_silver_stars.filter(it => it.pattern != :across))
-    for unfit in [
-      Design { ..silver_stars, pattern: :across },
-      Design { ..stars, background: :red, pattern: :chevron },
-    ] {
+    for unfit in [silver_stars(:across), Design { ..stars, background: :red, pattern: :chevron }] {
       expect office.send_back(rita, id, "Try this.", changes: [unfit]) fails e
         and e.kind is :invalid
     }
 
-    office.send_back(rita, id, "Try this.", changes: [Design { ..silver_stars, pattern: :chevron }])
+    office.send_back(rita, id, "Try this.", changes: [silver_stars(:chevron)])
     expect status_of(bo, id) is :returned(_)
   })
 }
@@ -132,7 +121,7 @@ test "a file suggests what its applicant's search does, less what the line takes
 test "a file looks no further when the line takes every suggestion, though the office's desk does" {
   play(() => {
     (rita, ann, bo) = (researcher("rita"), joined("ann"), joined("bo"))
-    _ = record(rita, "Vere", Design { ..stars, count: 5 })
+    _ = record(rita, "Vere", five_stars)
     (id, _) = (apply(bo, stars, kept: on_blue), apply(ann, stars))
     own = at_desk(bo, stars, on_blue).changes
     expect own.size == 11 and own.all(it => differences(it, stars) == 1)
@@ -151,7 +140,7 @@ test "a file looks no further when the line takes every suggestion, though the o
 
 test "an application that has to wait gets no suggestions" {
   play(() => {
-    _ = apply(joined("ann"), Design { ..stars, count: 5 })
+    _ = apply(joined("ann"), five_stars)
     expect in_file(researcher("rita"), apply(joined("bo"), stars)) == Suggestions {}
   })
 }

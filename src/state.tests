@@ -2,7 +2,7 @@
 // would notice if a rule were weakened or removed.
 import ../share/comparing { Features }
 import ../share/design { Design }
-import ./office { proposal_for, stars, tower }
+import ./office { five_stars, four_stars, proposal_for, silver_stars, stars, tower }
 import ./records
 import ./records { Stage }
 
@@ -325,7 +325,7 @@ test "no design is approved while it's too close to one that's waiting ahead" {
 }
 
 test "no application is returned while only one that's waiting ahead is in its way" {
-  var before = two_waiting(Design { ..stars, count: 4 })
+  var before = two_waiting(four_stars)
   returned = Stage.returned(records.Advice { text: "No.", changes: [] })
   (applicant, count, standard, recorded, is_allowed) = each(
     ("bo", 4, 2, tower, false),
@@ -371,7 +371,7 @@ test "only a researcher decides an application, as it stands, and never their ow
 test "a change that's offered with advice clears the register and the line" {
   var before = two_waiting(Design { ..stars, emblem: :key, count: 1 })
   force_entry(edit before, 1, existing(Design { ..stars, pattern: :across, background: :red }))
-  force_entry(edit before, 2, existing(Design { ..stars, count: 5 }))
+  force_entry(edit before, 2, existing(five_stars))
   force(edit before, "cy", Design { ..stars, emblem: :rose }, :withdrawn)
   (changed, is_fit) = each(
     (Design { ..stars, emblem: :lily }, true),
@@ -391,13 +391,13 @@ test "a change that's offered with advice clears the register and the line" {
 }
 
 test "a change that's offered with advice is one that the applicant's own search suggests" {
-  silver = Design { ..stars, emblem_color: :silver, pattern: :chevron }
+  silver = silver_stars(:chevron)
   (recorded, changed, is_fit) = each(
     (stars, silver, true),
     (stars, Design { ..stars, background: :red, pattern: :chevron }, false),  // alters what's kept
     (stars, Design { ..silver, emblem_color: :red }, false),  // has poor contrast
     (stars, Design { ..silver, count: 4 }, false),  // is further away
-    (Design { ..stars, count: 5 }, silver, false),  // isn't needed
+    (five_stars, silver, false),  // isn't needed
     (tower, silver, false),  // nothing is too close
   )
   proposal = proposal_for(stars, kept: Features { background: true })
@@ -416,7 +416,7 @@ test "a change that's offered with advice is one that the applicant's own search
 
 test "no change is offered twice" {
   var before = two_waiting(tower)
-  force_entry(edit before, 1, existing(Design { ..stars, count: 5 }))
+  force_entry(edit before, 1, existing(five_stars))
   roses = Design { ..stars, emblem: :rose }
   advice = records.Advice { text: "Try this.", changes: [roses, roses] }
   refusal =

@@ -1,4 +1,4 @@
-import ./office { stars }
+import ./office { five_stars, stars }
 
 test "the catalog has each design once" {
   expect catalog.designs.size == 7 * 6 * 7 * 12 * 6
@@ -18,7 +18,7 @@ test "one change can't make up two differences" {
 }
 
 test "a change has to clear every rival, including one that wasn't too close before" {
-  rivals = [Design { ..stars, count: 5 }, Design { ..stars, pattern: :across, emblem: :key }]
+  rivals = [five_stars, Design { ..stars, pattern: :across, emblem: :key }]
   found = single_changes(rivals, 2)
   expect found.size == 25 and found.all(changed => changed.count == 3)
   expect not found.has(Design { ..stars, emblem: :key })

@@ -5,7 +5,10 @@ import ../../share/design { Design, Pattern }
 import ../account { joined, while_signed_out }
 import ../main { play }
 import ../office
-import ../office { apply, on_blue, proposal_for, record, researcher, stars, status_of, tower }
+import ../office {
+  apply, on_blue, proposal_for, record, researcher, silver_stars, stars, status_of, to_silver_stars,
+  tower,
+}
 import ../records { Advice, Proposal }
 import ../applications
 import ../register
@@ -21,20 +24,13 @@ fn begin_advice(picks: [Pattern] = []) -> Scene {
   (ann, raj) = (joined("ann"), researcher("raj"))
   (vere, id) = (record(raj, "Vere", stars), apply(ann, stars, kept: on_blue))
   tab = researcher("rita").open_tab("/cases/{id}")
-  for pattern in picks { tab.click(suggestion(pattern)) }
+  for pattern in picks { tab.click(to_silver_stars(pattern)) }
   tab.click("Return with advice")
   tab.type("Advice", words)
   Scene { ann, raj, id, vere, tab }
 }
 
-// With her marks, Ann's file suggests silver stars with each dividing pattern.
-fn silver_stars(pattern: Pattern) -> Design { Design { ..stars, pattern, emblem_color: :silver } }
-
-fn suggestion(pattern: Pattern) -> Text {
-  "Change the pattern to {pattern.name} and the emblem color to silver"
-}
-
-// Files a design that's too close to just one of those, and returns its id.
+// Files a design that's too close to just one of the file's suggestions, and returns its id.
 fn crowd_out(applicant: TestClient, pattern: Pattern) -> Text {
   apply(applicant, Design { ..silver_stars(pattern), background: :red })
 }
@@ -148,7 +144,7 @@ test "a return is stopped once if an attached design can't be attached now, and 
     expect told.contains("Three silver stars on blue, divided by a chevron")
       and told.contains("can't be attached now")
       and not told.contains("across")
-    expect scene.tab.texts(css(".offered li")) == [suggestion(:across)]
+    expect scene.tab.texts(css(".offered li")) == [to_silver_stars(:across)]
     scene.expect_return(changes: [silver_stars(:across)])
   })
 }
@@ -169,7 +165,7 @@ test "a design that comes free again doesn't push out a later pick" {
     (scene, cy) = (begin_advice(picks: [:across, :chevron]), joined("cy"))
     rival = crowd_out(cy, :chevron)
     wait(5s)
-    for pattern in [Pattern.upright, :diagonal] { scene.tab.click(suggestion(pattern)) }
+    for pattern in [Pattern.upright, :diagonal] { scene.tab.click(to_silver_stars(pattern)) }
     office.withdraw(cy, rival)
     wait(5s)
     expect not scene.expect_stop().contains("can't be attached")
@@ -292,7 +288,7 @@ test "advice goes with every design that was picked, unless they've been told th
     for move in moves {
       match move {
         :pick_or_unpick(divided) => if not rivals.has(divided.pattern) {
-          scene.tab.click(suggestion(divided.pattern))
+          scene.tab.click(to_silver_stars(divided.pattern))
           if not picked.swap_remove(divided.pattern) { picked.add(divided.pattern) }
         }
         :cy_comes_or_goes(divided, doing) => if rivals.swap_remove(divided.pattern) is some(id) {
@@ -317,7 +313,7 @@ test "advice goes with every design that was picked, unless they've been told th
     shown = scene.tab.texts(css(".offered li"))
     scene.tab.click("Return it")
     :returned(advice) = status_of(scene.ann, scene.id) else panic("the press didn't go through")
-    expect advice.text == words and advice.changes.map(it => suggestion(it.pattern)) == shown
+    expect advice.text == words and advice.changes.map(it => to_silver_stars(it.pattern)) == shown
     for pattern in Pattern.all {
       expect advice.changes.has(silver_stars(pattern))
         == (picked.has(pattern) and not rivals.has(pattern))

@@ -5,14 +5,14 @@ import ../../share/design { Design }
 import ../account { joined }
 import ../main { play }
 import ../office
-import ../office { apply, record, researcher, stars, tower }
+import ../office { apply, five_stars, record, researcher, stars, tower }
 
 with scenarios, test_tabs
 
 test "an applicant reads the advice, takes a suggested change, and is granted their arms" {
   play(() => {
     (rita, ann) = (researcher("rita"), joined("ann"))
-    _ = record(rita, "Vere", Design { ..stars, count: 5 })
+    _ = record(rita, "Vere", five_stars)
     id = apply(ann, stars)
     tab = ann.open_tab("/applications/{id}")
     office.send_back(rita, id, "Vere bears five of these.", changes: [

@@ -1,20 +1,19 @@
 // A researcher's screens: the list of applications, and the file where one is decided.
-import calls { Edit }
 import test_tabs { css, wait }
 import server/scenarios
 import ../../share/design { Design }
-import ../account { joined, signed_in }
+import ../account { joined }
 import ../main { make_researcher_unchecked, play }
 import ../office
-import ../office { apply, on_blue, proposal_for, record, researcher, stars, status_of, tower }
+import ../office {
+  apply, five_stars, four_stars, on_blue, proposal_for, record, researcher, silver_stars, stars,
+  status_of, to_silver_stars, tower,
+}
 import ../people { invited }
 import ../records { Advice }
-import ../standard
 import ../register
 
 with scenarios, test_tabs
-
-const five_stars = Design { ..stars, count: 5 }
 
 test "the line is listed in order, with what stands in each application's way" {
   play(() => {
@@ -62,7 +61,7 @@ test "a researcher approves the earlier of two, and the later then clashes with 
 test "the advice that's drafted keeps a pending design secret, and the last three picks go with it" {
   play(() => {
     (rita, bo) = (researcher("rita"), joined("bo"))
-    _ = record(rita, "Murray", Design { ..stars, emblem_color: :silver })
+    _ = record(rita, "Murray", silver_stars(:plain))
     _ = apply(joined("ann"), five_stars, bearer: "Ann")
     id = apply(bo, stars)
     tab = rita.open_tab("/cases/{id}")
@@ -89,8 +88,8 @@ test "a nearest design is attached to advice, and its applicant reads it, takes 
     (rita, bo) = (researcher("rita"), joined("bo"))
     _ = record(rita, "Vere", stars)
     id = apply(bo, stars, kept: on_blue)
-    _ = apply(joined("ann"), Design { ..stars, emblem_color: :silver, pattern: :across, count: 4 })
-    change = "Change the pattern to chevron and the emblem color to silver"
+    _ = apply(joined("ann"), Design { ..silver_stars(:across), count: 4 })
+    change = to_silver_stars(:chevron)
     file = rita.open_tab("/cases/{id}")
     expect file.is_visible("5 nearest designs") and not file.has_text(css(".changes"), "Across")
     for button in [change, "Return with advice", "Return it"] { file.click(button) }
@@ -124,7 +123,7 @@ test "a file says when the line takes every suggestion, and its applicant's own 
 
 test "an application that has to wait says why to the researcher, and nothing to its applicant" {
   play(() => {
-    _ = signed_in("admin").send(Server.standard.set(Edit.of(2, 1)))
+    office.set_standard(1)
     (rita, bo, first) = (researcher("rita"), joined("bo"), apply(joined("ann"), stars))
     id = apply(bo, stars)
     tab = rita.open_tab("/cases/{id}")
@@ -143,8 +142,8 @@ test "an application that has to wait says why to the researcher, and nothing to
 test "advice isn't sent if the application has come to have to wait while it was written" {
   play(() => {
     (rita, bo) = (researcher("rita"), joined("bo"))
-    vere = rita.send(Server.register.entry(record(rita, "Vere", five_stars)))
-    (_, id) = (apply(joined("ann"), stars), apply(bo, Design { ..stars, count: 4 }))
+    vere = record(rita, "Vere", five_stars)
+    (_, id) = (apply(joined("ann"), stars), apply(bo, four_stars))
     tab = researcher("raj").open_tab("/cases/{id}")
     tab.click("Change the background to red")
     tab.click("Return with advice")
@@ -153,7 +152,7 @@ test "advice isn't sent if the application has come to have to wait while it was
       tab.click("Return it")
     }
 
-    rita.send(Server.register.remove(calls.Seen.of(vere)))
+    office.remove(rita, vere)
     wait(15s)
     expect status_of(bo, id) == :waiting(2) and not tab.is_visible("Return it")
     expect tab.has_text(css(".alert.warning"), "This application has to wait.")
@@ -176,12 +175,12 @@ test "a design that's revised while the researcher is confirming isn't granted u
 test "an application isn't returned for a clash that has gone while the advice was written" {
   play(() => {
     (rita, rolf, bo) = (researcher("rita"), researcher("rolf"), joined("bo"))
-    vere = rolf.send(Server.register.entry(record(rolf, "Vere", stars)))
+    vere = record(rolf, "Vere", stars)
     id = apply(bo, five_stars)
     tab = rita.open_tab("/cases/{id}")
     tab.click("Return with advice")
     tab.type("Advice", "Choose something else.")
-    rolf.send(Server.register.remove(calls.Seen.of(vere)))
+    office.remove(rolf, vere)
     wait(each(0s, 15s))
     tab.click("Return it")
     expect status_of(bo, id) == :waiting(1) and tab.has_text(css("body"), "changed")

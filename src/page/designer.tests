@@ -5,7 +5,7 @@ import ../../share/comparing { Feature, Features }
 import ../../share/design { Color, Design, Emblem, Pattern }
 import ../account { joined }
 import ../main { play }
-import ../office { apply, chosen, portrait, record, researcher, stars }
+import ../office { apply, chosen, four_stars, portrait, record, researcher, stars }
 
 with scenarios, test_tabs
 
@@ -26,8 +26,6 @@ fn open(screen: Screen, design: Design, kept: Features) -> BrowserTab {
 }
 
 // ## A search that hasn't come
-
-const four_stars = Design { ..stars, count: 4 }
 
 test "the last design's suggestions and close arms go as soon as another is chosen" {
   play(() => {

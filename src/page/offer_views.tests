@@ -1,24 +1,21 @@
 // The designs that come with advice: which are still free, and sending one in a click.
-import calls { Edit, Seen }
 import tasks
 import test_tabs { BrowserTab, css, wait }
 import server/scenarios { TestClient }
-import ../../share/design { Design }
-import ../account { joined, signed_in }
+import ../../share/design { Design, Pattern }
+import ../account { joined }
 import ../applications
 import ../main { make_researcher_unchecked, play }
 import ../office
-import ../office { apply, on_blue, record, researcher, stars, tower }
+import ../office { apply, on_blue, record, researcher, silver_stars, stars, to_silver_stars, tower }
 import ../people { invited }
 import ../records { Proposal }
-import ../register
-import ../standard
 
 with scenarios, test_tabs
 
-const upright = Design { ..stars, emblem_color: :silver, pattern: :upright }
-const across = Design { ..upright, pattern: :across }
-const chevron = Design { ..upright, pattern: :chevron }
+const upright = silver_stars(:upright)
+const across = silver_stars(:across)
+const chevron = silver_stars(:chevron)
 const hays = Design { ..across, count: 4 }
 
 const filed = Proposal {
@@ -45,10 +42,6 @@ fn labels(tab: BrowserTab) -> List<Text> { tab.texts(css(".offers .badge")) }
 fn taken_by(tab: BrowserTab) -> List<Text> { tab.texts(css(".taken-by a")) }
 
 const all_free: List<Text> = ["Still free", "Still free", "Still free"]
-
-fn change_to(design: Design) -> Text {
-  "Change the pattern to {design.pattern.name} and the emblem color to silver"
-}
 
 const send_upright = "Send this design: Three silver stars on blue, divided upright"
 const send_across = "Send this design: Three silver stars on blue, divided across"
@@ -80,17 +73,18 @@ test "an offered design is taken by arms that are entered, and free again when t
     Scene { rita, bo, id, .. } = returned_to_bo()
     number = record(rita, "Hay", hays)
     tab = bo.open_tab("/applications/{id}")
-    expect tab.texts(css(".offers > * > a")) == [upright, across, chevron].map(change_to)
+    expect tab.texts(css(".offers > * > a"))
+      == [Pattern.upright, :across, :chevron].map(to_silver_stars)
     expect labels(tab) == ["Still free", "Taken", "Still free"] and taken_by(tab) == ["Hay"]
     expect [send_upright, send_across, send_chevron].map(it => tab.count(it)) == [1, 0, 1]
     expect tab.attribute("Hay", "href") == "/register/{number}"
     expect tab.count(css(".all-taken")) == 0
 
-    tab.click(change_to(across))
+    tab.click(to_silver_stars(:across))
     expect tab.is_checked("Pattern: Across") and tab.texts(css(".too-close a")) == ["Hay"]
     tab.click("Cancel")
 
-    rita.send(Server.register.remove(Seen.of(rita.send(Server.register.entry(number)))))
+    office.remove(rita, number)
     wait(15s)
     expect labels(tab) == all_free and taken_by(tab).is_empty()
   })
@@ -110,9 +104,9 @@ test "another's application takes an offered design once it's granted, and no so
 test "offered designs are judged at today's standard, and the screen says when all are taken" {
   play(() => {
     Scene { bo, id, .. } = returned_to_bo()
-    (registrar, tab) = (signed_in("admin"), bo.open_tab("/applications/{id}"))
+    tab = bo.open_tab("/applications/{id}")
     returned = office.status_of(bo, id)
-    _ = registrar.send(Server.standard.set(Edit.of(2, 3)))
+    office.set_standard(3)
     wait(15s)
     expect labels(tab) == ["Taken", "Taken", "Taken"] and taken_by(tab) == ["Vere", "Vere", "Vere"]
     expect tab.texts(css(".all-taken")) == [
@@ -122,7 +116,7 @@ test "offered designs are judged at today's standard, and the screen says when a
     expect tab.attribute("Revise your application", "href") == "/applications/{id}/revise"
     expect tab.texts(css(".advice .prose")) == [advice] and office.status_of(bo, id) == returned
 
-    _ = registrar.send(Server.standard.set(Edit.of(3, 2)))
+    office.set_standard(2)
     wait(15s)
     expect labels(tab) == all_free and tab.count(css(".all-taken")) == 0
     expect tab.texts(css(".advice .prose")) == [advice] and office.status_of(bo, id) == returned
@@ -208,7 +202,7 @@ test "a taken design can still be sent from the revising form" {
     Scene { rita, bo, id, .. } = returned_to_bo()
     _ = record(rita, "Hay", hays)
     tab = bo.open_tab("/applications/{id}")
-    tab.click(change_to(across))
+    tab.click(to_silver_stars(:across))
     tab.click("Send the revision")
     expect tab.is_visible("1st in line") and saved_proposal(bo, id).design == across
   })

@@ -2,18 +2,17 @@
 import test_tabs { css, wait }
 import server/scenarios { kill, start }
 import ../../share/comparing { Features }
-import ../../share/design { Design }
 import ../account { joined, signed_in, while_signed_out }
 import ../applications
 import ../main { play }
 import ../office
-import ../office { apply, record, researcher, stars, tower }
+import ../office { apply, five_stars, record, researcher, stars, tower }
 
 with scenarios, test_tabs
 
 test "an applicant finds a clear design, files it, and sees their place in line" {
   play(() => {
-    _ = record(researcher("rita"), "Vere", Design { ..stars, count: 5 })
+    _ = record(researcher("rita"), "Vere", five_stars)
     _ = apply(joined("bo"), tower)
     tab = joined("ann").open_tab("/applications")
     expect tab.has_text(css(".empty"), "You haven't applied")

@@ -1,19 +1,19 @@
 // What the desk shows of a search. Some scenes also try the screens for applying and revising.
-import calls { Edit }
 import test_tabs { css, wait }
 import server/scenarios
 import ../../share/design { Color, Design }
-import ../account { joined, signed_in }
+import ../account { joined }
 import ../main { play }
-import ../office { apply, record, researcher, stars, tower }
-import ../standard
+import ../office {
+  apply, five_stars, record, researcher, silver_stars, stars, to_silver_stars, tower,
+}
 
 with scenarios, test_tabs
 
 test "the desk lists what's too close, closest first, and marks the features that differ" {
   play(() => {
     rita = researcher("rita")
-    _ = record(rita, "Vere", Design { ..stars, count: 5 })
+    _ = record(rita, "Vere", five_stars)
     _ = record(rita, "Ashby", stars)
     _ = record(rita, "Keyes", Design { ..stars, emblem: :key, pattern: :across })
     _ = record(rita, "Brandt", tower)
@@ -29,7 +29,7 @@ test "the desk lists what's too close, closest first, and marks the features tha
 test "a suggested change clears the design, and none runs into other arms" {
   play(() => {
     rita = researcher("rita")
-    _ = record(rita, "Vere", Design { ..stars, count: 5 })
+    _ = record(rita, "Vere", five_stars)
     _ = record(rita, "Keyes", Design { ..stars, emblem: :key, pattern: :across })
     tab = joined("ann").open_tab("/")
     expect tab.count(css(".changes button")) == 25
@@ -68,7 +68,7 @@ test "the nearest designs are counted and grouped, and follow the marks" {
     expect tab.is_visible("6 nearest designs") and tab.is_visible("Too close to 1 other design")
     expect tab.texts(css(".changes span")).join(" ")
       == "Upright Silver Across Silver Diagonal Silver Chevron Silver Quartered Silver Crossed Silver"
-    tab.click("Change the pattern to chevron and the emblem color to silver")
+    tab.click(to_silver_stars(:chevron))
     expect tab.is_visible("Clear of the register") and tab.count(css(".changes")) == 0
     expect tab.is_visible("Three silver stars on blue, divided by a chevron")
     expect tab.count(css(".keep :checked")) == 3
@@ -79,7 +79,7 @@ test "each suggestion with poor contrast is labeled so" {
   play(() => {
     rita = researcher("rita")
     _ = record(rita, "Kerr", Design { ..stars, background: :red })
-    _ = record(rita, "Murray", Design { ..stars, emblem_color: :silver, count: 4 })
+    _ = record(rita, "Murray", Design { ..silver_stars(:plain), count: 4 })
     tab = joined("ann").open_tab("/?keep=pattern-emblem-count")
     expect tab.texts(css(".singles span")) == ["Red", "Green", "Purple", "Black"]
     expect tab.texts(css(".singles .poor")) == List.filled(4, Text("Poor contrast"))
@@ -106,7 +106,7 @@ test "the desk says why it has nothing to suggest" {
       "No design will do with these marks. It would help to lift the mark on the pattern, the emblem, the emblem color or the number.",
     ]
 
-    _ = signed_in("admin").send(Server.standard.set(Edit.of(2, 5)))
+    office.set_standard(5)
     expect ann.open_tab(all_kept)
       .is_visible("No design will do with these marks, and lifting any one of them isn't enough.")
     for background in Color.all.filter(it => it != :red) {
@@ -120,7 +120,7 @@ test "the desk says why it has nothing to suggest" {
 test "nothing is suggested on the strength of the last marks' search" {
   play(() => {
     ann = joined("ann")
-    _ = record(researcher("rita"), "Vere", Design { ..stars, count: 5 })
+    _ = record(researcher("rita"), "Vere", five_stars)
     tab = ann.open_tab(each("/", "/apply", "/applications/{apply(ann, stars)}/revise"))
     expect tab.is_visible("Change the emblem to anchor")
     tab.set_network(:offline)
