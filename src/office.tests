@@ -35,6 +35,8 @@ pub const tower = Design {
   count: 1,
 }
 
+pub const two_towers = Design { ..tower, count: 2 }
+
 // The marks of someone who came for three stars on blue.
 pub const on_blue = Features { background: true, emblem: true, count: true }
 

@@ -3,7 +3,8 @@ import server/scenarios { anonymous, kill, start }
 import ./account { joined }
 import ./main { play }
 import ./office
-import ./office { record, researcher, stars, tower }
+import ./office { four_stars, record, researcher, stars, tower }
+import ./register_history
 
 with scenarios
 
@@ -106,6 +107,21 @@ test "a researcher corrects an entry and removes it, and its number isn't used a
     tab.click("Remove it")
     expect rita.send(Server.register.list()).is_empty()
     expect record(rita, "Brandt", tower) == 2
+  })
+}
+
+test "a correction that would repeat another entry is refused, and stays on the form"
+    with test_tabs {
+  play(() => {
+    rita = researcher("rita")
+    _ = (record(rita, "Vere", stars), record(rita, "Vere", four_stars))
+    tab = rita.open_tab("/register/2")
+    for control in ["Correct", "Number: 3", "Save the correction"] { tab.click(control) }
+    expect tab.texts(css(".form-error"))
+      == ["These arms are already recorded under that name, as No. 1."]
+    expect office.portrait(tab) == "Three gold stars on blue"
+    expect rita.send(Server.register.entry(2)).design == four_stars
+    expect rita.send(Server.register_history.list(2, 0, 25)).total == 1
   })
 }
 

@@ -6,8 +6,8 @@ import ../account { joined, while_signed_out }
 import ../main { play }
 import ../office
 import ../office {
-  apply, on_blue, proposal_for, record, researcher, silver_stars, stars, status_of, to_silver_stars,
-  tower,
+  apply, four_stars, on_blue, proposal_for, record, researcher, silver_stars, stars, status_of,
+  to_silver_stars, tower,
 }
 import ../records { Advice, Proposal }
 import ../applications
@@ -92,6 +92,48 @@ test "a note and a new sign-in don't stop a return when nothing has changed" {
     scene.add_note()
     while_signed_out(scene.tab, "rita", () => {})
     scene.expect_return()
+  })
+}
+
+test "a return isn't stopped if the application is still too close, though to other arms" {
+  play(() => {
+    (raj, ann) = (researcher("raj"), joined("ann"))
+    (vere, _) = (record(raj, "Vere", stars), record(raj, "Ashby", four_stars))
+    id = apply(ann, four_stars)
+    tab = researcher("rita").open_tab("/cases/{id}")
+    tab.click("Return with advice")
+    expect tab.value("Advice")
+      == "Your design is too close to the arms of Ashby, and to 1 other in the register."
+    tab.type("Advice", words)
+    office.remove(raj, vere)
+    wait(15s)
+    expect tab.texts(css(".too-close a")) == ["Ashby"]
+    tab.click("Return it")
+    expect status_of(ann, id) == :returned(Advice { text: words, changes: [] })
+  })
+}
+
+test "Cancel drops what was typed, and keeps the picks" {
+  play(() => {
+    (rita, ann) = (researcher("rita"), joined("ann"))
+    _ = record(rita, "Vere", stars)
+    id = apply(ann, four_stars)
+    tab = rita.open_tab("/cases/{id}")
+    picks = ["Change the emblem to rose", "Change the emblem to key"]
+    for pick in picks { tab.click(pick) }
+    tab.click("Return with advice")
+    tab.type("Advice", "Try these.")
+    tab.click("Cancel")
+    expect picks.all(pick => tab.attribute(pick, "aria-pressed") == "true")
+
+    tab.click("Return with advice")
+    text = "Your design is too close to the arms of Vere."
+    expect tab.value("Advice") == text
+    tab.click("Return it")
+    expect status_of(ann, id) == :returned(Advice {
+      text,
+      changes: [Design { ..four_stars, emblem: :rose }, Design { ..four_stars, emblem: :key }],
+    })
   })
 }
 

@@ -5,7 +5,7 @@ import ../../share/design { Design }
 import ../account { joined }
 import ../main { play }
 import ../office
-import ../office { apply, five_stars, record, researcher, stars, tower }
+import ../office { apply, five_stars, record, researcher, stars, tower, two_towers }
 
 with scenarios, test_tabs
 
@@ -31,6 +31,24 @@ test "an applicant reads the advice, takes a suggested change, and is granted th
     tab.click("See the entry")
     expect tab.is_visible("Vert, three mullets Or")
       and tab.is_visible("Granted by this office on March 1, 2027.")
+  })
+}
+
+test "a returned application only shows a verdict while it's too close, and never suggestions" {
+  play(() => {
+    (rita, ann) = (researcher("rita"), joined("ann"))
+    _ = record(rita, "Vere", stars)
+    id = apply(ann, tower)
+    tab = ann.open_tab("/applications/{id}")
+    expect tab.is_visible("Clear of the register")
+    office.send_back(rita, id, "Give your full name.")
+    wait(15s)
+    expect tab.is_visible("Give your full name.") and tab.count(css(".verdict")) == 0
+    _ = record(rita, "Hay", two_towers)
+    wait(15s)
+    expect tab.is_visible("Too close to 1 other design")
+      and tab.texts(css(".too-close a")) == ["Hay"]
+    expect tab.count(css(".changes, .dead-end")) == 0
   })
 }
 

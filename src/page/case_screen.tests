@@ -7,7 +7,7 @@ import ../main { make_researcher_unchecked, play }
 import ../office
 import ../office {
   apply, five_stars, four_stars, on_blue, proposal_for, record, researcher, silver_stars, stars,
-  status_of, to_silver_stars, tower,
+  status_of, to_silver_stars, tower, two_towers,
 }
 import ../people { invited }
 import ../records { Advice }
@@ -203,6 +203,24 @@ test "a researcher whose approval is overtaken is told why" {
     _ = record(rolf, "Vere", five_stars)
     wait(3s)
     expect tab.has_text(css("body"), "This can't be approved. It's too close to the arms of Vere")
+  })
+}
+
+test "an overtaken approval names the first entry in its way, and the file then lists the closest first" {
+  play(() => {
+    (raj, ann) = (researcher("raj"), joined("ann"))
+    _ = record(raj, "Vere", stars)
+    id = apply(ann, tower)
+    tab = researcher("rita").open_tab("/cases/{id}")
+    tab.click("Approve")
+    _ = (record(raj, "Hay", two_towers), record(raj, "Keith", tower))
+    expect tab.count(css(".too-close")) == 0
+    tab.click("Grant them")
+    expect tab.has_text(
+      css("body"),
+      "This can't be approved. It's too close to the arms of Hay, No. 2 in the register.",
+    )
+    expect tab.texts(css(".too-close a")) == ["Keith", "Hay"] and status_of(ann, id) == :waiting(1)
   })
 }
 

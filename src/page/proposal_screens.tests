@@ -29,6 +29,25 @@ test "an applicant finds a clear design, files it, and sees their place in line"
   })
 }
 
+test "a design that's too close can be filed anyway, and a suggestion leaves the name that was typed" {
+  play(() => {
+    _ = record(researcher("rita"), "Vere", stars)
+    (ann, query) = (joined("ann"), "?arms=blue-plain-star-gold-4")
+    tab = ann.open_tab("/{query}")
+    expect tab.is_visible("Too close to 1 other design")
+      and not tab.is_visible("Apply for these arms")
+    tab.visit("/apply{query}")
+    tab.type("Arms for", "Ann Lovell")
+    expect tab.texts(css("form .primary")) == ["File it anyway"]
+    tab.click("Change the emblem to rose")
+    expect tab.value("Arms for") == "Ann Lovell"
+    expect tab.texts(css("form .primary")) == ["File application"]
+    tab.click("Emblem: Star")
+    tab.click("File it anyway")
+    expect tab.is_visible("1st in line") and office.portrait(tab) == "Four gold stars on blue"
+  })
+}
+
 test "marks go from the desk to the application, and changing them is like rewording" {
   play(() => {
     (rita, ann) = (researcher("rita"), joined("ann"))

@@ -132,6 +132,40 @@ test "nothing is suggested on the strength of the last marks' search" {
   })
 }
 
+test "a new mark leaves the verdict and the close arms in view, and only the suggestions wait" {
+  play(() => {
+    (rita, ann) = (researcher("rita"), joined("ann"))
+    _ = record(rita, "Vere", stars)
+    tab = ann.open_tab("/?arms=blue-plain-star-gold-4")
+    tab.set_network(:offline)
+    tab.click("Keep the emblem")
+    expect tab.is_visible("Too close to 1 other design")
+      and tab.texts(css(".too-close a")) == ["Vere"]
+    expect tab.is_visible("Looking for suggestions…") and tab.count(css(".changes")) == 0
+  })
+}
+
+test "a new mark leaves a clear design's verdict, its three similar arms and the link to apply" {
+  play(() => {
+    (rita, ann) = (researcher("rita"), joined("ann"))
+    for (bearer, count) in [("Vere", 3), ("Ashby", 1), ("Hay", 2), ("Keith", 5)] {
+      _ = record(rita, bearer, Design { ..stars, count })
+    }
+
+    tab = ann.open_tab("/?arms=blue-plain-rose-gold-4")
+    for is_marked in [false, true] {
+      if is_marked {
+        tab.set_network(:offline)
+        tab.click("Keep the emblem")
+      }
+
+      expect tab.is_visible("Clear of the register") and tab.is_visible("Apply for these arms")
+      expect tab.is_visible("Similar, but different enough")
+      expect tab.texts(css(".nearest a")) == ["Vere", "Ashby", "Hay"]
+    }
+  })
+}
+
 test "a design is never called clear on the strength of the last one's search" {
   play(() => {
     ann = joined("ann")
@@ -175,6 +209,22 @@ test "on a phone, the verdict stays in view while features are chosen" {
       tab.resize(1280, 800)
       expect tab.texts(css(".pinned")).is_empty()
     }
+  })
+}
+
+test "a researcher's search covers the line, and leads on to entering the same design" {
+  play(() => {
+    rita = researcher("rita")
+    _ = (record(rita, "Vere", stars), apply(joined("ann"), tower, bearer: "Ann"))
+    tab = rita.open_tab("/?arms=red-chevron-tower-silver-1")
+    expect tab.is_visible("Too close to 1 other design")
+      and tab.texts(css(".too-close a")) == ["Ann"]
+    expect tab.texts(css(".too-close .badge")) == ["1st in line"]
+    expect not tab.is_visible("Apply for these arms")
+    tab.click("Enter as existing arms")
+    expect office.portrait(tab) == "One silver tower on red, divided by a chevron"
+    expect tab.is_visible("Close to these") and tab.texts(css(".too-close a")) == ["Ann"]
+    expect tab.count(css(".keep, .verdict, .pinned, .changes, .dead-end")) == 0
   })
 }
 
