@@ -42,11 +42,11 @@ test "only staff can tell what a member's email address is" with scenarios {
     // The test can't make up arguments for these.
     id = apply(bo, tower)
     office.revise(bo, id, office.proposal_for(stars))
-    (filing, review) = (office.filing(admin, id), office.review(admin, id))
+    (application, verdict) = (office.to_approve(admin, id), office.to_return(admin, id))
     (withdrawal, advice) = (office.to_withdraw(bo, id), Advice { text: "No.", changes: [] })
     for outsider in [bo, anonymous()] {
-      _ = outsider.post_call(Server.decisions.approve(filing))
-      _ = outsider.post_call(Server.decisions.return_with_advice(review, advice))
+      _ = outsider.post_call(Server.decisions.approve(application))
+      _ = outsider.post_call(Server.decisions.return_with_advice(verdict, advice))
       _ = outsider.post_call(Server.applications.withdraw(withdrawal))
     }
 

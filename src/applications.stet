@@ -12,17 +12,13 @@ import ./progress { Event, Summary }
 import ./records { Application, full_history, most_applications, Proposal, Stage }
 import ./roles { Role }
 import ./search
+import ./shown { ShownApplication, ShownStage }
 import ./state { State }
 
 pub data OwnApplication { summary: Summary, events: List<Event> }
 
 // A design that came with advice. It's still free if nothing is too close.
 pub data Offer { key design: Design, too_close: List<Rival> }
-
-// What an applicant saw when they chose to revise or withdraw. Each move sets `since`, so that
-// stands for the stage. These leave out their position, which changes harmlessly.
-pub data Revision { key id: Text, since: Moment }
-pub data Withdrawal { key id: Text, proposal: Proposal, since: Moment }
 
 // Gives the newest first.
 export query mine(user: User, db: State) -> List<Summary> {
@@ -102,7 +98,7 @@ export mutation revise(
   user: User,
   edit db: State,
   edit tx: Tx,
-  seen: Seen<Revision>,
+  seen: Seen<ShownStage>,
   change: Edit<Proposal>,
 ) -> Proposal {
   claim succeeds
@@ -145,7 +141,7 @@ export mutation send_offer(
   user: User,
   edit db: State,
   edit tx: Tx,
-  seen: Seen<Revision>,
+  seen: Seen<ShownStage>,
   design: Design,
 ) {
   claim succeeds
@@ -196,7 +192,7 @@ fn send_again(edit db: State, edit tx: Tx, take case: Case) {
   line.move(edit db, edit tx, case, stage)
 }
 
-export mutation withdraw(user: User, edit db: State, edit tx: Tx, seen: Seen<Withdrawal>) {
+export mutation withdraw(user: User, edit db: State, edit tx: Tx, seen: Seen<ShownApplication>) {
   claim succeeds
     == (open_application(old db, user, seen.value.id, seen.value.since)?.proposal
       == seen.value.proposal)
@@ -210,13 +206,13 @@ export mutation withdraw(user: User, edit db: State, edit tx: Tx, seen: Seen<Wit
   case = access.own_case(db, user, seen.value.id)
   check_is_open(case.application.stage)
   Application { proposal, since, .. } = case.application
-  seen.check_unchanged(Withdrawal { id: case.id, proposal, since })
+  seen.check_unchanged(ShownApplication { id: case.id, proposal, since })
   line.move(edit db, edit tx, case, :withdrawn)
 }
 
-fn check_has_not_moved(seen: Seen<Revision>, case: Case) {
+fn check_has_not_moved(seen: Seen<ShownStage>, case: Case) {
   seen.check_unchanged(
-    Revision { id: case.id, since: case.application.since },
+    ShownStage { id: case.id, since: case.application.since },
     message: "This application has moved since you saw it. Look it over again.",
   )
 }

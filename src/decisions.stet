@@ -10,16 +10,16 @@ import ./decision_mail
 import ./line
 import ./records { Advice, Application, Entry, Proposal }
 import ./search
+import ./shown { ShownApplication, ShownVerdict }
 import ./state { State }
 
-// An application as a researcher saw it when they decided.
-pub data Filing { key id: Text, proposal: Proposal, since: Moment }
-
-// A return costs an application its priority, so it also rests on what the search said.
-pub data Review { filing: Filing, is_clear: Bool }
-
 // Returns the number of the new entry in the register.
-export mutation approve(staff: Staff, edit db: State, edit tx: Tx, seen: Seen<Filing>) -> Int {
+export mutation approve(
+  staff: Staff,
+  edit db: State,
+  edit tx: Tx,
+  seen: Seen<ShownApplication>,
+) -> Int {
   // The rules would all hold if nothing were ever approved, so this says exactly when it goes
   // through.
   claim succeeds
@@ -71,7 +71,7 @@ export mutation return_with_advice(
   staff: Staff,
   edit db: State,
   edit tx: Tx,
-  seen: Seen<Review>,
+  seen: Seen<ShownVerdict>,
   advice: Advice,
 ) {
   // It goes through unless the application has to wait, the researcher's screen is behind, or one
@@ -117,7 +117,7 @@ export mutation return_with_advice(
   }
 
   seen.check_unchanged(
-    Review { ..seen.value, is_clear: found.too_close.is_empty() },
+    ShownVerdict { ..seen.value, is_clear: found.too_close.is_empty() },
     message: "The search's verdict has changed since you saw it. Look it over again.",
   )
   if not advice.changes.all(changed => found.suggestions.changes.has(changed)) {
@@ -135,7 +135,7 @@ export mutation return_with_advice(
 }
 
 // Returns the application and its place, if it's still waiting just as the researcher saw it.
-fn undecided_case(db: State, staff: Staff, tx: Tx, seen: Seen<Filing>) -> (Case, Int) {
+fn undecided_case(db: State, staff: Staff, tx: Tx, seen: Seen<ShownApplication>) -> (Case, Int) {
   case = access.case_to_decide(db, staff, tx, seen.value.id)
   place = match case.application.stage {
     :waiting(place) => place
@@ -144,14 +144,14 @@ fn undecided_case(db: State, staff: Staff, tx: Tx, seen: Seen<Filing>) -> (Case,
     :withdrawn => fail calls.invalid("The applicant has withdrawn this application.")
   }
 
-  filing = Filing {
+  current = ShownApplication {
     id: case.id,
     proposal: case.application.proposal,
     since: case.application.since,
   }
 
   seen.check_unchanged(
-    filing,
+    current,
     message: "The applicant has changed this since you saw it. Look it over again.",
   )
   (case, place)
@@ -190,7 +190,7 @@ fn check_has_priority(waiting: [InLine], design: Design, place: Int, standard: c
 // ## For the claims
 
 // The application is someone else's, and is waiting just as the researcher saw it.
-spec fn may_decide(db: State, researcher_id: Str, seen: Filing) -> Bool {
+spec fn may_decide(db: State, researcher_id: Str, seen: ShownApplication) -> Bool {
   db.applications.row(seen.id)?.owner != researcher_id
     and db.application(seen.id) is some(application)
     and application.stage is :waiting(_)
@@ -198,13 +198,13 @@ spec fn may_decide(db: State, researcher_id: Str, seen: Filing) -> Bool {
     and application.since == seen.since
 }
 
-spec fn is_approvable(db: State, filing: Filing) -> Bool {
-  db.is_clear_of_register(filing.proposal.design) and db.has_priority(filing.id)
+spec fn is_approvable(db: State, seen: ShownApplication) -> Bool {
+  db.is_clear_of_register(seen.proposal.design) and db.has_priority(seen.id)
 }
 
 // The applicant's own search suggests this change, and it could be approved even from the back of
 // the line.
-spec fn is_worth_offering(db: State, filing: Filing, changed: Design) -> Bool {
-  db.suggests_to_applicant(filing.proposal.design, filing.proposal.kept, changed)
-    and db.is_clear_of_line(changed, filing.id)
+spec fn is_worth_offering(db: State, seen: ShownApplication, changed: Design) -> Bool {
+  db.suggests_to_applicant(seen.proposal.design, seen.proposal.kept, changed)
+    and db.is_clear_of_line(changed, seen.id)
 }

@@ -7,8 +7,8 @@ import ./account { joined }
 import ./main { make_researcher_unchecked, play }
 import ./office
 import ./office {
-  apply, approve, filing, five_stars, four_stars, proposal_for, record, researcher, silver_stars,
-  stars, status_of, tower,
+  apply, approve, five_stars, four_stars, proposal_for, record, researcher, silver_stars, stars,
+  status_of, to_approve, tower,
 }
 import ./people { invited }
 import ./register
@@ -68,7 +68,7 @@ test "when researchers approve clashing applications at once, only the first is 
   play(() => {
     (ann, staff) = (joined("ann"), ["rita", "rolf", "ruth", "ravi"].map(name => researcher(name)))
     ids = [1, 2, 3].map(count => apply(ann, Design { ..stars, count }))
-    approvals = [2, 1, 0, 0].map(i => Server.decisions.approve(filing(staff[0], ids[i])))
+    approvals = [2, 1, 0, 0].map(i => Server.decisions.approve(to_approve(staff[0], ids[i])))
     simulate(only: [], () => {
       replies = tasks.map_index(4, i => staff[i].post_call(approvals[i]))
       expect replies.count(reply => reply.status() == 200) == 1
@@ -81,7 +81,7 @@ test "an approval and a revision at once never grant a design that the researche
   play(() => {
     (rita, ann) = (researcher("rita"), joined("ann"))
     id = apply(ann, stars)
-    approval = Server.decisions.approve(filing(rita, id))
+    approval = Server.decisions.approve(to_approve(rita, id))
     revision = Server.applications.revise(
       office.to_revise(ann, id),
       Edit.of(proposal_for(stars), proposal_for(tower)),
@@ -103,7 +103,7 @@ test "an approval and a return at once make one decision, and one line of histor
   play(() => {
     (rita, rolf, ann) = (researcher("rita"), researcher("rolf"), joined("ann"))
     id = apply(ann, stars)
-    (seen, advice) = (office.review(rita, id), Advice { text: "No.", changes: [] })
+    (seen, advice) = (office.to_return(rita, id), Advice { text: "No.", changes: [] })
     simulate(only: [], () => {
       replies = tasks.map_index(2, i => if i == 0 {
         rita.post_call(Server.decisions.approve(Seen.of(seen.value.filing)))
@@ -126,7 +126,7 @@ test "arms aren't granted under a name, a statement or marks that the researcher
   play(() => {
     (rita, ann) = (researcher("rita"), joined("ann"))
     id = apply(ann, stars)
-    late = Server.decisions.approve(filing(rita, id))
+    late = Server.decisions.approve(to_approve(rita, id))
     office.revise(
       ann,
       id,
@@ -147,7 +147,7 @@ test "an approval is saved whole and once, even if the server crashes or its dis
     (rita, ann) = (researcher("rita"), joined("ann"))
     id = apply(ann, stars)
     (same_call, approval) =
-      (rita.with_header("idempotency-key", "k1"), Server.decisions.approve(filing(rita, id)))
+      (rita.with_header("idempotency-key", "k1"), Server.decisions.approve(to_approve(rita, id)))
     _ = simulate(() => same_call.post_call(approval))
     expect same_call.send(approval) == 1
     expect status_of(ann, id) == :approved(1) and ann.send(Server.register.list()).size == 1
@@ -157,7 +157,7 @@ test "an approval is saved whole and once, even if the server crashes or its dis
 test "an applicant can't approve their own arms, even if they're in the office" {
   play(() => {
     (rita, (ann, ann_id)) = (researcher("rita"), invited("ann"))
-    approval = Server.decisions.approve(filing(rita, apply(ann, stars)))
+    approval = Server.decisions.approve(to_approve(rita, apply(ann, stars)))
     expect ann.send(approval) fails e and e.kind is :forbidden
     make_researcher_unchecked(ann_id)
     expect ann.send(approval) fails e and e.message.contains("your own application")
@@ -213,7 +213,7 @@ test "a late return doesn't undo an application that has been sent again" {
   play(() => {
     (rita, ann) = (researcher("rita"), joined("ann"))
     id = apply(ann, stars)
-    late = Server.decisions.return_with_advice(office.review(rita, id), Advice {
+    late = Server.decisions.return_with_advice(office.to_return(rita, id), Advice {
       text: "No.",
       changes: [],
     })
@@ -263,7 +263,7 @@ test "an application that's too close to the register is returned whatever is ah
     vere = record(rita, "Vere", five_stars)
     (_, second) = (apply(ann, stars), apply(bo, four_stars))
     advice = Advice { text: "Try red.", changes: [Design { ..four_stars, background: :red }] }
-    returning = Server.decisions.return_with_advice(office.review(rita, second), advice)
+    returning = Server.decisions.return_with_advice(office.to_return(rita, second), advice)
     if each(true, false) {
       rita.send(returning)
       expect status_of(bo, second) == :returned(advice)

@@ -5,14 +5,15 @@ import server/scenarios { TestClient }
 import ../share/comparing { Features, Standard }
 import ../share/design { Design, Pattern }
 import ./account { signed_in }
-import ./applications { Revision, Withdrawal }
+import ./applications
 import ./cases
-import ./decisions { Filing, Review }
+import ./decisions
 import ./people { invited }
 import ./progress { Status }
 import ./records
 import ./records { Proposal }
 import ./register { ExistingArms }
+import ./shown { ShownApplication, ShownStage, ShownVerdict }
 import ./standard
 
 pub const stars = Design {
@@ -96,13 +97,13 @@ pub fn status_of(applicant: TestClient, id: Str) -> Status {
 }
 
 // These give the application as its applicant sees it now.
-pub fn to_revise(applicant: TestClient, id: Str) -> Seen<Revision> {
-  Seen.of(Revision { id, since: applicant.send(Server.applications.one(id)).summary.since })
+pub fn to_revise(applicant: TestClient, id: Str) -> Seen<ShownStage> {
+  Seen.of(ShownStage { id, since: applicant.send(Server.applications.one(id)).summary.since })
 }
 
-pub fn to_withdraw(applicant: TestClient, id: Str) -> Seen<Withdrawal> {
+pub fn to_withdraw(applicant: TestClient, id: Str) -> Seen<ShownApplication> {
   summary = applicant.send(Server.applications.one(id)).summary
-  Seen.of(Withdrawal { id, proposal: summary.proposal, since: summary.since })
+  Seen.of(ShownApplication { id, proposal: summary.proposal, since: summary.since })
 }
 
 pub fn revise(applicant: TestClient, id: Str, proposal: Proposal) {
@@ -118,24 +119,24 @@ pub fn withdraw(applicant: TestClient, id: Str) {
   applicant.send(Server.applications.withdraw(to_withdraw(applicant, id)))
 }
 
-// The application as a researcher sees it now.
-pub fn filing(staff: TestClient, id: Str) -> Seen<Filing> {
+// These give it as a researcher sees it now.
+pub fn to_approve(staff: TestClient, id: Str) -> Seen<ShownApplication> {
   summary = staff.send(Server.cases.file(id)).summary
-  Seen.of(Filing { id, proposal: summary.proposal, since: summary.since })
+  Seen.of(ShownApplication { id, proposal: summary.proposal, since: summary.since })
 }
 
-pub fn review(staff: TestClient, id: Str) -> Seen<Review> {
+pub fn to_return(staff: TestClient, id: Str) -> Seen<ShownVerdict> {
   found = staff.send(Server.cases.file(id)).findings
   is_clear = found is some(findings) and findings.too_close.is_empty()
-  Seen.of(Review { filing: filing(staff, id).value, is_clear })
+  Seen.of(ShownVerdict { filing: to_approve(staff, id).value, is_clear })
 }
 
 pub fn approve(staff: TestClient, id: Str) -> Int {
-  staff.send(Server.decisions.approve(filing(staff, id)))
+  staff.send(Server.decisions.approve(to_approve(staff, id)))
 }
 
 pub fn send_back(staff: TestClient, id: Str, text: Str, changes: List<Design> = []) {
-  staff.send(Server.decisions.return_with_advice(review(staff, id), records.Advice {
+  staff.send(Server.decisions.return_with_advice(to_return(staff, id), records.Advice {
     text,
     changes,
   }))

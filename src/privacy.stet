@@ -8,12 +8,13 @@ import server/private_rows { Private }
 import ../share/comparing { Features }
 import ../share/design { Design }
 import ./applications
-import ./applications { OwnApplication, Revision, Withdrawal }
+import ./applications { OwnApplication }
 import ./findings { Findings }
 import ./records { Amendment, Application, Note, Proposal, Step }
 import ./register
 import ./roles { Role }
 import ./search
+import ./shown { ShownApplication, ShownStage }
 import ./state { State }
 
 // A row that's added, or put in place of another. An application may be at any stage, so this
@@ -131,7 +132,7 @@ pub fn sending_an_offer_keeps_secrets(
   edit db: State,
   tx: Tx,
   user: User,
-  seen: Seen<Revision>,
+  seen: Seen<ShownStage>,
   offered: Design,
   secret: Secret,
 ) -> ProofOnly<Bool> fails nothing {
@@ -162,7 +163,7 @@ pub fn revising_keeps_secrets(
   edit db: State,
   tx: Tx,
   user: User,
-  seen: Seen<Revision>,
+  seen: Seen<ShownStage>,
   change: Edit<Proposal>,
   secret: Secret,
 ) -> ProofOnly<Bool> fails nothing {
@@ -187,7 +188,7 @@ pub fn withdrawing_keeps_secrets(
   edit db: State,
   tx: Tx,
   user: User,
-  seen: Seen<Withdrawal>,
+  seen: Seen<ShownApplication>,
   secret: Secret,
 ) -> ProofOnly<Bool> fails nothing {
   claim result

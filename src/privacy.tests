@@ -14,6 +14,7 @@ import ./office
 import ./office { apply, five_stars, proposal_for, researcher, stars, tower }
 import ./people { invited }
 import ./records { Advice, Proposal }
+import ./shown { ShownApplication, ShownStage, ShownVerdict }
 
 with scenarios
 
@@ -121,7 +122,7 @@ test "an applicant can't tell what advice or changes another was sent" {
     (rita, ann, bo) = (researcher("rita"), joined("ann"), joined("bo"))
     _ = office.record(rita, "Vere", five_stars)
     anns = apply(ann, stars)
-    seen = office.review(rita, anns)
+    seen = office.to_return(rita, anns)
     (roses, keys) = (Design { ..stars, emblem: :rose }, Design { ..stars, emblem: :key })
     _ = worlds.secretly_either(
       owner: ann,
@@ -208,38 +209,36 @@ fn try_to_reach(outsider: TestClient, owner: TestClient, id: Str, guess: Proposa
   expect outsider.send(Server.applications.one(id)) fails e and e.kind is :not_found
   expect outsider.send(Server.applications.offers(id)) fails e and e.kind is :not_found
   revision = Server.applications.revise(
-    calls.Seen.of(applications.Revision { id, since }),
+    calls.Seen.of(ShownStage { id, since }),
     calls.Edit.of(guess, proposal_for(tower)),
   )
   expect outsider.send(revision) fails e and e.kind is :not_found
-  offer = Server.applications.send_offer(
-    calls.Seen.of(applications.Revision { id, since }),
-    Design { ..stars, emblem: :rose },
-  )
+  offer = Server.applications.send_offer(calls.Seen.of(ShownStage { id, since }), Design {
+    ..stars,
+    emblem: :rose,
+  })
+
   expect outsider.send(offer) fails e and e.kind is :not_found
-  withdrawal = Server.applications.withdraw(calls.Seen.of(applications.Withdrawal {
-    id,
-    proposal: guess,
-    since,
-  }))
+  withdrawal =
+    Server.applications.withdraw(calls.Seen.of(ShownApplication { id, proposal: guess, since }))
 
   expect outsider.send(withdrawal) fails e and e.kind is :not_found
-  seen = calls.Seen.of(decisions.Filing { id, proposal: guess, since })
+  seen = calls.Seen.of(ShownApplication { id, proposal: guess, since })
   expect_forbidden(outsider, seen)
 }
 
 // A refusal mustn't say what a decision would have run into.
 fn try_to_decide(applicant: TestClient, id: Str) {
   summary = applicant.send(Server.applications.one(id)).summary
-  seen = calls.Seen.of(decisions.Filing { id, proposal: summary.proposal, since: summary.since })
+  seen = calls.Seen.of(ShownApplication { id, proposal: summary.proposal, since: summary.since })
   expect_forbidden(applicant, seen)
 }
 
-fn expect_forbidden(applicant: TestClient, seen: calls.Seen<decisions.Filing>) {
+fn expect_forbidden(applicant: TestClient, seen: calls.Seen<ShownApplication>) {
   expect applicant.send(Server.decisions.approve(seen)) fails e and e.kind is :forbidden
   for is_clear in [true, false] {
-    review = calls.Seen.of(decisions.Review { filing: seen.value, is_clear })
-    returning = Server.decisions.return_with_advice(review, Advice { text: "No.", changes: [] })
+    verdict = calls.Seen.of(ShownVerdict { filing: seen.value, is_clear })
+    returning = Server.decisions.return_with_advice(verdict, Advice { text: "No.", changes: [] })
     expect applicant.send(returning) fails e and e.kind is :forbidden
   }
 }

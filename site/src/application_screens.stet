@@ -4,10 +4,11 @@ import locale
 import widgets/dialog
 import ../../share/comparing { all_features }
 import ../../src/account
-import ../../src/applications { Withdrawal }
+import ../../src/applications
 import ../../src/progress { Summary }
 import ../../src/records { Advice }
 import ../../src/search
+import ../../src/shown { ShownApplication }
 import ./findings_views { TooClose, Verdict }
 import ./layout { Shell }
 import ./offer_views { Offers }
@@ -53,7 +54,9 @@ view ApplicationScreen(id: Text) at "/applications/{id}" in Shell {
       <h1>{@summary.proposal.bearer} " " <StatusBadge status={@summary.status}/></h1>
     </hgroup>
     if @summary.status is :waiting(_) | :returned(_) {
-      <WithdrawButton seen={Withdrawal { id, proposal: @summary.proposal, since: @summary.since }}/>
+      <WithdrawButton
+        shown={ShownApplication { id, proposal: @summary.proposal, since: @summary.since }}
+      />
       if not @me.is_in_office {
         <a class="button primary" href="/applications/{id}/revise">"Revise"</a>
       }
@@ -114,8 +117,8 @@ view RegisterCheck(summary: Summary, is_quiet_if_clear: Bool = false) {
   }
 }
 
-view WithdrawButton(seen: Withdrawal) {
-  live decision = calls.deciding_on(seen)
+view WithdrawButton(shown: ShownApplication) {
+  live decision = calls.deciding_on(shown)
 
   fn withdraw() {
     detail = "This can't be undone, and the design loses any place that it has in line."

@@ -1,7 +1,7 @@
 // One application as the office sees it, with its search and the decision to make.
 import ../../src/cases
-import ../../src/decisions { Filing }
 import ../../src/notes
+import ../../src/shown { ShownApplication }
 import ./decision_views { Decision }
 import ./layout { Shell }
 import ./notes_view { Notes }
@@ -29,7 +29,7 @@ view CaseScreen(id: Text) at "/cases/{id}" in Shell {
     }
     if @file.findings is some(findings) {
       <Decision
-        filing={Filing { id, proposal: @summary.proposal, since: @summary.since }}
+        shown={ShownApplication { id, proposal: @summary.proposal, since: @summary.since }}
         findings={findings}
         must_wait={@file.must_wait}
         may_decide={not @file.is_own}

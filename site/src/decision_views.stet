@@ -3,21 +3,22 @@ import calls
 import widgets/dialog
 import ../../share/comparing { most_offered }
 import ../../share/design { Design }
-import ../../src/decisions { Filing, Review }
+import ../../src/decisions
 import ../../src/findings { Findings }
 import ../../src/records { Advice, AdviceText }
+import ../../src/shown { ShownApplication, ShownVerdict }
 import ./findings_views { Nearest, Rivals, TooClose, Verdict }
 import ./shield { Shield }
 import ./suggestion_views { Changes }
 import ./watching { changed_elsewhere, SendButton, watching }
 import ./wording
 
-pub view Decision(filing: Filing, findings: Findings, must_wait: Bool, may_decide: Bool) {
-  live decision = calls.deciding_on(filing)
+pub view Decision(shown: ShownApplication, findings: Findings, must_wait: Bool, may_decide: Bool) {
+  live decision = calls.deciding_on(shown)
   live is_clear = findings.too_close.is_empty()
-  live review = Review { filing, is_clear: @is_clear }
+  live verdict = ShownVerdict { filing: shown, is_clear: @is_clear }
   var is_returning = false
-  live watch = watching((@review, @is_returning and must_wait))
+  live watch = watching((@verdict, @is_returning and must_wait))
   var picked = List<Design>()
 
   // A change that was picked may stop clearing the design, as others apply. It's then lost, but
@@ -45,9 +46,9 @@ pub view Decision(filing: Filing, findings: Findings, must_wait: Bool, may_decid
   }
 
   fn approve() {
-    detail = "{wording.describe(filing.proposal.design)}. A grant can't be undone."
+    detail = "{wording.describe(shown.proposal.design)}. A grant can't be undone."
     if await dialog.confirm(
-      "Grant these arms to {filing.proposal.bearer}?",
+      "Grant these arms to {shown.proposal.bearer}?",
       detail: detail,
       accept: "Grant them",
     ) {
@@ -57,7 +58,7 @@ pub view Decision(filing: Filing, findings: Findings, must_wait: Bool, may_decid
 
   fn send_back(advice: Advice) {
     // allow(unchecked-edit): `watch` stops the press if this has changed since it was read.
-    seen = calls.Seen.of(@review)
+    seen = calls.Seen.of(@verdict)
     await @watch.unless_changed(() => {
       await Server.decisions.return_with_advice(seen, advice)
     }) catch error {
@@ -71,7 +72,7 @@ pub view Decision(filing: Filing, findings: Findings, must_wait: Bool, may_decid
     }
   }
 
-  <Verdict design={filing.proposal.design} findings={findings}>
+  <Verdict design={shown.proposal.design} findings={findings}>
     if may_decide and not must_wait and not @is_returning {
       <span class="row">
         if @is_clear {
@@ -88,7 +89,7 @@ pub view Decision(filing: Filing, findings: Findings, must_wait: Bool, may_decid
       "This application has to wait. It's clear of the register, but too close to one that came earlier, and returning it would give away that design. It keeps its place, and can be decided once nothing ahead is too close."
     </p>
   }
-  <TooClose design={filing.proposal.design} findings={findings}/>
+  <TooClose design={shown.proposal.design} findings={findings}/>
   if not @is_clear and not must_wait {
     <p class="muted">
       "Suggestions come from the applicant's own search of the register, with their marks."
@@ -113,7 +114,7 @@ pub view Decision(filing: Filing, findings: Findings, must_wait: Bool, may_decid
     </hgroup>
     <Rivals design={findings.design} rivals={findings.held_up} class="held-up"/>
   }
-  <Nearest design={filing.proposal.design} findings={findings}/>
+  <Nearest design={shown.proposal.design} findings={findings}/>
 }
 
 fn newest(picks: [Design]) -> List<Design> { picks[max(0, picks.size - most_offered)..] }

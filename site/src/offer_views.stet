@@ -1,15 +1,16 @@
 // The designs that came with an application's advice, and whether each is still free.
 import calls
 import locale
-import ../../src/applications { Offer, Revision }
+import ../../src/applications { Offer }
 import ../../src/findings { Rival }
 import ../../src/progress { Summary }
+import ../../src/shown { ShownStage }
 import ./design_code
 import ./shield { Shield }
 import ./wording
 
 pub view Offers(summary: Summary, offers: [Offer], may_revise: Bool) {
-  live decision = calls.deciding_on(Revision { id: summary.id, since: summary.since })
+  live decision = calls.deciding_on(ShownStage { id: summary.id, since: summary.since })
 
   <hgroup>
     <h2>"Suggested changes"</h2>

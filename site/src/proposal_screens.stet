@@ -2,10 +2,11 @@
 import calls
 import editing { Draft }
 import router
-import ../../src/applications { Revision }
+import ../../src/applications
 import ../../src/findings { Findings }
 import ../../src/records { Bearer, Proposal, Statement }
 import ../../src/search
+import ../../src/shown { ShownStage }
 import ./design_code
 import ./design_draft { CollisionNotice, drafted_design }
 import ./designer { Designer }
@@ -83,8 +84,8 @@ view ApplyScreen(edit arms: Text = "", edit keep: Text = "") at "/apply" in Shel
 view ReviseScreen(id: Text, arms: Text = "") at "/applications/{id}/revise" in Shell {
   live own = await Server.applications.one(id)
   live saved = @own.summary.proposal
-  live revision = Revision { id, since: @own.summary.since }
-  live watch = watching(@revision)
+  live stage = ShownStage { id, since: @own.summary.since }
+  live watch = watching(@stage)
   var draft = Draft.of(@saved).preset((edit new) => if design_code.read(arms) is some(suggested) {
     new.design.set(suggested)
   })
@@ -106,7 +107,7 @@ view ReviseScreen(id: Text, arms: Text = "") at "/applications/{id}/revise" in S
 
   fn revise(change: calls.Edit<Proposal>) {
     // allow(unchecked-edit): `watch` stops the press if this has changed since it was read.
-    seen = calls.Seen.of(@revision)
+    seen = calls.Seen.of(@stage)
     await @watch.unless_changed(() => await Server.applications.revise(seen, change))
     router.push("/applications/{id}")
   }
