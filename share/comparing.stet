@@ -55,7 +55,7 @@ pub fn Features.setting(self, feature: Feature, is_in: Bool) -> Features {
 // How many features the office requires to differ.
 pub type Standard = Int where 1 <= it <= 5, "Choose from 1 to 5 features."
 
-// How many changes a researcher may attach to their advice.
+// How many designs a researcher may offer with their advice.
 pub const most_offered = 3
 
 pub fn differs_in(a: Design, b: Design, feature: Feature) -> Bool {

@@ -75,15 +75,15 @@ export mutation return_with_advice(
   advice: Advice,
 ) {
   // It goes through unless the application has to wait, the researcher's screen is behind, or one
-  // of the changes is unfit.
+  // of the offers is unfit.
   claim succeeds
     == (may_decide(old db, old tx.user_id, seen.value.filing)
       and ((old db).has_priority(seen.value.filing.id)
         or not (old db).is_clear_of_register(seen.value.filing.proposal.design))
       and seen.value.is_clear == is_approvable(old db, seen.value.filing)
-      and every changed in advice.changes {
-        is_worth_offering(old db, seen.value.filing, changed)
-          and advice.changes.count(it => it == changed) == 1
+      and every offered in advice.changes {
+        is_worth_offering(old db, seen.value.filing, offered)
+          and advice.changes.count(it => it == offered) == 1
       })
 
   claim if succeeds {
@@ -98,8 +98,8 @@ export mutation return_with_advice(
 
   // Nobody is offered a design that gives up what they came for.
   claim if succeeds {
-    every changed in advice.changes {
-      comparing.keeps(seen.value.filing.proposal.kept, seen.value.filing.proposal.design, changed)
+    every offered in advice.changes {
+      comparing.keeps(seen.value.filing.proposal.kept, seen.value.filing.proposal.design, offered)
     }
   }
 
@@ -120,13 +120,13 @@ export mutation return_with_advice(
     ShownVerdict { ..seen.value, is_clear: found.too_close.is_empty() },
     message: "The search's verdict has changed since you saw it. Look it over again.",
   )
-  if not advice.changes.all(changed => found.suggestions.changes.has(changed)) {
+  if not advice.changes.all(offered => found.suggestions.changes.has(offered)) {
     fail calls.invalid(
       "One of the changes that you chose isn't among this file's suggestions now. Choose again."
     ).with_code("changed_elsewhere")
   }
 
-  if advice.changes.any(changed => advice.changes.count(it => it == changed) != 1) {
+  if advice.changes.any(offered => advice.changes.count(it => it == offered) != 1) {
     fail calls.invalid("Offer each change just once.")
   }
 
@@ -202,9 +202,9 @@ spec fn is_approvable(db: State, seen: ShownApplication) -> Bool {
   db.is_clear_of_register(seen.proposal.design) and db.has_priority(seen.id)
 }
 
-// The applicant's own search suggests this change, and it could be approved even from the back of
+// The applicant's own search suggests this design, and it could be approved even from the back of
 // the line.
-spec fn is_worth_offering(db: State, seen: ShownApplication, changed: Design) -> Bool {
-  db.suggests_to_applicant(seen.proposal.design, seen.proposal.kept, changed)
-    and db.is_clear_of_line(changed, seen.id)
+spec fn is_worth_offering(db: State, seen: ShownApplication, offered: Design) -> Bool {
+  db.suggests_to_applicant(seen.proposal.design, seen.proposal.kept, offered)
+    and db.is_clear_of_line(offered, seen.id)
 }

@@ -9,6 +9,8 @@ pub type Standing = recorded(number: Int) | waiting(id: Text, position: Int)
 
 pub data Rival { standing: Standing, bearer: Text, design: Design }
 
+// `nearest_clear` is other people's arms, unlike the nearest designs that are suggested. It has
+// that name because calls send it.
 pub data Findings {
   design: Design,
   kept: Features,
@@ -16,11 +18,11 @@ pub data Findings {
   covers_line: Bool,
   too_close: List<Rival>,      // closest first
   held_up: List<Rival>,        // later applications, which this design has priority over
-  nearest_clear: List<Rival>,  // a few that only just pass, for comparison
+  nearest_clear: List<Rival>,  // a few similar ones that it only just clears, for comparison
   suggestions: Suggestions,
 }
 
-const most_nearest = 3
+const most_similar = 3
 
 // Those `behind` are no obstacle to the design.
 pub fn Findings.new(
@@ -56,9 +58,8 @@ pub fn Findings.new(
     rivals.has(rival) and comparing.differences(design, rival.design) == standard
   }
 
-  var nearest_clear =
-    rivals.filter(rival => comparing.differences(design, rival.design) == standard)
-  nearest_clear.truncate(most_nearest)
+  var similar = rivals.filter(rival => comparing.differences(design, rival.design) == standard)
+  similar.truncate(most_similar)
   Findings {
     design,
     kept,
@@ -66,7 +67,7 @@ pub fn Findings.new(
     covers_line,
     too_close: closest_first(design, rivals, standard),
     held_up: closest_first(design, behind, standard),
-    nearest_clear,
+    nearest_clear: similar,
     suggestions,
   }
 }

@@ -46,8 +46,9 @@ pub type AdviceText = Text
   where not it.is_blank() and it.char_count() <= 2_000,
     "Give the applicant some advice, in up to 2,000 characters."
 
-// Whatever is missing from a full list of changes would point to a confidential design, so a
-// researcher only passes on a few.
+// Whatever is missing from a full list of suggestions would point to a confidential design, so a
+// researcher only passes on a few. These are whole designs. The type and `Advice.changes` keep
+// their names because saved/ records them, and calls send the field's.
 pub type OfferedChanges = List<Design> where it.size <= most_offered, "Offer up to three changes."
 
 pub data Advice { text: AdviceText, changes: OfferedChanges }

@@ -196,13 +196,13 @@ fn is_clear_of_entries(db: State, design: Design) -> Bool {
   true
 }
 
-// A revision goes to the back, so a change has to clear the whole line. The application that's
+// A revision goes to the back, so an offer has to clear the whole line. The application that's
 // being returned has left that.
 fn offered_designs_are_clear(before: State, after: State) -> Bool {
   after.applications.all_changes(before.applications, (_, _, new_row) => {
     now = opened(new_row else return true)
     :returned(advice) = now.stage else return true
-    advice.changes.all(changed => is_clear_of_all(after, changed))
+    advice.changes.all(offered => is_clear_of_all(after, offered))
   })
 }
 
@@ -227,14 +227,14 @@ fn offered_designs_are_suggested(before: State, after: State) -> Bool {
     :returned(advice) = now.stage else return true
     if advice.changes.is_empty() { return true }
     suggested = search.suggest_to_applicant(before, now.proposal.design, now.proposal.kept).changes
-    advice.changes.all(changed => suggested.has(changed))
+    advice.changes.all(offered => suggested.has(offered))
   })
 }
 
 fn offered_designs_differ(before: State, after: State) -> Bool {
   after.applications.all_changes(before.applications, (_, _, new_row) => {
     :returned(advice) = opened(new_row else return true).stage else return true
-    advice.changes.all(changed => advice.changes.count(it => it == changed) == 1)
+    advice.changes.all(offered => advice.changes.count(it => it == offered) == 1)
   })
 }
 

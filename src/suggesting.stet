@@ -4,7 +4,8 @@ import ../share/comparing { differences, Feature, Features, is_clear, keeps, Sta
 import ../share/design { Color, Design, Emblem, most_emblems, Pattern }
 import ./taken { Taken }
 
-// Both parts are empty if nothing is too close.
+// Both parts are empty if nothing is too close. `changes` has whole designs, and has that name
+// because calls send it.
 pub data Suggestions { changes: List<Design> = [], dead_end: DeadEnd? = none }
 
 // Why a search has nothing to suggest. `liftable` has each mark that would let a design do if it
@@ -162,7 +163,7 @@ fn in_colors(background: Color, emblem_color: Color) -> List<Design> {
 
 // ## For the claims
 
-// The changes are all that's suggested and that the line spares. There's a dead end just when
+// The designs are all that's suggested and that the line spares. There's a dead end just when
 // something is too close and that leaves nothing, and the reason that it gives is true.
 pub spec fn are_right(
   design: Design,

@@ -7,9 +7,9 @@ import ../../src/decisions
 import ../../src/findings { Findings }
 import ../../src/records { Advice, AdviceText }
 import ../../src/shown { ShownApplication, ShownVerdict }
-import ./findings_views { Nearest, Rivals, TooClose, Verdict }
+import ./findings_views { Rivals, SimilarArms, TooClose, Verdict }
 import ./shield { Shield }
-import ./suggestion_views { Changes }
+import ./suggestion_views { SuggestedDesigns }
 import ./watching { changed_elsewhere, SendButton, watching }
 import ./wording
 
@@ -97,7 +97,7 @@ pub view Decision(shown: ShownApplication, findings: Findings, must_wait: Bool, 
         " These clear the whole line too. Pick up to three to send with your advice."
       }
     </p>
-    <Changes findings={findings} picked={@offered} on.pick={toggle(value)}/>
+    <SuggestedDesigns findings={findings} offered={@offered} on.choose={toggle(value)}/>
   }
   if @is_returning and not must_wait {
     <AdviceForm
@@ -114,7 +114,7 @@ pub view Decision(shown: ShownApplication, findings: Findings, must_wait: Bool, 
     </hgroup>
     <Rivals design={findings.design} rivals={findings.held_up} class="held-up"/>
   }
-  <Nearest design={shown.proposal.design} findings={findings}/>
+  <SimilarArms design={shown.proposal.design} findings={findings}/>
 }
 
 fn newest(picks: [Design]) -> List<Design> { picks[max(0, picks.size - most_offered)..] }

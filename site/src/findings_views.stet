@@ -1,4 +1,4 @@
-// Shows what a search found: the verdict, the designs that come close, and the changes that help.
+// Shows what a search found: the verdict, the arms that come close, and the suggestions.
 // Until a design's own search has come, a screen still has the last one's findings. So each view
 // takes the `design` that's on the screen, and shows nothing that was found for another.
 import icons { Icon }
@@ -8,23 +8,23 @@ import ../../share/design { Design }
 import ../../src/findings { Findings, Rival }
 import ./progress_views { StatusBadge }
 import ./shield { Shield }
-import ./suggestion_views { Changes }
+import ./suggestion_views { SuggestedDesigns }
 import ./wording
 
 // What's too close and how to get clear of it, for a screen whose design can be changed. `kept` has
 // the marks on the screen, which the last search's suggestions may not fit.
-pub view Report(design: Design, kept: Features, findings: Findings, on.pick: Design) {
+pub view Report(design: Design, kept: Features, findings: Findings, on.choose: Design) {
   if is_found_too_close(design, findings) {
     <TooClose design={design} findings={findings}/>
     if findings.kept == kept {
-      <Changes findings={findings} on.pick={on.pick(value)}/>
+      <SuggestedDesigns findings={findings} on.choose={on.choose(value)}/>
     } else {
       <p class="muted">"Looking for suggestions…"</p>
     }
   }
 }
 
-pub view Nearest(design: Design, findings: Findings) {
+pub view SimilarArms(design: Design, findings: Findings) {
   if is_found_clear(design, findings) and not findings.nearest_clear.is_empty() {
     <div class="stack">
       <h2>"Similar, but different enough"</h2>

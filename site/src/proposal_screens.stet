@@ -10,7 +10,7 @@ import ../../src/shown { ShownStage }
 import ./design_code
 import ./design_draft { CollisionNotice, drafted_design }
 import ./designer { Designer }
-import ./findings_views { is_found_too_close, Nearest, Report, Verdict }
+import ./findings_views { is_found_too_close, Report, SimilarArms, Verdict }
 import ./layout { Field, Shell }
 import ./watching { SendButton, watching }
 
@@ -54,7 +54,7 @@ view ApplyScreen(edit arms: Text = "", edit keep: Text = "") at "/apply" in Shel
         design={@design}
         kept={@kept}
         findings={@findings}
-        on.pick={@arms = design_code.write(value)}
+        on.choose={@arms = design_code.write(value)}
       />
       <form class="card" on.submit={await file(form)}>
         <Field
@@ -75,7 +75,7 @@ view ApplyScreen(edit arms: Text = "", edit keep: Text = "") at "/apply" in Shel
           </button>
         </footer>
       </form>
-      <Nearest design={@design} findings={@findings}/>
+      <SimilarArms design={@design} findings={@findings}/>
     </div>
   </div>
 }
@@ -132,7 +132,7 @@ view ReviseScreen(id: Text, arms: Text = "") at "/applications/{id}/revise" in S
           design={@design}
           kept={@kept}
           findings={findings}
-          on.pick={@draft.design.set(value)}
+          on.choose={@draft.design.set(value)}
         />
       }
       <form class="card" edits={edit @draft} key={id} on.submit={await revise(form)}>
@@ -156,7 +156,7 @@ view ReviseScreen(id: Text, arms: Text = "") at "/applications/{id}/revise" in S
         </footer>
       </form>
       if @findings is some(findings) {
-        <Nearest design={@design} findings={findings}/>
+        <SimilarArms design={@design} findings={findings}/>
       }
     </div>
   </div>

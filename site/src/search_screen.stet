@@ -4,7 +4,7 @@ import ../../src/account
 import ../../src/search
 import ./design_code
 import ./designer { Designer }
-import ./findings_views { is_found_clear, Nearest, Report, Verdict }
+import ./findings_views { is_found_clear, Report, SimilarArms, Verdict }
 import ./layout { Shell }
 
 view SearchScreen(edit arms: Text = "", edit keep: Text = "") at "/" in Shell {
@@ -52,9 +52,9 @@ view SearchScreen(edit arms: Text = "", edit keep: Text = "") at "/" in Shell {
         design={@design}
         kept={@kept}
         findings={@findings}
-        on.pick={@arms = design_code.write(value)}
+        on.choose={@arms = design_code.write(value)}
       />
-      <Nearest design={@design} findings={@findings}/>
+      <SimilarArms design={@design} findings={@findings}/>
     </div>
   </div>
 }

@@ -7,11 +7,11 @@ import ../../src/suggesting { DeadEnd }
 import ./shield { Shield }
 import ./wording
 
-// If `picked` is given, each suggestion is a toggle.
-pub view Changes(findings: Findings, picked: List<Design>? = none, on.pick: Design) {
-  live changes = findings.suggestions.changes
-  live singles = @changes.filter(it => comparing.differences(it, findings.design) == 1)
-  live nearest = @changes.filter(it => comparing.differences(it, findings.design) > 1)
+// If `offered` is given, each suggestion is a toggle, and those ones are on.
+pub view SuggestedDesigns(findings: Findings, offered: List<Design>? = none, on.choose: Design) {
+  live suggested = findings.suggestions.changes
+  live singles = @suggested.filter(it => comparing.differences(it, findings.design) == 1)
+  live nearest = @suggested.filter(it => comparing.differences(it, findings.design) > 1)
 
   if findings.suggestions.dead_end is some(reason) {
     <p class="alert warning dead-end">{explain(reason)}</p>
@@ -23,10 +23,10 @@ pub view Changes(findings: Findings, picked: List<Design>? = none, on.pick: Desi
         <Group
           design={findings.design}
           features={features}
-          changes={designs}
+          suggested={designs}
           at_first={designs.size}
-          picked={picked}
-          on.pick={on.pick(value)}
+          offered={offered}
+          on.choose={on.choose(value)}
         />
       }
     </div>
@@ -50,10 +50,10 @@ pub view Changes(findings: Findings, picked: List<Design>? = none, on.pick: Desi
         <Group
           design={findings.design}
           features={features}
-          changes={designs}
+          suggested={designs}
           at_first={nearest_at_first}
-          picked={picked}
-          on.pick={on.pick(value)}
+          offered={offered}
+          on.choose={on.choose(value)}
         />
       }
     </div>
@@ -64,15 +64,15 @@ const nearest_at_first = 6
 
 // Groups designs by the features that they change, in the designer's order. Within a group, those
 // with good contrast come first.
-fn grouped(design: Design, changes: [Design]) -> Map<Features, List<Design>> {
+fn grouped(design: Design, suggested: [Design]) -> Map<Features, List<Design>> {
   var groups = Map<Features, List<Design>>()
-  for changed in changes.sorted_by(
+  for suggestion in suggested.sorted_by(
     it => (
       comparing.differing(design, it).list().map(feature => Int(feature)),
       not it.has_contrast(),
     )
   ) {
-    groups.get_or_insert(comparing.differing(design, changed), []).push(changed)
+    groups.get_or_insert(comparing.differing(design, suggestion), []).push(suggestion)
   }
 
   groups
@@ -81,35 +81,35 @@ fn grouped(design: Design, changes: [Design]) -> Map<Features, List<Design>> {
 view Group(
   design: Design,
   features: Features,
-  changes: [Design],
+  suggested: [Design],
   at_first: Int,
-  picked: List<Design>?,
-  on.pick: Design,
+  offered: List<Design>?,
+  on.choose: Design,
 ) {
   var shows_all = false
-  live shown = if @shows_all { changes.size } else { min(changes.size, at_first) }
+  live shown = if @shows_all { suggested.size } else { min(suggested.size, at_first) }
   live title = wording.heading(features.list())
 
   <div class="changes" role="group" aria-label="Changes of {@title.lower_ascii()}">
     <h3>{@title}</h3>
     <div>
-      for changed in changes[..@shown] key changed {
+      for suggestion in suggested[..@shown] key suggestion {
         <button
           type="button"
           class="plain"
-          aria-label={wording.change(design, changed)}
-          aria-pressed={picked.map(all => all.has(changed))}
-          on.click={on.pick(changed)}
+          aria-label={wording.change(design, suggestion)}
+          aria-pressed={offered.map(all => all.has(suggestion))}
+          on.click={on.choose(suggestion)}
         >
-          <Shield design={changed}/>
-          for feature in features.list() { <span>{wording.value_of(changed, feature)}</span> }
-          if not changed.has_contrast() { <small class="poor">"Poor contrast"</small> }
+          <Shield design={suggestion}/>
+          for feature in features.list() { <span>{wording.value_of(suggestion, feature)}</span> }
+          if not suggestion.has_contrast() { <small class="poor">"Poor contrast"</small> }
         </button>
       }
     </div>
-    if @shown < changes.size {
+    if @shown < suggested.size {
       <button type="button" class="link" on.click={@shows_all = true}>
-        "Show all {changes.size}"
+        "Show all {suggested.size}"
       </button>
     }
   </div>
