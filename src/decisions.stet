@@ -4,6 +4,7 @@ import calls { Seen }
 import server/backend { Staff, Tx }
 import ../share/comparing
 import ../share/design { Design }
+import ../share/refusals { changed_elsewhere }
 import ./access
 import ./access { Case, InLine }
 import ./decision_mail
@@ -123,7 +124,7 @@ export mutation return_with_advice(
   if not advice.changes.all(offered => found.suggestions.changes.has(offered)) {
     fail calls.invalid(
       "One of the changes that you chose isn't among this file's suggestions now. Choose again."
-    ).with_code("changed_elsewhere")
+    ).with_code(changed_elsewhere)
   }
 
   if advice.changes.any(offered => advice.changes.count(it => it == offered) != 1) {

@@ -1,8 +1,11 @@
 // Stops a press if what a form rests on has changed while it was being filled in.
 import calls
+import ../../share/refusals { changed_elsewhere }
 
-// The code of a refusal for a change that the person may not have seen, ours or the server's.
-pub const changed_elsewhere = "changed_elsewhere"
+// What a person is told when their press is stopped.
+pub fn stopped_press(what_next: Str) -> calls.CallError {
+  calls.invalid("That wasn't saved, because this has changed since you opened it. {what_next}")
+}
 
 // `calls.deciding_on` takes whatever comes with the answer to a save or a sign-in for the person's
 // own change. That suits a dialog, but a form can stay open through either. So this counts every
@@ -24,9 +27,7 @@ pub helper watching<T: Owned + Copy + Equal>(shown: T) {
   pub fn unless_changed(save: fn() fails calls.CallError) {
     if @has_news {
       @has_news = false
-      fail calls.invalid(
-        "That wasn't saved, because this has changed since you opened it. Please check it and try again."
-      ).with_code(changed_elsewhere)
+      fail stopped_press("Please check it and try again.").with_code(changed_elsewhere)
     }
 
     // If the server knew first, its refusal tells them, and brings the change to the screen.

@@ -69,7 +69,8 @@ test "a return is stopped once if the design or its verdict changed while they w
     })
 
     expect scene.tab.is_visible("Nothing stands in its way")
-    _ = scene.expect_stop()
+    expect scene.expect_stop()
+      == "That wasn't saved, because this has changed since you opened it. Please check it and try again."
     scene.expect_return()
   })
 }
@@ -183,9 +184,8 @@ test "a return is stopped once if an attached design can't be attached now, and 
     _ = crowd_out(joined("cy"), :chevron)
     wait(each(3s, 15s, 0s))
     told = scene.expect_stop()
-    expect told.contains("Three silver stars on blue, divided by a chevron")
-      and told.contains("can't be attached now")
-      and not told.contains("across")
+    expect told
+      == "That wasn't saved, because this has changed since you opened it. “Three silver stars on blue, divided by a chevron” can't be attached now. Please check your advice and try again."
     expect scene.tab.texts(css(".offered li")) == [to_silver_stars(:across)]
     scene.expect_return(changes: [silver_stars(:across)])
   })

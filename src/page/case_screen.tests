@@ -172,6 +172,21 @@ test "a design that's revised while the researcher is confirming isn't granted u
   })
 }
 
+test "a revision that came while the Approve button was hidden still stops its next press" {
+  play(() => {
+    ann = joined("ann")
+    id = apply(ann, stars)
+    tab = researcher("rita").open_tab("/cases/{id}")
+    tab.click("Return with advice")
+    office.revise(ann, id, proposal_for(tower))
+    wait(15s)
+    for button in ["Cancel", "Approve", "Grant them"] { tab.click(button) }
+    expect tab.has_text(css("body"), "changed") and status_of(ann, id) == :waiting(1)
+    for button in ["Approve", "Grant them"] { tab.click(button) }
+    expect status_of(ann, id) == :approved(1)
+  })
+}
+
 test "an application isn't returned for a clash that has gone while the advice was written" {
   play(() => {
     (rita, rolf, bo) = (researcher("rita"), researcher("rolf"), joined("bo"))
