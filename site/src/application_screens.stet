@@ -112,8 +112,8 @@ view RegisterCheck(summary: Summary, is_quiet_if_clear: Bool = false) {
   live findings = Server.search.in_register(summary.proposal.design, kept: all_features)
 
   if @findings is some(findings) and not (is_quiet_if_clear and findings.too_close.is_empty()) {
-    <Verdict design={summary.proposal.design} findings={findings}></Verdict>
-    <TooClose design={summary.proposal.design} findings={findings}/>
+    <Verdict findings={findings}/>
+    <TooClose findings={findings}/>
   }
 }
 

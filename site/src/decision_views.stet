@@ -15,7 +15,7 @@ pub view Decision(shown: ShownApplication, findings: Findings, must_wait: Bool, 
   live verdict = ShownVerdict { filing: shown, is_clear: @is_clear }
   live advice = returning(@verdict, must_wait, findings.suggestions.changes)
 
-  <Verdict design={shown.proposal.design} findings={findings}>
+  <Verdict findings={findings}>
     if may_decide and not must_wait and not @advice.is_writing {
       <span class="row">
         if @is_clear {
@@ -32,7 +32,7 @@ pub view Decision(shown: ShownApplication, findings: Findings, must_wait: Bool, 
       "This application has to wait. It's clear of the register, but too close to one that came earlier, and returning it would give away that design. It keeps its place, and can be decided once nothing ahead is too close."
     </p>
   }
-  <TooClose design={shown.proposal.design} findings={findings}/>
+  <TooClose findings={findings}/>
   if not @is_clear and not must_wait {
     <p class="muted">
       "Suggestions come from the applicant's own search of the register, with their marks."
@@ -56,7 +56,7 @@ pub view Decision(shown: ShownApplication, findings: Findings, must_wait: Bool, 
     </hgroup>
     <Rivals design={findings.design} rivals={findings.held_up} class="held-up"/>
   }
-  <SimilarArms design={shown.proposal.design} findings={findings}/>
+  <SimilarArms findings={findings}/>
 }
 
 // This outlasts the button, so that it also knows of a change that came while that was hidden.

@@ -1,24 +1,21 @@
 // A shield, and the five choices that make it.
 import ../../share/comparing { Feature, Features, keeps }
 import ../../share/design { Color, Design, Emblem, most_emblems, Pattern }
-import ../../src/findings { Findings }
 import ./artwork
-import ./findings_views { PinnedVerdict }
 import ./shield { Background, Portrait }
 
-// If there are `findings`, their verdict stays in view on a phone. If `kept` is given, each feature
-// can be marked.
+// If `kept` is given, each feature can be marked. Any `children` go at the top.
 pub view Designer(
   design: Design,
   kept: Features? = none,
-  findings: Findings? = none,
   on.change: Design,
   on.keep: Features,
+  children: view() = view() {},
 ) {
   live marks = kept else Features {}
 
   <section class="card designer" aria-label="Design">
-    if findings is some(found) { <PinnedVerdict design={design} findings={found}/> }
+    children()
     <Portrait design={design}/>
     <Choices
       feature={:background}

@@ -13,8 +13,9 @@ import ../../src/search
 import ./design_code
 import ./design_draft { CollisionNotice, drafted_design }
 import ./designer { Designer }
-import ./findings_views { is_found_too_close, TooClose }
+import ./findings_views { TooClose }
 import ./layout { Field, Shell }
+import ./lookup { Lookup }
 import ./register_history_screen { Amendments }
 import ./shield { Shield }
 import ./wording
@@ -75,8 +76,9 @@ view EnterScreen(edit arms: Text = "") at "/enter" in Shell {
   live _allowed = await Server.account.check_in_office()
 
   // Existing arms are what they are, so no suggestions are wanted.
-  live findings = await Server.search.look_up(design_code.read_or_first(@arms), kept: all_features)
+  live last = await Server.search.look_up(design_code.read_or_first(@arms), kept: all_features)
   live design = design_code.read_or_first(@arms)
+  live lookup = Lookup { design: @design, kept: all_features, last: @last }
 
   fn enter(bearer: Bearer, source: Source) {
     number = await Server.register.enter(ExistingArms { bearer, source, design: @design })
@@ -110,14 +112,14 @@ view EnterScreen(edit arms: Text = "") at "/enter" in Shell {
         />
         <footer><button class="primary">"Add to the register"</button></footer>
       </form>
-      if is_found_too_close(@design, @findings) {
+      if @lookup.findings() is some(findings) and @lookup.is_too_close() {
         <hgroup>
           <h2>"Close to these"</h2>
           <p>
             "Existing arms are recorded however close they are. Check that these aren't already here."
           </p>
         </hgroup>
-        <TooClose design={@design} findings={@findings}/>
+        <TooClose findings={findings}/>
       }
     </div>
   </div>

@@ -1,40 +1,26 @@
-// Shows what a search found: the verdict, the arms that come close, and the suggestions.
-// Until a design's own search has come, a screen still has the last one's findings. So each view
-// takes the `design` that's on the screen, and shows nothing that was found for another.
+// Shows what a search found: the verdict, and the arms that come close. On a screen whose design
+// can be changed, lookup.stet says whether the findings are still that design's.
 import icons { Icon }
 import ../../share/comparing
-import ../../share/comparing { Feature, Features }
+import ../../share/comparing { Feature }
 import ../../share/design { Design }
 import ../../src/findings { Findings, Rival }
 import ./progress_views { StatusBadge }
 import ./shield { Shield }
-import ./suggestion_views { SuggestedDesigns }
 import ./wording
 
-// What's too close and how to get clear of it, for a screen whose design can be changed. `kept` has
-// the marks on the screen, which the last search's suggestions may not fit.
-pub view Report(design: Design, kept: Features, findings: Findings, on.choose: Design) {
-  if is_found_too_close(design, findings) {
-    <TooClose design={design} findings={findings}/>
-    if findings.kept == kept {
-      <SuggestedDesigns findings={findings} on.choose={on.choose(value)}/>
-    } else {
-      <p class="muted">"Looking for suggestions…"</p>
-    }
-  }
-}
-
-pub view SimilarArms(design: Design, findings: Findings) {
-  if is_found_clear(design, findings) and not findings.nearest_clear.is_empty() {
+pub view SimilarArms(findings: Findings) {
+  if findings.too_close.is_empty() and not findings.nearest_clear.is_empty() {
     <div class="stack">
       <h2>"Similar, but different enough"</h2>
-      <Rivals design={design} rivals={findings.nearest_clear} class="nearest"/>
+      <Rivals design={findings.design} rivals={findings.nearest_clear} class="nearest"/>
     </div>
   }
 }
 
-pub view Verdict(design: Design, findings: Findings, children: view()) {
-  live count = clashes(design, findings)
+// While it `is_searching`, this gives only the standard, and nothing that was found.
+pub view Verdict(findings: Findings, is_searching: Bool = false, children: view() = view() {}) {
+  live count = clashes(findings, is_searching)
 
   <div class="verdict" class.is-clear={@count == 0} class.is-unknown={@count is none}>
     <Icon name={verdict_icon(@count)}/>
@@ -55,8 +41,8 @@ pub view Verdict(design: Design, findings: Findings, children: view()) {
 
 // On a phone the verdict comes after the designer, so this repeats it inside. A screen reader
 // already hears the verdict itself.
-pub view PinnedVerdict(design: Design, findings: Findings) {
-  live count = clashes(design, findings)
+pub view PinnedVerdict(findings: Findings, is_searching: Bool) {
+  live count = clashes(findings, is_searching)
 
   <div
     class="pinned"
@@ -69,16 +55,8 @@ pub view PinnedVerdict(design: Design, findings: Findings) {
   </div>
 }
 
-// Returns none while the findings are another design's.
-fn clashes(design: Design, findings: Findings) -> Int? {
-  if findings.design == design { findings.too_close.size } else { none }
-}
-
-// Neither is true until the design's own search has come.
-pub fn is_found_clear(design: Design, findings: Findings) -> Bool { clashes(design, findings) == 0 }
-
-pub fn is_found_too_close(design: Design, findings: Findings) -> Bool {
-  clashes(design, findings) is some(count) and count > 0
+fn clashes(findings: Findings, is_searching: Bool) -> Int? {
+  if is_searching { none } else { findings.too_close.size }
 }
 
 fn verdict_icon(count: Int?) -> icons.Drawing {
@@ -98,9 +76,9 @@ fn headline(count: Int?, covers_line: Bool) -> Text {
   }
 }
 
-pub view TooClose(design: Design, findings: Findings) {
-  if is_found_too_close(design, findings) {
-    <Rivals design={design} rivals={findings.too_close} class="too-close"/>
+pub view TooClose(findings: Findings) {
+  if not findings.too_close.is_empty() {
+    <Rivals design={findings.design} rivals={findings.too_close} class="too-close"/>
   }
 }
 

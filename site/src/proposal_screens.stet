@@ -3,24 +3,24 @@ import calls
 import editing { Draft }
 import router
 import ../../src/applications
-import ../../src/findings { Findings }
 import ../../src/records { Bearer, Proposal, Statement }
 import ../../src/search
 import ../../src/shown { ShownStage }
 import ./design_code
 import ./design_draft { CollisionNotice, drafted_design }
-import ./designer { Designer }
-import ./findings_views { is_found_too_close, Report, SimilarArms, Verdict }
 import ./layout { Field, Shell }
+import ./lookup { Lookup }
 import ./watching { SendButton, watching }
+import ./workbench { Workbench }
 
 view ApplyScreen(edit arms: Text = "", edit keep: Text = "") at "/apply" in Shell {
-  live findings = await Server.search.look_up(
+  live last = await Server.search.look_up(
     design_code.read_or_first(@arms),
     kept: design_code.read_kept(@keep),
   )
   live design = design_code.read_or_first(@arms)
   live kept = design_code.read_kept(@keep)
+  live lookup = Lookup { design: @design, kept: @kept, last: @last }
 
   fn file(bearer: Bearer, statement: Statement) {
     id = await Server.applications.file(Proposal {
@@ -40,47 +40,30 @@ view ApplyScreen(edit arms: Text = "", edit keep: Text = "") at "/apply" in Shel
       <p>"Only you and the office will see your design until it's approved."</p>
     </hgroup>
   </header>
-  <div class="workbench">
-    <Designer
-      design={@design}
-      kept={@kept}
-      findings={@findings}
-      on.change={@arms = design_code.write(value)}
-      on.keep={@keep = design_code.write_kept(value)}
-    />
-    <div class="stack">
-      <Verdict design={@design} findings={@findings}></Verdict>
-      <Report
-        design={@design}
-        kept={@kept}
-        findings={@findings}
-        on.choose={@arms = design_code.write(value)}
+  <Workbench
+    lookup={@lookup}
+    on.change={@arms = design_code.write(value)}
+    on.keep={@keep = design_code.write_kept(value)}
+  >
+    <form class="card" on.submit={await file(form)}>
+      <Field
+        label="Arms for"
+        name="bearer"
+        required
+        autocomplete="off"
+        placeholder="A person, a family or a body"
       />
-      <form class="card" on.submit={await file(form)}>
-        <Field
-          label="Arms for"
-          name="bearer"
-          required
-          autocomplete="off"
-          placeholder="A person, a family or a body"
-        />
-        <StatementField name="statement"/>
-        <footer>
-          <button class="primary">
-            if is_found_too_close(@design, @findings) {
-              "File it anyway"
-            } else {
-              "File application"
-            }
-          </button>
-        </footer>
-      </form>
-      <SimilarArms design={@design} findings={@findings}/>
-    </div>
-  </div>
+      <StatementField name="statement"/>
+      <footer>
+        <button class="primary">
+          if @lookup.is_too_close() { "File it anyway" } else { "File application" }
+        </button>
+      </footer>
+    </form>
+  </Workbench>
 }
 
-// `arms` is a design to start from, such as one that a researcher suggested.
+// `arms` is a design to start from, such as one that a researcher offered.
 view ReviseScreen(id: Text, arms: Text = "") at "/applications/{id}/revise" in Shell {
   live own = await Server.applications.one(id)
   live saved = @own.summary.proposal
@@ -94,16 +77,10 @@ view ReviseScreen(id: Text, arms: Text = "") at "/applications/{id}/revise" in S
   live design = @drafted.design
   live kept = @draft.kept.value() else @saved.kept
   live latest = Server.search.look_up(@design, kept: @kept)
-  var findings: Findings? = none
+  live last = calls.keep_previous(@latest)  // so that the verdict keeps its place
+  live lookup = Lookup { design: @design, kept: @kept, last: @last.value }
   live is_closed = @own.summary.status is :approved(_) | :withdrawn
   live keeps_place = @own.summary.status is :waiting(_) and @design == @saved.design
-
-  // The last findings stay until the next have come, so that the verdict keeps its place.
-  task keep_findings {
-    restart on @latest
-
-    if @latest is not none { @findings = @latest }
-  }
 
   fn revise(change: calls.Edit<Proposal>) {
     // allow(unchecked-edit): `watch` stops the press if this has changed since it was read.
@@ -114,52 +91,34 @@ view ReviseScreen(id: Text, arms: Text = "") at "/applications/{id}/revise" in S
 
   <title>"Revise your application"</title>
   <h1>"Revise your application"</h1>
-  <div class="workbench">
-    <Designer
-      design={@design}
-      kept={@kept}
-      findings={@findings}
-      on.change={@draft.design.set(value)}
-      on.keep={@draft.kept.set(value)}
-    />
-    <div class="stack">
+  <Workbench lookup={@lookup} on.change={@draft.design.set(value)} on.keep={@draft.kept.set(value)}>
+    view preface() {
       if @own.summary.status is :returned(advice) {
         <p class="alert prose">"The office's advice: {advice.text}"</p>
       }
-      if @findings is some(findings) {
-        <Verdict design={@design} findings={findings}></Verdict>
-        <Report
-          design={@design}
-          kept={@kept}
-          findings={findings}
-          on.choose={@draft.design.set(value)}
-        />
+    }
+
+    <form class="card" edits={edit @draft} key={id} on.submit={await revise(form)}>
+      <Field label="Arms for" value={edit @draft.bearer} required autocomplete="off"/>
+      <StatementField value={edit @draft.statement}/>
+      if @drafted.has_collided { <CollisionNotice/> }
+      if @is_closed {
+        <p class="alert warning">
+          "This application has been approved or withdrawn, so it can't be revised."
+        </p>
+      } else if @keeps_place {
+        <p class="alert">"While the design stays as it is, you keep your place in line."</p>
+      } else {
+        <p class="alert warning">"This design will take a new place, at the back of the line."</p>
       }
-      <form class="card" edits={edit @draft} key={id} on.submit={await revise(form)}>
-        <Field label="Arms for" value={edit @draft.bearer} required autocomplete="off"/>
-        <StatementField value={edit @draft.statement}/>
-        if @drafted.has_collided { <CollisionNotice/> }
-        if @is_closed {
-          <p class="alert warning">
-            "This application has been approved or withdrawn, so it can't be revised."
-          </p>
-        } else if @keeps_place {
-          <p class="alert">"While the design stays as it is, you keep your place in line."</p>
-        } else {
-          <p class="alert warning">"This design will take a new place, at the back of the line."</p>
-        }
-        <footer>
-          <SendButton disabled={@is_closed} on.click={@drafted.keep_own_color()}>
-            if @keeps_place { "Save" } else { "Send the revision" }
-          </SendButton>
-          <button type="button" on.click={router.push("/applications/{id}")}>"Cancel"</button>
-        </footer>
-      </form>
-      if @findings is some(findings) {
-        <SimilarArms design={@design} findings={findings}/>
-      }
-    </div>
-  </div>
+      <footer>
+        <SendButton disabled={@is_closed} on.click={@drafted.keep_own_color()}>
+          if @keeps_place { "Save" } else { "Send the revision" }
+        </SendButton>
+        <button type="button" on.click={router.push("/applications/{id}")}>"Cancel"</button>
+      </footer>
+    </form>
+  </Workbench>
 }
 
 view StatementField(...textarea) {

@@ -3,18 +3,19 @@
 import ../../src/account
 import ../../src/search
 import ./design_code
-import ./designer { Designer }
-import ./findings_views { is_found_clear, Report, SimilarArms, Verdict }
 import ./layout { Shell }
+import ./lookup { Lookup }
+import ./workbench { Workbench }
 
 view SearchScreen(edit arms: Text = "", edit keep: Text = "") at "/" in Shell {
   live me = await Server.account.me()
-  live findings = await Server.search.look_up(
+  live last = await Server.search.look_up(
     design_code.read_or_first(@arms),
     kept: design_code.read_kept(@keep),
   )
   live design = design_code.read_or_first(@arms)
   live kept = design_code.read_kept(@keep)
+  live lookup = Lookup { design: @design, kept: @kept, last: @last }
 
   <title>"Are these arms taken?"</title>
   <header>
@@ -25,36 +26,25 @@ view SearchScreen(edit arms: Text = "", edit keep: Text = "") at "/" in Shell {
       </p>
     </hgroup>
   </header>
-  <div class="workbench">
-    <Designer
-      design={@design}
-      kept={@kept}
-      findings={@findings}
-      on.change={@arms = design_code.write(value)}
-      on.keep={@keep = design_code.write_kept(value)}
-    />
-    <div class="stack" aria-busy={@findings.design != @design}>
-      <Verdict design={@design} findings={@findings}>
-        if @me.is_in_office {
-          <a class="button" href="/enter?arms={design_code.write(@design)}">
-            "Enter as existing arms"
-          </a>
-        } else if is_found_clear(@design, @findings) {
-          <a
-            class="button primary"
-            href="/apply?arms={design_code.write(@design)}&keep={design_code.write_kept(@kept)}"
-          >
-            "Apply for these arms"
-          </a>
-        }
-      </Verdict>
-      <Report
-        design={@design}
-        kept={@kept}
-        findings={@findings}
-        on.choose={@arms = design_code.write(value)}
-      />
-      <SimilarArms design={@design} findings={@findings}/>
-    </div>
-  </div>
+  <Workbench
+    lookup={@lookup}
+    on.change={@arms = design_code.write(value)}
+    on.keep={@keep = design_code.write_kept(value)}
+    aria-busy={@lookup.is_searching()}
+  >
+    view actions() {
+      if @me.is_in_office {
+        <a class="button" href="/enter?arms={design_code.write(@design)}">
+          "Enter as existing arms"
+        </a>
+      } else if @lookup.is_clear() {
+        <a
+          class="button primary"
+          href="/apply?arms={design_code.write(@design)}&keep={design_code.write_kept(@kept)}"
+        >
+          "Apply for these arms"
+        </a>
+      }
+    }
+  </Workbench>
 }

@@ -1,18 +1,18 @@
-// What the designer and its search show, as features are chosen and kept.
-import test_tabs { BrowserTab, css, wait }
+// What the designer shows, as features are chosen and kept.
+import test_tabs { BrowserTab, css }
 import server/scenarios
 import ../../share/comparing { Feature, Features }
 import ../../share/design { Color, Design, Emblem, Pattern }
 import ../account { joined }
 import ../main { play }
-import ../office { apply, chosen, four_stars, portrait, record, researcher, stars }
+import ../office { apply, chosen, portrait, record, researcher, stars }
 
 with scenarios, test_tabs
 
-type Screen = desk | applying | revising
+pub type Screen = desk | applying | revising
 
 // Opens an applicant's screen with this design and these marks, in an office that has Vere's arms.
-fn open(screen: Screen, design: Design, kept: Features) -> BrowserTab {
+pub fn open(screen: Screen, design: Design, kept: Features) -> BrowserTab {
   _ = record(researcher("rita"), "Vere", stars)
   ann = joined("ann")
   Design { background, pattern, emblem, emblem_color, count } = design
@@ -24,119 +24,6 @@ fn open(screen: Screen, design: Design, kept: Features) -> BrowserTab {
     :revising => "/applications/{apply(ann, design, kept: kept)}/revise"
   })
 }
-
-// ## A search that hasn't come
-
-test "the last design's suggestions and close arms go as soon as another is chosen" {
-  play(() => {
-    tab = open(each(Screen.all), four_stars, Features { emblem: true })
-    expect tab.is_visible("Change the background to red")
-    expect tab.texts(css(".tally")) == ["1 difference"]
-    tab.set_network(:offline)
-    tab.click("Emblem: Rose")
-    for time in [0s, 40s] {
-      wait(time)
-      expect portrait(tab) == "Four gold roses on blue" and tab.is_visible("Searching…")
-      expect tab.count(css(".changes button, .tally")) == 0
-    }
-
-    tab.set_network(:ok)
-    wait(15s)
-    expect portrait(tab) == "Four gold roses on blue" and tab.is_visible("Clear of the register")
-    expect tab.texts(css(".tally")) == ["2 differences"] and tab.is_checked("Keep the emblem")
-  })
-}
-
-test "arms that are being entered aren't called close to what the last design was" {
-  play(() => {
-    rita = researcher("rita")
-    _ = record(rita, "Vere", stars)
-    tab = rita.open_tab("/enter?arms=blue-plain-star-gold-4")
-    expect tab.is_visible("Close to these") and tab.count(css(".tally")) == 1
-    tab.set_network(:offline)
-    tab.click("Emblem: Rose")
-    expect not tab.is_visible("Close to these") and tab.count(css(".tally")) == 0
-  })
-}
-
-fn differences_from_vere(tab: BrowserTab) -> Int {
-  (shown, vere) = (chosen(tab), ["Blue", "Plain", "Star", "Gold", "3"])
-  Feature.all.count(feature => shown[Int(feature)] != vere[Int(feature)])
-}
-
-// These stay near Vere's arms, so that there's often something to suggest.
-table Option | label: Str {
-  star       | "Emblem: Star"
-  rose       | "Emblem: Rose"
-  three      | "Number: 3"
-  four       | "Number: 4"
-  plain      | "Pattern: Plain"
-  chevron    | "Pattern: Chevron"
-}
-
-type Step = choose(Option) | mark(Feature) | take_suggestion | lose_or_regain_network
-type Steps = List<Step> where it.size <= 6
-
-test "whatever the network does, a screen only speaks of the design that it shows" (
-  screen: Screen,
-  marks: Features,
-  is_offline_at_first: Bool,
-  steps: Steps,
-) {
-  set_time_limit(3m)
-  play(() => {
-    tab = open(screen, four_stars, marks)
-    var kept = marks, is_offline = is_offline_at_first
-    if is_offline { tab.set_network(:offline) }
-    for step in steps {
-      match step {
-        :choose(option) => tab.click(option.label)
-        :mark(feature) => {
-          tab.click("Keep the {feature.label.lower_ascii()}")
-          kept = kept.setting(feature, not kept.has(feature))
-        }
-        :take_suggestion => take_suggestion(tab, kept)
-        :lose_or_regain_network => {
-          is_offline = not is_offline
-          tab.set_network(if is_offline { :offline } else { :ok })
-          wait(15s)
-        }
-      }
-
-      differences = differences_from_vere(tab)
-      expect tab.texts(css(".tally strong")).all(it => it == "{differences}")
-      if differences < 2 {
-        expect not tab.is_visible("Apply for these arms") and tab.count(css(".nearest")) == 0
-      } else {
-        expect not tab.is_visible("File it anyway") and tab.count(css(".too-close, .dead-end")) == 0
-      }
-
-      if not is_offline {
-        expect tab.count(css(".tally")) == if differences <= 2 { 1 } else { 0 }
-      }
-    }
-
-    take_suggestion(tab, kept)
-  })
-}
-
-// If there's one to press, it changes just what it says, and nothing that's kept.
-fn take_suggestion(tab: BrowserTab, kept: Features) {
-  firsts =
-    [".singles", ".nearest-free"].map(list => css("{list} > :nth-child(2) .plain:first-child"))
-  first = firsts.first_where(it => tab.count(it) == 1) else return
-  (before, words) = (chosen(tab), tab.name_of(first))
-  tab.click(first)
-  after = chosen(tab)
-  for i, feature in Feature.all {
-    is_named = words.contains("the {feature.label.lower_ascii()} to ")
-    expect (after[i] != before[i]) == is_named and not (is_named and kept.has(feature))
-  }
-
-  expect differences_from_vere(tab) >= 2
-}
-
-// ## The two colors
 
 const swap_notice = "The two colors were swapped, as they must differ."
 

@@ -1,5 +1,5 @@
 // What the desk shows of a search. Some scenes also try the screens for applying and revising.
-import test_tabs { css, wait }
+import test_tabs { css }
 import server/scenarios
 import ../../share/design { Color, Design }
 import ../account { joined }
@@ -114,75 +114,6 @@ test "the desk says why it has nothing to suggest" {
     }
 
     expect ann.open_tab(all_kept).is_visible("No design is free, even with nothing kept.")
-  })
-}
-
-test "nothing is suggested on the strength of the last marks' search" {
-  play(() => {
-    ann = joined("ann")
-    _ = record(researcher("rita"), "Vere", five_stars)
-    tab = ann.open_tab(each("/", "/apply", "/applications/{apply(ann, stars)}/revise"))
-    expect tab.is_visible("Change the emblem to anchor")
-    tab.set_network(:offline)
-    tab.click("Keep the emblem")
-    expect not tab.is_visible("Change the emblem to anchor")
-    tab.set_network(:ok)
-    wait(1m)
-    expect tab.texts(css(".changes h3")) == ["Background", "Pattern", "Emblem color"]
-  })
-}
-
-test "a new mark leaves the verdict and the close arms in view, and only the suggestions wait" {
-  play(() => {
-    (rita, ann) = (researcher("rita"), joined("ann"))
-    _ = record(rita, "Vere", stars)
-    tab = ann.open_tab("/?arms=blue-plain-star-gold-4")
-    tab.set_network(:offline)
-    tab.click("Keep the emblem")
-    expect tab.is_visible("Too close to 1 other design")
-      and tab.texts(css(".too-close a")) == ["Vere"]
-    expect tab.is_visible("Looking for suggestions…") and tab.count(css(".changes")) == 0
-  })
-}
-
-test "a new mark leaves a clear design's verdict, its three similar arms and the link to apply" {
-  play(() => {
-    (rita, ann) = (researcher("rita"), joined("ann"))
-    for (bearer, count) in [("Vere", 3), ("Ashby", 1), ("Hay", 2), ("Keith", 5)] {
-      _ = record(rita, bearer, Design { ..stars, count })
-    }
-
-    tab = ann.open_tab("/?arms=blue-plain-rose-gold-4")
-    for is_marked in [false, true] {
-      if is_marked {
-        tab.set_network(:offline)
-        tab.click("Keep the emblem")
-      }
-
-      expect tab.is_visible("Clear of the register") and tab.is_visible("Apply for these arms")
-      expect tab.is_visible("Similar, but different enough")
-      expect tab.texts(css(".nearest a")) == ["Vere", "Ashby", "Hay"]
-    }
-  })
-}
-
-test "a design is never called clear on the strength of the last one's search" {
-  play(() => {
-    ann = joined("ann")
-    _ = record(researcher("rita"), "Vere", Design { ..stars, emblem: :key, count: 5 })
-    tab = ann.open_tab(each("/", "/apply", "/applications/{apply(ann, stars)}/revise"))
-    expect tab.is_visible("Clear of the register")
-    if each(true, false) {
-      tab.set_network(:offline)
-    } else {
-      tab.set_network(:late_request(5s), only: "look_up")
-    }
-
-    tab.click("Emblem: Key")
-    expect tab.is_visible("Three gold keys on blue") and not tab.is_visible("Clear of the register")
-    tab.set_network(:ok)
-    wait(1m)
-    expect tab.is_visible("Too close to 1 other design")
   })
 }
 
