@@ -5,6 +5,7 @@ import ../../share/comparing
 import ../../share/comparing { Feature }
 import ../../share/design { Design }
 import ../../src/findings { Findings, Rival }
+import ./first_few { FirstFew }
 import ./progress_views { StatusBadge }
 import ./shield { Shield }
 import ./wording
@@ -85,16 +86,14 @@ pub view TooClose(findings: Findings) {
 const rivals_at_first = 5
 
 pub view Rivals(design: Design, rivals: [Rival], ...div) {
-  var shows_all = false
-  live shown = if @shows_all { rivals.size } else { min(rivals.size, rivals_at_first) }
-
   <div ...>
-    <ul class="rivals">
-      for rival in rivals[..@shown] key rival.standing { <RivalRow design={design} rival={rival}/> }
-    </ul>
-    if @shown < rivals.size {
-      <button class="link" on.click={@shows_all = true}>"Show all {rivals.size}"</button>
-    }
+    <FirstFew items={rivals} at_first={rivals_at_first}>
+      view list(shown) {
+        <ul class="rivals">
+          for rival in shown key rival.standing { <RivalRow design={design} rival={rival}/> }
+        </ul>
+      }
+    </FirstFew>
   </div>
 }
 

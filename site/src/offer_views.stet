@@ -6,6 +6,7 @@ import ../../src/findings { Rival }
 import ../../src/progress { Summary }
 import ../../src/shown { ShownStage }
 import ./design_code
+import ./first_few { FirstFew }
 import ./shield { Shield }
 import ./wording
 
@@ -65,19 +66,17 @@ pub view Offers(summary: Summary, offers: [Offer], may_revise: Bool) {
 const rivals_at_first = 3
 
 view TakenBy(rivals: [Rival]) {
-  var shows_all = false
-  live shown = if @shows_all { rivals.size } else { min(rivals.size, rivals_at_first) }
-
   <div class="taken-by">
     <small>"Too close to the arms of"</small>
-    <ul>
-      for rival in rivals[..@shown] key rival.standing {
-        :recorded(number) = rival.standing else panic("offers go by the register alone")
-        <li><a href="/register/{number}">{rival.bearer}</a></li>
+    <FirstFew items={rivals} at_first={rivals_at_first}>
+      view list(shown) {
+        <ul>
+          for rival in shown key rival.standing {
+            :recorded(number) = rival.standing else panic("offers go by the register alone")
+            <li><a href="/register/{number}">{rival.bearer}</a></li>
+          }
+        </ul>
       }
-    </ul>
-    if @shown < rivals.size {
-      <button class="link" on.click={@shows_all = true}>"Show all {rivals.size}"</button>
-    }
+    </FirstFew>
   </div>
 }

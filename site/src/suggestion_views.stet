@@ -4,6 +4,7 @@ import ../../share/comparing { Feature, Features }
 import ../../share/design { Design }
 import ../../src/findings { Findings }
 import ../../src/suggesting { DeadEnd }
+import ./first_few { FirstFew }
 import ./shield { Shield }
 import ./wording
 
@@ -86,32 +87,31 @@ view Group(
   offered: List<Design>?,
   on.choose: Design,
 ) {
-  var shows_all = false
-  live shown = if @shows_all { suggested.size } else { min(suggested.size, at_first) }
   live title = wording.heading(features.list())
 
   <div class="changes" role="group" aria-label="Changes of {@title.lower_ascii()}">
     <h3>{@title}</h3>
-    <div>
-      for suggestion in suggested[..@shown] key suggestion {
-        <button
-          type="button"
-          class="plain"
-          aria-label={wording.change(design, suggestion)}
-          aria-pressed={offered.map(all => all.has(suggestion))}
-          on.click={on.choose(suggestion)}
-        >
-          <Shield design={suggestion}/>
-          for feature in features.list() { <span>{wording.value_of(suggestion, feature)}</span> }
-          if not suggestion.has_contrast() { <small class="poor">"Poor contrast"</small> }
-        </button>
+    <FirstFew items={suggested} at_first={at_first}>
+      view list(shown) {
+        <div>
+          for suggestion in shown key suggestion {
+            <button
+              type="button"
+              class="plain"
+              aria-label={wording.change(design, suggestion)}
+              aria-pressed={offered.map(all => all.has(suggestion))}
+              on.click={on.choose(suggestion)}
+            >
+              <Shield design={suggestion}/>
+              for feature in features.list() {
+                <span>{wording.value_of(suggestion, feature)}</span>
+              }
+              if not suggestion.has_contrast() { <small class="poor">"Poor contrast"</small> }
+            </button>
+          }
+        </div>
       }
-    </div>
-    if @shown < suggested.size {
-      <button type="button" class="link" on.click={@shows_all = true}>
-        "Show all {suggested.size}"
-      </button>
-    }
+    </FirstFew>
   </div>
 }
 
