@@ -2,11 +2,12 @@
 import server/backend { Staff }
 import ../share/comparing
 import ../share/design { Design }
+import ../share/statuses { ShortStatus }
 import ./access
 import ./account
 import ./findings { Findings }
 import ./progress
-import ./progress { Event, ShortStatus, Summary }
+import ./progress { Event, Summary }
 import ./search
 import ./state { State }
 
@@ -52,14 +53,9 @@ export query list(staff: Staff, db: State) -> List<ListedCase> {
 
   for id in db.applications.all().reversed().keys() {
     case = access.case(db, staff, id)
-    status: ShortStatus = match case.application.stage {
-      :waiting(_) => continue
-      :returned(_) => :returned
-      :approved(_) => :approved
-      :withdrawn => :withdrawn
-    }
-
-    listed.push(listed_case(db, case, status, none))
+    if case.application.stage is :waiting(_) { continue }
+    status = progress.status_at(db, case.application.stage)
+    listed.push(listed_case(db, case, status.short(), none))
   }
 
   listed

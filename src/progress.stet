@@ -1,20 +1,13 @@
 // How far an application has got, as both its applicant and the office are shown it.
 import ../share/design { Design }
+import ../share/statuses { StatusWith }
 import ./access { Case }
 import ./account
 import ./line
-import ./records { Advice, Proposal, Step }
+import ./records { Advice, Proposal, Stage, Step }
 import ./state { State }
 
-// `position` is 1 at the front of the line.
-pub type Status =
-  | waiting(position: Int)
-  | returned(advice: Advice)
-  | approved(entry: Int)
-  | withdrawn
-
-// The same without the advice, for a badge or a long list.
-pub type ShortStatus = waiting(position: Int) | returned | approved | withdrawn
+pub type Status = StatusWith<Advice>
 
 pub data Summary { key id: Text, proposal: Proposal, status: Status, since: Moment }
 
@@ -22,18 +15,20 @@ pub type Happening = filed | revised | returned(advice: Text) | approved | withd
 
 pub data Event { at: Moment, actor: Text, design: Design, happening: Happening }
 
-pub fn summary(db: State, case: Case) -> Summary {
-  status: Status = match case.application.stage {
+pub fn status_at(db: State, stage: Stage) -> Status {
+  match stage {
     :waiting(place) => :waiting(line.count_ahead(db, place) + 1)
     :returned(advice) => :returned(advice)
     :approved(entry) => :approved(entry)
     :withdrawn => :withdrawn
   }
+}
 
+pub fn summary(db: State, case: Case) -> Summary {
   Summary {
     id: case.id,
     proposal: case.application.proposal,
-    status,
+    status: status_at(db, case.application.stage),
     since: case.application.since,
   }
 }

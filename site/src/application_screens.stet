@@ -35,7 +35,7 @@ view ApplicationsScreen() at "/applications" in Shell {
         <Shield design={summary.proposal.design}/>
         <h2>{summary.proposal.bearer}</h2>
         <small class="muted">{wording.describe(summary.proposal.design)}</small>
-        <StatusBadge status={summary.status}/>
+        <StatusBadge status={summary.status.short()}/>
       </a>
     }
   </div>
@@ -51,7 +51,7 @@ view ApplicationScreen(id: Text) at "/applications/{id}" in Shell {
   <header>
     <hgroup>
       <p class="eyebrow">"Your application"</p>
-      <h1>{@summary.proposal.bearer} " " <StatusBadge status={@summary.status}/></h1>
+      <h1>{@summary.proposal.bearer} " " <StatusBadge status={@summary.status.short()}/></h1>
     </hgroup>
     if @summary.status is :waiting(_) | :returned(_) {
       <WithdrawButton

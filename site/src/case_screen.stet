@@ -16,7 +16,7 @@ view CaseScreen(id: Text) at "/cases/{id}" in Shell {
   <header>
     <hgroup>
       <p class="eyebrow">"Application from {@file.applicant}"</p>
-      <h1>{@summary.proposal.bearer} " " <StatusBadge status={@summary.status}/></h1>
+      <h1>{@summary.proposal.bearer} " " <StatusBadge status={@summary.status.short()}/></h1>
     </hgroup>
   </header>
   <Dossier proposal={@summary.proposal}>

@@ -3,10 +3,10 @@ import fields
 import locale
 import extra/data_table
 import widgets/tabs
+import ../../share/statuses { ShortStatus }
 import ../../src/cases { ListedCase }
-import ../../src/progress { ShortStatus }
 import ./layout { Shell }
-import ./progress_views { ShortBadge }
+import ./progress_views { StatusBadge }
 import ./shield { NamedShield }
 import ./wording
 
@@ -82,7 +82,7 @@ view CaseTable(tray: Tray, listed: List<ListedCase>) {
         "bearer" => <NamedShield design={case.design}>
           <a class="row-link" href="/cases/{row.id}">{row.bearer}</a>
         </NamedShield>
-        "status" => <ShortBadge status={case.status}/>
+        "status" => <StatusBadge status={case.status}/>
         "since" => "{locale.moment_date(row.since)}"
         "findings" => if case.obstacles is some(found) { <Obstacles found={found}/> }
         else => "{@table.cell_text(row, field)}"

@@ -1,6 +1,7 @@
 // Shows how far an application has got, to its applicant and to the office alike.
 import locale
-import ../../src/progress { Event, ShortStatus, Status }
+import ../../share/statuses { ShortStatus }
+import ../../src/progress { Event }
 import ../../src/records { Proposal }
 import ./shield { Portrait, Shield }
 import ./wording
@@ -22,18 +23,7 @@ pub view Dossier(proposal: Proposal, papers: view(), children: view()) {
   </div>
 }
 
-pub view StatusBadge(status: Status) { <ShortBadge status={shortened(status)}/> }
-
-fn shortened(status: Status) -> ShortStatus {
-  match status {
-    :waiting(position) => :waiting(position)
-    :returned(_) => :returned
-    :approved(_) => :approved
-    :withdrawn => :withdrawn
-  }
-}
-
-pub view ShortBadge(status: ShortStatus) {
+pub view StatusBadge(status: ShortStatus) {
   match status {
     :waiting(position) => <span class="badge hue-1">"{ordinal(position)} in line"</span>
     :returned => <span class="badge warning">"Returned"</span>
