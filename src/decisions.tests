@@ -28,7 +28,9 @@ test "approved arms join the register, where everyone sees them and nobody can c
     expect approve(rita, id) fails e and e.message.contains("already been approved")
     expect office.revise(ann, id, proposal_for(tower)) fails e and e.message.contains("approved")
     expect office.withdraw(ann, id) fails e and e.message.contains("approved")
-    expect office.remove(rita, 2) fails e and e.kind is :forbidden
+    expect office.remove(rita, 2) fails e
+      and e.kind is :forbidden
+      and e.message == "Arms that this office granted can't be changed or removed."
   })
 }
 

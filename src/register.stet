@@ -19,6 +19,8 @@ pub data RecordedArms {
 // What a researcher enters about arms that somebody already bears.
 pub data ExistingArms { bearer: Bearer, source: Source, design: Design }
 
+const grants_are_final = "Arms that this office granted can't be changed or removed."
+
 fn shown(number: Int, entry: Entry) -> RecordedArms {
   source: Source? = if entry.origin is :existing(found_in) { found_in } else { none }
   Entry { bearer, design, recorded_at, .. } = entry
@@ -111,7 +113,7 @@ export mutation remove(_staff: Staff, edit db: State, edit tx: Tx, seen: Seen<Re
 
   number = seen.value.number
   saved = db.register.get(number) else return
-  _ = as_existing(saved)
+  if saved.origin is :granted(_) { fail calls.forbidden(grants_are_final) }
   seen.check_unchanged(shown(number, saved))
   db.register.remove(number)
   add_to_history(edit db, tx, number, saved, none)
@@ -124,8 +126,7 @@ fn add_to_history(edit db: State, tx: Tx, number: Int, before: Entry?, after: En
 
 // Refuses arms that this office granted.
 pub fn as_existing(entry: Entry) -> ExistingArms {
-  :existing(source) = entry.origin
-    else fail calls.forbidden("Arms that this office granted can't be changed or removed.")
+  :existing(source) = entry.origin else fail calls.forbidden(grants_are_final)
   ExistingArms { bearer: entry.bearer, source, design: entry.design }
 }
 
