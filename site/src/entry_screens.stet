@@ -11,7 +11,7 @@ import ../../src/records { Bearer, Source }
 import ../../src/register { ExistingArms, RecordedArms }
 import ../../src/search
 import ./design_code
-import ./design_draft { CollisionNotice, drafted_design }
+import ./design_draft { drafted_design, DraftFooter }
 import ./designer { Designer }
 import ./findings_views { TooClose }
 import ./layout { Field, Shell }
@@ -147,13 +147,11 @@ view CorrectScreen(number: Int) at "/register/{number}/correct" in Shell {
       >
         <Field label="Arms of" value={edit @draft.bearer} required autocomplete="off"/>
         <Field label="Source" value={edit @draft.source} required/>
-        if @drafted.has_collided { <CollisionNotice/> }
-        <footer>
-          <button class="primary" on.click={@drafted.keep_own_color()}>
-            "Save the correction"
-          </button>
-          <button type="button" on.click={router.push("/register/{number}")}>"Cancel"</button>
-        </footer>
+        <DraftFooter
+          drafted={@drafted}
+          label="Save the correction"
+          on.cancel={router.push("/register/{number}")}
+        />
       </form>
     </div>
   </div>

@@ -7,10 +7,10 @@ import ../../src/records { Bearer, Proposal, Statement }
 import ../../src/search
 import ../../src/shown { ShownStage }
 import ./design_code
-import ./design_draft { CollisionNotice, drafted_design }
+import ./design_draft { drafted_design, DraftFooter }
 import ./layout { Field, Shell }
 import ./lookup { Lookup }
-import ./watching { SendButton, watching }
+import ./watching { watching }
 import ./workbench { Workbench }
 
 view ApplyScreen(edit arms: Text = "", edit keep: Text = "") at "/apply" in Shell {
@@ -101,22 +101,23 @@ view ReviseScreen(id: Text, arms: Text = "") at "/applications/{id}/revise" in S
     <form class="card" edits={edit @draft} key={id} on.submit={await revise(form)}>
       <Field label="Arms for" value={edit @draft.bearer} required autocomplete="off"/>
       <StatementField value={edit @draft.statement}/>
-      if @drafted.has_collided { <CollisionNotice/> }
-      if @is_closed {
-        <p class="alert warning">
-          "This application has been approved or withdrawn, so it can't be revised."
-        </p>
-      } else if @keeps_place {
-        <p class="alert">"While the design stays as it is, you keep your place in line."</p>
-      } else {
-        <p class="alert warning">"This design will take a new place, at the back of the line."</p>
-      }
-      <footer>
-        <SendButton disabled={@is_closed} on.click={@drafted.keep_own_color()}>
-          if @keeps_place { "Save" } else { "Send the revision" }
-        </SendButton>
-        <button type="button" on.click={router.push("/applications/{id}")}>"Cancel"</button>
-      </footer>
+      <DraftFooter
+        drafted={@drafted}
+        label={if @keeps_place { "Save" } else { "Send the revision" }}
+        is_watched={true}
+        disabled={@is_closed}
+        on.cancel={router.push("/applications/{id}")}
+      >
+        if @is_closed {
+          <p class="alert warning">
+            "This application has been approved or withdrawn, so it can't be revised."
+          </p>
+        } else if @keeps_place {
+          <p class="alert">"While the design stays as it is, you keep your place in line."</p>
+        } else {
+          <p class="alert warning">"This design will take a new place, at the back of the line."</p>
+        }
+      </DraftFooter>
     </form>
   </Workbench>
 }
