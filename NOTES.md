@@ -56,7 +56,7 @@ A design has five features: its background, its dividing pattern, its emblem, th
 ### Designing
 - An emblem can't be the color of its background, so choosing that swaps the two, and the screen says so. If the other color is kept, that choice can't be made, and the screen says why. A color on a color, or a metal on a metal, gets a warning and is allowed.
 - A dividing pattern is drawn in two shades of the background, so a shield shows nothing but its five features. Its blazon says so, as in "Per fess light and dark Azure". Black is drawn with its dark shade first, so it's "dark and light Sable".
-- Marks are set on the desk, and when applying or revising. None is set at first. A link to the desk carries them, and so does going on to apply. A person can change a marked feature by choosing it, and the mark then keeps its new value.
+- Marks are set on the desk, and when applying or revising. None is set at first, or on an application that was saved without them. A link to the desk carries them, and so does going on to apply. A person can change a marked feature by choosing it, and the mark then keeps its new value.
 - On a phone, the verdict stays in view while features are chosen.
 - If a design is saved elsewhere while it's being corrected or revised, the form combines the two changes feature by feature, and is stopped before it saves. If that would make the emblem the color of its background, the form keeps its own two colors, combines the rest, and says so. Pressing again saves those colors, and "Use theirs" only takes a color that doesn't collide.
 
@@ -88,5 +88,5 @@ A design has five features: its background, its dividing pattern, its emblem, th
 - An entry that was saved before the register had a history has no lines until it next changes. A removed entry's lines are only on the history's own screen. A printed entry leaves its history off.
 
 ### The office
-- A new office has a standard of 2, and a registrar can choose from 1 to 5.
+- The standard can be from 1 to 5.
 - With 20,000 of the longest applications waiting, each of the office's screens still opens, and its decisions go through. With 5,000 entries as well, a search or a file answers within a second, at any standard.
